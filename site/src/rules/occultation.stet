@@ -1,0 +1,69 @@
+// One passage of an asteroid before a star, with its queue of reports.
+import ./chord { Speed }
+import ./report { Decision, Observation, Report }
+
+pub type Occultation {
+  pub name: Text,
+  pub speed: Speed,
+  pub readonly reports: List<Report> = [],
+  next_id: Int = 1,
+}
+  // A report is left out of a fit by its id, so no two may share one.
+  claim every report in @reports { report.id < @next_id }
+  claim every later in 0..@reports.size {
+    every earlier in 0..later { @reports[earlier].id < @reports[later].id }
+  }
+
+pub fn Occultation.new(name: Str, speed: Speed) -> Occultation { Occultation { name, speed } }
+
+pub fn Occultation.report(self, id: Int) -> Report? { @reports.first_where(it => it.id == id) }
+
+// Puts a report at the end of the queue, and returns its id.
+pub fn Occultation.add(edit self, seen: Observation) -> ignorable Int {
+  claim @reports == old @reports + [Report { id: result, seen, decision: :waiting }]
+
+  id = @next_id
+  @reports.push(Report { id, seen })
+  @next_id += 1
+  id
+}
+
+pub fn Occultation.remove(edit self, id: Int) {
+  claim every report in @reports { report.id != id }
+
+  if @reports.find_where(it => it.id == id) is some(at) { _ = @reports.remove(at) }
+}
+
+// A decision never alters what was observed, or what was decided about another report.
+pub fn Occultation.decide(edit self, id: Int, decision: Decision) {
+  claim @reports.size == old @reports.size
+  claim every at, before in old @reports {
+    @reports[at] == if before.id == id { Report { ..before, decision } } else { before }
+  }
+
+  if @reports.find_where(it => it.id == id) is some(at) { @reports[at].decision = decision }
+}
+
+// A decision was about the old measurements, so the report waits again if those have changed.
+pub fn Occultation.amend(edit self, id: Int, seen: Observation) {
+  at = @reports.find_where(it => it.id == id) else return
+  before = @reports[at]
+  is_same = before.seen.track == seen.track and before.seen.sighting == seen.sighting
+  @reports[at] = Report { id, seen, decision: if is_same { before.decision } else { :waiting } }
+}
+
+pub fn Occultation.waiting_count(self) -> Int { @reports.count(it => it.decision is :waiting) }
+
+// The id of the report whose turn comes after this one's. Any that were skipped come round again.
+pub fn Occultation.next_waiting(self, after: Int) -> Int? {
+  claim (result is none) == every report in @reports { report.decision is not :waiting }
+  claim if result is some(id) {
+    any report in @reports { report.id == id and report.decision is :waiting }
+  }
+
+  if @reports.first_where(it => it.decision is :waiting and it.id > after) is some(later) {
+    return later.id
+  }
+
+  @reports.first_where(it => it.decision is :waiting)?.id
+}
