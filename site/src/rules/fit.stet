@@ -1,0 +1,113 @@
+// Fits an ellipse to parallel lines.
+//
+// Across any ellipse, the squares of the lines' half lengths follow a parabola, and their middles
+// follow a straight line. So the fit is two linear ones, and needs no search or first guess. It
+// also keeps clocks apart from lengths: a line whose clock was offset is left out of the second.
+import ./curve { Curve, Quadratic }
+import ./line { Line, rough_radius }
+import ./outline { Outline }
+
+// No known asteroid is more drawn out than this, so such a fit only means that the lines clash.
+const most_elongation = 10.0
+
+// Nor can lines say anything about an outline that's this many times their own size.
+const most_extrapolation = 10.0
+
+pub type Shortfall = too_few_lines | too_few_clocks | no_ellipse
+
+// `radius` is the rough one by which the lines were weighted.
+pub data Fit { outline: Outline, squares: Curve, middles: Curve, radius: F64 }
+
+pub type Fitting = fitted(Fit) | lacking(Shortfall)
+
+pub fn fit_lines(lines: [Line]) -> Fitting {
+  // An ellipse has five unknowns. Three lengths and two middles, each on its own track, settle
+  // them.
+  claim (result is :lacking(:too_few_lines)) == not spans_three_tracks(lines)
+  claim if result is :fitted(_) { spans_three_tracks(lines) and has_two_clocks(lines) }
+  claim if lines.size < 3 { result is not :fitted(_) }
+
+  if not has_three_tracks(lines) { return :lacking(:too_few_lines) }
+  clocked = lines.filter(it => it.has_clock())
+  if clocked.all(it => it.track == clocked[0].track) { return :lacking(:too_few_clocks) }
+  :fitted(least_squares(lines, clocked) else return :lacking(:no_ellipse))
+}
+
+pub spec fn spans_three_tracks(lines: [Line]) -> Bool {
+  any a in lines {
+    any b in lines {
+      any c in lines {
+        a.track != b.track and a.track != c.track and b.track != c.track
+      }
+    }
+  }
+}
+
+pub spec fn has_two_clocks(lines: [Line]) -> Bool {
+  any a in lines {
+    any b in lines {
+      a.decision != :offset and b.decision != :offset and a.track != b.track
+    }
+  }
+}
+
+fn has_three_tracks(lines: [Line]) -> Bool {
+  claim result == spans_three_tracks(lines)
+
+  first = lines.first() else return false
+  second = lines.first_where(it => it.track != first.track) else return false
+  lines.any(it => it.track != first.track and it.track != second.track)
+}
+
+fn least_squares(lines: [Line], clocked: [Line]) -> Fit? {
+  radius = rough_radius(lines)
+  squares = try Curve.through(lines.map(it => it.square_sample(radius)), :parabola)
+  middles = try Curve.through(clocked.map(it => it.middle_sample(radius)), :straight)
+  outline = try outline_of(squares.best, middles.best)
+  is_plausible = outline.long_axis() <= most_elongation * outline.short_axis()
+    and outline.half_width <= most_extrapolation * radius
+  if is_plausible { Fit { outline, squares, middles, radius } } else { none }
+}
+
+// Returns none unless the lines shrink to nothing on both sides.
+fn outline_of(squares: Quadratic, middles: Quadratic) -> Outline? {
+  if squares.square >= 0.0 { return none }
+  center_y = squares.origin - squares.linear / (2.0 * squares.square)
+  peak = squares.at(center_y)
+  if peak <= 0.0 { return none }
+
+  half_height = (-peak / squares.square).sqrt()
+  south = try to_meters(center_y - half_height)
+  north = try to_meters(center_y + half_height)
+  if south >= north { return none }
+  Outline {
+    south,
+    north,
+    center_x: middles.at(center_y),
+    half_width: peak.sqrt(),
+    lean: middles.linear,
+  }
+}
+
+// Lines of nearly equal length can put an edge at any distance, so this gives up far past the Moon.
+fn to_meters(distance: F64) -> Int? {
+  (distance * 1000.0).round().to_int(-1_000_000_000, 1_000_000_000)
+}
+
+// The outlines that are one standard error from the best. One that doesn't close is none.
+pub fn Fit.alternatives(self) -> List<Outline?> {
+  @squares.alternatives().map(squares => outline_of(squares, @middles.best))
+    + @middles.alternatives().map(middles => outline_of(@squares.best, middles))
+}
+
+// The standard error of some measure of the outline. It's none if the lines could just as well
+// belong to a far larger body.
+pub fn Fit.sigma_of(self, measure: fn(Outline) -> F64) -> F64? {
+  var variance = 0.0
+  for alternative in @alternatives() {
+    // They come in pairs, one to each side.
+    variance += (measure(try alternative) - measure(@outline)).powi(2) / 2.0
+  }
+
+  variance.sqrt()
+}

@@ -1,0 +1,58 @@
+// A report's line, and how much it should count in a fit.
+import ./chord { Chord, Speed, km }
+import ./curve { Sample }
+import ./report { Decision, Report, Track }
+
+// A real asteroid's edge strays from an ellipse by about this share of its radius.
+const roughness = 0.04
+
+// `margin` is the standard error of each end, in kilometers.
+pub data Line { key id: Int, track: Track, chord: Chord, margin: F64, decision: Decision }
+
+// A miss has no line.
+pub fn Line.of(report: Report, speed: Speed) -> Line? {
+  timing = try report.timing()
+  Line {
+    id: report.id,
+    track: report.seen.track,
+    chord: Chord.of(timing, speed, report.decision.known_correction()),
+    margin: F64(timing.margin * speed) / 1e6,
+    decision: report.decision,
+  }
+}
+
+pub fn Line.has_clock(self) -> Bool { @decision is not :offset }
+
+pub fn Line.half_length(self) -> F64 { @chord.length_km() / 2.0 }
+
+// The standard error of its half length's square, if that half length is about `half` and the
+// asteroid's radius is about `radius`. Halving a variance allows for the line's two ends.
+pub fn Line.square_sigma(self, half: F64, radius: F64) -> F64 {
+  from_timing = 2.0 * max(half, @margin) * @margin
+  from_bumps = 2.0 * roughness * radius.powi(2)
+  ((from_timing.powi(2) + from_bumps.powi(2)) / 2.0).sqrt()
+}
+
+// The standard error of its middle. A short line meets the edge at a glancing angle, where a bump
+// moves its ends further.
+pub fn Line.middle_sigma(self, radius: F64) -> F64 {
+  steepness = max(@half_length() / radius, roughness.sqrt())
+  from_bumps = roughness * radius / min(steepness, 1.0)
+  ((@margin.powi(2) + from_bumps.powi(2)) / 2.0).sqrt()
+}
+
+pub fn Line.square_sample(self, radius: F64) -> Sample {
+  Sample { x: km(@track), y: @half_length().powi(2), sigma: @square_sigma(@half_length(), radius) }
+}
+
+pub fn Line.middle_sample(self, radius: F64) -> Sample {
+  Sample { x: km(@track), y: @chord.middle_km(), sigma: @middle_sigma(radius) }
+}
+
+// A first guess at the asteroid's radius, which one wild line can't spoil. A circle's median line
+// is 0.866 of its diameter.
+pub fn rough_radius(lines: [Line]) -> F64 {
+  require not lines.is_empty()
+
+  lines.sorted_by(it => it.chord.end - it.chord.start)[lines.size / 2].half_length() / 0.866
+}
