@@ -18,7 +18,10 @@ pub fn Quadratic.plus(self, other: Quadratic, times: F64) -> Quadratic {
   }
 }
 
-pub type Form = straight | parabola
+pub table Form | unknowns: Int {
+  straight     | 2
+  parabola     | 3
+}
 
 // `sigma` is the standard error of `y`.
 pub data Sample { x: F64, y: F64, sigma: F64 }
@@ -29,18 +32,18 @@ pub data Curve { best: Quadratic, errors: List<Quadratic>, scatter: F64 }
 
 // Returns none if the samples have too few different values of x to settle the curve.
 pub fn Curve.through(samples: [Sample], form: Form) -> Curve? {
-  powers = powers_of(form, (try samples.first()).x)
-  if Set.of(samples.map(it => it.x.bits())).size < powers.size { return none }
+  if Set.of(samples.map(it => it.x.bits())).size < form.unknowns { return none }
+  origin = samples[0].x
 
   // Once the powers are orthonormal over the samples, each one's share is a plain sum.
-  var errors = List<Quadratic>(), best = Quadratic { origin: samples[0].x }
-  for power in powers {
+  var errors = List<Quadratic>(), best = Quadratic { origin }
+  for power in powers_of(form, origin) {
     term = orthonormal(power, errors, samples)
     best = best.plus(term, weighted_sum(samples, it => it.y * term.at(it.x)))
     errors.push(term)
   }
 
-  spare = samples.size - powers.size
+  spare = samples.size - form.unknowns
   misfit = weighted_sum(samples, it => (it.y - best.at(it.x)).powi(2))
   scatter = if spare > 0 { max(1.0, (misfit / F64(spare)).sqrt()) } else { 1.0 }
   Curve { best, errors, scatter }

@@ -4,7 +4,7 @@ import ./curve { Sample }
 import ./report { Decision, Report, Track }
 
 // A real asteroid's edge strays from an ellipse by about this share of its radius.
-const roughness = 0.04
+pub const roughness = 0.04
 
 // `margin` is the standard error of each end, in kilometers.
 pub data Line { key id: Int, track: Track, chord: Chord, margin: F64, decision: Decision }
@@ -19,6 +19,16 @@ pub fn Line.of(report: Report, speed: Speed) -> Line? {
     margin: F64(timing.margin * speed) / 1e6,
     decision: report.decision,
   }
+}
+
+pub fn lines_of(reports: [Report], speed: Speed) -> List<Line> {
+  claim every line in result {
+    any report in reports { report.id == line.id }
+  }
+
+  claim result.size == reports.count(it => it.seen.sighting != :miss)
+
+  reports.filter_map(it => Line.of(it, speed))
 }
 
 pub fn Line.has_clock(self) -> Bool { @decision is not :offset }

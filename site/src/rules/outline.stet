@@ -12,9 +12,16 @@ pub data Outline { south: Int, north: Int, center_x: F64, half_width: F64, lean:
 
 pub fn Outline.crosses(self, track: Int) -> Bool { @south <= track <= @north }
 
+pub fn Outline.nearer_edge(self, track: Int) -> Int {
+  if @north - track < track - @south { @north } else { @south }
+}
+
+// How many kilometers a track is inside the nearer edge. It's negative for one that passes outside.
+pub fn Outline.depth_of(self, track: Int) -> F64 { km(min(@north - track, track - @south)) }
+
 pub fn Outline.center(self) -> Point { Point { x: @center_x, y: km(@south + @north) / 2.0 } }
 
-fn Outline.half_height(self) -> F64 { km(@north - @south) / 2.0 }
+pub fn Outline.half_height(self) -> F64 { km(@north - @south) / 2.0 }
 
 // How far it reaches along the track, on each side of its center.
 pub fn Outline.reach(self) -> F64 { @half_width.hypot(@lean * @half_height()) }

@@ -1,0 +1,38 @@
+// A night that's easy to work out by hand: a ball of radius 50 km, whose shadow moves at 10 km/s.
+// Its tracks make the right triangles 30-40-50 and 14-48-50.
+import ./occultation { Occultation }
+import ./report { Observation, Timing }
+
+// The times are in milliseconds from the predicted middle.
+pub fn blink(observer: Str, north_km: Int, from: Int, to: Int) -> Observation {
+  Observation {
+    observer,
+    track: north_km * 1000,
+    sighting: :blink(Timing {
+      predicted: 7_200_000,
+      vanished: 7_200_000 + from,
+      duration: to - from,
+      margin: 20,
+    }),
+  }
+}
+
+pub fn miss(observer: Str, north_km: Int) -> Observation {
+  Observation { observer, track: north_km * 1000, sighting: :miss }
+}
+
+// Reports 1 to 5 are exact, and any others follow them.
+pub fn ball(others: [Observation] = []) -> Occultation {
+  var night = Occultation("Ball", 10_000)
+  night.add(blink("Ann", 0, -5000, 5000))
+  night.add(blink("Bo", 30, -4000, 4000))
+  night.add(blink("Cy", -40, -3000, 3000))
+  night.add(blink("Di", -14, -4800, 4800))
+  night.add(blink("Ed", 40, -3000, 3000))
+  for seen in others { night.add(seen) }
+  night
+}
+
+pub fn accept_all(edit night: Occultation) {
+  for id in night.reports.map(it => it.id) { night.decide(id, :accepted(0)) }
+}

@@ -1,0 +1,125 @@
+// Judges one report against the outline that the others give.
+import ./chord { Speed, km }
+import ./fit { Fit }
+import ./line { Line, lines_of, roughness }
+import ./occultation { Occultation }
+import ./report { Report }
+import ./solution { Solution, flags_every_crossing, solve }
+import ./strays { Strays, tolerance }
+
+// What was reported, less what was expected, with the standard error of that difference.
+pub data Gap { size: F64, sigma: F64 }
+
+// The lengths are in kilometers, and `lateness` is in seconds.
+pub data Comparison { length: F64, expected_length: F64, excess: Gap, lateness: Gap }
+
+// `depth` is how many kilometers a miss's track is inside the outline's nearer edge.
+pub type Finding = nothing | line(Comparison) | miss(depth: Gap, is_crossed: Bool)
+
+pub type Verdict =
+  | untested
+  | agrees
+  | clock_off
+  | too_long
+  | too_short
+  | outside
+  | clear
+  | grazed
+  | crossed
+
+// Only `review` makes one of these, so no other code can judge a report against any other fit.
+pub type Review {
+  pub readonly report: Report,
+  pub readonly others: Solution,
+  pub readonly strays: Strays,
+  pub readonly finding: Finding,
+}
+
+// `report` may differ from the queue's copy of it, as it does while a correction is being tried.
+pub fn review(night: Occultation, report: Report) -> Review {
+  claim every line in result.others.lines { line.id != report.id }
+  claim identical(result.finding, examine(report, night.speed, result.others))
+  claim flags_every_crossing(result.others, night)
+
+  lines = lines_of(rest_of(night, report.id), night.speed)
+  strays = Strays.among(lines)
+  others = solve(night, strays.set_aside(lines))
+  Review { report, finding: examine(report, night.speed, others), others, strays }
+}
+
+// Nothing about a report, or about one that was rejected, can move the outline that it's judged by.
+pub proof fn no_report_judges_itself(a: Occultation, b: Occultation, in_a: Report, in_b: Report) {
+  require a.speed == b.speed and in_a.id == in_b.id
+  require a.reports.filter(it => it.id != in_a.id and it.decision != :rejected)
+    == b.reports.filter(it => it.id != in_b.id and it.decision != :rejected)
+
+  claim identical(review(a, in_a).others.fitting, review(b, in_b).others.fitting)
+}
+
+fn rest_of(night: Occultation, id: Int) -> List<Report> {
+  night.reports.filter(it => it.id != id and it.decision != :rejected)
+}
+
+fn examine(report: Report, speed: Speed, others: Solution) -> Finding {
+  found = others.fit() else return :nothing
+  if Line.of(report, speed) is some(line) { return :line(compare(line, speed, found)) }
+  track = report.seen.track
+  :miss(depth_inside(found, track), found.outline.crosses(track))
+}
+
+fn compare(line: Line, speed: Speed, found: Fit) -> Comparison {
+  y = km(line.track)
+  length = line.chord.length_km()
+  expected_length = found.outline.length_at(line.track)
+  middle_sigma = line.middle_sigma(found.radius).hypot(found.middles.sigma_at(y))
+  lateness = Gap {
+    size: (line.chord.middle_km() - found.outline.middle_at(line.track)) / km(speed),
+    sigma: middle_sigma / km(speed),
+  }
+
+  Comparison {
+    length,
+    expected_length,
+    excess: excess_length(line, expected_length, found),
+    lateness,
+  }
+}
+
+// Lengths are compared by their squares, as in the fit. Those go on falling beyond the outline's
+// edge, so a short line is a small surprise just outside it and a large one far away.
+fn excess_length(line: Line, expected_length: F64, found: Fit) -> Gap {
+  y = km(line.track)
+  length = line.chord.length_km()
+  mean_half = (length + expected_length) / 4.0
+  square_sigma = line.square_sigma(mean_half, found.radius).hypot(found.squares.sigma_at(y))
+  shortfall = max(0.0, -found.squares.best.at(y))
+  square_per_km = mean_half + shortfall / length
+  Gap { size: length - expected_length, sigma: square_sigma / square_per_km }
+}
+
+fn depth_inside(found: Fit, track: Int) -> Gap {
+  outline = found.outline
+  edge = outline.nearer_edge(track)
+
+  // This is how fast the parabola of squares falls as it passes an edge.
+  slope = 2.0 * outline.half_width.powi(2) / outline.half_height()
+  Gap {
+    size: outline.depth_of(track),
+    sigma: (found.squares.sigma_at(km(edge)) / slope).hypot(roughness * found.radius),
+  }
+}
+
+pub fn Gap.in_sigmas(self) -> F64 { @size / @sigma }
+pub fn Gap.is_real(self) -> Bool { @in_sigmas().abs() > tolerance }
+
+// A wrong length comes first, since no clock correction can mend it.
+pub fn Review.verdict(self) -> Verdict {
+  match @finding {
+    :nothing => :untested
+    :line(it) if it.excess.is_real() and it.expected_length == 0.0 => :outside
+    :line(it) if it.excess.is_real() => if it.excess.size > 0.0 { :too_long } else { :too_short }
+    :line(it) => if it.lateness.is_real() { :clock_off } else { :agrees }
+    :miss(_, false) => :clear
+    :miss(depth, true) => if depth.is_real() { :crossed } else { :grazed }
+  }
+}
