@@ -1,7 +1,8 @@
 // A report's line, and how much it should count in a fit.
 import ./chord { Chord, Speed, km }
 import ./curve { Sample }
-import ./report { Decision, Report, Track }
+import ./outline { Outline }
+import ./report { Correction, Decision, Report, Track, day }
 
 // A real asteroid's edge strays from an ellipse by about this share of its radius.
 pub const roughness = 0.04
@@ -34,6 +35,12 @@ pub fn lines_of(reports: [Report], speed: Speed) -> List<Line> {
 pub fn Line.has_clock(self) -> Bool { @decision is not :offset }
 
 pub fn Line.half_length(self) -> F64 { @chord.length_km() / 2.0 }
+
+// The further correction that would slide it to the middle of an outline.
+pub fn Line.correction_onto(self, outline: Outline, speed: Speed) -> Correction {
+  seconds = (outline.middle_at(@track) - @chord.middle_km()) / km(speed)
+  (seconds * 1000.0).round().to_int_clamped(-day, day)
+}
 
 // The standard error of its half length's square, if that half length is about `half` and the
 // asteroid's radius is about `radius`. Halving a variance allows for the line's two ends.

@@ -51,3 +51,20 @@ pub fn Outline.tilt(self) -> F64 {
   height_squared = @half_height().powi(2)
   (2.0 * @lean * height_squared).atan2(@reach().powi(2) - height_squared).to_degrees() / 2.0
 }
+
+// The farthest that either outline's edge is from the other's, looked for at every other degree.
+pub fn Outline.distance_to(self, other: Outline) -> F64 {
+  var farthest = 0.0
+  for degrees in 0..360 by 2 {
+    angle = F64(degrees).to_radians()
+    farthest = max(farthest, (@extent_toward(angle) - other.extent_toward(angle)).abs())
+  }
+
+  farthest
+}
+
+// How far from the origin it reaches in one direction.
+fn Outline.extent_toward(self, angle: F64) -> F64 {
+  (x, y) = (angle.cos(), angle.sin())
+  x * @center_x + y * @center().y + (x * @half_width).hypot((x * @lean + y) * @half_height())
+}

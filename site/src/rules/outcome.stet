@@ -1,0 +1,82 @@
+// The size and shape that the accepted reports give, and how much each report matters to it.
+import ./fit { fit_lines }
+import ./line { Line, lines_of }
+import ./occultation { Occultation }
+import ./outline { Outline }
+import ./report { Report }
+import ./solution { Solution, flags_every_crossing, solve }
+
+// The outcome leans on a report if its edge would move by more than this share of its radius
+// without it.
+const leaning_share = 0.05
+
+// What would happen to the outline without one report, in kilometers.
+pub data Effect { edge_shift: F64, diameter_change: F64 }
+
+// The part that a report plays. A miss `bounds` the outline if it's the nearest one on its side.
+pub type Role =
+  | crossed(depth: F64)
+  | essential
+  | leaned_on(Effect)
+  | supporting(Effect)
+  | bounds(clearance: F64)
+  | farther_out(clearance: F64)
+  | no_outline_yet
+  | waiting
+  | rejected
+
+pub data Part { report: Report, role: Role }
+
+pub fn outcome(night: Occultation) -> Solution {
+  spec accepted_lines =
+    night.reports.count(it => it.decision.is_accepted() and it.seen.sighting != :miss)
+  claim result.lines.size == accepted_lines
+  claim every line in result.lines {
+    any report in night.reports {
+      report.id == line.id and report.decision != :waiting and report.decision != :rejected
+    }
+  }
+
+  claim if accepted_lines < 3 { result.fitting is not :fitted(_) }
+  claim flags_every_crossing(result, night)
+
+  solve(night, lines_of(night.reports.filter(it => it.decision.is_accepted()), night.speed))
+}
+
+// `solution` is the night's outcome.
+pub fn parts_in(night: Occultation, solution: Solution) -> List<Part> {
+  night.reports.map(report => Part { report, role: role_of(report, night, solution) })
+}
+
+fn role_of(report: Report, night: Occultation, solution: Solution) -> Role {
+  if report.decision is :waiting { return :waiting }
+  if report.decision is :rejected { return :rejected }
+  outline = solution.outline() else return :no_outline_yet
+  if not report.is_miss() { return role_of_line(report.id, solution.lines, outline) }
+
+  depth = outline.depth_of(report.seen.track)
+  if solution.is_flagged(report.id) { return :crossed(depth) }
+  if is_nearest_miss(report.seen.track, night, outline) {
+    :bounds(-depth)
+  } else {
+    :farther_out(-depth)
+  }
+}
+
+fn role_of_line(id: Int, lines: [Line], outline: Outline) -> Role {
+  :fitted(without) = fit_lines(lines.filter(it => it.id != id)) else return :essential
+  effect = Effect {
+    edge_shift: outline.distance_to(without.outline),
+    diameter_change: without.outline.diameter() - outline.diameter(),
+  }
+
+  is_large = effect.edge_shift > leaning_share * outline.diameter() / 2.0
+  if is_large { :leaned_on(effect) } else { :supporting(effect) }
+}
+
+fn is_nearest_miss(track: Int, night: Occultation, outline: Outline) -> Bool {
+  misses = night.reports.filter(it => it.is_miss() and it.decision.is_accepted())
+  not misses.any(
+    it => outline.north < it.seen.track < track or track < it.seen.track < outline.south
+  )
+}
