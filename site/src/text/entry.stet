@@ -1,0 +1,78 @@
+// A report as it's typed, in the form or in a row of a spreadsheet.
+import unicode
+import ../rules/report { ClockTime, Interval, Observation, Sighting, Timing, Track, time_between }
+import ./units
+
+pub type Saw = blink | miss
+
+pub data Entry {
+  observer: Text = "",
+  track: Text = "",
+  saw: Saw = :blink,
+  predicted: Text = "",
+  vanished: Text = "",
+  returned: Text = "",
+  margin: Text = "0.1",
+  remarks: Text = "",
+}
+
+pub type Field = observer | track | predicted | vanished | returned | margin
+
+pub table Mistake | field: Field | advice: Str {
+  no_observer     | :observer    | "Say who the observer was."
+  bad_track       | :track       | "Give the distance north in km, as in 12.5 or -30, and within 13000."
+  bad_predicted   | :predicted   | "Give the predicted time as in 02:14:30.5."
+  bad_vanished    | :vanished    | "Give the time that the star vanished as in 02:14:26.18."
+  bad_returned    | :returned    | "Give the time that the star returned as in 02:14:35.02."
+  out_of_order    | :returned    | "The star has to return after it vanishes, and within an hour."
+  bad_margin      | :margin      | "Give the timing error in seconds, from 0.001 to 3600."
+}
+
+// Fails with the first mistake.
+pub fn Entry.read(self) -> Observation fails Mistake {
+  observer = unicode.trim(@observer)
+  if observer.is_empty() { fail Mistake.no_observer }
+  meters = units.read_thousandths(@track) else fail Mistake.bad_track
+  track = Track.of(meters) else fail Mistake.bad_track
+  sighting: Sighting = if @saw is :miss { :miss } else { :blink(@read_timing()) }
+  Observation { observer, track, sighting, remarks: unicode.trim(@remarks) }
+}
+
+fn Entry.read_timing(self) -> Timing fails Mistake {
+  predicted = units.read_clock(@predicted) else fail Mistake.bad_predicted
+  vanished = units.read_clock(@vanished) else fail Mistake.bad_vanished
+  returned = units.read_clock(@returned) else fail Mistake.bad_returned
+  duration = Interval.of(time_between(vanished, returned)) else fail Mistake.out_of_order
+  margin_ms = units.read_thousandths(@margin) else fail Mistake.bad_margin
+  margin = Interval.of(margin_ms) else fail Mistake.bad_margin
+  Timing { predicted, vanished, duration, margin }
+}
+
+pub fn Entry.of(seen: Observation) -> Entry {
+  common = Entry {
+    observer: seen.observer,
+    track: units.thousandths(seen.track),
+    remarks: seen.remarks,
+  }
+
+  :blink(timing) = seen.sighting else return Entry { ..common, saw: :miss }
+  Entry {
+    ..common,
+    predicted: units.clock(timing.predicted),
+    vanished: units.clock(timing.vanished),
+    returned: units.clock(timing.returned()),
+    margin: units.thousandths(timing.margin),
+  }
+}
+
+test "opening a report and saving it changes nothing" (track: Track, sighting: Sighting) {
+  seen = Observation { observer: "Ann", track, sighting, remarks: "Windy" }
+  expect Entry.of(seen).read() == seen
+}
+
+test "a star can return after midnight, but not before it vanishes" {
+  entry = Entry { observer: "Ann", track: "0", predicted: "0:0:0", vanished: "23:59:59" }
+  expect Entry { ..entry, returned: "00:00:02" }.read().sighting
+    is :blink(Timing { duration: 3000, .. })
+  expect Entry { ..entry, returned: each("23:59:58", "23:59:59") }.read() fails Mistake.out_of_order
+}

@@ -1,0 +1,15 @@
+import ../rules/ball { blink, miss }
+
+test "rows are read with commas or tabs between their cells" {
+  text = "{heading}\nAnn,-14,Blink,02:00:00,01:59:55.2,02:00:04.8,0.02,\n,,,,,,,\nBo,60,miss\n"
+  expect read(text.replace(",", each(",", "\t")))
+    == [blink("Ann", -14, -4800, 4800), miss("Bo", 60)]
+}
+
+expect read("Saw, North_km, Observer\nmiss, 60, Bo") == [miss("Bo", 60)]
+
+test "a mistake is reported with its line" {
+  expect read(each("", heading, "Bo,60,miss\nCy,70,miss")) fails BadRow { line: 1, .. }
+  bad = each("Cy,70,cloud", "Cy,far,miss", "Cy,1,blink", "Cy,70,miss,,,,,wind,rain", "\"Cy,70")
+  expect read("{heading}\nBo,60,miss\n{bad}") fails BadRow { line: 3, .. }
+}
