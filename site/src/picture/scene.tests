@@ -1,0 +1,35 @@
+import ../rules/ball { accept_all, ball, blink, miss }
+import ../rules/outcome { outcome }
+import ../rules/review { review }
+
+fn scene_for(night: Occultation, index: Int) -> Scene {
+  Scene.of_review(night, review(night, night.reports[index]))
+}
+
+test "far reports get an arrow, and don't shrink the picture" {
+  far = [blink("Hour", -30, 3_596_000, 3_604_000), miss("Oslo", 900), miss("Rome", -900)]
+  scene = scene_for(ball(far), 0)
+  expect scene.frame.scale.is_near(scene_for(ball(), 0).frame.scale, 1e-6)
+  expect scene.traces[4..].map(it => it.arrow()) == ["", " →", " ↑", " ↓"]
+}
+
+test "of two names that would overlap, the one under review is shown" {
+  night = ball([miss("Neighbor", 1)])
+  expect scene_for(night, 5).traces.filter(it => not it.has_label).map(it => it.id) == [1]
+  expect scene_for(night, 0).traces.filter(it => not it.has_label).map(it => it.id) == [6]
+}
+
+test "an offset line is slid onto the outline at its own length" {
+  var night = ball([blink("Flo", -30, -2000, 6000)])
+  accept_all(edit night)
+  night.decide(6, :offset)
+  scene = Scene.of_outcome(night, outcome(night))
+  expect scene.traces[5].line == Span { from: scene.frame.x(-40.0), to: scene.frame.x(40.0) }
+  expect scene.traces[5].as_reported == Span { from: scene.frame.x(-20.0), to: scene.frame.x(60.0) }
+}
+
+test "a single report is in view" {
+  var night = Occultation("One", 10_000)
+  night.add(each(miss("Ann", 4000), blink("Ann", 4000, 9000, 9001)))
+  expect scene_for(night, 0).traces.map(it => (it.y, it.arrow())) == [(height / 2.0, "")]
+}
