@@ -1,0 +1,30 @@
+// Reads the picture back in kilometers, by its own scale bar, as a person with a ruler would.
+import test_tabs { BrowserTab, css }
+
+fn pixels(tab: BrowserTab, selector: Str, name: Str) -> F64 {
+  tab.attribute(css(selector), name)?.to_float() else panic("it should be a number")
+}
+
+fn in_km(tab: BrowserTab, length: F64) -> F64 {
+  bar_km = tab.texts(css(".bar-length"))[0].replace(" km", "").to_float() else panic("no scale")
+  length * bar_km / (pixels(tab, ".bar", "x2") - pixels(tab, ".bar", "x1"))
+}
+
+// A segment's two ends and its distance north, to the nearest km from the outline's center.
+pub fn drawn_segment(tab: BrowserTab, selector: Str) -> List<Int> {
+  (x, y) = (pixels(tab, ".outline", "cx"), pixels(tab, ".outline", "cy"))
+  offsets = [
+    pixels(tab, selector, "x1") - x,
+    pixels(tab, selector, "x2") - x,
+    y - pixels(tab, selector, "y1"),
+  ]
+  offsets.map(it => in_km(tab, it).round().to_int_clamped())
+}
+
+pub fn drawn_length(tab: BrowserTab, selector: Str) -> F64 {
+  in_km(tab, pixels(tab, selector, "x2") - pixels(tab, selector, "x1"))
+}
+
+pub fn drawn_axes(tab: BrowserTab) -> List<Int> {
+  ["rx", "ry"].map(name => in_km(tab, 2.0 * pixels(tab, ".outline", name)).round().to_int_clamped())
+}
