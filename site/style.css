@@ -3,7 +3,6 @@
 @palette { color: #5b8def; gray: cool; buttons: ink }
 
 :root {
-  --sky: #0a1022;
   --panel: #111a30;
   --rule: #24304d;
   --dim: #9aa8c7;
@@ -16,7 +15,9 @@
   --font-heading: "Iowan Old Style", "Palatino Linotype", Georgia, "Liberation Serif", serif;
 }
 
-body { background: #070b18 }
+:root, .dark { --background: #070b18; --card: var(--panel); --popover: var(--panel); --border: var(--rule); --muted: #1a2542; --accent: #1f2c4e; --muted-foreground: var(--dim) }
+
+h2 { font-family: var(--font-heading) }
 
 .desk { display: grid; gap: 1rem; max-width: 100rem; margin: auto; padding: 1rem 1.5rem 2rem }
 .desk > * { min-width: 0 }

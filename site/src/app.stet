@@ -1,11 +1,19 @@
+import widgets/tooltips
 import ./desk
 import ./picture/scene { Scene }
+import ./views/masthead { Masthead }
+import ./views/panel { Panel }
 import ./views/plot { Plot }
 import ./views/queue { Queue }
 
 view Page() {
   <main class="desk dark">
-    <h1>{desk.night.name}</h1>
+    <Masthead/>
+    if desk.is_unreadable {
+      <p class="alert warning">
+        "The night that this browser had saved couldn’t be read, so this is the example."
+      </p>
+    }
     if desk.current_review is some(review) {
       <div class="review">
         <Queue/>
@@ -13,7 +21,9 @@ view Page() {
           scene={Scene.of_review(desk.night, review)}
           label="The report against the outline that the others give"
         />
+        <Panel review={review}/>
       </div>
     }
+    <tooltips.Tooltips/>
   </main>
 }

@@ -1,5 +1,17 @@
-// Reads the picture back in kilometers, by its own scale bar, as a person with a ruler would.
-import test_tabs { BrowserTab, css }
+// Helpers for the page's tests. They read the picture back in kilometers, by its own scale bar, as
+// a person with a ruler would.
+import json
+import test_tabs { BrowserTab, css, open_tab }
+import ./rules/occultation { Occultation }
+
+pub fn open_night(night: Occultation) -> BrowserTab {
+  tab = open_tab("/")
+  tab.store(:local, "night", json.encode(night))
+  tab.reload()
+  tab
+}
+
+pub fn under_review(tab: BrowserTab) -> Text { tab.texts(css(".panel h2")).join("") }
 
 fn pixels(tab: BrowserTab, selector: Str, name: Str) -> F64 {
   tab.attribute(css(selector), name)?.to_float() else panic("it should be a number")

@@ -1,4 +1,5 @@
 // One passage of an asteroid before a star, with its queue of reports.
+import json { Json }
 import ./chord { Speed }
 import ./report { Decision, Observation, Report }
 
@@ -13,6 +14,8 @@ pub type Occultation {
   claim every later in 0..@reports.size {
     every earlier in 0..later { @reports[earlier].id < @reports[later].id }
   }
+
+pub Occultation is Json
 
 pub fn Occultation.new(name: Str, speed: Speed) -> Occultation { Occultation { name, speed } }
 

@@ -3,7 +3,7 @@ header { display: flex; justify-content: space-between; align-items: baseline }
 h2 { margin: 0; font-size: 1.2rem }
 .tally, small { color: var(--dim); font-size: 0.8rem }
 progress { width: 100%; height: 4px }
-ol { display: grid; gap: 2px; margin: 0; padding: 2px; list-style: none; max-height: 44rem; overflow-y: auto }
+ul { display: grid; gap: 2px; margin: 0; padding: 2px; list-style: none; max-height: 44rem; overflow-y: auto }
 
 button {
   display: grid;

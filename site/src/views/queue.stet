@@ -8,16 +8,16 @@ pub view Queue() {
   live reports = desk.night.reports
   live decided = @reports.size - desk.night.waiting_count()
 
-  <nav class="queue" aria-label="Queue">
+  <section class="queue" aria-label="Queue">
     <header>
       <h2>"Queue"</h2>
       <span class="tally">"{@decided} of {@reports.size} decided"</span>
     </header>
     <progress aria-label="Reports decided" value={@decided} max={@reports.size}></progress>
-    <ol>
+    <ul>
       for report in @reports { <Ticket report={report}/> }
-    </ol>
-  </nav>
+    </ul>
+  </section>
 }
 
 view Ticket(report: Report) {

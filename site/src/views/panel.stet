@@ -1,0 +1,64 @@
+// The report under review, and the coordinator's choices about it.
+import icons { Icon }
+import ../desk
+import ../rules/report { Decision, Report }
+import ../rules/review { Review }
+import ../text/units
+import ./queue { status_of }
+
+pub view Panel(review: Review) {
+  <section class="panel" aria-label="Report under review">
+    <header>
+      <h2 aria-live="polite">{review.report.seen.observer}</h2>
+    </header>
+    <Choices report={review.report}/>
+    <Testimony report={review.report}/>
+  </section>
+}
+
+// The buttons keep their places from one report to the next, so the queue can be worked quickly.
+view Choices(report: Report) {
+  <div class="choices">
+    <Choice decision={:accepted(0)} class="accept"><Icon name={icons.check}/>"Accept"</Choice>
+    <Choice
+      decision={:offset}
+      class="allow"
+      disabled={report.is_miss()}
+      data-tip="Count this line by its length alone"
+    >
+      <Icon name={icons.clock}/>"Allow offset"
+    </Choice>
+    <Choice decision={:rejected} class="reject"><Icon name={icons.x}/>"Reject"</Choice>
+  </div>
+  if report.decision is not :waiting {
+    <p class="decided">
+      <span>"Decided: {status_of(report.decision)}."</span>
+      <button class="link" on.click={desk.decide(:waiting)}>"Put back in the queue"</button>
+    </p>
+  }
+}
+
+// The second half of a double click would decide the next report unseen.
+view Choice(decision: Decision, children: view(), ...button) {
+  <button on.click={if event.click_count <= 1 { desk.decide(decision) }} ...>
+    children()
+  </button>
+}
+
+view Testimony(report: Report) {
+  <div class="testimony">
+    <dl>
+      <div><dt>"Track"</dt><dd>{units.place(report.seen.track)}</dd></div>
+      if report.timing() is some(timing) {
+        <div><dt>"Gone for"</dt><dd>{units.seconds(timing.duration)}</dd></div>
+        <div><dt>"Timed to"</dt><dd>"± {units.seconds(timing.margin)}"</dd></div>
+        <div><dt>"Predicted"</dt><dd>{units.clock(timing.predicted)}</dd></div>
+        <div><dt>"Vanished"</dt><dd>{units.clock(timing.vanished)}</dd></div>
+        <div><dt>"Returned"</dt><dd>{units.clock(timing.returned())}</dd></div>
+      } else {
+        <div><dt>"Saw"</dt><dd>"A clear miss"</dd></div>
+      }
+    </dl>
+    if not report.seen.remarks.is_empty() { <p class="remarks">"“{report.seen.remarks}”"</p> }
+  </div>
+}

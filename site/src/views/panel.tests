@@ -1,0 +1,73 @@
+import test_tabs { css, open_tab }
+import ../reading { drawn_axes, drawn_segment, open_night, under_review }
+import ../rules/ball { ball, blink, miss }
+
+with test_tabs
+
+test "reports come in turn, and the decisions outlast a reload" {
+  tab = open_night(ball())
+  for choice in ["Accept", "Allow offset", "Reject"] { tab.click(choice) }
+  tab.reload()
+  expect under_review(tab) == "Di" and tab.is_visible("3 of 5 decided")
+  expect tab.texts(css(".queue small")) == [
+    "0 km · accepted",
+    "30 km N · clock offset",
+    "40 km S · rejected",
+    "14 km S · waiting",
+    "40 km N · waiting",
+  ]
+  expect tab.texts(css(".testimony dd"))
+    == ["14 km S", "9.60 s", "± 0.02 s", "02:00:00.00", "01:59:55.20", "02:00:04.80"]
+  expect tab.texts(css(".trace text")) == ["Ann", "Bo", "Di", "Ed"]
+}
+
+test "a wrong report is drawn against the true ball, even once it's accepted" {
+  tab = open_night(ball([blink("Flo", -30, -3000, 7000)]))
+  tab.click("Review Flo")
+  tab.click("Accept")
+  tab.click("Review Flo")
+  expect drawn_axes(tab) == [100, 100]
+  expect drawn_segment(tab, ".current .chord") == [-30, 70, -30]
+  expect drawn_segment(tab, ".expected") == [-40, 40, -30]
+}
+
+test "a double click decides only one report" {
+  tab = open_night(ball())
+  tab.double_click("Reject")
+  expect tab.is_visible("1 of 5 decided")
+}
+
+test "a miss has no clock to be offset" {
+  tab = open_night(ball([miss("Flo", 60)]))
+  tab.click("Review Flo")
+  expect tab.is_disabled("Allow offset")
+}
+
+test "a decision can be undone, redone and taken back" {
+  tab = open_night(ball())
+  tab.click("Reject")
+  tab.click("Undo")
+  expect under_review(tab) == "Ann" and tab.is_visible("0 of 5 decided") and tab.is_disabled("Undo")
+  tab.click("Redo")
+  expect under_review(tab) == "Bo"
+  tab.click("Review Ann")
+  expect tab.is_visible("Decided: rejected.")
+  tab.click("Put back in the queue")
+  expect under_review(tab) == "Ann" and tab.is_visible("0 of 5 decided")
+}
+
+test "two tabs keep each other's decisions, and neither can undo past the other's" {
+  first = open_night(ball())
+  second = open_tab("/")
+  second.click("Review Ed")
+  first.click("Accept")
+  second.click("Reject")
+  expect first.is_visible("2 of 5 decided") and first.is_disabled("Undo")
+}
+
+test "a damaged save is reported" {
+  tab = open_tab("/")
+  tab.store(:local, "night", "[1, 2")
+  tab.reload()
+  expect tab.has_text(css(".alert"), "couldn’t be read")
+}
