@@ -1,9 +1,10 @@
 import widgets/tooltips
 import ./desk
 import ./picture/scene { Scene }
+import ./text/wording
+import ./views/figure { Figure }
 import ./views/masthead { Masthead }
 import ./views/panel { Panel }
-import ./views/plot { Plot }
 import ./views/queue { Queue }
 
 view Page() {
@@ -17,9 +18,10 @@ view Page() {
     if desk.current_review is some(review) {
       <div class="review">
         <Queue/>
-        <Plot
+        <Figure
           scene={Scene.of_review(desk.night, review)}
-          label="The report against the outline that the others give"
+          solution={review.others}
+          caption={wording.basis(review, desk.night)}
         />
         <Panel review={review}/>
       </div>

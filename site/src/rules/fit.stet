@@ -94,6 +94,11 @@ fn to_meters(distance: F64) -> Int? {
   (distance * 1000.0).round().to_int(-1_000_000_000, 1_000_000_000)
 }
 
+// Whether the outline is so uncertain, this many kilometers north, that nearly any line would fit.
+pub fn Fit.is_loose_at(self, y: F64) -> Bool {
+  @squares.sigma_at(y) > 0.3 * @radius.powi(2) or @middles.sigma_at(y) > 0.15 * @radius
+}
+
 // The outlines that are one standard error from the best. One that doesn't close is none.
 pub fn Fit.alternatives(self) -> List<Outline?> {
   @squares.alternatives().map(squares => outline_of(squares, @middles.best))

@@ -11,7 +11,13 @@ import ./strays { Strays, tolerance }
 pub data Gap { size: F64, sigma: F64 }
 
 // The lengths are in kilometers, and `lateness` is in seconds.
-pub data Comparison { length: F64, expected_length: F64, excess: Gap, lateness: Gap }
+pub data Comparison {
+  length: F64,
+  expected_length: F64,
+  excess: Gap,
+  lateness: Gap,
+  is_loose: Bool,
+}
 
 // `depth` is how many kilometers a miss's track is inside the outline's nearer edge.
 pub type Finding = nothing | line(Comparison) | miss(depth: Gap, is_crossed: Bool)
@@ -19,6 +25,7 @@ pub type Finding = nothing | line(Comparison) | miss(depth: Gap, is_crossed: Boo
 pub type Verdict =
   | untested
   | agrees
+  | inconclusive
   | clock_off
   | too_long
   | too_short
@@ -82,6 +89,7 @@ fn compare(line: Line, speed: Speed, found: Fit) -> Comparison {
     expected_length,
     excess: excess_length(line, expected_length, found),
     lateness,
+    is_loose: found.is_loose_at(y),
   }
 }
 
@@ -118,7 +126,8 @@ pub fn Review.verdict(self) -> Verdict {
     :nothing => :untested
     :line(it) if it.excess.is_real() and it.expected_length == 0.0 => :outside
     :line(it) if it.excess.is_real() => if it.excess.size > 0.0 { :too_long } else { :too_short }
-    :line(it) => if it.lateness.is_real() { :clock_off } else { :agrees }
+    :line(it) if it.lateness.is_real() => :clock_off
+    :line(it) => if it.is_loose { :inconclusive } else { :agrees }
     :miss(_, false) => :clear
     :miss(depth, true) => if depth.is_real() { :crossed } else { :grazed }
   }

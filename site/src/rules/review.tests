@@ -56,6 +56,12 @@ test "an accepted report counts however far it strays, and a rejected one doesn'
   expect review_of(night, 1).others.lines.map(it => it.id) == [2, 3, 4, 5]
 }
 
+test "a line isn't said to agree with others that clash among themselves" {
+  var night = ball([blink("Cloud", 14, -500, 500), blink("Late", -30, 3000, 11_000)])
+  accept_all(edit night)
+  expect review_of(night, 1).verdict() == :inconclusive
+}
+
 test "with three lines in all, none can be judged" {
   var night = ball()
   night.remove(4)

@@ -4,6 +4,7 @@ import ../desk
 import ../rules/report { Decision, Report }
 import ../rules/review { Review }
 import ../text/units
+import ./judgment { Judgment }
 import ./queue { status_of }
 
 pub view Panel(review: Review) {
@@ -12,6 +13,7 @@ pub view Panel(review: Review) {
       <h2 aria-live="polite">{review.report.seen.observer}</h2>
     </header>
     <Choices report={review.report}/>
+    <Judgment review={review}/>
     <Testimony report={review.report}/>
   </section>
 }

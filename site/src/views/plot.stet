@@ -3,8 +3,13 @@ import ../picture/frame { Frame, height, width }
 import ../picture/scene { Oval, Scene, Span, Trace }
 import ./queue { tone_of }
 
-pub view Plot(scene: Scene, label: Str) {
-  <svg class="plot" viewBox="0 0 {width} {height}" role="img" aria-label={label}>
+pub view Plot(scene: Scene) {
+  <svg
+    class="plot"
+    viewBox="0 0 {width} {height}"
+    role="img"
+    aria-label="The observers’ lines across the shadow"
+  >
     <defs>
       <radialGradient id="starlight" r="75%">
         <stop offset="0" stop-color="#22366b"/>

@@ -1,0 +1,28 @@
+// The picture with its flags and its key. No outline is drawn except in one of these.
+import icons { Icon }
+import ../picture/scene { Scene }
+import ../rules/solution { Solution }
+import ../text/wording
+import ./plot { Plot }
+
+pub view Figure(scene: Scene, solution: Solution, caption: Str) {
+  <figure>
+    for at, flag in wording.flags(solution) key at {
+      <p class="flag" role="alert"><Icon name={icons.flag}/><span>{flag}</span></p>
+    }
+    <Plot scene={scene}/>
+    <figcaption>
+      <ul class="key" aria-label="Key">
+        if scene.traces.any(it => it.is_current) {
+          <li class="key-current">"this report"</li>
+          <li class="key-expected">"predicted"</li>
+        }
+        <li class="key-accepted">"accepted"</li>
+        <li class="key-offset">"clock offset"</li>
+        <li class="key-waiting">"waiting"</li>
+        <li class="key-reported">"before correction"</li>
+      </ul>
+      <p class="basis">{caption}</p>
+    </figcaption>
+  </figure>
+}

@@ -1,0 +1,61 @@
+import test_tabs { BrowserTab, css }
+import ../reading { drawn_segment, open_night }
+import ../rules/ball { ball, blink, miss }
+import ../rules/report { Observation }
+
+with test_tabs
+
+fn reviewing(seen: Observation) -> BrowserTab {
+  tab = open_night(ball([seen]))
+  tab.click("Review {seen.observer}")
+  tab
+}
+
+test "a late line is measured against the others" {
+  tab = reviewing(blink("Flo", -30, -2000, 6000))
+  expect tab.is_visible("Right length, wrong time")
+  expect tab.texts(css(".gauge strong")) == ["as predicted", "2.00 s late"]
+  expect tab.attribute(css(".beyond .needle"), "style")?.contains("100%") == true
+  expect tab.attribute(css(".gauge:not(.beyond) .needle"), "style")?.contains("50%") == true
+  expect tab.is_visible("The outline is fitted to 5 other lines, leaving out Flo.")
+  tab.click("Review Ann")
+  expect tab.is_visible("Agrees with the others")
+  expect tab.has_text(css(".basis"), "set aside until reviewed: Flo’s clock.")
+}
+
+test "a short, early line is called short" {
+  tab = reviewing(blink("Flo", -30, -3000, 2000))
+  expect tab.is_visible("Too short for the outline")
+  expect tab.is_visible("Its line is 50.0 km long, where the others predict 80.0 km.")
+  expect tab.texts(css(".gauge strong")) == ["30.0 km shorter", "0.50 s early"]
+}
+
+test "a crossed miss is flagged beside every report, for as long as it's accepted" {
+  tab = reviewing(miss("Flo", 14))
+  expect tab.is_visible("Its track is 36.0 km inside the edge.") and tab.count(css(".flag")) == 0
+  tab.click("Accept")
+  for name in ["Ann", "Ed", "Flo"] {
+    tab.click("Review {name}")
+    expect tab.texts(css(".flag")) == ["The outline crosses Flo’s accepted miss, at 14 km N."]
+    expect drawn_segment(tab, ".crossing") == [-48, 48, 14]
+  }
+
+  tab.click("Reject")
+  expect tab.count(css(".flag")) == 0 and tab.count(css(".crossing")) == 0
+}
+
+test "a clear miss isn't flagged" {
+  tab = reviewing(miss("Flo", -62))
+  expect tab.is_visible("Its track passes 12.0 km outside the edge.")
+  tab.click("Accept")
+  expect tab.count(css(".flag")) == 0
+}
+
+test "with only two other lines, no outline is drawn" {
+  tab = open_night(ball())
+  tab.click("Reject")
+  expect tab.count(css(".outline")) == 1
+  tab.click("Reject")
+  expect tab.count(css(".plot ellipse")) == 0 and tab.is_visible("Nothing to judge it by")
+  expect tab.has_text(css(".basis"), "at least three different tracks")
+}
