@@ -3,17 +3,22 @@ import storage
 import extra/undo
 import ./examples/examples
 import ./rules/occultation { Occultation }
-import ./rules/report { Decision, Report }
+import ./rules/report { Correction, Decision, Report }
 import ./rules/review { review }
+import ./text/units
 
 // Undo also goes back to the report that was under review.
 data Snapshot { night: Occultation, chosen: Int? }
+
+// A clock correction that's being tried on a report, as typed. It isn't saved until it's accepted.
+data Trial { report: Report, typed: Text }
 
 // Undoing past another tab's change would erase it.
 live saved = storage.slot("night", examples.halloran(), on.outside_change: @history.clear())
 
 var history = undo.History<Snapshot>.new()
 var chosen: Int? = none
+var trial: Trial? = none
 
 pub live night = @saved.value
 pub live is_unreadable = @saved.is_unreadable
@@ -24,9 +29,31 @@ pub live can_redo = @history.can_redo()
 pub live current: Report? =
   @night.reports.min_by(it => (it.id != @chosen, it.decision is not :waiting))
 
-pub live current_review = @current.map(it => review(@night, it))
+// A trial lapses if its report changes, as it may in another tab.
+pub live tried_text: Text? = if @trial?.report == @current { @trial?.typed } else { none }
+live saved_correction = @current?.decision.known_correction() else 0
 
-pub fn choose(id: Int?) { @chosen = id }
+pub live correction_text =
+  @tried_text else (if @saved_correction == 0 { "" } else { units.thousandths(@saved_correction) })
+
+// It's none while what's typed can't be read.
+pub live correction = units.read_correction(@correction_text)
+
+pub live current_review = @current.map(report => {
+  if @tried_text is none { return review(@night, report) }
+  review(@night, Report { ..report, decision: :accepted(@correction else 0) })
+})
+
+pub fn choose(id: Int?) {
+  @chosen = id
+  @trial = none
+}
+
+// With none, the report goes back to how it was saved.
+pub fn try_correction(text: Str?) {
+  report = @current else return
+  @trial = text.map(typed => Trial { report, typed })
+}
 
 // Decides the report under review, and moves on to the next that's waiting.
 pub fn decide(decision: Decision) {

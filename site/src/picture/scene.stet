@@ -24,6 +24,7 @@ pub data Trace {
   as_reported: Span? = none,
   crossing: Span? = none,
   margin: F64 = 0.0,
+  correction: Int = 0,
   is_current: Bool = false,
   has_label: Bool = false,
 }
@@ -75,6 +76,7 @@ fn trace_of(report: Report, speed: Speed, solution: Solution, frame: Frame) -> T
 
   timing = report.timing() else return trace
   correction = solution.correction_of(report, speed) else 0
+  trace.correction = correction
   trace.line = span_of(Chord.of(timing, speed, correction), frame)
   trace.margin = F64(timing.margin * speed) / 1e6 * frame.scale
   if correction != 0 {

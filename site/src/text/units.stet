@@ -1,5 +1,5 @@
 // Reads and writes times and distances.
-import ../rules/report { ClockTime }
+import ../rules/report { ClockTime, Correction }
 
 type Thousandths = Decimal(3)
 
@@ -14,6 +14,10 @@ pub fn thousandths(units: Int) -> Text {
   var text = Thousandths.units(units).text()
   while text.ends_with("0") { text.truncate(text.size - 1) }
   text.strip_suffix(".") else text
+}
+
+pub fn read_correction(text: Str) -> Correction? {
+  if text.is_blank() { 0 } else { Correction.of(try read_thousandths(text)) }
 }
 
 // The seconds have to be there, so that "14:30" is never taken for half past two.

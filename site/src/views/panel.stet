@@ -1,7 +1,8 @@
 // The report under review, and the coordinator's choices about it.
 import icons { Icon }
 import ../desk
-import ../rules/report { Decision, Report }
+import ../rules/chord { Speed }
+import ../rules/report { Correction, Decision, Report }
 import ../rules/review { Review }
 import ../text/units
 import ./judgment { Judgment }
@@ -14,6 +15,7 @@ pub view Panel(review: Review) {
     </header>
     <Choices report={review.report}/>
     <Judgment review={review}/>
+    if not review.report.is_miss() { <ClockField review={review}/> }
     <Testimony report={review.report}/>
   </section>
 }
@@ -21,7 +23,13 @@ pub view Panel(review: Review) {
 // The buttons keep their places from one report to the next, so the queue can be worked quickly.
 view Choices(report: Report) {
   <div class="choices">
-    <Choice decision={:accepted(0)} class="accept"><Icon name={icons.check}/>"Accept"</Choice>
+    <Choice
+      decision={:accepted(desk.correction else 0)}
+      class="accept"
+      disabled={desk.correction is none}
+    >
+      <Icon name={icons.check}/>"Accept"
+    </Choice>
     <Choice
       decision={:offset}
       class="allow"
@@ -45,6 +53,36 @@ view Choice(decision: Decision, children: view(), ...button) {
   <button on.click={if event.click_count <= 1 { desk.decide(decision) }} ...>
     children()
   </button>
+}
+
+view ClockField(review: Review) {
+  <label class="clock">
+    <span>"Known clock correction, s"</span>
+    <input
+      aria-label="Known clock correction"
+      aria-describedby="clock-hint"
+      aria-invalid={desk.correction is none}
+      placeholder="0"
+      autocomplete="off"
+      value={desk.correction_text}
+      on.input={desk.try_correction(value)}
+    />
+    <small id="clock-hint">{clock_hint(review, desk.correction, desk.night.speed)}</small>
+  </label>
+}
+
+fn clock_hint(review: Review, typed: Correction?, speed: Speed) -> Text {
+  correction = typed else return "Give the seconds to add to both times, as in -1.25."
+  if correction != 0 {
+    return "Accept adds {units.signed_seconds(correction)} to both times, and trusts them."
+  }
+
+  if review.report.decision is not :offset {
+    return "Type one, or drag the line. It keeps its length."
+  }
+
+  slide = review.others.correction_of(review.report, speed) else return "Only its length counts."
+  "Only its length counts. It’s drawn slid by {units.signed_seconds(slide)}, to meet the others."
 }
 
 view Testimony(report: Report) {

@@ -1,4 +1,4 @@
-.plot { display: block; width: 100%; border-radius: 12px; user-select: none; font-size: 13px }
+.plot { display: block; width: 100%; border-radius: 12px; user-select: none; font-size: 13px; touch-action: pan-y pinch-zoom }
 
 .outline { fill: #04060e; stroke: var(--outline); stroke-width: 2 }
 .alternative { fill: none; stroke: var(--outline); opacity: 0.16 }
@@ -21,6 +21,10 @@
 .as-reported { stroke-width: 11; stroke-dasharray: 1.5 4; opacity: 0.55 }
 .margin { stroke-width: 12; opacity: 0.35 }
 .end { fill: currentColor }
+
+.pick { fill: transparent; cursor: pointer }
+.pick:hover { fill: #ffffff0d }
+.handle { fill: transparent; cursor: ew-resize }
 
 text { fill: currentColor; stroke: #101a36; stroke-width: 3; paint-order: stroke }
 .current text { font-weight: 700 }

@@ -1,14 +1,56 @@
 // Draws the observers' tracks across the asteroid's shadow.
+import ../desk
 import ../picture/frame { Frame, height, width }
 import ../picture/scene { Oval, Scene, Span, Trace }
+import ../rules/chord { km }
 import ./queue { tone_of }
 
+const whole_width = Span { from: 0.0, to: width }
+
+// How things stood when a line was taken hold of.
+data Grip { report: Int, pointer: Int, client_x: F64, correction: Int, typed: Text? }
+
 pub view Plot(scene: Scene) {
+  var grip: Grip? = none
+
+  fn take_hold(trace: Trace, event: PointerEvent) {
+    if event.button != 0 { return }
+    @grip = Grip {
+      report: trace.id,
+      pointer: event.id,
+      client_x: event.client_x,
+      correction: trace.correction,
+      typed: desk.tried_text,
+    }
+  }
+
+  // A key can bring up the next report in the middle of a drag, and that one mustn't move.
+  fn grip_of(event: PointerEvent) -> Grip? {
+    held = try @grip
+    if held.pointer == event.id and held.report == desk.current?.id { held } else { none }
+  }
+
+  fn slide(event: PointerEvent) {
+    held = grip_of(event) else return
+    pixels = (event.client_x - held.client_x) * width / event.width
+    seconds = pixels / scene.frame.scale / km(desk.night.speed)
+    desk.try_correction((F64(held.correction) / 1000.0 + seconds).to_fixed(3))
+  }
+
+  fn let_slip(event: PointerEvent) {
+    if grip_of(event) is some(held) { desk.try_correction(held.typed) }
+    @grip = none
+  }
+
   <svg
     class="plot"
     viewBox="0 0 {width} {height}"
     role="img"
     aria-label="The observers’ lines across the shadow"
+    on.pointermove={slide(event)}
+    on.pointerup={@grip = none}
+    on.pointerleave={@grip = none}
+    on.pointercancel={let_slip(event)}
   >
     <defs>
       <radialGradient id="starlight" r="75%">
@@ -26,6 +68,27 @@ pub view Plot(scene: Scene) {
       <TraceMarks trace={trace}/>
     }
     <Scale frame={scene.frame}/>
+    if scene.traces.first_where(it => it.is_current) is some(current) {
+      for trace in scene.traces {
+        if trace.is_current { continue }
+        <Target
+          span={whole_width}
+          y={trace.y}
+          class="pick"
+          data-report={trace.id}
+          on.click={desk.choose(trace.id)}
+        />
+      }
+      if current.line is some(span) {
+        <Target
+          span={span}
+          y={current.y}
+          class="handle"
+          on.pointerdown={take_hold(current, event)}
+          on.pointermove={}
+        />
+      }
+    }
   </svg>
 }
 
@@ -37,7 +100,7 @@ view TraceMarks(trace: Trace) {
     class.miss={trace.report.is_miss()}
     data-report={trace.id}
   >
-    <Segment span={Span { from: 0.0, to: width }} y={trace.y} class="track"/>
+    <Segment span={whole_width} y={trace.y} class="track"/>
     if trace.crossing is some(span) { <Segment span={span} y={trace.y} class="crossing"/> }
     if trace.as_reported is some(span) { <Segment span={span} y={trace.y} class="as-reported"/> }
     if trace.line is some(span) {
@@ -65,6 +128,11 @@ view TraceMarks(trace: Trace) {
 }
 
 view Segment(span: Span, y: F64, ...line) {<line x1={span.from} x2={span.to} y1={y} y2={y} .../>}
+
+// An unseen strip round a segment, which is easier to hit than the segment is.
+view Target(span: Span, y: F64, ...rect) {
+  <rect x={span.from - 8.0} y={y - 14.0} width={span.to - span.from + 16.0} height="28" .../>
+}
 
 view Ellipse(oval: Oval, ...ellipse) {
   <ellipse

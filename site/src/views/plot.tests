@@ -1,0 +1,61 @@
+import test_tabs { BrowserTab, css }
+import ../reading { drawn_axes, drawn_length, drawn_segment, open_night, under_review }
+import ../rules/ball { ball, blink }
+
+with test_tabs
+
+const field = "Known clock correction"
+
+// Flo's line should run from -40 km to 40 km, but her clock was 2 s ahead.
+fn reviewing_flo() -> BrowserTab {
+  tab = open_night(ball([blink("Flo", -30, -2000, 6000)]))
+  tab.click("Review Flo")
+  tab
+}
+
+fn start_dragging_left(tab: BrowserTab, pixels: F64) {
+  tab.point_at(css(".handle"), 150.0, 10.0)
+  tab.pointer_down()
+  tab.point_at(css(".handle"), 150.0 - pixels, 10.0)
+}
+
+test "a typed correction slides the line, and is kept once it's accepted" {
+  tab = reviewing_flo()
+  tab.type(field, "-1.9")
+  expect drawn_segment(tab, ".current .chord") == [-39, 41, -30]
+  expect drawn_segment(tab, ".as-reported") == [-20, 60, -30] and drawn_axes(tab) == [100, 100]
+  expect tab.texts(css(".gauge strong")) == ["as predicted", "0.10 s late"]
+  tab.click("Accept")
+  expect under_review(tab) == "Ann" and tab.value(field) == ""
+  tab.reload()
+  tab.click("Review Flo")
+  expect tab.value(field) == "-1.9" and tab.is_visible("Decided: corrected.")
+}
+
+test "a correction that can't be read can't be accepted, and doesn't follow her to another report" {
+  tab = reviewing_flo()
+  tab.type(field, "2 s")
+  expect tab.is_disabled("Accept")
+  tab.click(css(".pick[data-report='2']"))
+  expect under_review(tab) == "Bo" and tab.value(field) == "" and not tab.is_disabled("Accept")
+}
+
+test "allowing an offset slides the line onto the others' outline" {
+  tab = reviewing_flo()
+  tab.type(field, "5")
+  tab.click("Allow offset")
+  tab.click("Review Flo")
+  expect drawn_segment(tab, ".current .chord") == [-40, 40, -30]
+  expect tab.has_text(css("#clock-hint"), "slid by −2.00 s") and tab.value(field) == ""
+}
+
+test "a dragged line follows the pointer until it's let go, and keeps its length" {
+  tab = reviewing_flo()
+  before = tab.bounding_box(css(".handle"))
+  start_dragging_left(tab, 60.0)
+  tab.pointer_up()
+  tab.point_at(css(".handle"), 20.0, 10.0)
+  expect (before.x - tab.bounding_box(css(".handle")).x).is_near(60.0, 1.0)
+  expect drawn_length(tab, ".current .chord").is_near(80.0, 1e-6)
+  expect tab.is_visible("0 of 6 decided")
+}
