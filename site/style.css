@@ -15,7 +15,17 @@
   --font-heading: "Iowan Old Style", "Palatino Linotype", Georgia, "Liberation Serif", serif;
 }
 
-:root, .dark { --background: #070b18; --card: var(--panel); --popover: var(--panel); --border: var(--rule); --muted: #1a2542; --accent: #1f2c4e; --muted-foreground: var(--dim) }
+/* The look's grays are replaced by the blues of a night sky. */
+:root, .dark {
+  --background: #070b18;
+  --card: var(--panel);
+  --popover: var(--panel);
+  --border: var(--rule);
+  --muted: #1a2542;
+  --accent: #1f2c4e;
+  --secondary: #1f2c4e;
+  --muted-foreground: var(--dim);
+}
 
 h2 { font-family: var(--font-heading) }
 

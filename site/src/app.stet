@@ -1,11 +1,14 @@
+import widgets/tabs
+import widgets/toasts
 import widgets/tooltips
-import ./desk
+import ./desk { Stage }
 import ./picture/scene { Scene }
 import ./text/wording
 import ./views/figure { Figure }
 import ./views/masthead { Masthead }
 import ./views/panel { Panel }
 import ./views/queue { Queue }
+import ./views/result { Outcome }
 
 view Page() {
   <main class="desk dark">
@@ -15,17 +18,40 @@ view Page() {
         "The night that this browser had saved couldn’t be read, so this is the example."
       </p>
     }
-    if desk.current_review is some(review) {
-      <div class="review">
-        <Queue/>
-        <Figure
-          scene={Scene.of_review(desk.night, review)}
-          solution={review.others}
-          caption={wording.basis(review, desk.night)}
-        />
-        <Panel review={review}/>
-      </div>
-    }
+    <Stages/>
+    <toasts.ToastList/>
     <tooltips.Tooltips/>
   </main>
+}
+
+view Stages() {
+  <tabs.Tabs
+    id="stages"
+    aria-label="Stages"
+    items={Stage.all}
+    selected={desk.stage}
+    on.select={desk.show(value)}
+  >
+    view label(stage) { {stage.label} }
+  </tabs.Tabs>
+  <tabs.Panel id="stages">
+    match desk.stage {
+      :review => <Reviewing/>
+      :outcome => <Outcome/>
+    }
+  </tabs.Panel>
+}
+
+view Reviewing() {
+  review = desk.current_review else return
+
+  <div class="review">
+    <Queue/>
+    <Figure
+      scene={Scene.of_review(desk.night, review)}
+      solution={review.others}
+      caption={wording.basis(review, desk.night)}
+    />
+    <Panel review={review}/>
+  </div>
 }

@@ -7,14 +7,21 @@ import ./rules/report { Correction, Decision, Report }
 import ./rules/review { review }
 import ./text/units
 
+pub table Stage | label: Str {
+  review        | "Review"
+  outcome       | "Outcome"
+}
+
 // Undo also goes back to the report that was under review.
-data Snapshot { night: Occultation, chosen: Int? }
+data Snapshot { night: Occultation, chosen: Int?, stage: Stage }
 
 // A clock correction that's being tried on a report, as typed. It isn't saved until it's accepted.
 data Trial { report: Report, typed: Text }
 
 // Undoing past another tab's change would erase it.
 live saved = storage.slot("night", examples.halloran(), on.outside_change: @history.clear())
+
+pub var stage = Stage.review
 
 var history = undo.History<Snapshot>.new()
 var chosen: Int? = none
@@ -44,9 +51,12 @@ pub live current_review = @current.map(report => {
   review(@night, Report { ..report, decision: :accepted(@correction else 0) })
 })
 
+pub fn show(wanted: Stage) { @stage = wanted }
+
 pub fn choose(id: Int?) {
   @chosen = id
   @trial = none
+  @stage = :review
 }
 
 // With none, the report goes back to how it was saved.
@@ -55,11 +65,12 @@ pub fn try_correction(text: Str?) {
   @trial = text.map(typed => Trial { report, typed })
 }
 
-// Decides the report under review, and moves on to the next that's waiting.
+// Decides the report under review, and moves on to the next that's waiting, or else the outcome.
 pub fn decide(decision: Decision) {
   id = @current?.id else return
   change(it => it.decide(id, decision))
   choose(if decision is :waiting { id } else { @night.next_waiting(id) else id })
+  if @night.waiting_count() == 0 { @stage = :outcome }
 }
 
 pub fn go_back() {
@@ -81,9 +92,12 @@ fn change(make: fn(edit Occultation)) {
   @saved.set(changed)
 }
 
-fn snapshot() -> Snapshot { Snapshot { night: @night, chosen: @current?.id } }
+fn snapshot() -> Snapshot {
+  Snapshot { night: @night, chosen: @current?.id, stage: @stage }
+}
 
 fn restore(state: Snapshot) {
   @saved.set(state.night)
   choose(state.chosen)
+  @stage = state.stage
 }

@@ -116,3 +116,9 @@ pub fn Fit.sigma_of(self, measure: fn(Outline) -> F64) -> F64? {
 
   variance.sqrt()
 }
+
+// Whether the two axes are too nearly equal for the tilt to mean anything.
+pub fn Fit.is_round(self) -> Bool {
+  sigma = @sigma_of(it => it.long_axis() - it.short_axis()) else return false
+  @outline.long_axis() - @outline.short_axis() <= sigma
+}

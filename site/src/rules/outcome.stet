@@ -8,7 +8,7 @@ import ./solution { Solution, flags_every_crossing, solve }
 
 // The outcome leans on a report if its edge would move by more than this share of its radius
 // without it.
-const leaning_share = 0.05
+pub const leaning_percent = 5.0
 
 // What would happen to the outline without one report, in kilometers.
 pub data Effect { edge_shift: F64, diameter_change: F64 }
@@ -70,7 +70,7 @@ fn role_of_line(id: Int, lines: [Line], outline: Outline) -> Role {
     diameter_change: without.outline.diameter() - outline.diameter(),
   }
 
-  is_large = effect.edge_shift > leaning_share * outline.diameter() / 2.0
+  is_large = effect.edge_shift > leaning_percent / 100.0 * outline.diameter() / 2.0
   if is_large { :leaned_on(effect) } else { :supporting(effect) }
 }
 

@@ -22,7 +22,7 @@ pub table advice(verdict: Verdict) -> Str {
   :untested               => "Decide it on the observer’s word, or wait for more reports."
   :agrees                 => "That’s within what timing errors and a bumpy edge allow."
   :inconclusive           => "They leave the outline so uncertain here that nearly any line would pass."
-  :clock_off              => "A wrong clock would do that. Allow an offset, and only its length will count."
+  :clock_off              => "It’s out of place, as a wrong clock would leave it."
   :too_long or :too_short => "No clock correction can mend a length."
   :outside                => "It could be a cloud, a wrong position or a moon."
   :clear                  => "Once it’s accepted, any outline that reaches its track is flagged."

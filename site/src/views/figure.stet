@@ -1,19 +1,27 @@
 // The picture with its flags and its key. No outline is drawn except in one of these.
 import icons { Icon }
+import extra/zoomable { Zoomable }
 import ../picture/scene { Scene }
 import ../rules/solution { Solution }
 import ../text/wording
 import ./plot { Plot }
 
 pub view Figure(scene: Scene, solution: Solution, caption: Str) {
+  live is_review = scene.traces.any(it => it.is_current)
+
   <figure>
     for at, flag in wording.flags(solution) key at {
       <p class="flag" role="alert"><Icon name={icons.flag}/><span>{flag}</span></p>
     }
-    <Plot scene={scene}/>
+    // In a review, a drag slides the line, so it can't also pan the picture.
+    if @is_review {
+      <Plot scene={scene}/>
+    } else {
+      <Zoomable label="The shadow"><Plot scene={scene}/></Zoomable>
+    }
     <figcaption>
       <ul class="key" aria-label="Key">
-        if scene.traces.any(it => it.is_current) {
+        if @is_review {
           <li class="key-current">"this report"</li>
           <li class="key-expected">"predicted"</li>
         }

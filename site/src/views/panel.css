@@ -31,8 +31,9 @@ p, dl, dd { margin: 0 }
 .reject { --tone: var(--trouble) }
 .decided { display: flex; flex-wrap: wrap; justify-content: space-between }
 
-.clock { grid-template-columns: 1fr 6rem; gap: 0.25rem 0.5rem; align-items: center }
-.clock input { width: 100%; text-align: end }
+.clock { display: grid; grid-template-columns: 1fr 6rem; gap: 0.25rem 0.5rem; align-items: center }
+.clock span { grid-column: 1 }
+.clock input { grid-column: 2; width: 100%; text-align: end }
 .clock small { grid-column: span 2 }
 
 .testimony { display: grid; gap: 0.6rem; padding-top: 0.8rem; border-top: 1px solid var(--rule) }

@@ -146,10 +146,10 @@ view Ellipse(oval: Oval, ...ellipse) {
 }
 
 view Scale(frame: Frame) {
-  live bar = Span { from: width - 20.0 - frame.bar_length() * frame.scale, to: width - 20.0 }
+  live bar = Span { from: width / 2.0, to: width / 2.0 + frame.bar_length() * frame.scale }
 
   <g class="scale">
-    <text x={@bar.to} y="26">"north ↑ · later →"</text>
+    <text x={width - 20.0} y="30">"north ↑ · later →"</text>
     <Segment span={@bar} y={height - 14.0} class="bar"/>
     <text class="bar-length" x={@bar.to} y={height - 22.0}>
       "{frame.bar_length().round_to(9)} km"

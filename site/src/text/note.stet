@@ -1,0 +1,93 @@
+// The outcome in words: its size and shape, and which reports it depends on.
+import ../rules/fit { Fit }
+import ../rules/occultation { Occultation }
+import ../rules/outcome { Part, Role, leaning_percent }
+import ../rules/outline { Outline }
+import ../rules/solution { Solution }
+import ./units
+import ./wording { listed }
+
+pub data Measure { key name: Text, value: Text, error: Text }
+
+pub fn measures(found: Fit) -> List<Measure> {
+  [
+    length_measure("Mean diameter", found, it => it.diameter()),
+    length_measure("Long axis", found, it => it.long_axis()),
+    length_measure("Short axis", found, it => it.short_axis()),
+    tilt_measure(found),
+  ]
+}
+
+fn length_measure(name: Str, found: Fit, length: fn(Outline) -> F64) -> Measure {
+  error = found.sigma_of(length).map(sigma => "± {units.distance(sigma)}")
+  Measure {
+    name,
+    value: units.distance(length(found.outline)),
+    error: error else "(very uncertain)",
+  }
+}
+
+fn tilt_measure(found: Fit) -> Measure {
+  name = "Tilt to the track"
+  if found.is_round() {
+    return Measure { name, value: "None", error: "(it may be round)" }
+  }
+
+  tilt = found.outline.tilt()
+
+  // Tilts of 89° and -89° are only 2° apart.
+  sigma = found.sigma_of(it => (it.tilt() - tilt + 90.0).floor_mod(180.0))
+  error = sigma.map(it => "± {it.to_fixed(0)}°") else "(very uncertain)"
+  Measure { name, value: "{tilt.round().to_int_clamped()}°".replace("-", "−"), error }
+}
+
+// A sentence for each part that some report plays.
+pub fn dependence(parts: [Part]) -> List<Text> {
+  [
+    about(parts, it => it is :essential, who => "There’s no outline without each of these: {who}."),
+    about(
+      parts,
+      it => it is :leaned_on(_),
+      who => "Its edge moves by over {leaning_percent}% of its radius without any one of these: {who}.",
+    ),
+    about(
+      parts,
+      it => it is :supporting(_),
+      who => "It uses these, but could spare any one: {who}.",
+    ),
+    about(parts, it => it is :bounds(_), who => "It stops short of {who}, who saw no blink."),
+    about(parts, it => it is :rejected, who => "Rejected: {who}."),
+    about(parts, it => it is :waiting, who => "Not counted until reviewed: {who}."),
+  ].filter_map(it => it)
+}
+
+fn about(parts: [Part], plays: fn(Role) -> Bool, say: fn(Str) -> Text) -> Text? {
+  names = parts.filter(it => plays(it.role)).map(it => it.report.seen.observer)
+  if names.is_empty() { none } else { say(listed(names)) }
+}
+
+// A sentence for each line that has been slid.
+pub fn clocks(night: Occultation, outcome: Solution) -> List<Text> {
+  night.reports.filter_map(report => {
+    correction = try outcome.correction_of(report, night.speed)
+    (who, slide) = (report.seen.observer, units.signed_seconds(correction))
+    if report.decision is :offset {
+      return some(
+        "{who}’s clock was offset, so that line counts by its length alone. It fits if slid by {slide}."
+      )
+    }
+
+    if correction == 0 { none } else { some("{who}’s times are corrected by {slide}.") }
+  })
+}
+
+// All of it as plain text, to paste into a message.
+pub fn whole(night: Occultation, outcome: Solution, parts: [Part]) -> Text {
+  size = match outcome.fitting {
+    :fitted(found) => measures(found).map(it => "{it.name}: {it.value} {it.error}")
+    :lacking(shortfall) => ["No outline. {wording.need(shortfall)}"]
+  }
+
+  flags = wording.flags(outcome).map(flag => "FLAG: {flag}")
+  ([night.name] + size + flags + dependence(parts) + clocks(night, outcome)).join("\n")
+}

@@ -1,0 +1,75 @@
+import test_tabs { css, open_tab }
+import ../reading { drawn_axes, drawn_segment, open_night, under_review }
+import ../rules/ball { accept_all, ball, blink, miss }
+import ../rules/occultation { Occultation }
+
+with test_tabs
+
+// Sliding each of the ball's lines by 1.5 km for each km north keeps its area, doubles one axis and
+// halves the other. The long one then rises by 1 in 2, which is 26.6°.
+fn leaning() -> Occultation {
+  var night = Occultation("Leaning", 10_000)
+  night.add(blink("Ann", 0, -5000, 5000))
+  night.add(blink("Bo", 30, 500, 8500))
+  night.add(blink("Cy", -40, -8000, -2000))  // This clock is 1 s ahead.
+  night.add(miss("Di", 62))
+  night.add(miss("Ed", -48))
+  night
+}
+
+test "the outline appears with the third accepted line, and the last decision shows it" {
+  tab = open_night(leaning())
+  for step in ["Accept", "Accept", "Outcome"] { tab.click(step) }
+  expect tab.is_visible("No outline") and tab.count(css(".plot ellipse, .summary dd")) == 0
+
+  for step in ["Review", "Allow offset", "Accept", "Reject"] { tab.click(step) }
+  expect tab.texts(css(".summary b")) == ["100.0 km", "200.0 km", "50.0 km", "27°"]
+  expect drawn_axes(tab) == [200, 50]
+  expect tab.attribute(css(".outline"), "transform")?.starts_with("rotate(-26.56") == true
+  expect drawn_segment(tab, ".offset .chord") == [-90, -30, -40]
+  expect tab.texts(css(".note li")) == [
+    "There’s no outline without each of these: Ann, Bo and Cy.",
+    "It stops short of Di, who saw no blink.",
+    "Rejected: Ed.",
+    "Cy’s clock was offset, so that line counts by its length alone. It fits if slid by −1.00 s.",
+  ]
+}
+
+test "a crossed miss is flagged on the outcome, in its table and in the copied note" {
+  tab = open_night(leaning())
+  for step in ["Accept", "Accept", "Allow offset", "Accept", "Accept", "Copy the note"] {
+    tab.click(step)
+  }
+
+  flag = "The outline crosses Ed’s accepted miss, at 48 km S."
+  expect tab.texts(css(".flag")) == [flag]
+  expect tab.is_visible("Flagged: a miss 2.0 km inside")
+    and tab.is_visible("Nearest miss, 12.0 km clear")
+  copied = tab.copied() else panic("nothing was copied")
+  expect copied.contains("FLAG: {flag}") and copied.contains("Long axis: 200.0 km ± ")
+  tab.click("Ed")
+  expect under_review(tab) == "Ed"
+}
+
+test "the table says how much the outcome would change without a line" {
+  // Without Ann, who alone says that the middle bulges, the diameter is 100 km.
+  var night = ball()
+  night.amend(1, blink("Ann", 0, -7000, 7000))
+  accept_all(edit night)
+  tab = open_night(night)
+  tab.click("Outcome")
+  diameter = tab.texts(css(".summary b"))[0].replace(" km", "").to_float() else panic("no size")
+  row = tab.texts(css("tbody tr")).first_where(it => it.contains("Ann")) else panic("no row")
+  expect row.contains("{(diameter - 100.0).to_fixed(1)} km less")
+  expect tab.has_text(css(".note"), "without any one of these: Ann")
+}
+
+test "a ball is given no tilt" {
+  var night = ball()
+  accept_all(edit night)
+  tab = open_night(night)
+  tab.click("Outcome")
+  expect tab.texts(css(".summary b")) == ["100.0 km", "100.0 km", "100.0 km", "None"]
+  expect tab.texts(css(".note li"))
+    == ["It uses these, but could spare any one: Ann, Bo, Cy, Di and Ed."]
+}
