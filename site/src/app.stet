@@ -4,6 +4,7 @@ import widgets/tooltips
 import ./desk { Stage }
 import ./picture/scene { Scene }
 import ./text/wording
+import ./views/dialogs
 import ./views/figure { Figure }
 import ./views/masthead { Masthead }
 import ./views/panel { Panel }
@@ -18,7 +19,16 @@ view Page() {
         "The night that this browser had saved couldn’t be read, so this is the example."
       </p>
     }
-    <Stages/>
+    if desk.night.reports.is_empty() {
+      <div class="empty">
+        <h2>"No reports yet"</h2>
+        <p>"Three blinks give an outline, and with a fourth each can be judged by the rest."</p>
+        <button on.click={dialogs.open(:add_report)}>"Add the first report"</button>
+      </div>
+    } else {
+      <Stages/>
+    }
+    <dialogs.Dialogs/>
     <toasts.ToastList/>
     <tooltips.Tooltips/>
   </main>

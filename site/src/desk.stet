@@ -2,8 +2,9 @@
 import storage
 import extra/undo
 import ./examples/examples
+import ./rules/chord { Speed }
 import ./rules/occultation { Occultation }
-import ./rules/report { Correction, Decision, Report }
+import ./rules/report { Correction, Decision, Observation, Report }
 import ./rules/review { review }
 import ./text/units
 
@@ -71,6 +72,38 @@ pub fn decide(decision: Decision) {
   change(it => it.decide(id, decision))
   choose(if decision is :waiting { id } else { @night.next_waiting(id) else id })
   if @night.waiting_count() == 0 { @stage = :outcome }
+}
+
+// Adds reports to the queue, and brings up the first of them.
+pub fn add(observations: [Observation]) {
+  first_new = @night.reports.size
+  change(it => for seen in observations { it.add(seen) })
+  choose(@night.reports.get(first_new)?.id)
+}
+
+// Another tab may have removed the report while it was being edited, or opened a night in which its
+// id is someone else's. Then what was typed is added as a new one.
+pub fn amend(before: Report, seen: Observation) {
+  if @night.report(before.id)?.seen != before.seen { return add([seen]) }
+  change(it => it.amend(before.id, seen))
+  choose(before.id)
+}
+
+pub fn remove(id: Int) {
+  change(it => it.remove(id))
+  choose(@night.next_waiting(id))
+}
+
+pub fn describe(name: Str, speed: Speed) {
+  change(it => {
+    it.name = name
+    it.speed = speed
+  })
+}
+
+pub fn open(other: Occultation) {
+  change(it => it = other)
+  choose(none)
 }
 
 pub fn go_back() {

@@ -1,23 +1,49 @@
 // The report under review, and the coordinator's choices about it.
 import icons { Icon }
+import widgets/toasts
 import ../desk
 import ../rules/chord { Speed }
 import ../rules/report { Correction, Decision, Report }
 import ../rules/review { Review }
 import ../text/units
+import ./dialogs
 import ./judgment { Judgment }
 import ./queue { status_of }
 
 pub view Panel(review: Review) {
+  // The review's own copy has any correction that's only being tried.
+  live saved = desk.current else review.report
+
   <section class="panel" aria-label="Report under review">
     <header>
       <h2 aria-live="polite">{review.report.seen.observer}</h2>
+      <button
+        class="ghost icon"
+        aria-label="Edit this report"
+        data-tip="Edit"
+        on.click={dialogs.open(:edit_report(@saved))}
+      >
+        <Icon name={icons.pencil}/>
+      </button>
+      <button
+        class="ghost icon"
+        aria-label="Delete this report"
+        data-tip="Delete"
+        on.click={if event.click_count <= 1 { delete(@saved) }}
+      >
+        <Icon name={icons.trash_2}/>
+      </button>
     </header>
-    <Choices report={review.report}/>
+    <Choices report={@saved}/>
     <Judgment review={review}/>
     if not review.report.is_miss() { <ClockField review={review}/> }
     <Testimony report={review.report}/>
   </section>
+}
+
+fn delete(take report: Report) {
+  desk.remove(report.id)
+  toasts.show("{report.seen.observer}’s report is deleted. Undo brings it back.")
 }
 
 // The buttons keep their places from one report to the next, so the queue can be worked quickly.

@@ -25,6 +25,7 @@ test "a typed correction slides the line, and is kept once it's accepted" {
   expect drawn_segment(tab, ".current .chord") == [-39, 41, -30]
   expect drawn_segment(tab, ".as-reported") == [-20, 60, -30] and drawn_axes(tab) == [100, 100]
   expect tab.texts(css(".gauge strong")) == ["as predicted", "0.10 s late"]
+  expect not tab.is_visible("Decided: corrected.")
   tab.click("Accept")
   expect under_review(tab) == "Ann" and tab.value(field) == ""
   tab.reload()

@@ -1,0 +1,23 @@
+// Keeps track of which dialog is open, if any.
+import ../rules/report { Report }
+import ./night_form { NightForm }
+import ./report_form { ReportForm }
+
+pub type Purpose = add_report | edit_report(Report) | new_night | edit_night
+
+var purpose: Purpose? = none
+
+pub fn open(wanted: Purpose) { @purpose = wanted }
+
+fn close() { @purpose = none }
+
+pub view Dialogs() {
+  showing = @purpose else return
+
+  match showing {
+    :add_report => <ReportForm key="new" report={none} on.close={close()}/>
+    :edit_report(report) => <ReportForm key={report.id} report={report} on.close={close()}/>
+    :new_night => <NightForm is_new={true} on.close={close()}/>
+    :edit_night => <NightForm is_new={false} on.close={close()}/>
+  }
+}

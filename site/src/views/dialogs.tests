@@ -1,0 +1,80 @@
+import test_tabs { BrowserTab, css, open_tab }
+import ../reading { drawn_axes, drawn_segment, open_night, under_review }
+import ../rules/ball { ball }
+
+with test_tabs
+
+fn fill_in_flo(tab: BrowserTab) {
+  tab.click("Add a report")
+  tab.type("Observer", "Flo")
+  tab.type("Track, km north", "-30")
+  tab.type("Predicted time", "23:59:59")
+  tab.type("Star vanished", "23:59:55")
+  tab.type("Star returned", "0:00:03")
+}
+
+test "a report that spans midnight is entered and brought up" {
+  tab = open_night(ball())
+  fill_in_flo(tab)
+  tab.click("Save")
+  expect under_review(tab) == "Flo" and drawn_segment(tab, ".current .chord") == [-40, 40, -30]
+}
+
+test "a mistake is pointed out, and a canceled form leaves nothing behind" {
+  tab = open_night(ball())
+  fill_in_flo(tab)
+  tab.type("Star returned", "23:59:50")
+  tab.click("Save")
+  expect tab.is_visible("The star has to return after it vanishes, and within an hour.")
+  expect tab.is_focused("Star returned") and tab.value("Observer") == "Flo"
+  tab.click("Cancel")
+  expect tab.is_visible("0 of 5 decided")
+  tab.click("Add a report")
+  expect tab.value("Observer") == ""
+}
+
+test "an accepted blink that's changed to a miss has to be decided again" {
+  tab = open_night(ball())
+  for step in ["Accept", "Review Ann", "Edit this report"] { tab.click(step) }
+  expect tab.value("Star vanished") == "01:59:55.00"
+  tab.type("They saw", "miss")
+  tab.click("Save")
+  expect tab.is_visible("0 km · miss · waiting")
+}
+
+test "an edit isn't lost if another tab deletes the report meanwhile" {
+  tab = open_night(ball())
+  tab.click("Edit this report")
+  tab.type("Observer", "Anne")
+  open_tab("/").click("Delete this report")
+  tab.click("Save")
+  expect tab.texts(css(".queue .name")) == ["Bo", "Cy", "Di", "Ed", "Anne"]
+}
+
+test "Undo brings back a deleted report" {
+  tab = open_night(ball())
+  tab.click("Delete this report")
+  expect under_review(tab) == "Bo" and tab.is_visible("0 of 4 decided")
+  tab.click("Undo")
+  expect under_review(tab) == "Ann"
+}
+
+test "a faster shadow stretches the outline along the track" {
+  tab = open_night(ball())
+  for step in ["Night", "Change the name or speed…"] { tab.click(step) }
+  tab.type("Shadow’s speed, km/s", "0")
+  tab.click("Save")
+  expect tab.is_visible("Give the speed in km/s, from 0.001 to 100.")
+  tab.type("Shadow’s speed, km/s", "15")
+  tab.click("Save")
+  expect drawn_axes(tab) == [150, 100]
+}
+
+test "a new night starts empty" {
+  tab = open_tab("/")
+  for step in ["Night", "Start a new night…"] { tab.click(step) }
+  tab.type("Asteroid", "Kleopatra")
+  tab.type("Shadow’s speed, km/s", "9")
+  tab.click("Replace")
+  expect tab.texts(css("h1, h2")) == ["Kleopatra", "No reports yet"]
+}

@@ -1,0 +1,103 @@
+// The form for a new report, or for mending one.
+import widgets/dialog
+import ../desk
+import ../rules/report { Report }
+import ../text/entry { Entry, Field, Mistake }
+
+pub view ReportForm(report: Report?, on.close) {
+  var entry = report.map(it => Entry.of(it.seen)) else Entry {}
+  var mistake: Mistake? = none
+
+  live title = if report is none { "Add a report" } else { "Edit the report" }
+
+  fn save() {
+    seen = @entry.read() catch found {
+      @mistake = found
+      Window.focus("entry-{found.field.name}")
+      return
+    }
+
+    if report is some(it) { desk.amend(it, seen) } else { desk.add([seen]) }
+    on.close()
+  }
+
+  <dialog.AlertDialog aria-label={@title} on.close={on.close()}>
+    <form on.submit={save()} on.input={@mistake = none}>
+      <h2>{@title}</h2>
+      <Input field={:observer} label="Observer" text={edit @entry.observer} mistake={@mistake}/>
+      <div class="pairs">
+        <Input
+          field={:track}
+          label="Track, km north"
+          hint="From the predicted center line, as seen from the star. South is negative."
+          text={edit @entry.track}
+          mistake={@mistake}
+        />
+        <label>
+          "They saw"
+          <select aria-label="They saw" value={edit @entry.saw}>
+            <option value="blink">"The star blink out"</option>
+            <option value="miss">"A clear miss"</option>
+          </select>
+        </label>
+        if @entry.saw is :blink {
+          <Input
+            field={:predicted}
+            label="Predicted time"
+            hint="The middle of the event at their site."
+            text={edit @entry.predicted}
+            mistake={@mistake}
+          />
+          <Input
+            field={:margin}
+            label="Timing error, s"
+            hint="About 0.04 for video, or 0.3 by eye."
+            text={edit @entry.margin}
+            mistake={@mistake}
+          />
+          <Input
+            field={:vanished}
+            label="Star vanished"
+            hint="UTC, as in 02:14:26.18."
+            text={edit @entry.vanished}
+            mistake={@mistake}
+          />
+          <Input
+            field={:returned}
+            label="Star returned"
+            hint="UTC, as in 02:14:35.02."
+            text={edit @entry.returned}
+            mistake={@mistake}
+          />
+        }
+      </div>
+      <label>"Remarks" <input autocomplete="off" value={edit @entry.remarks}/></label>
+      if report is some(it) and it.decision is not :waiting {
+        <p class="muted">"Changing a measurement puts this report back in the queue."</p>
+      }
+      <footer>
+        <button type="button" on.click={on.close()}>"Cancel"</button>
+        <button class="primary">"Save"</button>
+      </footer>
+    </form>
+  </dialog.AlertDialog>
+}
+
+view Input(field: Field, label: Str, edit text: Text, mistake: Mistake?, hint: Str = "") {
+  live is_wrong = mistake?.field == field
+
+  <label>
+    {label}
+    <input
+      id="entry-{field.name}"
+      aria-label={label}
+      aria-describedby="hint-{field.name}"
+      aria-invalid={@is_wrong}
+      autocomplete="off"
+      value={edit @text}
+    />
+    <small id="hint-{field.name}" class.danger={@is_wrong}>
+      if mistake is some(it) and @is_wrong { {it.advice} } else { {hint} }
+    </small>
+  </label>
+}
