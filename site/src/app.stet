@@ -24,6 +24,7 @@ view Page() {
         <h2>"No reports yet"</h2>
         <p>"Three blinks give an outline, and with a fourth each can be judged by the rest."</p>
         <button on.click={dialogs.open(:add_report)}>"Add the first report"</button>
+        <button class="ghost" on.click={dialogs.open(:add_sheet)}>"Add from a spreadsheet"</button>
       </div>
     } else {
       <Stages/>

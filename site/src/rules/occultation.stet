@@ -11,6 +11,7 @@ pub type Occultation {
 }
   // A report is left out of a fit by its id, so no two may share one.
   claim every report in @reports { report.id < @next_id }
+  // allow(slow-guard): even the best observed occultations have only a few hundred reports.
   claim every later in 0..@reports.size {
     every earlier in 0..later { @reports[earlier].id < @reports[later].id }
   }

@@ -1,9 +1,17 @@
 // Keeps track of which dialog is open, if any.
 import ../rules/report { Report }
 import ./night_form { NightForm }
+import ./night_menu { OpenDialog }
 import ./report_form { ReportForm }
+import ./sheet_form { SheetForm }
 
-pub type Purpose = add_report | edit_report(Report) | new_night | edit_night
+pub type Purpose =
+  | add_report
+  | edit_report(Report)
+  | add_sheet
+  | new_night
+  | edit_night
+  | open_night
 
 var purpose: Purpose? = none
 
@@ -17,6 +25,8 @@ pub view Dialogs() {
   match showing {
     :add_report => <ReportForm key="new" report={none} on.close={close()}/>
     :edit_report(report) => <ReportForm key={report.id} report={report} on.close={close()}/>
+    :add_sheet => <SheetForm on.close={close()}/>
+    :open_night => <OpenDialog on.close={close()}/>
     :new_night => <NightForm is_new={true} on.close={close()}/>
     :edit_night => <NightForm is_new={false} on.close={close()}/>
   }

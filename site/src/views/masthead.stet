@@ -1,9 +1,9 @@
 // The night's name, and the buttons that apply to all of it.
 import icons { Icon }
-import widgets/menus
 import ../desk
 import ../text/units
 import ./dialogs
+import ./night_menu { NightMenu }
 
 pub view Masthead() {
   <header class="masthead">
@@ -34,13 +34,7 @@ pub view Masthead() {
       >
         <Icon name={icons.redo_2}/>
       </button>
-      <menus.Menu aria-label="Night">
-        view label() { "Night" <Icon name={icons.chevron_down}/> }
-        <menus.MenuItem on.click={dialogs.open(:new_night)}>"Start a new night…"</menus.MenuItem>
-        <menus.MenuItem on.click={dialogs.open(:edit_night)}>
-          "Change the name or speed…"
-        </menus.MenuItem>
-      </menus.Menu>
+      <NightMenu/>
       <button class="primary" on.click={dialogs.open(:add_report)}>
         <Icon name={icons.plus}/>"Add a report"
       </button>

@@ -129,9 +129,17 @@ view TraceMarks(trace: Trace) {
 
 view Segment(span: Span, y: F64, ...line) {<line x1={span.from} x2={span.to} y1={y} y2={y} .../>}
 
-// An unseen strip round a segment, which is easier to hit than the segment is.
+// An unseen strip round a segment, which is easier to hit than the segment is. The queue and the
+// correction field do the same jobs for a keyboard.
 view Target(span: Span, y: F64, ...rect) {
-  <rect x={span.from - 8.0} y={y - 14.0} width={span.to - span.from + 16.0} height="28" .../>
+  <rect
+    role="presentation"
+    x={span.from - 8.0}
+    y={y - 14.0}
+    width={span.to - span.from + 16.0}
+    height="28"
+    ...
+  />
 }
 
 view Ellipse(oval: Oval, ...ellipse) {

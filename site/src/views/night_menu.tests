@@ -1,0 +1,44 @@
+import test_tabs { css, open_tab }
+import ../reading { open_night, under_review }
+import ../rules/ball { ball }
+
+with test_tabs
+
+test "a night that's saved as a file opens in another browser, with its decisions" {
+  tab = open_night(ball())
+  for step in ["Allow offset", "Night", "Save as a file"] { tab.click(step) }
+  saved = tab.downloads()[0]
+
+  other = open_tab("/", browser: "laptop")
+  other.add_file("Ball.json", "application/json", saved.body)
+  other.add_file("other.json", "application/json", "[]")
+  for step in ["Night", "Open a file or an example…"] { other.click(step) }
+  other.type(css("input[type=file]"), "other.json")
+  expect other.is_visible("That isn’t a night that this page saved.")
+  other.type(css("input[type=file]"), "Ball.json")
+  expect other.is_visible("0 km · clock offset") and under_review(other) == "Bo"
+}
+
+test "opening an example can be undone" {
+  tab = open_night(ball())
+  for step in ["Night", "Open a file or an example…", "Example: Vesper, with barely enough"] {
+    tab.click(step)
+  }
+
+  expect under_review(tab) == "Lena Fischer"
+  tab.click("Undo")
+  expect under_review(tab) == "Ann"
+}
+
+test "a sheet with a bad row adds nothing until it's mended" {
+  tab = open_night(ball())
+  for step in ["Night", "Add from a spreadsheet…"] { tab.click(step) }
+  sample = "observer,north_km,saw\nFlo,60,miss\n"
+  tab.add_file("rows.csv", "text/csv", sample + "Gus,south,miss")
+  tab.type(css("input[type=file]"), "rows.csv")
+  tab.click("Add these")
+  expect tab.has_text(css("dialog .danger"), "Line 3: Give the distance north")
+  tab.type("Rows", sample + "Gus,-70,miss")
+  tab.click("Add these")
+  expect tab.is_visible("0 of 7 decided") and under_review(tab) == "Flo"
+}

@@ -1,0 +1,57 @@
+// The form that adds many reports at once, from a spreadsheet.
+import uploads
+import widgets/dialog
+import widgets/toasts
+import ../desk
+import ../text/sheet
+
+const sample = """
+  {sheet.heading}
+  Ann Lee,-12.5,blink,02:14:30,02:14:25.1,02:14:35.4,0.04,GPS
+  Bo Park,80,miss
+  """
+
+pub view SheetForm(on.close) {
+  var rows = ""
+  var advice = ""
+
+  action load(file: File) {
+    restart if running
+
+    text = await Files.read_text(file)
+    @rows = text else @rows
+    @advice = if text is none { "That file isn’t UTF-8 text. Save it as CSV first." } else { "" }
+  }
+
+  fn add() {
+    found = sheet.read(@rows) catch bad {
+      @advice = "Line {bad.line}: {bad.advice} Nothing was added."
+      return
+    }
+
+    desk.add(found)
+    toasts.show("{found.size.with_noun("report", "reports")} added.", kind: :success)
+    on.close()
+  }
+
+  <dialog.AlertDialog class="wide" aria-label="Add from a spreadsheet" on.close={on.close()}>
+    <form on.submit={add()}>
+      <h2>"Add from a spreadsheet"</h2>
+      <p>"Paste its cells, or choose a CSV file. The first row names the columns, like this:"</p>
+      <pre>{sample}</pre>
+      <label>"Rows" <textarea spellcheck="false" value={edit @rows}></textarea></label>
+      if not @advice.is_empty() { <p class="danger" role="alert">{@advice}</p> }
+      <footer>
+        <uploads.FileButton
+          accept=".csv,.tsv,.txt"
+          multiple={false}
+          on.files={for file in value { load(file) }}
+        >
+          "Choose a file…"
+        </uploads.FileButton>
+        <button type="button" on.click={on.close()}>"Cancel"</button>
+        <button class="primary">"Add these"</button>
+      </footer>
+    </form>
+  </dialog.AlertDialog>
+}
