@@ -6,13 +6,14 @@ import ./picture/scene { Scene }
 import ./text/wording
 import ./views/dialogs
 import ./views/figure { Figure }
+import ./views/keys
 import ./views/masthead { Masthead }
 import ./views/panel { Panel }
 import ./views/queue { Queue }
 import ./views/result { Outcome }
 
 view Page() {
-  <main class="desk dark">
+  <main class="desk dark" on.keydown={keys.press(event)}>
     <Masthead/>
     if desk.is_unreadable {
       <p class="alert warning">

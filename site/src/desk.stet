@@ -60,6 +60,12 @@ pub fn choose(id: Int?) {
   @stage = :review
 }
 
+// Goes up or down the queue, and round from one end to the other.
+pub fn move_by(places: Int) {
+  at = @night.reports.find_where(it => it.id == @current?.id) else return
+  choose(@night.reports[(at + places).floor_mod(@night.reports.size)].id)
+}
+
 // With none, the report goes back to how it was saved.
 pub fn try_correction(text: Str?) {
   report = @current else return
@@ -68,7 +74,10 @@ pub fn try_correction(text: Str?) {
 
 // Decides the report under review, and moves on to the next that's waiting, or else the outcome.
 pub fn decide(decision: Decision) {
-  id = @current?.id else return
+  report = @current else return
+  if @stage is not :review or (decision is :offset and report.is_miss()) { return }
+
+  id = report.id
   change(it => it.decide(id, decision))
   choose(if decision is :waiting { id } else { @night.next_waiting(id) else id })
   if @night.waiting_count() == 0 { @stage = :outcome }

@@ -1,5 +1,6 @@
 // Keeps track of which dialog is open, if any.
 import ../rules/report { Report }
+import ./help { Help }
 import ./night_form { NightForm }
 import ./night_menu { OpenDialog }
 import ./report_form { ReportForm }
@@ -12,6 +13,7 @@ pub type Purpose =
   | new_night
   | edit_night
   | open_night
+  | help
 
 var purpose: Purpose? = none
 
@@ -25,6 +27,7 @@ pub view Dialogs() {
   match showing {
     :add_report => <ReportForm key="new" report={none} on.close={close()}/>
     :edit_report(report) => <ReportForm key={report.id} report={report} on.close={close()}/>
+    :help => <Help on.close={close()}/>
     :add_sheet => <SheetForm on.close={close()}/>
     :open_night => <OpenDialog on.close={close()}/>
     :new_night => <NightForm is_new={true} on.close={close()}/>

@@ -34,6 +34,14 @@ pub view Masthead() {
       >
         <Icon name={icons.redo_2}/>
       </button>
+      <button
+        class="ghost icon"
+        aria-label="Help"
+        data-tip="How it works"
+        on.click={dialogs.open(:help)}
+      >
+        <Icon name={icons.info}/>
+      </button>
       <NightMenu/>
       <button class="primary" on.click={dialogs.open(:add_report)}>
         <Icon name={icons.plus}/>"Add a report"
