@@ -100,6 +100,11 @@ fn choose_labels(edit traces: List<Trace>) {
   }
 }
 
+// Whether this observer could see the star at the moment that's drawn at x.
+pub fn Trace.sees_star_at(self, x: F64) -> Bool {
+  not (@line is some(line) and line.from <= x <= line.to)
+}
+
 // A track that's out of the frame has its name at the nearer edge.
 pub fn Trace.label_y(self) -> F64 { @y.clamp(26.0, height - 6.0) }
 

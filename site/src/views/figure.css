@@ -1,5 +1,16 @@
 figure { grid-area: picture; display: grid; grid-template-columns: minmax(0, 1fr); gap: 0.6rem; margin: 0 }
-figcaption { display: grid; gap: 0.4rem; margin: 0; color: var(--dim); font-size: 0.85rem }
+
+figcaption {
+  display: grid;
+  grid-template-columns: 5.5rem 1fr;
+  gap: 0.4rem 1rem;
+  align-items: center;
+  margin: 0;
+  color: var(--dim);
+  font-size: 0.85rem;
+}
+
+.basis { grid-column: span 2 }
 p { margin: 0; overflow-wrap: anywhere }
 
 .flag {

@@ -22,6 +22,12 @@
 .margin { stroke-width: 12; opacity: 0.35 }
 .end { fill: currentColor }
 
+.star { fill: white; stroke: #fff4cc40; stroke-width: 11 }
+
+/* A replay starts from what the observers had, and the outline comes back once the lines are in. */
+ellipse, .expected, .crossing, .as-reported { transition: opacity 0.7s }
+.replaying ellipse, .replaying .expected, .replaying .crossing, .replaying .as-reported { opacity: 0 }
+
 .pick { fill: transparent; cursor: pointer }
 .pick:hover { fill: #ffffff0d }
 .handle { fill: transparent; cursor: ew-resize }

@@ -10,7 +10,8 @@ const whole_width = Span { from: 0.0, to: width }
 // How things stood when a line was taken hold of.
 data Grip { report: Int, pointer: Int, client_x: F64, correction: Int, typed: Text? }
 
-pub view Plot(scene: Scene) {
+// During a replay, `sweep` is how far across the picture it has got.
+pub view Plot(scene: Scene, sweep: F64?) {
   var grip: Grip? = none
 
   fn take_hold(trace: Trace, event: PointerEvent) {
@@ -44,6 +45,7 @@ pub view Plot(scene: Scene) {
 
   <svg
     class="plot"
+    class.replaying={sweep is not none}
     viewBox="0 0 {width} {height}"
     role="img"
     aria-label="The observers’ lines across the shadow"
@@ -65,7 +67,7 @@ pub view Plot(scene: Scene) {
       if trace.is_current and scene.expected is some(span) {
         <Segment span={span} y={trace.y} class="expected"/>
       }
-      <TraceMarks trace={trace}/>
+      <TraceMarks trace={trace} sweep={sweep}/>
     }
     <Scale frame={scene.frame}/>
     if scene.traces.first_where(it => it.is_current) is some(current) {
@@ -92,7 +94,9 @@ pub view Plot(scene: Scene) {
   </svg>
 }
 
-view TraceMarks(trace: Trace) {
+view TraceMarks(trace: Trace, sweep: F64?) {
+  live shown_to = sweep else F64.max_value()
+
   <g
     class="trace {tone_of(trace.report.decision)}"
     class.current={trace.is_current}
@@ -103,8 +107,9 @@ view TraceMarks(trace: Trace) {
     <Segment span={whole_width} y={trace.y} class="track"/>
     if trace.crossing is some(span) { <Segment span={span} y={trace.y} class="crossing"/> }
     if trace.as_reported is some(span) { <Segment span={span} y={trace.y} class="as-reported"/> }
-    if trace.line is some(span) {
+    if trace.line is some(span) and span.from <= @shown_to {
       for side, x in [span.from, span.to] key side {
+        if x > @shown_to { continue }
         <Segment
           span={Span { from: x - trace.margin, to: x + trace.margin }}
           y={trace.y}
@@ -112,7 +117,10 @@ view TraceMarks(trace: Trace) {
         />
         <circle class="end" cx={x} cy={trace.y} r="4"/>
       }
-      <Segment span={span} y={trace.y} class="chord"/>
+      <Segment span={Span { ..span, to: min(span.to, @shown_to) }} y={trace.y} class="chord"/>
+    }
+    if sweep is some(x) and trace.sees_star_at(x) {
+      <circle class="star" cx={x} cy={trace.y} r="4"/>
     }
     if trace.has_label {
       <text x="12" y={trace.label_y() - 6.0}>

@@ -1,6 +1,6 @@
-import test_tabs { BrowserTab, css }
+import test_tabs { BrowserTab, css, wait }
 import ../reading { drawn_axes, drawn_length, drawn_segment, open_night, under_review }
-import ../rules/ball { ball, blink }
+import ../rules/ball { ball, blink, miss }
 
 with test_tabs
 
@@ -59,4 +59,28 @@ test "a dragged line follows the pointer until it's let go, and keeps its length
   expect (before.x - tab.bounding_box(css(".handle")).x).is_near(60.0, 1.0)
   expect drawn_length(tab, ".current .chord").is_near(80.0, 1e-6)
   expect tab.is_visible("0 of 6 decided")
+}
+
+test "in a replay, each star is out for just the length of its line" {
+  tab = open_night(ball([miss("Flo", 60)]))
+  tab.set_frame_rate(10)
+  tab.click("Replay")
+  wait(500ms)
+  expect tab.count(css(".star")) == 6 and tab.count(css(".chord")) == 0
+  wait(2500ms)
+  expect tab.count(css(".star")) == 1 and tab.count(css(".miss .star")) == 1
+  wait(3s)
+  expect tab.count(css(".star")) == 0 and drawn_segment(tab, ".current .chord") == [-50, 50, 0]
+  for step in ["Replay", "Stop"] { tab.click(step) }
+  wait(1s)
+  expect tab.count(css(".star")) == 0
+}
+
+test "a decision in the middle of a drag leaves the next report alone" {
+  tab = reviewing_flo()
+  start_dragging_left(tab, 60.0)
+  tab.press("r")
+  tab.point_at(css(".handle"), 20.0, 10.0)
+  tab.pointer_up()
+  expect under_review(tab) == "Ann" and tab.value(field) == ""
 }
