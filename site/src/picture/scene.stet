@@ -5,7 +5,7 @@ import ../rules/occultation { Occultation }
 import ../rules/outline { Outline }
 import ../rules/report { Report }
 import ../rules/review { Review }
-import ../rules/solution { Solution }
+import ../rules/solution { Solution, is_contradicted }
 import ./frame { Frame, height, width }
 
 const label_spacing = 17.0
@@ -58,14 +58,21 @@ fn arrange(night: Occultation, solution: Solution, current: Report?) -> Scene {
   })
 
   choose_labels(edit traces)
-  alternatives = solution.fit()?.alternatives() else []
   Scene {
     frame,
     oval: outline.map(it => oval_of(it, frame)),
-    alternatives: alternatives.filter_map(it => some(oval_of(try it, frame))),
+    alternatives: possible_outlines(night, solution).map(it => oval_of(it, frame)),
     traces,
     expected: if current is some(it) { span_inside(outline, it.seen.track, frame) } else { none },
   }
+}
+
+// These are drawn faintly to show the fit's uncertainty. They have no flags of their own, so one
+// that an unflagged, accepted miss rules out isn't drawn.
+fn possible_outlines(night: Occultation, solution: Solution) -> List<Outline> {
+  unflagged = night.reports.filter(it => not solution.is_flagged(it.id))
+  outlines = (solution.fit()?.alternatives() else []).filter_map(it => it)
+  outlines.filter(outline => not unflagged.any(it => is_contradicted(it, outline)))
 }
 
 fn trace_of(report: Report, speed: Speed, solution: Solution, frame: Frame) -> Trace {

@@ -33,3 +33,12 @@ test "a single report is in view" {
   night.add(each(miss("Ann", 4000), blink("Ann", 4000, 9000, 9001)))
   expect scene_for(night, 0).traces.map(it => (it.y, it.arrow())) == [(height / 2.0, "")]
 }
+
+test "not even a faint outline crosses an accepted miss without a flag" {
+  var night = ball([miss("Flo", 51)])
+  for is_accepted in [false, true] {
+    if is_accepted { night.decide(6, :accepted(0)) }
+    outlines = possible_outlines(night, review(night, night.reports[0]).others)
+    expect not outlines.is_empty() and outlines.any(it => it.north >= 51_000) != is_accepted
+  }
+}

@@ -38,7 +38,7 @@ pub spec fn flags_every_crossing(solution: Solution, night: Occultation) -> Bool
   }
 }
 
-fn is_contradicted(report: Report, outline: Outline) -> Bool {
+pub fn is_contradicted(report: Report, outline: Outline) -> Bool {
   report.is_miss() and report.decision.is_accepted() and outline.crosses(report.seen.track)
 }
 
