@@ -43,11 +43,11 @@ h2 { font-family: var(--font-heading) }
 @media (max-width: 1150px) {
   .review {
     grid-template-columns: minmax(0, 1fr) 21rem;
-    grid-template-areas: "picture panel" "queue panel";
+    grid-template-areas: "queue queue" "picture panel";
   }
 }
 
 @media (max-width: 780px) {
   .desk { padding-inline: 0.75rem }
-  .review { grid-template-columns: minmax(0, 1fr); grid-template-areas: "picture" "panel" "queue" }
+  .review { grid-template-columns: minmax(0, 1fr); grid-template-areas: "queue" "picture" "panel" }
 }

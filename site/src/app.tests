@@ -13,3 +13,13 @@ test "the page opens on the example's first report, and any other can be chosen"
   expect tab.texts(css(".current text")) == ["Wen Zhao · miss"]
   expect tab.count(css(".current .chord")) == 0
 }
+
+test "both stages fit a phone, and the queue follows the report under review" {
+  tab = open_tab("/")
+  tab.resize(360, 740)
+  tab.press("k")
+  expect 0.0 <= tab.bounding_box("Review Grace Adeyemi").x <= 180.0
+  expect not tab.overflows_horizontally(css("html"))
+  tab.click("Outcome")
+  expect not tab.overflows_horizontally(css("html"))
+}

@@ -9,7 +9,7 @@ pub table headline(verdict: Verdict) -> Str {
   :untested     => "Nothing to judge it by"
   :agrees       => "Agrees with the others"
   :inconclusive => "The others are too loose to test it"
-  :clock_off    => "Right length, wrong time"
+  :clock_off    => "Plausible length, wrong time"
   :too_long     => "Too long for the outline"
   :too_short    => "Too short for the outline"
   :outside      => "A blink outside the outline"

@@ -13,7 +13,7 @@ fn reviewing(seen: Observation) -> BrowserTab {
 
 test "a late line is measured against the others" {
   tab = reviewing(blink("Flo", -30, -2000, 6000))
-  expect tab.is_visible("Right length, wrong time")
+  expect tab.is_visible("Plausible length, wrong time")
   expect tab.texts(css(".gauge strong")) == ["as predicted", "2.00 s late"]
   expect tab.attribute(css(".beyond .needle"), "style")?.contains("100%") == true
   expect tab.attribute(css(".gauge:not(.beyond) .needle"), "style")?.contains("50%") == true

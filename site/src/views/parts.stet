@@ -23,7 +23,7 @@ pub view PartsTable(parts: List<Part>) {
     data_table.column("observer", "Observer"),
     data_table.column("track", "Track", numeric: true),
     data_table.column("decision", "Decision"),
-    data_table.column("role", "Part in the outcome"),
+    data_table.column("role", "Part in the outcome", width: 270),
     data_table.column("edge_shift", "Edge moves without it", numeric: true),
     data_table.column("diameter_change", "Diameter without it", numeric: true),
   ]

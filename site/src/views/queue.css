@@ -25,3 +25,10 @@ button :global(svg) { grid-row: span 2; color: var(--tone, var(--waiting)) }
 .offset { --tone: var(--offset) }
 .rejected { --tone: var(--trouble) }
 .rejected .name { color: var(--dim); text-decoration: line-through }
+
+@media (max-width: 1150px) {
+  .queue { grid-template-columns: minmax(0, 1fr) }
+  ul { grid-auto-flow: column; grid-auto-columns: 180px; overflow-x: auto }
+  button { column-gap: 0.4rem; padding-inline: 0.4rem }
+  small { font-size: 0.72rem }
+}
