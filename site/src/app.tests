@@ -1,5 +1,6 @@
 import test_tabs { css, open_tab }
-import ./reading { drawn_length }
+import ./reading { drawn_length, open_night }
+import ./rules/ball { accept_all, ball, blink }
 
 with test_tabs
 
@@ -22,4 +23,30 @@ test "both stages fit a phone, and the queue follows the report under review" {
   expect not tab.overflows_horizontally(css("html"))
   tab.click("Outcome")
   expect not tab.overflows_horizontally(css("html"))
+}
+
+// These figures come from a separate program, which solved the normal equations and measured the
+// ellipse point by point.
+test "working through the example gives its size, its errors and each report's effect" {
+  tab = open_tab("/")
+  for key in "oaaaraaraaaa".chars { tab.press("{key}") }
+  expect tab.texts(css(".summary dd"))
+    == ["122.8 km ± 1.5 km", "147.5 km ± 2.7 km", "102.3 km ± 2.2 km", "28° ± 3°"]
+  cells = tab.texts(css("tbody td, tbody th"))
+  ruiz = cells.find_where(it => it == "47 km S") else panic("no row")
+  expect cells[ruiz + 1..ruiz + 5] == ["accepted", "Could be spared", "1.1 km", "0.61 km less"]
+}
+
+test "a night of 300 reports still works" {
+  set_time_limit(120s)
+  var night = ball(List.filled_by(295, at => blink("Station {at}", 14, -4800, 4800)))
+  accept_all(edit night)
+  tab = open_night(night)
+  tab.click("Accept")
+  expect tab.texts(css(".summary b"))[0] == "100.0 km"
+}
+
+test "random clicking and typing breaks nothing" {
+  set_time_limit(120s)
+  open_tab("/").run_random_steps(150)
 }

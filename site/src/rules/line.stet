@@ -12,6 +12,11 @@ pub data Line { key id: Int, track: Track, chord: Chord, margin: F64, decision: 
 
 // A miss has no line.
 pub fn Line.of(report: Report, speed: Speed) -> Line? {
+  // Whatever was decided about the clock, the line is as long as the star was gone.
+  claim if report.seen.sighting is :blink(seen) {
+    result is some(line) and line.chord.end - line.chord.start == seen.duration * speed
+  }
+
   timing = try report.timing()
   Line {
     id: report.id,

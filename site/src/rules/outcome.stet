@@ -37,6 +37,7 @@ pub fn outcome(night: Occultation) -> Solution {
     }
   }
 
+  claim identical(result.fitting, fit_lines(result.lines))
   claim if accepted_lines < 3 { result.fitting is not :fitted(_) }
   claim flags_every_crossing(result, night)
 

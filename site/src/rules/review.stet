@@ -1,6 +1,6 @@
 // Judges one report against the outline that the others give.
 import ./chord { Speed, km }
-import ./fit { Fit }
+import ./fit { Fit, fit_lines }
 import ./line { Line, lines_of, roughness }
 import ./occultation { Occultation }
 import ./report { Report }
@@ -45,6 +45,7 @@ pub type Review {
 // `report` may differ from the queue's copy of it, as it does while a correction is being tried.
 pub fn review(night: Occultation, report: Report) -> Review {
   claim every line in result.others.lines { line.id != report.id }
+  claim identical(result.others.fitting, fit_lines(result.others.lines))
   claim identical(result.finding, examine(report, night.speed, result.others))
   claim flags_every_crossing(result.others, night)
 
