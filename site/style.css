@@ -3,9 +3,9 @@
 @palette { color: #5b8def; gray: cool; buttons: ink }
 
 :root {
-  --panel: #111a30;
+  --panel: light-dark(white, #111a30);
   --rule: #24304d;
-  --dim: #9aa8c7;
+  --dim: light-dark(#4a5775, #9aa8c7);
   --outline: #8fb4ff;
   --current: #ffd166;
   --waiting: #9aa8c7;
@@ -15,15 +15,15 @@
   --font-heading: "Iowan Old Style", "Palatino Linotype", Georgia, "Liberation Serif", serif;
 }
 
-/* The look's grays are replaced by the blues of a night sky. */
+/* The look's grays are replaced by the blues of a night sky. Only a printout is light. */
 :root, .dark {
-  --background: #070b18;
+  --background: light-dark(#ffffff, #070b18);
   --card: var(--panel);
   --popover: var(--panel);
   --border: var(--rule);
-  --muted: #1a2542;
-  --accent: #1f2c4e;
-  --secondary: #1f2c4e;
+  --muted: light-dark(#f4f6fb, #1a2542);
+  --accent: light-dark(#f4f6fb, #1f2c4e);
+  --secondary: light-dark(#f4f6fb, #1f2c4e);
   --muted-foreground: var(--dim);
 }
 

@@ -1,4 +1,12 @@
-.plot { display: block; width: 100%; border-radius: 12px; user-select: none; font-size: 14px; touch-action: pan-y pinch-zoom }
+.plot {
+  display: block;
+  width: 100%;
+  border-radius: 12px;
+  color-scheme: dark;
+  font-size: 14px;
+  user-select: none;
+  touch-action: pan-y pinch-zoom;
+}
 
 .outline { fill: #04060e; stroke: var(--outline); stroke-width: 2 }
 .alternative { fill: none; stroke: var(--outline); opacity: 0.16 }
