@@ -59,3 +59,13 @@ test "with only two other lines, no outline is drawn" {
   expect tab.count(css(".plot ellipse")) == 0 and tab.is_visible("Nothing to judge it by")
   expect tab.has_text(css(".basis"), "at least three different tracks")
 }
+
+test "the needle leaves the green band just when the verdict turns" {
+  tab = reviewing(blink("Flo", -30, -4000, 4000))
+  for tenths in 0..=12 {
+    tab.type("Known clock correction", (F64(tenths) / 10.0).to_fixed(1))
+    style = tab.attribute(css(".gauge + .gauge .needle"), "style") else panic("no needle")
+    percent = style.cut(':').1?.cut('%').0.trim().to_float() else panic("no position")
+    expect tab.is_visible("Agrees with the others") == (percent <= 200.0 / 3.0)
+  }
+}

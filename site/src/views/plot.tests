@@ -84,3 +84,7 @@ test "a decision in the middle of a drag leaves the next report alone" {
   tab.pointer_up()
   expect under_review(tab) == "Ann" and tab.value(field) == ""
 }
+
+test "an end that's timed to 0.02 s is drawn 0.2 km uncertain each way" {
+  expect drawn_length(reviewing_flo(), ".current .track + .margin").is_near(0.4, 1e-6)
+}

@@ -73,3 +73,13 @@ test "a ball is given no tilt" {
   expect tab.texts(css(".note li"))
     == ["It uses these, but could spare any one: Ann, Bo, Cy, Di and Ed."]
 }
+
+test "the note names a known correction, and the reports that don't count yet" {
+  var night = leaning()
+  for (id, correction) in [(1, 0), (2, 0), (3, -1000)] { night.decide(id, :accepted(correction)) }
+  tab = open_night(night)
+  tab.click("Outcome")
+  expect tab.is_visible("Size and shape so far") and drawn_axes(tab) == [200, 50]
+  expect tab.texts(css(".note li"))[1..]
+    == ["Not counted until reviewed: Di and Ed.", "Cy’s times are corrected by −1.00 s."]
+}
