@@ -83,17 +83,27 @@ pub fn decide(decision: Decision) {
   if @night.waiting_count() == 0 { @stage = :outcome }
 }
 
-// Adds reports to the queue, and brings up the first of them.
-pub fn add(observations: [Observation]) {
+// Adds reports to the queue, and brings up the first of them. Returns how many were new, since a
+// repeat is left out so that no report is judged by its own copy.
+pub fn add(observations: [Observation]) -> ignorable Int {
   first_new = @night.reports.size
-  change(it => for seen in observations { it.add(seen) })
-  choose(@night.reports.get(first_new)?.id)
+  change(
+    it => for seen in observations {
+      if not it.has(seen) { it.add(seen) }
+    }
+  )
+  if @night.reports.get(first_new) is some(report) { choose(report.id) }
+  @night.reports.size - first_new
 }
 
 // Another tab may have removed the report while it was being edited, or opened a night in which its
 // id is someone else's. Then what was typed is added as a new one.
 pub fn amend(before: Report, seen: Observation) {
-  if @night.report(before.id)?.seen != before.seen { return add([seen]) }
+  if @night.report(before.id)?.seen != before.seen {
+    add([seen])
+    return
+  }
+
   change(it => it.amend(before.id, seen))
   choose(before.id)
 }

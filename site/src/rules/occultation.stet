@@ -22,6 +22,11 @@ pub fn Occultation.new(name: Str, speed: Speed) -> Occultation { Occultation { n
 
 pub fn Occultation.report(self, id: Int) -> Report? { @reports.first_where(it => it.id == id) }
 
+// Whether the queue has this already, perhaps with other remarks.
+pub fn Occultation.has(self, seen: Observation) -> Bool {
+  @reports.any(it => Observation { ..it.seen, remarks: seen.remarks } == seen)
+}
+
 // Puts a report at the end of the queue, and returns its id.
 pub fn Occultation.add(edit self, seen: Observation) -> ignorable Int {
   claim @reports == old @reports + [Report { id: result, seen, decision: :waiting }]

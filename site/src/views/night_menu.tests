@@ -42,3 +42,15 @@ test "a sheet with a bad row adds nothing until it's mended" {
   tab.click("Add these")
   expect tab.is_visible("0 of 7 decided") and under_review(tab) == "Flo"
 }
+
+test "adding a longer copy of a sheet adds only its new rows" {
+  tab = open_night(ball())
+  for rows in ["Flo,60,miss", "Flo,60,miss\nGus,-70,miss"] {
+    for step in ["Night", "Add from a spreadsheet…"] { tab.click(step) }
+    tab.type("Rows", "observer,north_km,saw\n{rows}")
+    tab.click("Add these")
+  }
+
+  expect tab.is_visible("0 of 7 decided")
+    and tab.is_visible("1 report added. 1 already in the queue.")
+}

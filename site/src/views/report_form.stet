@@ -1,5 +1,6 @@
 // The form for a new report, or for mending one.
 import widgets/dialog
+import widgets/toasts
 import ../desk
 import ../rules/report { Report }
 import ../text/entry { Entry, Field, Mistake }
@@ -17,7 +18,12 @@ pub view ReportForm(report: Report?, on.close) {
       return
     }
 
-    if report is some(it) { desk.amend(it, seen) } else { desk.add([seen]) }
+    if report is some(it) {
+      desk.amend(it, seen)
+    } else if desk.add([seen]) == 0 {
+      toasts.show("That report is in the queue already.")
+    }
+
     on.close()
   }
 

@@ -29,8 +29,9 @@ pub view SheetForm(on.close) {
       return
     }
 
-    desk.add(found)
-    toasts.show("{found.size.with_noun("report", "reports")} added.", kind: :success)
+    added = desk.add(found)
+    repeats = if added < found.size { " {found.size - added} already in the queue." } else { "" }
+    toasts.show("{added.with_noun("report", "reports")} added.{repeats}")
     on.close()
   }
 
