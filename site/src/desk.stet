@@ -87,25 +87,21 @@ pub fn decide(decision: Decision) {
 // repeat is left out so that no report is judged by its own copy.
 pub fn add(observations: [Observation]) -> ignorable Int {
   first_new = @night.reports.size
-  change(
-    it => for seen in observations {
-      if not it.has(seen) { it.add(seen) }
-    }
-  )
+  change(it => for seen in observations { it.add(seen) })
   if @night.reports.get(first_new) is some(report) { choose(report.id) }
   @night.reports.size - first_new
 }
 
 // Another tab may have removed the report while it was being edited, or opened a night in which its
-// id is someone else's. Then what was typed is added as a new one.
-pub fn amend(before: Report, seen: Observation) {
-  if @night.report(before.id)?.seen != before.seen {
-    add([seen])
-    return
-  }
+// id is someone else's. Then what was typed is added as a new one. Either way, this returns false
+// if it would repeat another report, and so wasn't saved.
+pub fn amend(before: Report, seen: Observation) -> Bool {
+  if @night.report(before.id)?.seen != before.seen { return add([seen]) > 0 }
 
-  change(it => it.amend(before.id, seen))
+  var is_amended = false
+  change(it => is_amended = it.amend(before.id, seen))
   choose(before.id)
+  is_amended
 }
 
 pub fn remove(id: Int) {

@@ -22,15 +22,15 @@ pub fn Occultation.new(name: Str, speed: Speed) -> Occultation { Occultation { n
 
 pub fn Occultation.report(self, id: Int) -> Report? { @reports.first_where(it => it.id == id) }
 
-// Whether the queue has this already, perhaps with other remarks.
-pub fn Occultation.has(self, seen: Observation) -> Bool {
-  @reports.any(it => Observation { ..it.seen, remarks: seen.remarks } == seen)
-}
+// Puts a report at the end of the queue and returns its id, unless it's there already.
+pub fn Occultation.add(edit self, seen: Observation) -> ignorable Int? {
+  claim (result is none) == any report in old @reports { report.seen.repeats(seen) }
+  claim match result {
+    some(added) => @reports == old @reports + [Report { id: added, seen, decision: :waiting }]
+    none => identical(self, old self)
+  }
 
-// Puts a report at the end of the queue, and returns its id.
-pub fn Occultation.add(edit self, seen: Observation) -> ignorable Int {
-  claim @reports == old @reports + [Report { id: result, seen, decision: :waiting }]
-
+  if @reports.any(it => it.seen.repeats(seen)) { return none }
   id = @next_id
   @reports.push(Report { id, seen })
   @next_id += 1
@@ -54,11 +54,14 @@ pub fn Occultation.decide(edit self, id: Int, decision: Decision) {
 }
 
 // A decision was about the old measurements, so the report waits again if those have changed.
-pub fn Occultation.amend(edit self, id: Int, seen: Observation) {
-  at = @reports.find_where(it => it.id == id) else return
+// Returns false, and changes nothing, if there's no such report or it would repeat another.
+pub fn Occultation.amend(edit self, id: Int, seen: Observation) -> ignorable Bool {
+  if @reports.any(it => it.id != id and it.seen.repeats(seen)) { return false }
+  at = @reports.find_where(it => it.id == id) else return false
   before = @reports[at]
   is_same = before.seen.track == seen.track and before.seen.sighting == seen.sighting
   @reports[at] = Report { id, seen, decision: if is_same { before.decision } else { :waiting } }
+  true
 }
 
 pub fn Occultation.waiting_count(self) -> Int { @reports.count(it => it.decision is :waiting) }

@@ -40,6 +40,11 @@ pub fn time_between(from: ClockTime, to: ClockTime) -> Int {
 
 pub fn Timing.returned(self) -> ClockTime { (@vanished + @duration) % day }
 
+// Whether the two are one report that has come in twice, perhaps with other remarks.
+pub fn Observation.repeats(self, other: Observation) -> Bool {
+  Observation { ..self, remarks: other.remarks } == other
+}
+
 pub fn Decision.is_accepted(self) -> Bool { self is :accepted(_) | :offset }
 
 pub fn Decision.known_correction(self) -> Correction {

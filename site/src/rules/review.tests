@@ -82,7 +82,10 @@ test "any reports at all give numbers" (
   on_ball: Bool,
 ) {
   var night = if on_ball { ball() } else { Occultation("Any", speed) }
-  for (seen, decision) in reports { night.decide(night.add(seen), decision) }
+  for (seen, decision) in reports {
+    if night.add(seen) is some(id) { night.decide(id, decision) }
+  }
+
   for report in night.reports {
     match review(night, report).finding {
       :nothing => {}

@@ -1,6 +1,6 @@
 import test_tabs { BrowserTab, css, open_tab }
 import ../reading { drawn_axes, drawn_segment, open_night, under_review }
-import ../rules/ball { ball }
+import ../rules/ball { ball, blink }
 
 with test_tabs
 
@@ -49,6 +49,38 @@ test "an edit isn't lost if another tab deletes the report meanwhile" {
   open_tab("/").click("Delete this report")
   tab.click("Save")
   expect tab.texts(css(".queue .name")) == ["Bo", "Cy", "Di", "Ed", "Anne"]
+}
+
+test "an edit can't turn a report into a copy of another, which would then vouch for it" {
+  var night = ball([blink("Ann", 1, -5000, 5000)])
+  for id in [4, 5] { night.remove(id) }
+  tab = open_night(night)
+  for step in [css(".queue li:last-child button"), css("[aria-label='Edit this report']")] {
+    tab.click(step)
+  }
+
+  tab.type("Track, km north", "0")
+  tab.click("Save")
+  expect tab.texts(css("dialog [role=alert]"))
+    == ["That report is in the queue already, so this wasn’t saved."]
+  expect tab.texts(css(".queue small"))
+    == ["0 km · waiting", "30 km N · waiting", "40 km S · waiting", "1 km N · waiting"]
+  expect tab.is_disabled("Undo")
+
+  tab.type("Track, km north", "2")
+  expect tab.count(css("dialog [role=alert]")) == 0
+  tab.click("Save")
+  expect tab.texts(css(".queue small"))[3] == "2 km N · waiting"
+}
+
+test "a report that's typed in twice is kept once" {
+  tab = open_night(ball())
+  for _ in 0..2 {
+    fill_in_flo(tab)
+    tab.click("Save")
+  }
+
+  expect tab.is_visible("That report is in the queue already.") and tab.is_visible("0 of 6 decided")
 }
 
 test "Undo brings back a deleted report" {

@@ -8,6 +8,7 @@ import ../text/entry { Entry, Field, Mistake }
 pub view ReportForm(report: Report?, on.close) {
   var entry = report.map(it => Entry.of(it.seen)) else Entry {}
   var mistake: Mistake? = none
+  var is_repeat = false
 
   live title = if report is none { "Add a report" } else { "Edit the report" }
 
@@ -19,7 +20,8 @@ pub view ReportForm(report: Report?, on.close) {
     }
 
     if report is some(it) {
-      desk.amend(it, seen)
+      @is_repeat = not desk.amend(it, seen)
+      if @is_repeat { return }
     } else if desk.add([seen]) == 0 {
       toasts.show("That report is in the queue already.")
     }
@@ -27,8 +29,13 @@ pub view ReportForm(report: Report?, on.close) {
     on.close()
   }
 
+  fn clear_advice() {
+    @mistake = none
+    @is_repeat = false
+  }
+
   <dialog.AlertDialog aria-label={@title} on.close={on.close()}>
-    <form on.submit={save()} on.input={@mistake = none}>
+    <form on.submit={save()} on.input={clear_advice()}>
       <h2>{@title}</h2>
       <Input field={:observer} label="Observer" text={edit @entry.observer} mistake={@mistake}/>
       <div class="pairs">
@@ -80,6 +87,11 @@ pub view ReportForm(report: Report?, on.close) {
       <label>"Remarks" <input autocomplete="off" value={edit @entry.remarks}/></label>
       if report is some(it) and it.decision is not :waiting {
         <p class="muted">"Changing a measurement puts this report back in the queue."</p>
+      }
+      if @is_repeat {
+        <p class="danger" role="alert">
+          "That report is in the queue already, so this wasn’t saved."
+        </p>
       }
       <footer>
         <button type="button" on.click={on.close()}>"Cancel"</button>
