@@ -1,3 +1,6 @@
+import ./ball { ball, blink, miss }
+import ./report { Timing }
+
 fn three_misses() -> Occultation {
   var night = Occultation("Test", 5000)
   for observer in ["Ann", "Bo", "Cy"] {
@@ -31,4 +34,45 @@ test "a removed report's id is never used again" {
   night.remove(3)
   night.add(Observation { observer: "Di", track: 0, sighting: :miss })
   expect night.reports.map(it => it.id) == [1, 2, 4]
+}
+
+const bo = Timing { predicted: 7_200_000, vanished: 7_196_000, duration: 8000, margin: 20 }
+
+fn from_bo(timing: Timing) -> Observation {
+  Observation { observer: "Bo", track: 30_000, sighting: :blink(timing) }
+}
+
+test "the same two times are a repeat, however the rest of the report is filled in" {
+  repeat = each(
+    from_bo(bo),
+    from_bo(Timing { ..bo, margin: 100 }),
+    from_bo(Timing { ..bo, predicted: 7_200_500 }),
+    Observation { ..from_bo(bo), observer: "BO" },
+    Observation { ..from_bo(bo), remarks: "Sent again" },
+    miss("zoe\u{308}", 60),
+  )
+  before = ball([miss("Zoë", 60)])
+  var night = copy before
+  expect night.add(repeat) is none
+  expect not night.amend(1, repeat)
+  expect night == before
+}
+
+test "another observer, track or time is a new report" {
+  other = each(
+    blink("Bob", 30, -4000, 4000),
+    Observation { ..from_bo(bo), track: 30_001 },
+    from_bo(Timing { ..bo, vanished: 7_196_001 }),
+    from_bo(Timing { ..bo, duration: 8001 }),
+    miss("Bo", 30),
+  )
+  var (added, amended) = (ball(), ball())
+  expect added.add(other) == 6
+  expect amended.amend(1, other) and amended.reports[0].seen == other
+}
+
+test "a report isn't a repeat of itself, so its timing error can be mended" {
+  var night = ball()
+  mended = from_bo(Timing { ..bo, margin: 100 })
+  expect night.amend(2, mended) and night.reports[1].seen == mended
 }

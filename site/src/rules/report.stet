@@ -1,5 +1,6 @@
 // What an observer sends in, and what the coordinator has made of it. Times are whole milliseconds
 // and distances are whole meters, so that nothing is rounded before the fit.
+import unicode
 
 pub const day = 86_400_000
 pub const hour = 3_600_000
@@ -40,9 +41,16 @@ pub fn time_between(from: ClockTime, to: ClockTime) -> Int {
 
 pub fn Timing.returned(self) -> ClockTime { (@vanished + @duration) % day }
 
-// Whether the two are one report that has come in twice, perhaps with other remarks.
+// Whether the two are one report that has come in twice: one observer, on one track, with the same
+// two times or none. The predicted time, the timing error and the remarks aren't what they saw.
 pub fn Observation.repeats(self, other: Observation) -> Bool {
-  Observation { ..self, remarks: other.remarks } == other
+  @track == other.track
+    and @sighting.times() == other.sighting.times()
+    and unicode.name_key(@observer) == unicode.name_key(other.observer)
+}
+
+fn Sighting.times(self) -> (ClockTime, Interval)? {
+  if self is :blink(timing) { (timing.vanished, timing.duration) } else { none }
 }
 
 pub fn Decision.is_accepted(self) -> Bool { self is :accepted(_) | :offset }
