@@ -15,8 +15,45 @@ pub type Occultation {
   claim every later in 0..@reports.size {
     every earlier in 0..later { @reports[earlier].id < @reports[later].id }
   }
+  // Leaving a report out would do no good if its copy stayed in.
+  // allow(slow-guard): as above.
+  claim every a in @reports {
+    every b in @reports { a.id == b.id or not a.seen.repeats(b.seen) }
+  }
 
-pub Occultation is Json
+pub Occultation is Json {
+  is_saved = true
+  version = 2
+
+  // Of a report's copies, this keeps an accepted one if there is one, or else one that's waiting.
+  fn upgrade(take old: OccultationV1) -> Occultation {
+    claim never panics
+
+    reports = old.reports.filter(report => not old.reports.any(it => displaces(it, report)))
+    Occultation { name: old.name, speed: old.speed, reports, next_id: old.next_id }
+  }
+}
+
+// A night as it was saved while a report could still be in it twice.
+type OccultationV1 { name: Text, speed: Speed, reports: List<Report> = [], next_id: Int = 1 }
+  claim every report in @reports { report.id < @next_id }
+  // allow(slow-guard): as above.
+  claim every later in 0..@reports.size {
+    every earlier in 0..later { @reports[earlier].id < @reports[later].id }
+  }
+
+pub OccultationV1 is Json
+
+fn displaces(a: Report, b: Report) -> Bool {
+  a.seen.repeats(b.seen) and (rank(a.decision), a.id) < (rank(b.decision), b.id)
+}
+
+table rank(decision: Decision) -> Int {
+  :accepted(_) => 0
+  :offset      => 1
+  :waiting     => 2
+  :rejected    => 3
+}
 
 pub fn Occultation.new(name: Str, speed: Speed) -> Occultation { Occultation { name, speed } }
 

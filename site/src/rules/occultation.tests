@@ -1,3 +1,4 @@
+import json
 import ./ball { ball, blink, miss }
 import ./report { Timing }
 
@@ -49,7 +50,7 @@ test "the same two times are a repeat, however the rest of the report is filled 
     from_bo(Timing { ..bo, predicted: 7_200_500 }),
     Observation { ..from_bo(bo), observer: "BO" },
     Observation { ..from_bo(bo), remarks: "Sent again" },
-    miss("zoe\u{308}", 60),
+    miss("ZOË", 60),
   )
   before = ball([miss("Zoë", 60)])
   var night = copy before
@@ -75,4 +76,36 @@ test "a report isn't a repeat of itself, so its timing error can be mended" {
   var night = ball()
   mended = from_bo(Timing { ..bo, margin: 100 })
   expect night.amend(2, mended) and night.reports[1].seen == mended
+}
+
+fn saved_with_copies(decisions: [Decision]) -> Text {
+  var reports = List<Report>()
+  for at, decision in decisions {
+    reports.push(Report { id: at + 1, seen: miss("Ann", 60), decision })
+  }
+
+  reports.push(Report { id: 7, seen: miss("Bo", 0) })
+  json.encode(OccultationV1 { name: "Old", speed: 5000, reports, next_id: 9 })
+}
+
+fn kept_of(decisions: [Decision]) -> List<(Int, Decision)> {
+  json.decode_saved<Occultation>(saved_with_copies(decisions)).reports
+    .map(it => (it.id, it.decision))
+}
+
+test "a night that was saved with copies opens with one of each, and loses no acceptance" {
+  expect kept_of([:rejected]) == [(1, :rejected), (7, :waiting)]
+  expect kept_of([:waiting, :waiting]) == [(1, :waiting), (7, :waiting)]
+  expect kept_of([:rejected, :waiting]) == [(2, :waiting), (7, :waiting)]
+  expect kept_of([:waiting, :offset, :rejected]) == [(2, :offset), (7, :waiting)]
+  expect kept_of([:offset, :accepted(5), :accepted(0)]) == [(2, :accepted(5)), (7, :waiting)]
+
+  var night = json.decode_saved<Occultation>(saved_with_copies([]))
+  expect (night.name, night.speed) == ("Old", 5000) and night.add(miss("Cy", 0)) == 9
+}
+
+test "a night that's been given a copy by hand is refused" {
+  text = json.encode(ball([miss("Flo", 60), miss("Gus", 60)]))
+  expect json.try_decode<Occultation>(text) is not none
+  expect json.try_decode<Occultation>(text.replace("Gus", "Flo")) is none
 }

@@ -46,7 +46,7 @@ pub fn Timing.returned(self) -> ClockTime { (@vanished + @duration) % day }
 pub fn Observation.repeats(self, other: Observation) -> Bool {
   @track == other.track
     and @sighting.times() == other.sighting.times()
-    and unicode.name_key(@observer) == unicode.name_key(other.observer)
+    and unicode.equals_no_case(@observer, other.observer)
 }
 
 fn Sighting.times(self) -> (ClockTime, Interval)? {

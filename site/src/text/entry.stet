@@ -30,7 +30,8 @@ pub table Mistake | field: Field | advice: Str {
 
 // Fails with the first mistake.
 pub fn Entry.read(self) -> Observation fails Mistake {
-  observer = unicode.trim(@observer)
+  // An accent can be typed in two ways, which mustn't hide that a report is a repeat.
+  observer = unicode.nfc(unicode.trim(@observer))
   if observer.is_empty() { fail Mistake.no_observer }
   meters = units.read_thousandths(@track) else fail Mistake.bad_track
   track = Track.of(meters) else fail Mistake.bad_track
@@ -75,4 +76,9 @@ test "a star can return after midnight, but not before it vanishes" {
   expect Entry { ..entry, returned: "00:00:02" }.read().sighting
     is :blink(Timing { duration: 3000, .. })
   expect Entry { ..entry, returned: each("23:59:58", "23:59:59") }.read() fails Mistake.out_of_order
+}
+
+test "a name is the same however its accent was typed" {
+  entry = Entry { observer: "Zo\u{eb}", track: "60", saw: :miss }
+  expect Entry { ..entry, observer: " zoe\u{308}" }.read().repeats(entry.read())
 }

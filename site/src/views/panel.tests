@@ -71,3 +71,13 @@ test "a damaged save is reported" {
   tab.reload()
   expect tab.has_text(css(".alert"), "couldn’t be read")
 }
+
+test "a night that the first version saved, with Ann in it twice, opens with her once" {
+  timing = `{"predicted":7200000,"vanished":7195000,"duration":10000,"margin":20}`
+  ann = `"seen":{"observer":"Ann","track":0,"sighting":{"blink":` + timing + `},"remarks":""}`
+  reports = `{"id":1,` + ann + `,"decision":"waiting"},{"id":2,` + ann + `,"decision":"offset"}`
+  tab = open_tab("/")
+  tab.store(:local, "night", `{"name":"Old","speed":10000,"reports":[` + reports + `],"next_id":3}`)
+  tab.reload()
+  expect tab.texts(css("h1, .queue small")) == ["Old", "0 km · clock offset"]
+}
