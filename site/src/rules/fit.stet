@@ -24,6 +24,8 @@ pub fn fit_lines(lines: [Line]) -> Fitting {
   // An ellipse has five unknowns. Three lengths and two middles, each on its own track, settle
   // them.
   claim (result is :lacking(:too_few_lines)) == not spans_three_tracks(lines)
+  claim (result is :lacking(:too_few_clocks))
+    == (spans_three_tracks(lines) and not has_two_clocks(lines))
   claim if result is :fitted(_) { spans_three_tracks(lines) and has_two_clocks(lines) }
   claim if lines.size < 3 { result is not :fitted(_) }
 

@@ -2,7 +2,7 @@
 import ./chord { Chord, Speed, km }
 import ./curve { Sample }
 import ./outline { Outline }
-import ./report { Correction, Decision, Report, Track, day }
+import ./report { Correction, Decision, Report, Track, day, time_between }
 
 // A real asteroid's edge strays from an ellipse by about this share of its radius.
 pub const roughness = 0.04
@@ -17,6 +17,11 @@ pub fn Line.of(report: Report, speed: Speed) -> Line? {
     result is some(line) and line.chord.end - line.chord.start == seen.duration * speed
   }
 
+  claim match result {
+    some(line) => is_line_of(line, report, speed)
+    none => report.seen.sighting == :miss
+  }
+
   timing = try report.timing()
   Line {
     id: report.id,
@@ -27,9 +32,41 @@ pub fn Line.of(report: Report, speed: Speed) -> Line? {
   }
 }
 
+// A report's line has its decision, as well as its measurements.
+pub spec fn is_line_of(line: Line, report: Report, speed: Speed) -> Bool {
+  has_measurements_of(line, report, speed) and line.decision == report.decision
+}
+
+// Each end is as far along the report's track as the shadow had come at that time, once any
+// correction is added to it.
+pub spec fn has_measurements_of(line: Line, report: Report, speed: Speed) -> Bool {
+  :blink(timing) = report.seen.sighting else return false
+  correction = if report.decision is :accepted(known) { known } else { 0 }
+  vanished = time_between(timing.predicted, timing.vanished) + correction
+  line.id == report.id
+    and line.track == report.seen.track
+    and line.chord.start == vanished * speed
+    and line.chord.end == (vanished + timing.duration) * speed
+    and identical(line.margin, F64(timing.margin * speed) / 1e6)
+}
+
+// The harm would be a line that grows or shrinks as the coordinator changes her mind.
+pub proof fn a_decision_only_slides(report: Report, speed: Speed, correction: Correction) {
+  claim if Line.of(Report { ..report, decision: :waiting }, speed) is some(reported) {
+    Line.of(Report { ..report, decision: :accepted(correction) }, speed) is some(corrected)
+      and corrected.track == reported.track
+      and corrected.chord.start == reported.chord.start + correction * speed
+      and corrected.chord.end == reported.chord.end + correction * speed
+  }
+}
+
 pub fn lines_of(reports: [Report], speed: Speed) -> List<Line> {
   claim every line in result {
-    any report in reports { report.id == line.id }
+    any report in reports { is_line_of(line, report, speed) }
+  }
+
+  claim every report in reports {
+    report.seen.sighting == :miss or any line in result { is_line_of(line, report, speed) }
   }
 
   claim result.size == reports.count(it => it.seen.sighting != :miss)

@@ -1,6 +1,6 @@
 // The size and shape that the accepted reports give, and how much each report matters to it.
 import ./fit { fit_lines }
-import ./line { Line, lines_of }
+import ./line { Line, is_line_of, lines_of }
 import ./occultation { Occultation }
 import ./outline { Outline }
 import ./report { Report }
@@ -28,20 +28,49 @@ pub type Role =
 pub data Part { report: Report, role: Role }
 
 pub fn outcome(night: Occultation) -> Solution {
-  spec accepted_lines =
-    night.reports.count(it => it.decision.is_accepted() and it.seen.sighting != :miss)
+  spec accepted_lines = night.reports.count(is_accepted_blink)
   claim result.lines.size == accepted_lines
   claim every line in result.lines {
     any report in night.reports {
-      report.id == line.id and report.decision != :waiting and report.decision != :rejected
+      is_accepted_blink(report) and is_line_of(line, report, night.speed)
+    }
+  }
+
+  claim every report in night.reports {
+    if is_accepted_blink(report) {
+      any line in result.lines { is_line_of(line, report, night.speed) }
     }
   }
 
   claim identical(result.fitting, fit_lines(result.lines))
   claim if accepted_lines < 3 { result.fitting is not :fitted(_) }
+  claim (result.fitting is :lacking(:too_few_lines | :too_few_clocks))
+    == not has_enough(night.reports)
   claim flags_every_crossing(result, night)
 
   solve(night, lines_of(night.reports.filter(it => it.decision.is_accepted()), night.speed))
+}
+
+spec fn is_accepted_blink(report: Report) -> Bool {
+  report.seen.sighting != :miss and report.decision != :waiting and report.decision != :rejected
+}
+
+// There are accepted blinks on three different tracks, and trusted clocks on two.
+spec fn has_enough(reports: [Report]) -> Bool {
+  any a in reports {
+    any b in reports {
+      any c in reports {
+        is_accepted_blink(a)
+          and is_accepted_blink(b)
+          and is_accepted_blink(c)
+          and a.decision != :offset
+          and b.decision != :offset
+          and a.seen.track != b.seen.track
+          and a.seen.track != c.seen.track
+          and b.seen.track != c.seen.track
+      }
+    }
+  }
 }
 
 // `solution` is the night's outcome.
