@@ -70,8 +70,20 @@ pub fn lines_of(reports: [Report], speed: Speed) -> List<Line> {
   }
 
   claim result.size == reports.count(it => it.seen.sighting != :miss)
+  claim if every later in 0..reports.size {
+    every earlier in 0..later { reports[earlier].id < reports[later].id }
+  } {
+    are_in_order(result)
+  }
 
   reports.filter_map(it => Line.of(it, speed))
+}
+
+// If so, no report has two of them.
+pub spec fn are_in_order(lines: [Line]) -> Bool {
+  every later in 0..lines.size {
+    every earlier in 0..later { lines[earlier].id < lines[later].id }
+  }
 }
 
 pub fn Line.has_clock(self) -> Bool { @decision is not :offset }

@@ -1,7 +1,7 @@
 // Judges one report against the outline that the others give.
 import ./chord { Speed, km }
 import ./fit { Fit, fit_lines }
-import ./line { Line, lines_of, roughness }
+import ./line { Line, are_in_order, has_measurements_of, is_line_of, lines_of, roughness }
 import ./occultation { Occultation }
 import ./report { Report }
 import ./solution { Solution, flags_every_crossing, solve }
@@ -44,15 +44,77 @@ pub type Review {
 
 // `report` may differ from the queue's copy of it, as it does while a correction is being tried.
 pub fn review(night: Occultation, report: Report) -> Review {
+  claim identical(result.report, report)
   claim every line in result.others.lines { line.id != report.id }
+
+  // The fit has the line of each other report that counts, once, and nothing else.
+  claim every line in result.others.lines {
+    any other in night.reports {
+      counts_in(result, other) and stands_for(line, other, night.speed, result.strays)
+    }
+  }
+
+  claim every other in night.reports {
+    if counts_in(result, other) {
+      any line in result.others.lines { stands_for(line, other, night.speed, result.strays) }
+    }
+  }
+
+  claim are_in_order(result.others.lines)
+
+  // What the coordinator has decided is never overruled.
+  claim every other in night.reports {
+    if result.strays.has(other.id) { other.decision == :waiting and other.id != report.id }
+  }
+
   claim identical(result.others.fitting, fit_lines(result.others.lines))
   claim identical(result.finding, examine(report, night.speed, result.others))
   claim flags_every_crossing(result.others, night)
 
   lines = lines_of(rest_of(night, report.id), night.speed)
+  prove are_in_order(lines)
+  prove every line in lines {
+    any other in night.reports {
+      other.id != report.id and other.decision != :rejected and is_line_of(line, other, night.speed)
+    }
+  }
+
+  prove every other in night.reports {
+    other.id == report.id
+      or other.decision == :rejected
+      or other.seen.sighting == :miss
+      or any line in lines { is_line_of(line, other, night.speed) }
+  }
+
   strays = Strays.among(lines)
+  prove every other in night.reports {
+    if strays.has(other.id) { other.decision == :waiting and other.id != report.id }
+  }
+
   others = solve(night, strays.set_aside(lines))
   Review { report, finding: examine(report, night.speed, others), others, strays }
+}
+
+spec fn counts_in(it: Review, other: Report) -> Bool {
+  other.id != it.report.id
+    and other.seen.sighting != :miss
+    and other.decision != :rejected
+    and not it.strays.by_length.has(other.id)
+}
+
+// A clock that's set aside counts as an offset one.
+spec fn stands_for(line: Line, other: Report, speed: Speed, strays: Strays) -> Bool {
+  has_measurements_of(line, other, speed)
+    and line.decision == if strays.by_clock.has(other.id) { :offset } else { other.decision }
+}
+
+// Nor does a report get into its own fit under another id.
+pub proof fn no_copy_judges_it(night: Occultation, report: Report) {
+  require night.reports.has(report)
+
+  claim every line in review(night, report).others.lines {
+    every other in night.reports { other.id != line.id or not other.seen.repeats(report.seen) }
+  }
 }
 
 // Nothing about a report, or about one that was rejected, can move the outline that it's judged by.

@@ -1,7 +1,7 @@
 // Keeps a bad report that's still in the queue from making the good ones look wrong. A report that
 // has been accepted is never doubted, however far it strays.
 import ./curve { Curve, Form, Sample }
-import ./line { Line, rough_radius }
+import ./line { Line, are_in_order, rough_radius }
 
 // A difference of more standard errors than this is taken to be real.
 pub const tolerance = 3.0
@@ -10,7 +10,12 @@ pub const tolerance = 3.0
 // whose clock strays counts by its length alone.
 pub data Strays { by_length: List<Int> = [], by_clock: List<Int> = [] }
 
+pub spec fn Strays.has(self, id: Int) -> Bool { @by_length.has(id) or @by_clock.has(id) }
+
 pub fn Strays.among(lines: [Line]) -> Strays {
+  claim every id in result.by_length { is_waiting(id, lines) }
+  claim every id in result.by_clock { is_waiting(id, lines) }
+
   if lines.is_empty() { return Strays {} }
   radius = rough_radius(lines)
   by_length = waiting_outliers(lines, :parabola, it => it.square_sample(radius))
@@ -21,18 +26,46 @@ pub fn Strays.among(lines: [Line]) -> Strays {
   }
 }
 
+spec fn is_waiting(id: Int, lines: [Line]) -> Bool {
+  any line in lines { line.id == id and line.decision == :waiting }
+}
+
 pub fn Strays.set_aside(self, lines: [Line]) -> List<Line> {
+  claim every kept in result {
+    any line in lines { @keeps(line, kept) }
+  }
+
+  claim every line in lines {
+    @by_length.has(line.id) or any kept in result { @keeps(line, kept) }
+  }
+
+  claim if are_in_order(lines) { are_in_order(result) }
+
   lines
     .filter(it => not @by_length.has(it.id))
     .map(it => if @by_clock.has(it.id) { Line { ..it, decision: :offset } } else { it })
 }
 
+spec fn Strays.keeps(self, line: Line, kept: Line) -> Bool {
+  not @by_length.has(line.id)
+    and identical(kept, Line { ..line, decision: kept.decision })
+    and kept.decision == if @by_clock.has(line.id) { :offset } else { line.decision }
+}
+
 // Takes away the most surprising line for as long as there's one beyond the tolerance.
 fn waiting_outliers(lines: [Line], form: Form, sample_of: fn(Line) -> Sample) -> List<Int> {
+  claim every id in result { is_waiting(id, lines) }
+
   var rest: List<Line> = lines, outliers = List<Int>()
 
   // With only one line to spare, a clash shows but can't be pinned on any of them.
   while rest.size >= form.unknowns + 2 {
+    invariant every line in rest {
+      any given in lines { identical(given, line) }
+    }
+
+    invariant every id in outliers { is_waiting(id, lines) }
+
     curve = Curve.through(rest.map(it => sample_of(it)), form) else break
     worst = rest.max_by(it => curve.surprise(sample_of(it))) else break
     if curve.surprise(sample_of(worst)) <= tolerance { break }
