@@ -1,9 +1,9 @@
 // The size and shape that the accepted reports give, and how much each report matters to it.
-import ./fit { fit_lines }
+import ./fit { fit_lines, has_two_clocks, spans_three_tracks }
 import ./line { Line, is_line_of, lines_of }
 import ./occultation { Occultation }
 import ./outline { Outline }
-import ./report { Report }
+import ./report { Report, settle_an_ellipse }
 import ./solution { Solution, flags_every_crossing, solve }
 
 // The outcome leans on a report if its edge would move by more than this share of its radius
@@ -30,25 +30,51 @@ pub data Part { report: Report, role: Role }
 pub fn outcome(night: Occultation) -> Solution {
   spec accepted_lines = night.reports.count(is_accepted_blink)
   claim result.lines.size == accepted_lines
-  claim every line in result.lines {
+  claim are_accepted_lines(result.lines, night)
+  claim identical(result.fitting, fit_lines(result.lines))
+  claim if accepted_lines < 3 { result.fitting is not :fitted(_) }
+  claim flags_every_crossing(result, night)
+
+  blinks = night.reports.filter(it => it.decision.is_accepted() and not it.is_miss())
+  solve(night, lines_of(blinks, night.speed))
+}
+
+// Each line is an accepted blink's, at the night's speed, and each accepted blink has its line.
+spec fn are_accepted_lines(lines: [Line], night: Occultation) -> Bool {
+  (every line in lines {
     any report in night.reports {
       is_accepted_blink(report) and is_line_of(line, report, night.speed)
     }
-  }
-
-  claim every report in night.reports {
-    if is_accepted_blink(report) {
-      any line in result.lines { is_line_of(line, report, night.speed) }
+  })
+    and every report in night.reports {
+      if is_accepted_blink(report) {
+        any line in lines { is_line_of(line, report, night.speed) }
+      }
     }
-  }
+}
 
-  claim identical(result.fitting, fit_lines(result.lines))
-  claim if accepted_lines < 3 { result.fitting is not :fitted(_) }
-  claim (result.fitting is :lacking(:too_few_lines | :too_few_clocks))
+// The outcome is refused for having too few reports just when it has too few.
+pub proof fn too_few_reports_give_no_outline(night: Occultation) {
+  claim (outcome(night).fitting is :lacking(:too_few_lines | :too_few_clocks))
     == not has_enough(night.reports)
-  claim flags_every_crossing(result, night)
 
-  solve(night, lines_of(night.reports.filter(it => it.decision.is_accepted()), night.speed))
+  enough_reports_are_enough_lines(outcome(night).lines, night)
+}
+
+proof fn enough_reports_are_enough_lines(lines: [Line], night: Occultation) {
+  require are_accepted_lines(lines, night)
+
+  claim if has_enough(night.reports) { spans_three_tracks(lines) }
+  claim if has_enough(night.reports) { has_two_clocks(lines) }
+  claim if spans_three_tracks(lines) and has_two_clocks(lines) { has_enough(night.reports) }
+}
+
+// A miss never bends the outcome, and nor does a report that's waiting or rejected.
+pub proof fn only_accepted_blinks_count(a: Occultation, b: Occultation) {
+  require a.speed == b.speed
+  require a.reports.filter(is_accepted_blink) == b.reports.filter(is_accepted_blink)
+
+  claim identical(outcome(a).fitting, outcome(b).fitting)
 }
 
 spec fn is_accepted_blink(report: Report) -> Bool {
@@ -63,11 +89,7 @@ spec fn has_enough(reports: [Report]) -> Bool {
         is_accepted_blink(a)
           and is_accepted_blink(b)
           and is_accepted_blink(c)
-          and a.decision != :offset
-          and b.decision != :offset
-          and a.seen.track != b.seen.track
-          and a.seen.track != c.seen.track
-          and b.seen.track != c.seen.track
+          and settle_an_ellipse(a, b, c)
       }
     }
   }

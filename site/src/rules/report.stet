@@ -65,6 +65,15 @@ pub fn Report.timing(self) -> Timing? {
 
 pub fn Report.is_miss(self) -> Bool { @seen.sighting is :miss }
 
+// They're on three different tracks, and the first two have trusted clocks.
+pub spec fn settle_an_ellipse(a: Report, b: Report, c: Report) -> Bool {
+  a.decision != :offset
+    and b.decision != :offset
+    and a.seen.track != b.seen.track
+    and a.seen.track != c.seen.track
+    and b.seen.track != c.seen.track
+}
+
 expect time_between(day - 500, 1500) == 2000
 expect time_between(1500, day - 500) == -2000
 expect Timing { predicted: 0, vanished: day - 500, duration: 2000, margin: 1 }.returned() == 1500

@@ -3,7 +3,8 @@ import ./chord { Speed, km }
 import ./fit { Fit, fit_lines }
 import ./line { Line, are_in_order, has_measurements_of, is_line_of, lines_of, roughness }
 import ./occultation { Occultation }
-import ./report { Report }
+import ./outline { Outline }
+import ./report { Decision, Report, settle_an_ellipse }
 import ./solution { Solution, flags_every_crossing, solve }
 import ./strays { Strays, tolerance }
 
@@ -108,6 +109,20 @@ spec fn stands_for(line: Line, other: Report, speed: Speed, strays: Strays) -> B
     and line.decision == if strays.by_clock.has(other.id) { :offset } else { other.decision }
 }
 
+// A review has no outline unless the other reports that count are enough for one.
+pub proof fn too_few_others_give_no_outline(night: Occultation, report: Report) {
+  spec it = review(night, report)
+  claim if it.others.fitting is :fitted(_) {
+    any a in night.reports {
+      any b in night.reports {
+        any c in night.reports {
+          counts_in(it, a) and counts_in(it, b) and counts_in(it, c) and settle_an_ellipse(a, b, c)
+        }
+      }
+    }
+  }
+}
+
 // Nor does a report get into its own fit under another id.
 pub proof fn no_copy_judges_it(night: Occultation, report: Report) {
   require night.reports.has(report)
@@ -126,15 +141,39 @@ pub proof fn no_report_judges_itself(a: Occultation, b: Occultation, in_a: Repor
   claim identical(review(a, in_a).others.fitting, review(b, in_b).others.fitting)
 }
 
+// No correction, and no other decision about a report, can make its length look better or worse.
+pub proof fn no_decision_mends_a_length(night: Occultation, report: Report, decision: Decision) {
+  claim if review(night, report).finding is :line(before) {
+    review(night, Report { ..report, decision }).finding is :line(after)
+      and identical(after.excess, before.excess)
+  }
+}
+
 fn rest_of(night: Occultation, id: Int) -> List<Report> {
   night.reports.filter(it => it.id != id and it.decision != :rejected)
 }
 
 fn examine(report: Report, speed: Speed, others: Solution) -> Finding {
+  claim match result {
+    :nothing => others.fitting is :lacking(_)
+    :line(it) => others.fitting is :fitted(fit) and measures(it, report, speed, fit.outline)
+    :miss(_, is_crossed) => report.seen.sighting == :miss
+      and others.fitting is :fitted(fit)
+      and is_crossed == (fit.outline.south <= report.seen.track <= fit.outline.north)
+  }
+
   found = others.fit() else return :nothing
   if Line.of(report, speed) is some(line) { return :line(compare(line, speed, found)) }
   track = report.seen.track
   :miss(depth_inside(found, track), found.outline.crosses(track))
+}
+
+// The report's own length is set beside the outline's length on its own track.
+spec fn measures(comparison: Comparison, report: Report, speed: Speed, outline: Outline) -> Bool {
+  :blink(timing) = report.seen.sighting else return false
+  identical(comparison.length, F64(timing.duration * speed) / 1e6)
+    and identical(comparison.expected_length, outline.length_at(report.seen.track))
+    and identical(comparison.excess.size, comparison.length - comparison.expected_length)
 }
 
 fn compare(line: Line, speed: Speed, found: Fit) -> Comparison {
