@@ -5,7 +5,9 @@ import ../rules/occultation { Occultation }
 import ../rules/outline { Outline }
 import ../rules/report { Report }
 import ../rules/review { Review }
-import ../rules/solution { Solution, is_contradicted }
+import ../rules/solution {
+  Solution, flags_every_crossing, is_contradicted, is_crossed_miss, needs_flag,
+}
 import ./frame { Frame, height, width }
 
 const label_spacing = 17.0
@@ -39,11 +41,23 @@ pub data Scene {
 }
 
 pub fn Scene.of_review(night: Occultation, review: Review) -> Scene {
+  claim shows_outline_of(result, review.others)
+
   arrange(night, review.others, review.report)
 }
 
 pub fn Scene.of_outcome(night: Occultation, outcome: Solution) -> Scene {
+  claim shows_outline_of(result, outcome)
+
   arrange(night, outcome, none)
+}
+
+// Without an outline, there's no ellipse in the picture, not even a faint one.
+spec fn shows_outline_of(scene: Scene, solution: Solution) -> Bool {
+  match solution.fitting {
+    :fitted(found) => identical(scene.oval, some(oval_of(found.outline, scene.frame)))
+    :lacking(_) => scene.oval is none and scene.alternatives.is_empty() and scene.expected is none
+  }
 }
 
 fn arrange(night: Occultation, solution: Solution, current: Report?) -> Scene {
@@ -70,6 +84,14 @@ fn arrange(night: Occultation, solution: Solution, current: Report?) -> Scene {
 // These are drawn faintly to show the fit's uncertainty. They have no flags of their own, so one
 // that an unflagged, accepted miss rules out isn't drawn.
 fn possible_outlines(night: Occultation, solution: Solution) -> List<Outline> {
+  claim if flags_every_crossing(solution, night) {
+    every outline in result {
+      every report in night.reports {
+        if is_crossed_miss(report, outline) { needs_flag(report, solution) }
+      }
+    }
+  }
+
   unflagged = night.reports.filter(it => not solution.is_flagged(it.id))
   outlines = (solution.fit()?.alternatives() else []).filter_map(it => it)
   outlines.filter(outline => not unflagged.any(it => is_contradicted(it, outline)))

@@ -4,7 +4,7 @@ import ./line { Line, is_line_of, lines_of }
 import ./occultation { Occultation }
 import ./outline { Outline }
 import ./report { Report, settle_an_ellipse }
-import ./solution { Solution, flags_every_crossing, solve }
+import ./solution { Solution, flags_every_crossing, needs_flag, solve }
 
 // The outcome leans on a report if its edge would move by more than this share of its radius
 // without it.
@@ -97,6 +97,25 @@ spec fn has_enough(reports: [Report]) -> Bool {
 
 // `solution` is the night's outcome.
 pub fn parts_in(night: Occultation, solution: Solution) -> List<Part> {
+  claim result.size == night.reports.size
+  claim every at, part in result { part.report == night.reports[at] }
+  claim if flags_every_crossing(solution, night) {
+    every part in result {
+      (part.role is :crossed(_)) == needs_flag(part.report, solution)
+    }
+  }
+
+  // The note names every report that the outline was fitted to, and no other, as one that it uses.
+  claim every part in result {
+    (part.role is :essential | :leaned_on(_) | :supporting(_))
+      == (solution.fitting is :fitted(_) and is_accepted_blink(part.report))
+  }
+
+  claim every part in result {
+    (part.role == :waiting) == (part.report.decision == :waiting)
+      and (part.role == :rejected) == (part.report.decision == :rejected)
+  }
+
   night.reports.map(report => Part { report, role: role_of(report, night, solution) })
 }
 

@@ -28,17 +28,23 @@ pub fn solve(night: Occultation, take lines: List<Line>) -> Solution {
 // A report is flagged if it's an accepted miss whose track the outline so much as touches, and
 // only then.
 pub spec fn flags_every_crossing(solution: Solution, night: Occultation) -> Bool {
-  :fitted(found) = solution.fitting else return solution.crossed.is_empty()
-  every report in night.reports {
-    solution.crossed.has(report)
-      == (report.seen.sighting == :miss
-        and report.decision != :waiting
-        and report.decision != :rejected
-        and found.outline.south <= report.seen.track <= found.outline.north)
-  }
+  solution.crossed == night.reports.filter(report => needs_flag(report, solution))
+}
+
+pub spec fn needs_flag(report: Report, solution: Solution) -> Bool {
+  solution.fitting is :fitted(found) and is_crossed_miss(report, found.outline)
+}
+
+pub spec fn is_crossed_miss(report: Report, outline: Outline) -> Bool {
+  report.seen.sighting == :miss
+    and report.decision != :waiting
+    and report.decision != :rejected
+    and outline.south <= report.seen.track <= outline.north
 }
 
 pub fn is_contradicted(report: Report, outline: Outline) -> Bool {
+  claim result == is_crossed_miss(report, outline)
+
   report.is_miss() and report.decision.is_accepted() and outline.crosses(report.seen.track)
 }
 

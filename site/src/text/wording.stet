@@ -87,6 +87,9 @@ pub fn basis(review: Review, night: Occultation) -> Text {
 
 // There's one for each accepted miss that the outline crosses.
 pub fn flags(solution: Solution) -> List<Text> {
+  claim result.size == solution.crossed.size
+  claim every at, report in solution.crossed { result[at].contains(report.seen.observer) }
+
   solution.crossed.map(
     it => "The outline crosses {it.seen.observer}’s accepted miss, at {units.place(it.seen.track)}."
   )
