@@ -28,11 +28,47 @@ pub fn fit_lines(lines: [Line]) -> Fitting {
     == (spans_three_tracks(lines) and not has_two_clocks(lines))
   claim if result is :fitted(_) { spans_three_tracks(lines) and has_two_clocks(lines) }
   claim if lines.size < 3 { result is not :fitted(_) }
+  claim if result is :fitted(it) { it.outline.long_axis() <= 10.0 * it.outline.short_axis() }
 
   if not has_three_tracks(lines) { return :lacking(:too_few_lines) }
   clocked = lines.filter(it => it.has_clock())
   if clocked.all(it => it.track == clocked[0].track) { return :lacking(:too_few_clocks) }
   :fitted(least_squares(lines, clocked) else return :lacking(:no_ellipse))
+}
+
+// Wherever the lines with offset clocks lie along their tracks, the fit is the same.
+pub proof fn an_offset_line_counts_by_length_alone(a: [Line], b: [Line]) {
+  require a.size == b.size
+  require every at in 0..a.size { identical(a[at], b[at]) or is_slid(a[at], b[at]) }
+
+  claim if fit_lines(a) returns of_a and fit_lines(b) returns of_b { identical(of_a, of_b) }
+
+  prove identical(a.filter(it => it.has_clock()), b.filter(it => it.has_clock()))
+  prove spans_three_tracks(a) == spans_three_tracks(b)
+  prove a.map(it => it.chord.end - it.chord.start) == b.map(it => it.chord.end - it.chord.start)
+  prove if not a.is_empty() and rough_radius(a) returns in_a and rough_radius(b) returns in_b {
+    identical(in_a, in_b)
+  }
+
+  prove every radius: F64 {
+    if a.map(it => it.square_sample(radius)) returns in_a
+        and b.map(it => it.square_sample(radius)) returns in_b {
+      identical(in_a, in_b)
+    }
+  }
+
+  spec clocked = a.filter(it => it.has_clock())
+  prove if not a.is_empty()
+      and least_squares(a, clocked) returns in_a
+      and least_squares(b, clocked) returns in_b {
+    identical(in_a, in_b)
+  }
+}
+
+spec fn is_slid(a: Line, b: Line) -> Bool {
+  a.decision == :offset
+    and identical(b, Line { ..a, chord: b.chord })
+    and a.chord.end - a.chord.start == b.chord.end - b.chord.start
 }
 
 pub spec fn spans_three_tracks(lines: [Line]) -> Bool {

@@ -125,5 +125,6 @@ pub fn Line.middle_sample(self, radius: F64) -> Sample {
 pub fn rough_radius(lines: [Line]) -> F64 {
   require not lines.is_empty()
 
-  lines.sorted_by(it => it.chord.end - it.chord.start)[lines.size / 2].half_length() / 0.866
+  median = lines.map(it => it.chord.end - it.chord.start).sorted()[lines.size / 2]
+  F64(median) / 1e6 / 2.0 / 0.866
 }

@@ -76,6 +76,7 @@ pub fn Occultation.add(edit self, seen: Observation) -> ignorable Int? {
 
 pub fn Occultation.remove(edit self, id: Int) {
   claim every report in @reports { report.id != id }
+  claim @reports == old @reports.filter(it => it.id != id)
 
   if @reports.find_where(it => it.id == id) is some(at) { _ = @reports.remove(at) }
 }
@@ -93,12 +94,34 @@ pub fn Occultation.decide(edit self, id: Int, decision: Decision) {
 // A decision was about the old measurements, so the report waits again if those have changed.
 // Returns false, and changes nothing, if there's no such report or it would repeat another.
 pub fn Occultation.amend(edit self, id: Int, seen: Observation) -> ignorable Bool {
+  spec is_there = any report in old @reports { report.id == id }
+  spec is_repeat = any report in old @reports { report.id != id and report.seen.repeats(seen) }
+  claim result == (is_there and not is_repeat)
+  claim if not result { identical(self, old self) }
+  claim @reports.size == old @reports.size
+  claim every at, before in old @reports {
+    if result and before.id == id {
+      is_amended(before, seen, @reports[at])
+    } else {
+      @reports[at] == before
+    }
+  }
+
   if @reports.any(it => it.id != id and it.seen.repeats(seen)) { return false }
   at = @reports.find_where(it => it.id == id) else return false
   before = @reports[at]
   is_same = before.seen.track == seen.track and before.seen.sighting == seen.sighting
   @reports[at] = Report { id, seen, decision: if is_same { before.decision } else { :waiting } }
   true
+}
+
+spec fn is_amended(before: Report, seen: Observation, after: Report) -> Bool {
+  is_remeasured = seen.track != before.seen.track or seen.sighting != before.seen.sighting
+  after == Report {
+    id: before.id,
+    seen,
+    decision: if is_remeasured { :waiting } else { before.decision },
+  }
 }
 
 pub fn Occultation.waiting_count(self) -> Int { @reports.count(it => it.decision is :waiting) }

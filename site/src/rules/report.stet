@@ -44,6 +44,18 @@ pub fn Timing.returned(self) -> ClockTime { (@vanished + @duration) % day }
 // Whether the two are one report that has come in twice: one observer, on one track, with the same
 // two times or none. The predicted time, the timing error and the remarks aren't what they saw.
 pub fn Observation.repeats(self, other: Observation) -> Bool {
+  // An exact copy is always one, and what differs in its track or its times never is.
+  claim if @observer == other.observer and @track == other.track and @sighting == other.sighting {
+    result
+  }
+
+  claim if result {
+    @track == other.track and match (@sighting, other.sighting) {
+      (:blink(a), :blink(b)) => a.vanished == b.vanished and a.duration == b.duration
+      (a, b) => a == b
+    }
+  }
+
   @track == other.track
     and @sighting.times() == other.sighting.times()
     and unicode.equals_no_case(@observer, other.observer)
