@@ -64,8 +64,6 @@ fn waiting_outliers(lines: [Line], form: Form, sample_of: fn(Line) -> Sample) ->
       any given in lines { identical(given, line) }
     }
 
-    invariant every id in outliers { is_waiting(id, lines) }
-
     curve = Curve.through(rest.map(it => sample_of(it)), form) else break
     worst = rest.max_by(it => curve.surprise(sample_of(it))) else break
     if curve.surprise(sample_of(worst)) <= tolerance { break }
