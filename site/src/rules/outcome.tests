@@ -1,4 +1,6 @@
 import ./ball { accept_all, ball, blink, miss }
+import ./invented { invented_night }
+import ./plain
 
 fn roles_in(night: Occultation) -> List<Role> { parts_in(night, outcome(night)).map(it => it.role) }
 
@@ -57,4 +59,29 @@ test "the times of a report whose clock was offset can't move the outcome" (erro
   wrong.decide(6, :offset)
   expect outcome(right).outline() is not none
   expect outcome(right).outline() == outcome(wrong).outline()
+}
+
+test "the outcomes of 300 invented nights agree with the plain model" {
+  var outlines = 0, flags = 0
+  for seed in 0..300 {
+    night = invented_night(seed)
+    accepted = night.reports.filter(it => it.decision is :accepted(_) | :offset)
+    real = outcome(night)
+    shape = plain.shape_of(accepted.filter_map(it => plain.cut_of(it, night.speed))) else {
+      expect real.outline() is none
+      continue
+    }
+
+    outline = real.outline() else panic("night {seed} should have an outline")
+    (long, short) = shape.axes()
+    expect outline.long_axis().is_near(long, 0.001) and outline.short_axis().is_near(short, 0.001)
+    expect outline.center_x.is_near(shape.middles.at((shape.south + shape.north) / 2.0), 0.005)
+    expect (F64(outline.south) / 1000.0, F64(outline.north) / 1000.0) == (shape.south, shape.north)
+    crossed = accepted.filter(it => it.seen.sighting == :miss and shape.length_at(F64(it.seen.track) / 1000.0) > 0.0)
+    expect real.crossed == crossed
+    outlines += 1
+    flags += crossed.size
+  }
+
+  expect outlines >= 100 and flags >= 10
 }

@@ -1,4 +1,6 @@
 import ./ball { accept_all, ball, blink, miss }
+import ./invented { invented_night }
+import ./plain { Cut, Shape }
 import ./report { Decision, Observation }
 
 fn review_of(night: Occultation, id: Int) -> Review {
@@ -93,4 +95,85 @@ test "any reports at all give numbers" (
       :miss(depth, _) => expect depth.in_sigmas().is_finite()
     }
   }
+}
+
+// The model's verdict on a line, and how many standard errors it's too long and too late by.
+fn judge_line(cut: Cut, shape: Shape) -> (Verdict, List<F64>) {
+  expected = shape.length_at(cut.y)
+  square_error = cut.square_error((cut.length + expected) / 4.0, shape.radius)
+  square = if expected > 0.0 { (expected / 2.0).powi(2) } else { shape.squares.at(cut.y) }
+  excess = ((cut.length / 2.0).powi(2) - square) / square_error.hypot(shape.squares.error_at(cut.y))
+  middle_error = cut.middle_error(shape.radius).hypot(shape.middles.error_at(cut.y))
+  lateness = (cut.middle - shape.middles.at(cut.y)) / middle_error
+  is_loose = shape.squares.error_at(cut.y) > 0.3 * shape.radius.powi(2)
+    or shape.middles.error_at(cut.y) > 0.15 * shape.radius
+
+  var verdict: Verdict = if is_loose { :inconclusive } else { :agrees }
+  if lateness.abs() > 3.0 { verdict = :clock_off }
+  if excess < -3.0 { verdict = :too_short }
+  if excess > 3.0 {
+    verdict = if expected > 0.0 { :too_long } else { :outside }
+  }
+
+  (verdict, [excess, lateness])
+}
+
+// The model's verdict on a miss, and how many standard errors it's inside the nearer edge.
+fn judge_miss(y: F64, shape: Shape) -> (Verdict, List<F64>) {
+  edge = if y > (shape.south + shape.north) / 2.0 { shape.north } else { shape.south }
+  slope = shape.squares.terms[1] + 2.0 * shape.squares.terms[2] * edge
+  error = (shape.squares.error_at(edge) / slope).hypot(0.04 * shape.radius)
+  depth = min(shape.north - y, y - shape.south) / error
+  (if depth < 0.0 { :clear } else if depth > 3.0 { :crossed } else { :grazed }, [depth])
+}
+
+fn sigmas_in(finding: Finding) -> List<F64> {
+  match finding {
+    :nothing => []
+    :line(it) => [it.excess.in_sigmas(), it.lateness.in_sigmas()]
+    :miss(depth, _) => [depth.in_sigmas()]
+  }
+}
+
+test "every review of 300 invented nights agrees with the plain model" {
+  var verdicts = Set<Verdict>()
+  for seed in 0..300 {
+    night = invented_night(seed)
+    for report in night.reports {
+      others = night.reports.filter(it => it.id != report.id and it.decision != :rejected)
+      cuts = others.filter_map(it => plain.cut_of(it, night.speed))
+      (by_length, by_clock) = plain.strays_of(cuts)
+      real = review(night, report)
+      expect real.strays == Strays { by_length, by_clock }
+
+      kept = cuts.filter(it => not by_length.has(it.id))
+      shape = plain.shape_of(kept.map(it => Cut {
+        ..it,
+        has_clock: it.has_clock and not by_clock.has(it.id),
+      }))
+
+      (verdict, sigmas) = match (shape, plain.cut_of(report, night.speed)) {
+        (none, _) => (Verdict.untested, List<F64>())
+        (some(it), none) => judge_miss(F64(report.seen.track) / 1000.0, it)
+        (some(it), some(cut)) => judge_line(cut, it)
+      }
+
+      expect real.verdict() == verdict
+      for at, found in sigmas_in(real.finding) { expect found.is_near(sigmas[at], 0.01) }
+      verdicts.add(verdict)
+
+      // The lateness is said in seconds, and is the correction that would center the line.
+      if shape is some(it)
+          and plain.cut_of(report, night.speed) is some(cut)
+          and real.finding is :line(found) {
+        km_per_second = F64(night.speed) / 1000.0
+        expect (found.lateness.size * km_per_second).is_near(
+          cut.middle - it.middles.at(cut.y),
+          0.005,
+        )
+      }
+    }
+  }
+
+  expect verdicts.size == Verdict.all.size
 }
