@@ -108,3 +108,31 @@ test "the stated error covers the true size about two times in three" {
 
   expect 310 <= covered <= 390
 }
+
+// Exact lines across an upright ellipse that's 100 km from south to north.
+fn upright(width: F64, tracks: [F64]) -> List<Line> {
+  tracks.map(y => {
+    (start, end) = cut(width, 100.0, 0.0, y)
+    line(y, start, end)
+  })
+}
+
+const spread = [-40.0, -14.0, 0.0, 30.0, 40.0]
+
+test "an outline can be up to ten times as long as it's wide, either way round" {
+  for width in [10.1, 990.0] { expect fit_lines(upright(width, spread)) is :fitted(_) }
+  for width in [9.9, 1010.0] {
+    expect fit_lines(upright(width, spread)) is :lacking(:no_ellipse)
+  }
+}
+
+test "lines at the very edge give no outline once it's about ten times wider than they are" {
+  // The middle lines are 8.9 km and 8.5 km long, and the limit is 0.866 of a tenth of 100 km.
+  expect fitted(upright(100.0, [49.7, 49.8, 49.9])).outline.diameter().is_near(100.0, 0.5)
+  expect fit_lines(upright(100.0, [49.7, 49.82, 49.9])) is :lacking(:no_ellipse)
+}
+
+test "an outline may be round if its axes differ by less than a bumpy edge could make them" {
+  expect fitted(upright(102.0, spread)).is_round()
+  expect not fitted(upright(108.0, spread)).is_round()
+}

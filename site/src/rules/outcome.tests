@@ -77,11 +77,47 @@ test "the outcomes of 300 invented nights agree with the plain model" {
     expect outline.long_axis().is_near(long, 0.001) and outline.short_axis().is_near(short, 0.001)
     expect outline.center_x.is_near(shape.middles.at((shape.south + shape.north) / 2.0), 0.005)
     expect (F64(outline.south) / 1000.0, F64(outline.north) / 1000.0) == (shape.south, shape.north)
-    crossed = accepted.filter(it => it.seen.sighting == :miss and shape.length_at(F64(it.seen.track) / 1000.0) > 0.0)
+    crossed = accepted.filter(
+      it => it.seen.sighting == :miss and shape.length_at(F64(it.seen.track) / 1000.0) > 0.0
+    )
     expect real.crossed == crossed
     outlines += 1
     flags += crossed.size
   }
 
   expect outlines >= 100 and flags >= 10
+}
+
+test "each line's part is what the plain model finds without it" {
+  var essential = 0, leaned_on = 0, supporting = 0
+  for seed in 0..300 {
+    night = invented_night(seed)
+    accepted = night.reports.filter(it => it.decision is :accepted(_) | :offset)
+    cuts = accepted.filter_map(it => plain.cut_of(it, night.speed))
+    shape = plain.shape_of(cuts) else continue
+    for part in parts_in(night, outcome(night)) {
+      if not cuts.any(it => it.id == part.report.id) { continue }
+      without = plain.shape_of(cuts.filter(it => it.id != part.report.id)) else {
+        expect part.role == :essential
+        essential += 1
+        continue
+      }
+
+      :leaned_on(effect) | :supporting(effect) = part.role else panic("it should have an effect")
+      expect effect.diameter_change.is_near(without.diameter() - shape.diameter(), 0.002)
+      expect effect.edge_shift
+        >= max((without.north - shape.north).abs(), (without.south - shape.south).abs()) - 1e-6
+      expect (part.role is :leaned_on(_)) == (effect.edge_shift > shape.diameter() / 40.0)
+      if part.role is :leaned_on(_) { leaned_on += 1 } else { supporting += 1 }
+    }
+  }
+
+  expect essential >= 20 and leaned_on >= 20 and supporting >= 20
+}
+
+test "a nearer miss that's still waiting doesn't bound the outline" {
+  var night = ball([miss("Far", 70), miss("Near", 55)])
+  accept_all(edit night)
+  night.decide(7, :waiting)
+  expect roles_in(night)[5..] == [:bounds(20.0), :waiting]
 }

@@ -168,3 +168,5 @@ pub fn Shape.axes(self) -> (F64, F64) {
   gap = (sum.powi(2) - 4.0 * (width * height).powi(2)).sqrt()
   ((2.0 * (sum + gap)).sqrt(), (2.0 * (sum - gap)).sqrt())
 }
+
+pub fn Shape.diameter(self) -> F64 { (@axes().0 * @axes().1).sqrt() }

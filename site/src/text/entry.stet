@@ -82,3 +82,22 @@ test "a name is the same however its accent was typed" {
   entry = Entry { observer: "Zo\u{eb}", track: "60", saw: :miss }
   expect Entry { ..entry, observer: " zoe\u{308}" }.read().repeats(entry.read())
 }
+
+test "a number that's out of range or can't be read is refused, and its field is named" {
+  good = Entry {
+    observer: "Ann",
+    track: "-13000",
+    predicted: "2:0:0",
+    vanished: "2:0:0",
+    returned: "3:0:0",
+    margin: "3600",
+  }
+
+  expect good.read() succeeds
+  expect Entry { ..good, observer: " " }.read() fails Mistake.no_observer
+  expect Entry { ..good, track: each("-13000.001", "13000.001") }.read() fails Mistake.bad_track
+  expect Entry { ..good, vanished: "2:00" }.read() fails Mistake.bad_vanished
+  expect Entry { ..good, returned: "" }.read() fails Mistake.bad_returned
+  expect Entry { ..good, returned: "3:0:0.001" }.read() fails Mistake.out_of_order
+  expect Entry { ..good, margin: each("", "0", "-1", "3600.001") }.read() fails Mistake.bad_margin
+}

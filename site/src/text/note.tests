@@ -1,0 +1,39 @@
+import ../rules/ball { accept_all, ball, blink, miss }
+import ../rules/outcome { outcome, parts_in }
+
+fn note_on(night: Occultation) -> List<Text> {
+  solution = outcome(night)
+  whole(night, solution, parts_in(night, solution)).lines().map(it => "{it}")
+}
+
+test "the copied note has every flag, what the outline depends on, and each clock" {
+  var night =
+    ball([miss("Flo", 20), miss("Gus", -50), miss("Hal", 60), blink("Ida", 14, -3800, 5800)])
+  accept_all(edit night)
+  night.decide(9, :accepted(-1000))
+  expect note_on(night)[5..] == [
+    "FLAG: The outline crosses Flo’s accepted miss, at 20 km N.",
+    "FLAG: The outline crosses Gus’s accepted miss, at 50 km S.",
+    "It uses these, but could spare any one: Ann, Bo, Cy, Di, Ed and Ida.",
+    "It stops short of Hal, who saw no blink.",
+    "Ida’s times are corrected by −1.00 s.",
+  ]
+}
+
+test "with too few reports, the copied note gives no size" {
+  var night = ball()
+  for id in [1, 2] { night.decide(id, :accepted(0)) }
+  expect note_on(night) == [
+    "Ball",
+    "No outline. An outline needs blinks on at least three different tracks.",
+    "Not counted until reviewed: Cy, Di and Ed.",
+  ]
+}
+
+test "an outline that stands square to the track has a small error in its tilt" {
+  var night = ball()
+  accept_all(edit night)
+  night.speed = 5000
+  tilt = tilt_measure(outcome(night).fit() else panic("there should be an outline"))
+  expect tilt.value.ends_with("90°") and tilt.error == "± 1°"
+}
