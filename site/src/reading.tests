@@ -40,3 +40,13 @@ pub fn drawn_length(tab: BrowserTab, selector: Str) -> F64 {
 pub fn drawn_axes(tab: BrowserTab) -> List<Int> {
   ["rx", "ry"].map(name => in_km(tab, 2.0 * pixels(tab, ".outline", name)).round().to_int_clamped())
 }
+
+// Whether the ellipse, as it's drawn, reaches the track that's drawn for a report.
+pub fn drawn_outline_reaches(tab: BrowserTab, id: Int) -> Bool {
+  transform = tab.attribute(css(".outline"), "transform") else panic("it should be turned")
+  degrees = transform.cut('(').1?.cut(' ').0.to_float() else panic("it should be a number")
+  (long, short) = (pixels(tab, ".outline", "rx"), pixels(tab, ".outline", "ry"))
+  half_height = (long * degrees.to_radians().sin()).hypot(short * degrees.to_radians().cos())
+  track = pixels(tab, ".trace[data-report='{id}'] .track", "y1")
+  (track - pixels(tab, ".outline", "cy")).abs() <= half_height
+}

@@ -1,6 +1,6 @@
 import test_tabs { BrowserTab, css, open_tab }
 import ../reading { drawn_axes, drawn_segment, open_night, under_review }
-import ../rules/ball { ball, blink }
+import ../rules/ball { accept_all, ball, blink }
 
 with test_tabs
 
@@ -49,6 +49,29 @@ test "an edit isn't lost if another tab deletes the report meanwhile" {
   open_tab("/").click("Delete this report")
   tab.click("Save")
   expect tab.texts(css(".queue .name")) == ["Bo", "Cy", "Di", "Ed", "Anne"]
+}
+
+test "an edit doesn't land on someone else's report if another tab opens a different night" {
+  tab = open_night(ball())
+  tab.click("Edit this report")
+  other = open_tab("/")
+  for step in ["Night", "Open a file or an example…", "Example: Vesper, with barely enough"] {
+    other.click(step)
+  }
+
+  tab.click("Save")
+  names = tab.texts(css(".queue .name"))
+  expect names.size == 6 and names[0] == "Lena Fischer" and names[5] == "Ann"
+}
+
+test "two tabs that edit one report at once don't leave it in the queue twice" {
+  (first, second) = (open_night(ball()), open_tab("/"))
+  for tab in [first, second] { tab.click("Edit this report") }
+  first.type("Timing error, s", "0.3")
+  second.type("Remarks", "Windy")
+  for tab in [first, second] { tab.click("Save") }
+  expect second.is_visible("That report is in the queue already, so this wasn’t saved.")
+  expect second.value("Remarks") == "Windy" and first.is_visible("0 of 5 decided")
 }
 
 test "an edit can't turn a report into a copy of another, which would then vouch for it" {
@@ -100,6 +123,16 @@ test "a faster shadow stretches the outline along the track" {
   tab.type("Shadow’s speed, km/s", "15")
   tab.click("Save")
   expect drawn_axes(tab) == [150, 100]
+}
+
+test "a new speed reopens no report" {
+  var night = ball()
+  accept_all(edit night)
+  tab = open_night(night)
+  for step in ["Night", "Change the name or speed…"] { tab.click(step) }
+  tab.type("Shadow’s speed, km/s", "15")
+  tab.click("Save")
+  expect drawn_axes(tab) == [150, 100] and tab.is_visible("5 of 5 decided")
 }
 
 test "a new night starts empty" {

@@ -24,3 +24,15 @@ test "a key does nothing that its button couldn't" {
   tab.press("r")
   expect tab.is_disabled("Undo")
 }
+
+test "the key for Accept keeps a typed correction, and decides one report however long it's held" {
+  tab = open_night(ball())
+  tab.type("Known clock correction", "-1.5")
+  tab.focus("Reject")
+  tab.key_down("a")
+  tab.key_repeat("a")
+  tab.key_up("a")
+  expect tab.is_visible("1 of 5 decided")
+  tab.click("Review Ann")
+  expect tab.value("Known clock correction") == "-1.5"
+}

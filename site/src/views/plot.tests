@@ -1,6 +1,7 @@
-import test_tabs { BrowserTab, css, wait }
+import test_tabs { BrowserTab, css, open_tab, wait }
 import ../reading { drawn_axes, drawn_length, drawn_segment, open_night, under_review }
 import ../rules/ball { ball, blink, miss }
+import ../rules/occultation { Occultation }
 
 with test_tabs
 
@@ -87,4 +88,55 @@ test "a decision in the middle of a drag leaves the next report alone" {
 
 test "an end that's timed to 0.02 s is drawn 0.2 km uncertain each way" {
   expect drawn_length(reviewing_flo(), ".current .track + .margin").is_near(0.4, 1e-6)
+}
+
+// The ball's center passes 100 km north of the predicted line and 5 s late, at only 4 km/s. Flo's
+// line should run from -40 km to 40 km of that center, but her clock was 3 s ahead.
+fn reviewing_flo_off_center() -> BrowserTab {
+  var night = Occultation("Slow", 4000)
+  night.add(blink("Flo", 70, -2000, 18_000))
+  night.add(blink("Ann", 100, -7500, 17_500))
+  night.add(blink("Bo", 130, -5000, 15_000))
+  night.add(blink("Cy", 60, -2500, 12_500))
+  open_night(night)
+}
+
+test "a slow, off-center shadow is drawn, judged and corrected at its own speed" {
+  tab = reviewing_flo_off_center()
+  expect drawn_axes(tab) == [100, 100] and drawn_segment(tab, ".current .chord") == [-28, 52, -30]
+  expect tab.texts(css(".gauge strong")) == ["as predicted", "3.00 s late"]
+  tab.type(field, "-1")
+  expect drawn_segment(tab, ".current .chord") == [-32, 48, -30]
+  expect drawn_segment(tab, ".as-reported") == [-28, 52, -30]
+  expect tab.texts(css(".gauge strong")) == ["as predicted", "2.00 s late"]
+  for step in ["Allow offset", "Review Flo"] { tab.click(step) }
+  expect drawn_segment(tab, ".current .chord") == [-40, 40, -30]
+  expect tab.has_text(css("#clock-hint"), "slid by −3.00 s")
+}
+
+test "a drag carries on from the correction that's typed, at any speed" {
+  tab = reviewing_flo_off_center()
+  tab.type(field, "-1")
+  before = tab.bounding_box(css(".handle"))
+  start_dragging_left(tab, 60.0)
+  tab.pointer_up()
+  expect (before.x - tab.bounding_box(css(".handle")).x).is_near(60.0, 1.0)
+  expect drawn_length(tab, ".current .chord").is_near(80.0, 1e-6)
+}
+
+test "a rejected report is still drawn against the others when it's brought up" {
+  tab = reviewing_flo()
+  for step in ["Reject", "Review Flo"] { tab.click(step) }
+  expect drawn_segment(tab, ".current .chord") == [-20, 60, -30]
+}
+
+test "a correction that's being tried lapses if another tab changes that report's times" {
+  tab = reviewing_flo()
+  tab.type(field, "-2")
+  other = open_tab("/")
+  for step in ["Review Flo", "Edit this report"] { other.click(step) }
+  other.type("Star vanished", "01:59:56")
+  other.type("Star returned", "02:00:04")
+  other.click("Save")
+  expect tab.value(field) == "" and drawn_segment(tab, ".current .chord") == [-40, 40, -30]
 }
