@@ -41,21 +41,25 @@ pub data Scene {
 }
 
 pub fn Scene.of_review(night: Occultation, review: Review) -> Scene {
-  claim shows_outline_of(result, review.others)
+  claim shows_outline_of(result, review.others, night)
 
   arrange(night, review.others, review.report)
 }
 
 pub fn Scene.of_outcome(night: Occultation, outcome: Solution) -> Scene {
-  claim shows_outline_of(result, outcome)
+  claim shows_outline_of(result, outcome, night)
 
   arrange(night, outcome, none)
 }
 
 // Without an outline, there's no ellipse in the picture, not even a faint one.
-spec fn shows_outline_of(scene: Scene, solution: Solution) -> Bool {
+spec fn shows_outline_of(scene: Scene, solution: Solution, night: Occultation) -> Bool {
   match solution.fitting {
     :fitted(found) => identical(scene.oval, some(oval_of(found.outline, scene.frame)))
+      and identical(
+        scene.alternatives,
+        possible_outlines(night, solution).map(it => oval_of(it, scene.frame)),
+      )
     :lacking(_) => scene.oval is none and scene.alternatives.is_empty() and scene.expected is none
   }
 }

@@ -43,6 +43,7 @@ pub proof fn an_offset_line_counts_by_length_alone(a: [Line], b: [Line]) {
 
   claim if fit_lines(a) returns of_a and fit_lines(b) returns of_b { identical(of_a, of_b) }
 
+  // Each thing that the fit reads is the same for both: the clocks, the tracks and the lengths.
   prove identical(a.filter(it => it.has_clock()), b.filter(it => it.has_clock()))
   prove spans_three_tracks(a) == spans_three_tracks(b)
   prove a.map(it => it.chord.end - it.chord.start) == b.map(it => it.chord.end - it.chord.start)

@@ -32,7 +32,9 @@ pub fn invented_night(seed: Int) -> Occultation {
     }
 
     predicted = (day - 5000 + rng.below(10_000)) % day
-    sighting: Sighting = if half == 0.0 { :miss } else {
+    sighting: Sighting = if half == 0.0 {
+      :miss
+    } else {
       :blink(Timing {
         predicted,
         vanished: (predicted + whole((middle - half) * ms_per_km)).floor_mod(day),

@@ -70,11 +70,11 @@ pub fn lines_of(reports: [Report], speed: Speed) -> List<Line> {
   }
 
   claim result.size == reports.count(it => it.seen.sighting != :miss)
-  claim if every later in 0..reports.size {
+  spec is_queue = every later in 0..reports.size {
     every earlier in 0..later { reports[earlier].id < reports[later].id }
-  } {
-    are_in_order(result)
   }
+
+  claim if is_queue { are_in_order(result) }
 
   reports.filter_map(it => Line.of(it, speed))
 }
@@ -125,6 +125,6 @@ pub fn Line.middle_sample(self, radius: F64) -> Sample {
 pub fn rough_radius(lines: [Line]) -> F64 {
   require not lines.is_empty()
 
-  median = lines.map(it => it.chord.end - it.chord.start).sorted()[lines.size / 2]
-  F64(median) / 1e6 / 2.0 / 0.866
+  median_mm = lines.map(it => it.chord.end - it.chord.start).sorted()[lines.size / 2]
+  F64(median_mm) / 1e6 / 2.0 / 0.866
 }

@@ -81,6 +81,7 @@ fn regress(readings: [Reading], size: Int) -> Polynomial {
   normal = List.filled_by(size, i => List.filled_by(size, j => {
     readings.sum(it => it.cut.y.pow(F64(i + j)) / (it.error * it.error))
   }))
+
   covariance = inverse(normal)
   var terms = List.filled(size, 0.0)
   for j in 0..size {
@@ -100,6 +101,7 @@ fn inverse(take matrix: List<List<F64>>) -> List<List<F64>> {
   var rows = List.filled_by(size, i => {
     matrix[i] + List.filled_by(size, j => if i == j { 1.0 } else { 0.0 })
   })
+
   for i in 0..size {
     unit = rows[i].map(it => it / rows[i][i])
     rows = rows.map(row => List.filled_by(2 * size, j => row[j] - row[i] * unit[j]))

@@ -123,7 +123,7 @@ pub proof fn too_few_others_give_no_outline(night: Occultation, report: Report) 
   }
 }
 
-// Nor does a report get into its own fit under another id.
+// A report can't get into its own fit under another id.
 pub proof fn no_copy_judges_it(night: Occultation, report: Report) {
   require night.reports.has(report)
 
