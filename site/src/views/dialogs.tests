@@ -74,6 +74,27 @@ test "two tabs that edit one report at once don't leave it in the queue twice" {
   expect second.value("Remarks") == "Windy" and first.is_visible("0 of 5 decided")
 }
 
+test "a time that's mended while another tab edits the remarks doesn't become a second report" {
+  (first, second) = (open_night(ball()), open_tab("/"))
+  for tab in [first, second] { tab.click("Edit this report") }
+  first.type("Remarks", "Windy")
+  second.type("Star returned", "02:00:05.1")
+  for tab in [first, second] { tab.click("Save") }
+  expect first.texts(css(".queue .name")) == ["Ann", "Bo", "Cy", "Di", "Ed"]
+}
+
+test "renaming a night doesn't give its speed to one that another tab has opened" {
+  (first, second) = (open_night(ball()), open_tab("/"))
+  for step in ["Night", "Change the name or speed…"] { first.click(step) }
+  for step in ["Night", "Open a file or an example…", "Example: Vesper, with barely enough"] {
+    second.click(step)
+  }
+
+  first.type("Asteroid", "Big ball")
+  first.click("Save")
+  expect second.has_text(css(".masthead"), "passed at 7.8 km/s")
+}
+
 test "an edit can't turn a report into a copy of another, which would then vouch for it" {
   var night = ball([blink("Ann", 1, -5000, 5000)])
   for id in [4, 5] { night.remove(id) }
