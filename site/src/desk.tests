@@ -1,0 +1,75 @@
+import json
+import test_tabs { BrowserTab, css, open_tab }
+import ./rules/ball { ball }
+import ./text/entry { Entry }
+
+with test_tabs
+
+// Each is something to type in a form that changes what's already there.
+table Retyping | is_of_night: Bool | field: Str             | typed: Str {
+  track        | false             | "Track, km north"      | "2"
+  time         | false             | "Star returned"        | "02:00:05.10"
+  remarks      | false             | "Remarks"              | "Windy"
+  name         | true              | "Asteroid"             | "Big ball"
+  speed        | true              | "Shadow’s speed, km/s" | "15"
+}
+
+fn retype(tab: BrowserTab, retyping: Retyping) {
+  if retyping.is_of_night {
+    for step in ["Night", "Change the name or speed…"] { tab.click(step) }
+  } else {
+    tab.click("Edit this report")
+  }
+
+  tab.type(retyping.field, retyping.typed)
+}
+
+fn is_saved(tab: BrowserTab, retyping: Retyping) -> Bool {
+  kept = json.decode_saved<Occultation>(tab.stored(:local, "night") else panic("nothing is saved"))
+  ann = Entry.of(kept.reports[0].seen)
+  match retyping {
+    :track => ann.track == retyping.typed
+    :time => ann.returned == retyping.typed
+    :remarks => ann.remarks == retyping.typed
+    :name => kept.name == retyping.typed
+    :speed => kept.speed == 15_000
+  }
+}
+
+fn start_over(tabs: [BrowserTab]) {
+  tabs[0].store(:local, "night", json.encode(ball()))
+  for tab in tabs { tab.reload() }
+}
+
+test "of two edits at once, the first is kept, and the second is kept or openly refused" {
+  set_time_limit(240s)
+  (first, second) = (open_tab("/"), open_tab("/"))
+  for early in Retyping.all {
+    for late in Retyping.all {
+      start_over([first, second])
+      retype(first, early)
+      retype(second, late)
+      for tab in [first, second] { tab.click("Save") }
+      expect first.is_visible("0 of 5 decided") and is_saved(first, early)
+      if second.count(css("dialog")) == 0 {
+        expect is_saved(first, late)
+      } else {
+        expect early.is_of_night == late.is_of_night
+        expect second.count(css("dialog [role=alert]")) == 1
+        expect second.value(late.field) == late.typed
+      }
+    }
+  }
+}
+
+test "a decision in another tab doesn't stop an edit" {
+  set_time_limit(120s)
+  (first, second) = (open_tab("/"), open_tab("/"))
+  for retyping in Retyping.all {
+    start_over([first, second])
+    retype(second, retyping)
+    first.click("Accept")
+    second.click("Save")
+    expect is_saved(first, retyping) and first.count(css(".queue li")) == 5
+  }
+}
