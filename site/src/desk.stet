@@ -13,6 +13,12 @@ pub table Stage | label: Str {
   outcome       | "Outcome"
 }
 
+// Why what's in a form wasn't saved.
+pub table Refusal   | advice: Str {
+  repeat            | "That report is in the queue already, so this wasn’t saved."
+  changed_elsewhere | "Another tab has changed this, so it wasn’t saved. Cancel, and edit it again."
+}
+
 // Undo also goes back to the report that was under review.
 data Snapshot { night: Occultation, chosen: Int?, stage: Stage }
 
@@ -92,16 +98,17 @@ pub fn add(observations: [Observation]) -> ignorable Int {
   @night.reports.size - first_new
 }
 
-// Another tab may have removed the report while it was being edited, or opened a night in which its
-// id is someone else's. Then what was typed is added as a new one. Either way, this returns false
-// if it would repeat another report, and so wasn't saved.
-pub fn amend(before: Report, seen: Observation) -> Bool {
-  if @night.report(before.id)?.seen != before.seen { return add([seen]) > 0 }
+// `before` is the report as the form found it. If another tab has removed it since, what was typed
+// is added as a new one. If that tab has changed it, or opened a night in which its id is someone
+// else's, then saving would undo that change, and adding would give the report a twin.
+pub fn amend(before: Report, seen: Observation) -> Refusal? {
+  now = @night.report(before.id) else return if add([seen]) > 0 { none } else { :repeat }
+  if now.seen != before.seen { return :changed_elsewhere }
 
   var is_amended = false
   change(it => is_amended = it.amend(before.id, seen))
   choose(before.id)
-  is_amended
+  if is_amended { none } else { :repeat }
 }
 
 pub fn remove(id: Int) {
@@ -109,11 +116,15 @@ pub fn remove(id: Int) {
   choose(@night.next_waiting(id))
 }
 
-pub fn describe(name: Str, speed: Speed) {
+// `before` is the name and speed as the form found them.
+pub fn describe(before: (Text, Speed), name: Str, speed: Speed) -> Refusal? {
+  if (@night.name, @night.speed) != before { return :changed_elsewhere }
   change(it => {
     it.name = name
     it.speed = speed
   })
+
+  none
 }
 
 pub fn open(other: Occultation) {

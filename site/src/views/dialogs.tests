@@ -4,6 +4,9 @@ import ../rules/ball { accept_all, ball, blink }
 
 with test_tabs
 
+const changed_elsewhere =
+  "Another tab has changed this, so it wasn’t saved. Cancel, and edit it again."
+
 fn fill_in_flo(tab: BrowserTab) {
   tab.click("Add a report")
   tab.type("Observer", "Flo")
@@ -60,8 +63,9 @@ test "an edit doesn't land on someone else's report if another tab opens a diffe
   }
 
   tab.click("Save")
-  names = tab.texts(css(".queue .name"))
-  expect names.size == 6 and names[0] == "Lena Fischer" and names[5] == "Ann"
+  expect tab.texts(css("dialog [role=alert]")) == [changed_elsewhere]
+  expect tab.texts(css(".queue .name"))
+    == ["Lena Fischer", "Omar Said", "Yuki Mori", "Beth Carver", "Jon Eriksen"]
 }
 
 test "two tabs that edit one report at once don't leave it in the queue twice" {
@@ -70,7 +74,7 @@ test "two tabs that edit one report at once don't leave it in the queue twice" {
   first.type("Timing error, s", "0.3")
   second.type("Remarks", "Windy")
   for tab in [first, second] { tab.click("Save") }
-  expect second.is_visible("That report is in the queue already, so this wasn’t saved.")
+  expect second.is_visible(changed_elsewhere)
   expect second.value("Remarks") == "Windy" and first.is_visible("0 of 5 decided")
 }
 

@@ -10,6 +10,7 @@ pub view NightForm(is_new: Bool, on.close) {
   var name = if is_new { "" } else { desk.night.name }
   var typed_speed = if is_new { "" } else { units.thousandths(desk.night.speed) }
   var advice = ""
+  var as_found = (desk.night.name, desk.night.speed)
 
   live title = if is_new { "A new night" } else { "This night’s details" }
 
@@ -25,7 +26,13 @@ pub view NightForm(is_new: Bool, on.close) {
       return
     }
 
-    if is_new { desk.open(Occultation(trimmed, speed)) } else { desk.describe(trimmed, speed) }
+    if is_new {
+      desk.open(Occultation(trimmed, speed))
+    } else if desk.describe(@as_found, trimmed, speed) is some(refusal) {
+      @advice = refusal.advice
+      return
+    }
+
     on.close()
   }
 

@@ -1,14 +1,14 @@
 // The form for a new report, or for mending one.
 import widgets/dialog
 import widgets/toasts
-import ../desk
+import ../desk { Refusal }
 import ../rules/report { Report }
 import ../text/entry { Entry, Field, Mistake }
 
 pub view ReportForm(report: Report?, on.close) {
   var entry = report.map(it => Entry.of(it.seen)) else Entry {}
   var mistake: Mistake? = none
-  var is_repeat = false
+  var refusal: Refusal? = none
 
   live title = if report is none { "Add a report" } else { "Edit the report" }
 
@@ -20,8 +20,8 @@ pub view ReportForm(report: Report?, on.close) {
     }
 
     if report is some(it) {
-      @is_repeat = not desk.amend(it, seen)
-      if @is_repeat { return }
+      @refusal = desk.amend(it, seen)
+      if @refusal is not none { return }
     } else if desk.add([seen]) == 0 {
       toasts.show("That report is in the queue already.")
     }
@@ -31,7 +31,7 @@ pub view ReportForm(report: Report?, on.close) {
 
   fn clear_advice() {
     @mistake = none
-    @is_repeat = false
+    @refusal = none
   }
 
   <dialog.AlertDialog aria-label={@title} on.close={on.close()}>
@@ -88,11 +88,7 @@ pub view ReportForm(report: Report?, on.close) {
       if report is some(it) and it.decision is not :waiting {
         <p class="muted">"Changing a measurement puts this report back in the queue."</p>
       }
-      if @is_repeat {
-        <p class="danger" role="alert">
-          "That report is in the queue already, so this wasn’t saved."
-        </p>
-      }
+      if @refusal is some(it) { <p class="danger" role="alert">{it.advice}</p> }
       <footer>
         <button type="button" on.click={on.close()}>"Cancel"</button>
         <button class="primary">"Save"</button>
