@@ -1,6 +1,7 @@
 import test_tabs { css, open_tab }
 import ../reading { open_night, under_review }
 import ../rules/ball { ball }
+import ../text/sheet
 
 with test_tabs
 
@@ -53,4 +54,13 @@ test "adding a longer copy of a sheet adds only its new rows" {
 
   expect tab.is_visible("0 of 7 decided")
     and tab.is_visible("1 report added. 1 already in the queue.")
+}
+
+test "a row isn't added again because its name has a second space, which the page doesn't show" {
+  tab = open_night(ball())
+  for step in ["Night", "Add from a spreadsheet…"] { tab.click(step) }
+  rest = "14,blink,2:00:00,1:59:53,2:00:07,0.02"
+  tab.paste("Rows", "{sheet.heading}\nFlo Ray,{rest}\nFlo  Ray,{rest}")
+  tab.click("Add these")
+  expect tab.texts(css(".queue .name"))[5..] == ["Flo Ray"]
 }
