@@ -1,6 +1,7 @@
 import json
+import unicode
 import ./ball { ball, blink, miss }
-import ./report { Timing }
+import ./report { Sighting, Timing }
 
 fn three_misses() -> Occultation {
   var night = Occultation("Test", 5000)
@@ -57,6 +58,43 @@ test "the same two times are a repeat, however the rest of the report is filled 
   expect night.add(repeat) is none
   expect not night.amend(1, repeat)
   expect night == before
+}
+
+// Each of these leaves a name looking as it did, on a page, apart from its capitals.
+type Respelling =
+  | doubled_space
+  | no_break_space
+  | line_break
+  | unseen_mark
+  | split_accent
+  | capitals
+
+fn respelled(respellings: [Respelling]) -> Text {
+  var name = "Zo\u{eb} van Dam"
+  for respelling in Respelling.all.filter(it => respellings.has(it)) {
+    name = match respelling {
+      :doubled_space => name.replace(" ", "  ")
+      :no_break_space => name.replace("n ", "n\u{a0}")
+      :line_break => name.replace(" v", "\nv")
+      :unseen_mark => "\u{200e}{name.replace("o", "o\u{200b}")}"
+      :split_accent => unicode.nfd(name)
+      :capitals => unicode.upper(name)
+    }
+  }
+
+  name
+}
+
+test "a report is a repeat however its observer's name was typed, either time" (
+  first: List<Respelling>,
+  second: List<Respelling>,
+  sighting: Sighting,
+) {
+  seen = Observation { observer: respelled(first), track: 7000, sighting }
+  again = Observation { ..seen, observer: respelled(second) }
+  var night = ball([seen])
+  expect night.add(again) is none and not night.amend(1, again)
+  expect night.add(Observation { ..seen, observer: "Zo\u{eb} Vandam" }) == 7
 }
 
 test "another observer, track or time is a new report" {
