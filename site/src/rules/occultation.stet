@@ -61,13 +61,13 @@ pub fn Occultation.report(self, id: Int) -> Report? { @reports.first_where(it =>
 
 // Puts a report at the end of the queue and returns its id, unless it's there already.
 pub fn Occultation.add(edit self, seen: Observation) -> ignorable Int? {
-  claim (result is none) == any report in old @reports { report.seen.repeats(seen) }
+  claim (result is none) == any report in old @reports { report.seen.looks_like(seen) }
   claim match result {
     some(added) => @reports == old @reports + [Report { id: added, seen, decision: :waiting }]
     none => identical(self, old self)
   }
 
-  if @reports.any(it => it.seen.repeats(seen)) { return none }
+  if @reports.any(it => it.seen.looks_like(seen)) { return none }
   id = @next_id
   @reports.push(Report { id, seen })
   @next_id += 1
@@ -95,7 +95,7 @@ pub fn Occultation.decide(edit self, id: Int, decision: Decision) {
 // Returns false, and changes nothing, if there's no such report or it would repeat another.
 pub fn Occultation.amend(edit self, id: Int, seen: Observation) -> ignorable Bool {
   spec is_there = any report in old @reports { report.id == id }
-  spec is_repeat = any report in old @reports { report.id != id and report.seen.repeats(seen) }
+  spec is_repeat = any report in old @reports { report.id != id and report.seen.looks_like(seen) }
   claim result == (is_there and not is_repeat)
   claim if not result { identical(self, old self) }
   claim @reports.size == old @reports.size
@@ -107,7 +107,7 @@ pub fn Occultation.amend(edit self, id: Int, seen: Observation) -> ignorable Boo
     }
   }
 
-  if @reports.any(it => it.id != id and it.seen.repeats(seen)) { return false }
+  if @reports.any(it => it.id != id and it.seen.looks_like(seen)) { return false }
   at = @reports.find_where(it => it.id == id) else return false
   before = @reports[at]
   is_same = before.seen.track == seen.track and before.seen.sighting == seen.sighting

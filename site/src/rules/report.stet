@@ -61,6 +61,23 @@ pub fn Observation.repeats(self, other: Observation) -> Bool {
     and unicode.equals_no_case(@observer, other.observer)
 }
 
+// Whether it repeats the other once their names are taken as they look. This is what keeps a report
+// out of the queue. A saved night is only held to `repeats`, so that it opens with nothing dropped.
+pub fn Observation.looks_like(self, other: Observation) -> Bool {
+  claim if @repeats(other) { result }
+  claim if result { Observation { ..self, observer: other.observer }.repeats(other) }
+
+  @track == other.track
+    and @sighting.times() == other.sighting.times()
+    and (@repeats(other) or @observer_key() == other.observer_key())
+}
+
+// It's the same for names that differ only in their capitals, or in what a page doesn't show.
+pub fn Observation.observer_key(self) -> Text {
+  visible = unicode.split_where(@observer, unicode.is_default_ignorable).join("")
+  unicode.name_key(unicode.words(visible).join(" "))
+}
+
 fn Sighting.times(self) -> (ClockTime, Interval)? {
   if self is :blink(timing) { (timing.vanished, timing.duration) } else { none }
 }
