@@ -131,6 +131,18 @@ test "a report that's typed in twice is kept once" {
   expect tab.is_visible("That report is in the queue already.") and tab.is_visible("0 of 6 decided")
 }
 
+test "a report that's typed in again with a mended predicted time isn't thrown away unseen" {
+  tab = open_night(ball())
+  fill_in_flo(tab)
+  tab.click("Save")
+  fill_in_flo(tab)
+  tab.type("Predicted time", "23:59:57")
+  tab.click("Save")
+  expect tab.texts(css("dialog [role=alert]"))
+    == ["That report is in the queue already, so this wasn’t saved."]
+  expect tab.value("Predicted time") == "23:59:57" and tab.is_visible("0 of 6 decided")
+}
+
 test "Undo brings back a deleted report" {
   tab = open_night(ball())
   tab.click("Delete this report")

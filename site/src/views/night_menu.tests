@@ -64,3 +64,16 @@ test "a row isn't added again because its name has a second space, which the pag
   tab.click("Add these")
   expect tab.texts(css(".queue .name"))[5..] == ["Flo Ray"]
 }
+
+test "a sheet that's added again says which of its changes weren't taken" {
+  tab = open_night(ball())
+  for step in ["Night", "Add from a spreadsheet…"] { tab.click(step) }
+  ann = "Ann,0,blink,2:00:02,1:59:55,2:00:05,0.02"
+  bo = "Bo,30,blink,2:00:00,1:59:56,2:00:04,0.02"
+  tab.paste("Rows", "{sheet.heading}\n{ann}\n{bo}")
+  tab.click("Add these")
+  expect tab.is_visible("0 reports added. 2 already in the queue.")
+  expect tab.is_visible(
+    "The sheet has other details for Ann, which weren’t taken. To change a report, edit it."
+  )
+}
