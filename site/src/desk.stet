@@ -98,11 +98,15 @@ pub fn add(observations: [Observation]) -> ignorable Int {
   @night.reports.size - first_new
 }
 
+pub fn add_one(seen: Observation) -> Refusal? {
+  if add([seen]) > 0 { none } else { :repeat }
+}
+
 // `before` is the report as the form found it. If another tab has removed it since, what was typed
 // is added as a new one. If that tab has changed it, or opened a night in which its id is someone
 // else's, then saving would undo that change, and adding would give the report a twin.
 pub fn amend(before: Report, seen: Observation) -> Refusal? {
-  now = @night.report(before.id) else return if add([seen]) > 0 { none } else { :repeat }
+  now = @night.report(before.id) else return add_one(seen)
   if now.seen != before.seen { return :changed_elsewhere }
 
   var is_amended = false

@@ -74,6 +74,15 @@ pub fn Occultation.add(edit self, seen: Observation) -> ignorable Int? {
   id
 }
 
+// Whether some report already says all that this one does. A repeat may say more.
+pub fn Occultation.has_details_of(self, seen: Observation) -> Bool {
+  @reports.any(it => {
+    it.seen.looks_like(seen)
+      and it.seen.sighting == seen.sighting
+      and (seen.remarks.is_empty() or it.seen.remarks == seen.remarks)
+  })
+}
+
 pub fn Occultation.remove(edit self, id: Int) {
   claim every report in @reports { report.id != id }
   claim @reports == old @reports.filter(it => it.id != id)

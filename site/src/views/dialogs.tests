@@ -128,7 +128,8 @@ test "a report that's typed in twice is kept once" {
     tab.click("Save")
   }
 
-  expect tab.is_visible("That report is in the queue already.") and tab.is_visible("0 of 6 decided")
+  expect tab.is_visible("That report is in the queue already, so this wasn’t saved.")
+  expect tab.is_visible("0 of 6 decided")
 }
 
 test "a report that's typed in again with a mended predicted time isn't thrown away unseen" {

@@ -1,6 +1,5 @@
 // The form for a new report, or for mending one.
 import widgets/dialog
-import widgets/toasts
 import ../desk { Refusal }
 import ../rules/report { Report }
 import ../text/entry { Entry, Field, Mistake }
@@ -19,14 +18,8 @@ pub view ReportForm(report: Report?, on.close) {
       return
     }
 
-    if report is some(it) {
-      @refusal = desk.amend(it, seen)
-      if @refusal is not none { return }
-    } else if desk.add([seen]) == 0 {
-      toasts.show("That report is in the queue already.")
-    }
-
-    on.close()
+    @refusal = if report is some(it) { desk.amend(it, seen) } else { desk.add_one(seen) }
+    if @refusal is none { on.close() }
   }
 
   fn clear_advice() {

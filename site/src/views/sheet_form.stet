@@ -4,6 +4,7 @@ import widgets/dialog
 import widgets/toasts
 import ../desk
 import ../text/sheet
+import ../text/wording { listed }
 
 const sample = """
   {sheet.heading}
@@ -32,6 +33,15 @@ pub view SheetForm(on.close) {
     added = desk.add(found)
     repeats = if added < found.size { " {found.size - added} already in the queue." } else { "" }
     toasts.show("{added.with_noun("report", "reports")} added.{repeats}")
+    left_out = found.filter(it => not desk.night.has_details_of(it)).map(it => it.observer)
+    if not left_out.is_empty() {
+      toasts.show(
+        "The sheet has other details for {listed(left_out)}, which weren’t taken. To change a report, edit it.",
+        kind: :warning,
+        duration: 0s,
+      )
+    }
+
     on.close()
   }
 
