@@ -78,6 +78,19 @@ test "a miss is flagged once it's accepted, even if the outline only touches its
   expect review_of(night, each(1, 6)).others.crossed.map(it => it.id) == [6]
 }
 
+test "a miss beside long lines isn't put down to the edge, however uncertain that is" {
+  for (north_km, verdict) in [
+    (7, Verdict.crossed),
+    (16, :crossed),
+    (-16, :crossed),
+    (45, :grazed),
+  ] {
+    var night = ball([blink("Flo", 14, -4800, 4800), miss("Gus", north_km)])
+    for id in [2, 3, 5] { night.remove(id) }
+    expect review_of(night, 7).verdict() == verdict
+  }
+}
+
 test "any reports at all give numbers" (
   speed: Speed,
   reports: List<(Observation, Decision)>,
