@@ -65,7 +65,9 @@ pub fn Observation.repeats(self, other: Observation) -> Bool {
 // out of the queue. A saved night is only held to `repeats`, so that it opens with nothing dropped.
 pub fn Observation.looks_like(self, other: Observation) -> Bool {
   claim if @repeats(other) { result }
-  claim if result { Observation { ..self, observer: other.observer }.repeats(other) }
+  claim if result {
+    Observation { ..self, observer: other.observer }.repeats(other)
+  }
 
   @track == other.track
     and @sighting.times() == other.sighting.times()

@@ -149,6 +149,21 @@ pub proof fn no_decision_mends_a_length(night: Occultation, report: Report, deci
   }
 }
 
+// A shadow is all of a piece, so no error in its edge can explain a miss between two of its lines.
+pub proof fn no_miss_among_blinks_is_excused(night: Occultation, report: Report) {
+  spec it = review(night, report)
+  spec track = report.seen.track
+  claim if it.verdict() == :grazed {
+    (every line in it.others.lines { line.track < track })
+      or every line in it.others.lines { line.track > track }
+  }
+
+  claim (it.verdict() is :grazed | :crossed)
+    == (report.seen.sighting == :miss
+      and it.others.fitting is :fitted(fit)
+      and fit.outline.south <= track <= fit.outline.north)
+}
+
 fn rest_of(night: Occultation, id: Int) -> List<Report> {
   night.reports.filter(it => it.id != id and it.decision != :rejected)
 }
