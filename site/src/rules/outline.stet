@@ -12,10 +12,6 @@ pub data Outline { south: Int, north: Int, center_x: F64, half_width: F64, lean:
 
 pub fn Outline.crosses(self, track: Int) -> Bool { @south <= track <= @north }
 
-pub fn Outline.nearer_edge(self, track: Int) -> Int {
-  if @north - track < track - @south { @north } else { @south }
-}
-
 // How many kilometers a track is inside the nearer edge. It's negative for one that passes outside.
 pub fn Outline.depth_of(self, track: Int) -> F64 { km(min(@north - track, track - @south)) }
 

@@ -222,15 +222,17 @@ fn excess_length(line: Line, expected_length: F64, found: Fit) -> Gap {
   Gap { size: length - expected_length, sigma: square_sigma / square_per_km }
 }
 
+// The fit's error is taken on the miss's own track. At the edge it may be far larger.
 fn depth_inside(found: Fit, track: Int) -> Gap {
   outline = found.outline
-  edge = outline.nearer_edge(track)
+  depth = outline.depth_of(track)
 
-  // This is how fast the parabola of squares falls as it passes an edge.
-  slope = 2.0 * outline.half_width.powi(2) / outline.half_height()
+  // This is how fast the parabola of squares falls, on average, from there to the nearer edge.
+  slope =
+    (outline.half_width / outline.half_height()).powi(2) * (2.0 * outline.half_height() - depth)
   Gap {
-    size: outline.depth_of(track),
-    sigma: (found.squares.sigma_at(km(edge)) / slope).hypot(roughness * found.radius),
+    size: depth,
+    sigma: (found.squares.sigma_at(km(track)) / slope).hypot(roughness * found.radius),
   }
 }
 
@@ -246,6 +248,11 @@ pub fn Review.verdict(self) -> Verdict {
     :line(it) if it.lateness.is_real() => :clock_off
     :line(it) => if it.is_loose { :inconclusive } else { :agrees }
     :miss(_, false) => :clear
-    :miss(depth, true) => if depth.is_real() { :crossed } else { :grazed }
+    :miss(depth, true) => if depth.is_real() or @is_among_blinks() { :crossed } else { :grazed }
   }
+}
+
+fn Review.is_among_blinks(self) -> Bool {
+  track = @report.seen.track
+  @others.lines.any(it => it.track <= track) and @others.lines.any(it => it.track >= track)
 }

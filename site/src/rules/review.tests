@@ -132,12 +132,14 @@ fn judge_line(cut: Cut, shape: Shape) -> (Verdict, List<F64>) {
 }
 
 // The model's verdict on a miss, and how many standard errors it's inside the nearer edge.
-fn judge_miss(y: F64, shape: Shape) -> (Verdict, List<F64>) {
+fn judge_miss(y: F64, shape: Shape, cuts: [Cut]) -> (Verdict, List<F64>) {
   edge = if y > (shape.south + shape.north) / 2.0 { shape.north } else { shape.south }
-  slope = shape.squares.terms[1] + 2.0 * shape.squares.terms[2] * edge
-  error = (shape.squares.error_at(edge) / slope).hypot(0.04 * shape.radius)
+  slope = shape.squares.terms[1] + shape.squares.terms[2] * (edge + y)
+  error = (shape.squares.error_at(y) / slope).hypot(0.04 * shape.radius)
   depth = min(shape.north - y, y - shape.south) / error
-  (if depth < 0.0 { :clear } else if depth > 3.0 { :crossed } else { :grazed }, [depth])
+  is_surrounded = 0 < cuts.count(it => it.y < y) < cuts.size
+  is_plain = depth > 3.0 or is_surrounded
+  (if depth < 0.0 { :clear } else if is_plain { :crossed } else { :grazed }, [depth])
 }
 
 fn sigmas_in(finding: Finding) -> List<F64> {
@@ -167,7 +169,7 @@ test "every review of 300 invented nights agrees with the plain model" {
 
       (verdict, sigmas) = match (shape, plain.cut_of(report, night.speed)) {
         (none, _) => (Verdict.untested, List<F64>())
-        (some(it), none) => judge_miss(F64(report.seen.track) / 1000.0, it)
+        (some(it), none) => judge_miss(F64(report.seen.track) / 1000.0, it, kept)
         (some(it), some(cut)) => judge_line(cut, it)
       }
 
