@@ -37,3 +37,13 @@ test "an outline that stands square to the track has a small error in its tilt" 
   tilt = tilt_measure(outcome(night).fit() else panic("there should be an outline"))
   expect tilt.value.ends_with("90°") and tilt.error == "± 1°"
 }
+
+test "the note says which of an observer's two stations it depends on" {
+  var night = ball([blink("Ann", 14, -9000, 9000)])
+  accept_all(edit night)
+  night.decide(6, :rejected)
+  expect note_on(night)[5..] == [
+    "It uses these, but could spare any one: Ann (0 km), Bo, Cy, Di and Ed.",
+    "Rejected: Ann (14 km N).",
+  ]
+}

@@ -69,3 +69,10 @@ test "the needle leaves the green band just when the verdict turns" {
     expect tab.is_visible("Agrees with the others") == (percent <= 200.0 / 3.0)
   }
 }
+
+test "the caption doesn't say that an observer is left out while her other line is in the fit" {
+  tab = open_night(ball([blink("Ann", 0, -5000, 5100)]))
+  expect tab.texts(css(".basis")) == [
+    "The outline is fitted to 5 other lines, leaving out Ann (0 km, 01:59:55.00 to 02:00:05.00).",
+  ]
+}
