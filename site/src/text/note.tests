@@ -47,3 +47,24 @@ test "the note says which of an observer's two stations it depends on" {
     "Rejected: Ann (14 km N).",
   ]
 }
+
+// Few enough that many reports share an observer, a track, or a time.
+type Choice = Int where 0 <= it <= 2
+
+test "the note never has the same words for two reports" (extras: List<(Choice, Choice, Choice)>) {
+  var night = ball()
+  for (who, lane, saw) in extras {
+    (name, north_km) = (["Ann", "Flo Ray", "flo  ray"][who], [0, 14, 70][lane])
+    night.add(
+      if saw == 0 { miss(name, north_km) } else { blink(name, north_km, -5000, 5000 + saw) }
+    )
+  }
+
+  var sentences = Set<Text>()
+  for id in night.reports.map(it => it.id) {
+    var other = copy night
+    other.decide(id, :rejected)
+    rejected = note_on(other).first_where(it => it.starts_with("Rejected")) else panic("none is")
+    expect sentences.add(rejected.lower_ascii().replace("  ", " "))
+  }
+}
