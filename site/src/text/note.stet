@@ -4,6 +4,7 @@ import ../rules/occultation { Occultation }
 import ../rules/outcome { Part, Role, leaning_percent }
 import ../rules/outline { Outline }
 import ../rules/solution { Solution }
+import ./names { Names }
 import ./units
 import ./wording { listed }
 
@@ -62,15 +63,17 @@ pub fn dependence(parts: [Part]) -> List<Text> {
 }
 
 fn about(parts: [Part], plays: fn(Role) -> Bool, say: fn(Str) -> Text) -> Text? {
-  names = parts.filter(it => plays(it.role)).map(it => it.report.seen.observer)
-  if names.is_empty() { none } else { say(listed(names)) }
+  names = Names(parts.map(it => it.report))
+  players = parts.filter(it => plays(it.role)).map(it => names.of(it.report))
+  if players.is_empty() { none } else { say(listed(players)) }
 }
 
 // A sentence for each line that has been slid.
 pub fn clocks(night: Occultation, outcome: Solution) -> List<Text> {
+  names = Names(night.reports)
   night.reports.filter_map(report => {
     correction = try outcome.correction_of(report, night.speed)
-    (who, slide) = (report.seen.observer, units.signed_seconds(correction))
+    (who, slide) = (names.of(report), units.signed_seconds(correction))
     if report.decision is :offset {
       return some(
         "{who}’s clock was offset, so that line counts by its length alone. It fits if slid by {slide}."

@@ -3,6 +3,7 @@ import ../rules/fit { Shortfall }
 import ../rules/occultation { Occultation }
 import ../rules/review { Comparison, Review, Verdict }
 import ../rules/solution { Solution }
+import ./names { Names }
 import ./units { distance }
 
 pub table headline(verdict: Verdict) -> Str {
@@ -66,7 +67,8 @@ pub fn lateness(seconds: F64) -> Text {
 
 // Says which reports the outline in a review was fitted to.
 pub fn basis(review: Review, night: Occultation) -> Text {
-  observer = review.report.seen.observer
+  names = Names(night.reports)
+  observer = names.of(review.report)
   var text = match review.others.fitting {
     :fitted(_) =>
       "The outline is fitted to {review.others.lines.size} other lines, leaving out {observer}."
@@ -74,8 +76,8 @@ pub fn basis(review: Review, night: Occultation) -> Text {
   }
 
   strays = night.reports.filter_map(it => {
-    if review.strays.by_length.has(it.id) { return some("{it.seen.observer}’s line") }
-    if review.strays.by_clock.has(it.id) { some("{it.seen.observer}’s clock") } else { none }
+    if review.strays.by_length.has(it.id) { return some("{names.of(it)}’s line") }
+    if review.strays.by_clock.has(it.id) { some("{names.of(it)}’s clock") } else { none }
   })
 
   if not strays.is_empty() {
