@@ -13,7 +13,7 @@ pub fn open_night(night: Occultation) -> BrowserTab {
 
 pub fn under_review(tab: BrowserTab) -> Text { tab.texts(css(".panel h2")).join("") }
 
-fn pixels(tab: BrowserTab, selector: Str, name: Str) -> F64 {
+pub fn pixels(tab: BrowserTab, selector: Str, name: Str) -> F64 {
   tab.attribute(css(selector), name)?.to_float() else panic("it should be a number")
 }
 

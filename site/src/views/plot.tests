@@ -1,5 +1,5 @@
 import test_tabs { BrowserTab, css, open_tab, wait }
-import ../reading { drawn_axes, drawn_length, drawn_segment, open_night, under_review }
+import ../reading { drawn_axes, drawn_length, drawn_segment, open_night, pixels, under_review }
 import ../rules/ball { ball, blink, miss }
 import ../rules/occultation { Occultation }
 
@@ -14,10 +14,10 @@ fn reviewing_flo() -> BrowserTab {
   tab
 }
 
-fn start_dragging_left(tab: BrowserTab, pixels: F64) {
+fn start_dragging_left(tab: BrowserTab, distance: F64) {
   tab.point_at(css(".handle"), 150.0, 10.0)
   tab.pointer_down()
-  tab.point_at(css(".handle"), 150.0 - pixels, 10.0)
+  tab.point_at(css(".handle"), 150.0 - distance, 10.0)
 }
 
 test "a typed correction slides the line, and is kept once it's accepted" {
@@ -139,4 +139,12 @@ test "a correction that's being tried lapses if another tab changes that report'
   other.type("Star returned", "02:00:04")
   other.click("Save")
   expect tab.value(field) == "" and drawn_segment(tab, ".current .chord") == [-40, 40, -30]
+}
+
+test "a click on a track brings up that report, and not its close neighbor" {
+  tab = open_night(ball([blink("Flo", 32, -3800, 3800)]))
+  tab.point_at(css(".plot"), 480.0, pixels(tab, ".trace[data-report='2'] .chord", "y1"))
+  tab.pointer_down()
+  tab.pointer_up()
+  expect under_review(tab) == "Bo"
 }
