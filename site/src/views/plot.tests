@@ -1,3 +1,4 @@
+import random
 import test_tabs { BrowserTab, css, open_tab, wait }
 import ../reading { drawn_axes, drawn_length, drawn_segment, open_night, pixels, under_review }
 import ../rules/ball { ball, blink, miss }
@@ -147,4 +148,16 @@ test "a click on a track brings up that report, and not its close neighbor" {
   tab.pointer_down()
   tab.pointer_up()
   expect under_review(tab) == "Bo"
+}
+
+test "however close the tracks, each is inside its own strip for clicks, and no other" {
+  var rng = random.new(1), north_km = List.filled_by(40, at => 2 * at - 39)
+  rng.shuffle(edit north_km)
+  tab = open_night(ball(north_km[..15].map(it => miss("At {it}", it))))
+  tracks = List.filled_by(20, at => pixels(tab, ".trace[data-report='{at + 1}'] .track", "y1"))
+  for id in 2..=20 {
+    strip = ".pick[data-report='{id}']"
+    (top, size) = (pixels(tab, strip, "y"), pixels(tab, strip, "height"))
+    expect tracks.filter(it => top < it < top + size) == [tracks[id - 1]]
+  }
 }
