@@ -12,6 +12,9 @@ import ./frame { Frame, height, width }
 
 const label_spacing = 17.0
 
+// How far from a line the pointer can be, and still be on it.
+pub const pointer_reach = 14.0
+
 // From here on, everything is in the picture's pixels.
 pub data Span { from: F64, to: F64 }
 pub data Oval { x: F64, y: F64, long_radius: F64, short_radius: F64, turn: F64 }
@@ -131,6 +134,16 @@ fn choose_labels(edit traces: List<Trace>) {
     traces[at].has_label = true
     taken.push(y)
   }
+}
+
+// How far to each side of a track a click picks it. That stops halfway to the nearest other one.
+pub fn Scene.reach_of(self, trace: Trace) -> F64 {
+  var reach = pointer_reach
+  for other in @traces {
+    if other.y != trace.y { reach = min(reach, (other.y - trace.y).abs() / 2.0) }
+  }
+
+  reach
 }
 
 // Whether this observer could see the star at the moment that's drawn at x.
