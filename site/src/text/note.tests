@@ -1,5 +1,6 @@
 import ../rules/ball { accept_all, ball, blink, miss }
 import ../rules/outcome { outcome, parts_in }
+import ../rules/report
 
 fn note_on(night: Occultation) -> List<Text> {
   solution = outcome(night)
@@ -67,4 +68,19 @@ test "the note never has the same words for two reports" (extras: List<(Choice, 
     rejected = note_on(other).first_where(it => it.starts_with("Rejected")) else panic("none is")
     expect sentences.add(rejected.lower_ascii().replace("  ", " "))
   }
+}
+
+// The ball, with this many meters for each of its kilometers, and stretched along the track.
+fn shrunk_ball(meters: Int, stretch: Int) -> Occultation {
+  var night = Occultation("Small", 10 * meters * stretch)
+  for report in ball().reports {
+    night.add(report.Observation { ..report.seen, track: report.seen.track / 1000 * meters })
+  }
+
+  accept_all(edit night)
+  night
+}
+
+test "a small asteroid's size isn't given as exact" {
+  expect note_on(shrunk_ball(2, 1))[1] == "Mean diameter: 0.20 km ± 0.01 km"
 }
