@@ -1,6 +1,6 @@
 import ../rules/ball { accept_all, ball, blink, miss }
 import ../rules/outcome { outcome, parts_in }
-import ../rules/report
+import ../rules/report { Observation }
 
 fn note_on(night: Occultation) -> List<Text> {
   solution = outcome(night)
@@ -74,7 +74,7 @@ test "the note never has the same words for two reports" (extras: List<(Choice, 
 fn shrunk_ball(meters: Int, stretch: Int) -> Occultation {
   var night = Occultation("Small", 10 * meters * stretch)
   for report in ball().reports {
-    night.add(report.Observation { ..report.seen, track: report.seen.track / 1000 * meters })
+    night.add(Observation { ..report.seen, track: report.seen.track / 1000 * meters })
   }
 
   accept_all(edit night)
@@ -83,4 +83,11 @@ fn shrunk_ball(meters: Int, stretch: Int) -> Occultation {
 
 test "a small asteroid's size isn't given as exact" {
   expect note_on(shrunk_ball(2, 1))[1] == "Mean diameter: 0.20 km ± 0.01 km"
+}
+
+test "no error is given as zero, whatever the size and shape" {
+  for measure in note_on(shrunk_ball(each(1, 3, 10, 100, 1000), each(1..=9)))[1..5] {
+    error = measure.cut_text("± ").1 else continue
+    expect error.chars.any(it => it is '1'..='9')
+  }
 }
