@@ -10,6 +10,7 @@ import ./wording { listed }
 
 pub data Measure { key name: Text, value: Text, error: Text }
 
+// An error is never rounded down to nothing, which would make its measure look exact.
 pub fn measures(found: Fit) -> List<Measure> {
   [
     length_measure("Mean diameter", found, it => it.diameter()),
@@ -20,7 +21,7 @@ pub fn measures(found: Fit) -> List<Measure> {
 }
 
 fn length_measure(name: Str, found: Fit, length: fn(Outline) -> F64) -> Measure {
-  error = found.sigma_of(length).map(sigma => "± {units.distance(sigma)}")
+  error = found.sigma_of(length).map(sigma => "± {units.distance(max(sigma, 0.01))}")
   Measure {
     name,
     value: units.distance(length(found.outline)),
@@ -38,7 +39,7 @@ fn tilt_measure(found: Fit) -> Measure {
 
   // Tilts of 89° and -89° are only 2° apart.
   sigma = found.sigma_of(it => (it.tilt() - tilt + 90.0).floor_mod(180.0))
-  error = sigma.map(it => "± {it.to_fixed(0)}°") else "(very uncertain)"
+  error = sigma.map(it => "± {max(it, 1.0).to_fixed(0)}°") else "(very uncertain)"
   Measure { name, value: "{tilt.round().to_int_clamped()}°".replace("-", "−"), error }
 }
 
