@@ -13,3 +13,13 @@ test "a mistake is reported with its line" {
   bad = each("Cy,70,cloud", "Cy,far,miss", "Cy,1,blink", "Cy,70,miss,,,,,wind,rain", "\"Cy,70")
   expect read("{heading}\nBo,60,miss\n{bad}") fails BadRow { line: 3, .. }
 }
+
+test "a pasted cell can have quotes in it" {
+  remarks = each(`An 8" telescope`, `"Good" seeing, mostly`)
+  expect read("observer\tnorth_km\tsaw\tremarks\nBo\t60\tmiss\t{remarks}")
+    == [Observation { ..miss("Bo", 60), remarks }]
+}
+
+// As a spreadsheet saves it, with a byte-order mark and quotes round its cells.
+expect read("\u{feff}\"observer\",north_km,saw,remarks\r\nBo,60,miss,\"8\"\" f/4, windy\"\r\n")
+  == [Observation { ..miss("Bo", 60), remarks: `8" f/4, windy` }]
