@@ -21,7 +21,11 @@ pub fn read(text: Str) -> List<Observation> fails BadRow {
 }
 
 fn read_rows(text: Str) -> List<Observation> {
-  var reader = csv.reader(text, csv.guess_separator(text)), found = List<Observation>()
+  separator = csv.guess_separator(text)
+
+  // Pasted cells may have quotes that aren't escaped, as in 8" telescope.
+  strict = csv.repair(text, separator, csv.Leniency { quotes: :allow_stray })
+  var reader = csv.reader(strict, separator), found = List<Observation>()
   if not reader.next() { return [] }
   names = reader.row.map(name => name.trim().lower_ascii())
   for name in ["observer", "north_km", "saw"] {
