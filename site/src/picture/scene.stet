@@ -3,7 +3,7 @@ import ../rules/chord { Chord, Speed, km }
 import ../rules/line { Line, lines_of }
 import ../rules/occultation { Occultation }
 import ../rules/outline { Outline }
-import ../rules/report { Report }
+import ../rules/report { Correction, Report }
 import ../rules/review { Review }
 import ../rules/solution {
   Solution, flags_every_crossing, is_contradicted, is_crossed_miss, needs_flag,
@@ -105,6 +105,12 @@ fn possible_outlines(night: Occultation, solution: Solution) -> List<Outline> {
 }
 
 fn trace_of(report: Report, speed: Speed, solution: Solution, frame: Frame) -> Trace {
+  // However far it's slid, a line is drawn between two points as far apart as it's long.
+  claim if report.seen.sighting is :blink(seen) {
+    Correction.of(result.correction) is some(slide)
+      and identical(result.line, some(span_of(Chord.of(seen, speed, slide), frame)))
+  }
+
   var trace = Trace { id: report.id, report, y: frame.y(km(report.seen.track)) }
   if solution.is_flagged(report.id) {
     trace.crossing = span_inside(solution.outline(), report.seen.track, frame)

@@ -61,6 +61,7 @@ pub fn Occultation.report(self, id: Int) -> Report? { @reports.first_where(it =>
 
 // Puts a report at the end of the queue and returns its id, unless it's there already.
 pub fn Occultation.add(edit self, seen: Observation) -> ignorable Int? {
+  claim @speed == old @speed
   claim (result is none) == any report in old @reports { report.seen.looks_like(seen) }
   claim match result {
     some(added) => @reports == old @reports + [Report { id: added, seen, decision: :waiting }]
@@ -84,6 +85,7 @@ pub fn Occultation.has_details_of(self, seen: Observation) -> Bool {
 }
 
 pub fn Occultation.remove(edit self, id: Int) {
+  claim @speed == old @speed
   claim every report in @reports { report.id != id }
   claim @reports == old @reports.filter(it => it.id != id)
 
@@ -92,6 +94,7 @@ pub fn Occultation.remove(edit self, id: Int) {
 
 // A decision never alters what was observed, or what was decided about another report.
 pub fn Occultation.decide(edit self, id: Int, decision: Decision) {
+  claim @speed == old @speed
   claim @reports.size == old @reports.size
   claim every at, before in old @reports {
     @reports[at] == if before.id == id { Report { ..before, decision } } else { before }
@@ -106,6 +109,7 @@ pub fn Occultation.amend(edit self, id: Int, seen: Observation) -> ignorable Boo
   spec is_there = any report in old @reports { report.id == id }
   spec is_repeat = any report in old @reports { report.id != id and report.seen.looks_like(seen) }
   claim result == (is_there and not is_repeat)
+  claim @speed == old @speed
   claim if not result { identical(self, old self) }
   claim @reports.size == old @reports.size
   claim every at, before in old @reports {

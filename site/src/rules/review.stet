@@ -147,6 +147,11 @@ pub proof fn no_decision_mends_a_length(night: Occultation, report: Report, deci
     review(night, Report { ..report, decision }).finding is :line(after)
       and identical(after.excess, before.excess)
   }
+
+  spec verdict = review(night, report).verdict()
+  claim if verdict is :too_long | :too_short | :outside {
+    review(night, Report { ..report, decision }).verdict() == verdict
+  }
 }
 
 // A shadow is all of a piece, so no error in its edge can explain a miss between two of its lines.
