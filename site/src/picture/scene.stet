@@ -13,7 +13,7 @@ import ./frame { Frame, height, width }
 const label_spacing = 17.0
 
 // How far from a line the pointer can be, and still be on it.
-pub const pointer_reach = 14.0
+const pointer_reach = 14.0
 
 // From here on, everything is in the picture's pixels.
 pub data Span { from: F64, to: F64 }
@@ -142,15 +142,19 @@ fn choose_labels(edit traces: List<Trace>) {
   }
 }
 
-// How far to each side of a track a click picks it. That stops halfway to the nearest other one.
-pub fn Scene.reach_of(self, trace: Trace) -> F64 {
-  var reach = pointer_reach
+// The heights at which a click picks this track. They stop halfway to the next one on each side.
+pub fn Scene.strip_of(self, trace: Trace) -> Span {
+  var strip = Span.around(trace.y)
   for other in @traces {
-    if other.y != trace.y { reach = min(reach, (other.y - trace.y).abs() / 2.0) }
+    halfway = (other.y + trace.y) / 2.0
+    if other.y < trace.y { strip.from = max(strip.from, halfway) }
+    if other.y > trace.y { strip.to = min(strip.to, halfway) }
   }
 
-  reach
+  strip
 }
+
+pub fn Span.around(y: F64) -> Span { Span { from: y - pointer_reach, to: y + pointer_reach } }
 
 // Whether this observer could see the star at the moment that's drawn at x.
 pub fn Trace.sees_star_at(self, x: F64) -> Bool {

@@ -1,5 +1,6 @@
 import ../rules/ball { accept_all, ball, blink, miss }
 import ../rules/outcome { outcome }
+import ../rules/report { Observation }
 import ../rules/review { review }
 
 fn scene_for(night: Occultation, index: Int) -> Scene {
@@ -41,4 +42,10 @@ test "not even a faint outline crosses an accepted miss without a flag" {
     outlines = possible_outlines(night, review(night, night.reports[0]).others)
     expect not outlines.is_empty() and outlines.any(it => it.north >= 51_000) != is_accepted
   }
+}
+
+test "two observers side by side can each be picked from their own side" {
+  scene = scene_for(ball([Observation { ..miss("Flo", 30), track: 30_001 }]), 0)
+  (bo, flo) = (scene.strip_of(scene.traces[1]), scene.strip_of(scene.traces[5]))
+  expect flo.to == bo.from and (bo.to - flo.from).is_near(28.0, 0.1)
 }

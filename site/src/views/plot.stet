@@ -1,7 +1,7 @@
 // Draws the observers' tracks across the asteroid's shadow.
 import ../desk
 import ../picture/frame { Frame, height, width }
-import ../picture/scene { Oval, Scene, Span, Trace, pointer_reach }
+import ../picture/scene { Oval, Scene, Span, Trace }
 import ../rules/chord { km }
 import ./queue { tone_of }
 
@@ -75,8 +75,7 @@ pub view Plot(scene: Scene, sweep: F64?) {
         if trace.is_current { continue }
         <Target
           span={whole_width}
-          y={trace.y}
-          reach={scene.reach_of(trace)}
+          heights={scene.strip_of(trace)}
           class="pick"
           data-report={trace.id}
           on.click={desk.choose(trace.id)}
@@ -85,8 +84,7 @@ pub view Plot(scene: Scene, sweep: F64?) {
       if current.line is some(span) {
         <Target
           span={span}
-          y={current.y}
-          reach={pointer_reach}
+          heights={Span.around(current.y)}
           class="handle"
           on.pointerdown={take_hold(current, event)}
           on.pointermove={}
@@ -141,13 +139,13 @@ view Segment(span: Span, y: F64, ...line) {<line x1={span.from} x2={span.to} y1=
 
 // An unseen strip round a segment, which is easier to hit than the segment is. The queue and the
 // correction field do the same jobs for a keyboard.
-view Target(span: Span, y: F64, reach: F64, ...rect) {
+view Target(span: Span, heights: Span, ...rect) {
   <rect
     role="presentation"
     x={span.from - 8.0}
-    y={y - reach}
+    y={heights.from}
     width={span.to - span.from + 16.0}
-    height={2.0 * reach}
+    height={heights.to - heights.from}
     ...
   />
 }
