@@ -36,3 +36,12 @@ pub fn ball(others: [Observation] = []) -> Occultation {
 pub fn accept_all(edit night: Occultation) {
   for id in night.reports.map(it => it.id) { night.decide(id, :accepted(0)) }
 }
+
+// The ball's first three reports, accepted, which are just enough for its outline.
+pub fn bare_ball(others: [Observation] = []) -> Occultation {
+  var night = Occultation("Ball", 10_000)
+  for report in ball().reports[..3] { night.add(report.seen) }
+  accept_all(edit night)
+  for seen in others { night.add(seen) }
+  night
+}

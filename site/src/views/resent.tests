@@ -1,0 +1,139 @@
+// Reports that come in again with something mended, by the form, a sheet or an old save.
+import json
+import test_tabs { BrowserTab, css, open_tab }
+import ../reading { open_night }
+import ../rules/ball { bare_ball, blink, miss }
+import ../rules/occultation { Occultation }
+import ../rules/report { Decision, Observation }
+import ../text/entry { Entry }
+import ../text/sheet
+
+with test_tabs
+
+fn send(tab: BrowserTab, seen: Observation) {
+  entry = Entry.of(seen)
+  tab.click("Add a report")
+  tab.type("Observer", entry.observer)
+  tab.type("Track, km north", entry.track)
+  tab.type("They saw", entry.saw.name)
+  if entry.saw is :blink {
+    tab.type("Predicted time", entry.predicted)
+    tab.type("Timing error, s", entry.margin)
+    tab.type("Star vanished", entry.vanished)
+    tab.type("Star returned", entry.returned)
+  }
+
+  tab.click("Save")
+}
+
+fn move_track(tab: BrowserTab, observer: Str, north_km: Str) {
+  for step in ["Review {observer}", "Edit this report"] { tab.click(step) }
+  tab.type("Track, km north", north_km)
+  tab.click("Save")
+}
+
+fn add_sheet(tab: BrowserTab, rows: [Str]) {
+  for step in ["Night", "Add from a spreadsheet…"] { tab.click(step) }
+  tab.paste("Rows", "{sheet.heading}\n{rows.join("\n")}")
+  tab.click("Add these")
+}
+
+fn is_refused_for(tab: BrowserTab, name: Str) -> Bool {
+  tab.texts(css("dialog [role=alert]")) == [
+    "This matches {name}’s report in at least two of observer, track and times, so it wasn’t saved. Edit that one instead.",
+  ]
+}
+
+fn is_warned_of(tab: BrowserTab, names: Str) -> Bool {
+  tab.is_visible(
+    "The sheet has other details for {names}, which weren’t taken. To change a report, edit it."
+  )
+}
+
+test "a report that's sent again with one thing mended is refused, whatever was decided about it" {
+  set_time_limit(120s)
+  for decision in [Decision.waiting, :accepted(0), :rejected] {
+    var night = bare_ball([blink("Di", 14, -7000, 7000)])
+    night.decide(4, decision)
+    tab = open_night(night)
+    tab.click("Review Di")
+    for again in [
+      blink("Di", 14, -7000, 7010),
+      blink("Di Ray", 14, -7000, 7000),
+      blink("Di", 15, -7000, 7000),
+      miss("Di", 14),
+    ] {
+      send(tab, again)
+      expect tab.count(css(".queue li")) == 4
+      expect is_refused_for(tab, "Di") and tab.value("Observer") == again.observer
+      tab.click("Cancel")
+      expect tab.is_visible("Its line is 140.0 km long, where the others predict 96.0 km.")
+    }
+
+    tab.close()
+  }
+}
+
+test "a report that shares only a name, a track or its times is added, until it shares two" {
+  set_time_limit(120s)
+  tab = open_night(bare_ball())
+  for seen in [
+    blink("Ann", 14, -4800, 4800),
+    blink("Ed", -30, -4000, 4000),
+    blink("Flo", 0, -4990, 5000),
+    miss("Mo", 70),
+    miss("Mo", -70),
+    miss("Nan", 70),
+  ] {
+    send(tab, seen)
+  }
+
+  expect tab.texts(css(".queue .name"))[3..] == ["Ann", "Ed", "Flo", "Mo", "Mo", "Nan"]
+  move_track(tab, "Ed", "30")
+  expect is_refused_for(tab, "Bo") and tab.is_visible("30 km S · waiting")
+}
+
+test "the form says which of an observer's reports is the match" {
+  tab = open_night(bare_ball([blink("Ann", 14, -4800, 4800)]))
+  send(tab, blink("Anne", 14, -4800, 4800))
+  expect is_refused_for(tab, "Ann (14 km N)")
+}
+
+const ann_row = "Ann,0,blink,2:00:30,2:00:25,2:00:35,0.02"
+const bo_row = "Bo,30,blink,2:00:30,2:00:26,2:00:34,0.02"
+const cy_row = "Cy,-40,blink,2:00:30,2:00:27,2:00:33,0.02"
+const di_row = "Di,14,blink,2:00:30,2:00:25.2,2:00:34.8,0.02"
+
+test "a sheet that's added again doesn't bring back a report that has been edited since" {
+  tab = open_night(Occultation("Ball", 10_000))
+  add_sheet(tab, [ann_row, bo_row, cy_row])
+  move_track(tab, "Bo", "31")
+  add_sheet(tab, [ann_row, bo_row, cy_row, di_row])
+  expect tab.texts(css(".queue .name")) == ["Ann", "Bo", "Cy", "Di"]
+  expect tab.is_visible("31 km N · waiting") and is_warned_of(tab, "Bo")
+}
+
+test "of a sheet's rows for one report, the first is kept, and the warning tells the rest apart" {
+  tab = open_night(Occultation("Ball", 10_000))
+  add_sheet(tab, [di_row, di_row.replace(",14,", ",15,"), di_row.replace("Di", "Di Ray"), ann_row])
+  expect tab.texts(css(".queue .name, .queue small"))
+    == ["Di", "14 km N · waiting", "Ann", "0 km · waiting"]
+  expect is_warned_of(tab, "Di (15 km N) and Di Ray")
+}
+
+test "a night that was saved with a report and its mended self opens with both" {
+  var night = bare_ball([blink("Di", 14, -7000, 7000), blink("Twin", 14, -7000, 7010)])
+  night.decide(4, :rejected)
+  night.decide(5, :accepted(-1500))
+  tab = open_tab("/")
+  tab.store(:local, "night", json.encode(night).replace("Twin", "Di"))
+  tab.reload()
+  expect tab.texts(css(".queue .name")) == ["Ann", "Bo", "Cy", "Di", "Di"]
+  expect tab.texts(css(".queue small")) == [
+    "0 km · accepted",
+    "30 km N · accepted",
+    "40 km S · accepted",
+    "14 km N · rejected",
+    "14 km N · corrected",
+  ]
+}
