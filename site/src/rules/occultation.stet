@@ -1,7 +1,7 @@
 // One passage of an asteroid before a star, with its queue of reports.
 import json { Json }
 import ./chord { Speed }
-import ./report { Decision, Observation, Report }
+import ./report { Decision, Observation, Report, are_one_report, is_mended_blink }
 
 pub type Occultation {
   pub name: Text,
@@ -62,10 +62,15 @@ pub fn Occultation.report(self, id: Int) -> Report? { @reports.first_where(it =>
 // Puts a report at the end of the queue and returns its id, unless it's there already.
 pub fn Occultation.add(edit self, seen: Observation) -> ignorable Int? {
   claim @speed == old @speed
-  claim (result is none) == any report in old @reports { report.seen.looks_like(seen) }
+  claim (result is none) == any report in old @reports { are_one_report(report.seen, seen) }
   claim match result {
     some(added) => @reports == old @reports + [Report { id: added, seen, decision: :waiting }]
     none => identical(self, old self)
+  }
+
+  // The harm would be a blink that's judged by its earlier self.
+  claim every first in old @reports {
+    if is_mended_blink(first.seen, seen) { result is none }
   }
 
   if @reports.any(it => it.seen.looks_like(seen)) { return none }
@@ -107,8 +112,15 @@ pub fn Occultation.decide(edit self, id: Int, decision: Decision) {
 // Returns false, and changes nothing, if there's no such report or it would repeat another.
 pub fn Occultation.amend(edit self, id: Int, seen: Observation) -> ignorable Bool {
   spec is_there = any report in old @reports { report.id == id }
-  spec is_repeat = any report in old @reports { report.id != id and report.seen.looks_like(seen) }
+  spec is_repeat = any report in old @reports {
+    report.id != id and are_one_report(report.seen, seen)
+  }
+
   claim result == (is_there and not is_repeat)
+  claim every first in old @reports {
+    if first.id != id and is_mended_blink(first.seen, seen) { not result }
+  }
+
   claim @speed == old @speed
   claim if not result { identical(self, old self) }
   claim @reports.size == old @reports.size

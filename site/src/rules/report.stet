@@ -74,6 +74,27 @@ pub fn Observation.looks_like(self, other: Observation) -> Bool {
     and (@repeats(other) or @observer_key() == other.observer_key())
 }
 
+// Two reports are the same one if they agree in at least two of these three.
+pub spec fn are_one_report(a: Observation, b: Observation) -> Bool {
+  in_observer =
+    unicode.equals_no_case(a.observer, b.observer) or a.observer_key() == b.observer_key()
+  in_times = a.sighting is :blink(first)
+    and b.sighting is :blink(second)
+    and first.vanished == second.vanished
+    and first.duration == second.duration
+  [in_observer, a.track == b.track, in_times].count(it => it) >= 2
+}
+
+// `again` is the blink `first` with only its name, its track or its timing changed, and any
+// remarks.
+pub spec fn is_mended_blink(first: Observation, again: Observation) -> Bool {
+  resent = Observation { ..first, remarks: again.remarks }
+  first.sighting != :miss
+    and (again == Observation { ..resent, observer: again.observer }
+      or again == Observation { ..resent, track: again.track }
+      or again == Observation { ..resent, sighting: again.sighting })
+}
+
 // It's the same for names that differ only in their capitals, or in what a page doesn't show.
 pub fn Observation.observer_key(self) -> Text {
   visible = unicode.split_where(@observer, unicode.is_default_ignorable).join("")
