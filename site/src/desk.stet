@@ -6,6 +6,7 @@ import ./rules/chord { Speed }
 import ./rules/occultation { Occultation }
 import ./rules/report { Correction, Decision, Observation, Report }
 import ./rules/review { review }
+import ./text/names { Names }
 import ./text/units
 
 pub table Stage | label: Str {
@@ -13,10 +14,15 @@ pub table Stage | label: Str {
   outcome       | "Outcome"
 }
 
-// Why what's in a form wasn't saved.
-pub table Refusal   | advice: Str {
-  repeat            | "That report is in the queue already, so this wasn’t saved."
-  changed_elsewhere | "Another tab has changed this, so it wasn’t saved. Cancel, and edit it again."
+// Why what's in a form wasn't saved. `name` is what the report that it matches is called.
+pub type Refusal = same_as(name: Text) | changed_elsewhere
+
+pub fn Refusal.advice(self) -> Text {
+  match self {
+    :same_as(name) => "This matches {name}’s report in at least two of observer, track and times, so it wasn’t saved. Edit that one instead."
+    :changed_elsewhere =>
+      "Another tab has changed this, so it wasn’t saved. Cancel, and edit it again."
+  }
 }
 
 // Undo also goes back to the report that was under review.
@@ -89,8 +95,8 @@ pub fn decide(decision: Decision) {
   if @night.waiting_count() == 0 { @stage = :outcome }
 }
 
-// Adds reports to the queue, and brings up the first of them. Returns how many were new, since a
-// repeat is left out so that no report is judged by its own copy.
+// Adds reports to the queue, and brings up the first of them. Returns how many were new, since one
+// that's there already is left out, so that no report is judged by its earlier self.
 pub fn add(observations: [Observation]) -> ignorable Int {
   first_new = @night.reports.size
   change(it => for seen in observations { it.add(seen) })
@@ -99,7 +105,7 @@ pub fn add(observations: [Observation]) -> ignorable Int {
 }
 
 pub fn add_one(seen: Observation) -> Refusal? {
-  if add([seen]) > 0 { none } else { :repeat }
+  if add([seen]) > 0 { none } else { @night.match_of(seen).map(refusal_for) }
 }
 
 // `before` is the report as the form found it. If another tab has removed it since, what was typed
@@ -112,7 +118,11 @@ pub fn amend(before: Report, seen: Observation) -> Refusal? {
   var is_amended = false
   change(it => is_amended = it.amend(before.id, seen))
   choose(before.id)
-  if is_amended { none } else { :repeat }
+  if is_amended { none } else { @night.match_of(seen, own_id: before.id).map(refusal_for) }
+}
+
+fn refusal_for(first: Report) -> Refusal {
+  :same_as(Names(@night.reports.map(it => it.seen)).of(first.seen))
 }
 
 pub fn remove(id: Int) {

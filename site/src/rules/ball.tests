@@ -1,7 +1,8 @@
 // A night that's easy to work out by hand: a ball of radius 50 km, whose shadow moves at 10 km/s.
 // Its tracks make the right triangles 30-40-50 and 14-48-50.
+import json { Json }
 import ./occultation { Occultation }
-import ./report { Observation, Timing }
+import ./report { Observation, Report, Timing }
 
 // The times are in milliseconds from the predicted middle.
 pub fn blink(observer: Str, north_km: Int, from: Int, to: Int) -> Observation {
@@ -29,8 +30,14 @@ pub fn ball(others: [Observation] = []) -> Occultation {
   night.add(blink("Cy", -40, -3000, 3000))
   night.add(blink("Di", -14, -4800, 4800))
   night.add(blink("Ed", 40, -3000, 3000))
-  for seen in others { night.add(seen) }
+  add_all(edit night, others)
   night
+}
+
+fn add_all(edit night: Occultation, others: [Observation]) {
+  for seen in others {
+    _ = night.add(seen) else panic("{seen.observer}’s report should be new")
+  }
 }
 
 pub fn accept_all(edit night: Occultation) {
@@ -42,6 +49,28 @@ pub fn bare_ball(others: [Observation] = []) -> Occultation {
   var night = Occultation("Ball", 10_000)
   for report in ball().reports[..3] { night.add(report.seen) }
   accept_all(edit night)
-  for seen in others { night.add(seen) }
+  add_all(edit night, others)
   night
+}
+
+type OldSave { stet_version: Int = 2, name: Text, speed: Int, reports: List<Report>, next_id: Int }
+
+OldSave is Json
+
+// The night as it would have been saved with these too, when only an exact copy was kept out.
+pub fn with_twins(night: Occultation, twins: [Observation]) -> Occultation {
+  var reports = copy night.reports
+  for seen in twins {
+    if reports.any(
+      it => it.seen.repeats(Observation { ..seen, observer: it.seen.observer })
+        and it.seen.has_observer_of(seen)
+    ) {
+      continue
+    }
+
+    reports.push(Report { id: reports.size + 1, seen })
+  }
+
+  saved = OldSave { name: night.name, speed: night.speed, reports, next_id: reports.size + 1 }
+  json.decode_saved<Occultation>(json.encode(saved))
 }

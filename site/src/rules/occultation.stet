@@ -59,6 +59,18 @@ pub fn Occultation.new(name: Str, speed: Speed) -> Occultation { Occultation { n
 
 pub fn Occultation.report(self, id: Int) -> Report? { @reports.first_where(it => it.id == id) }
 
+// The first report that this one is the same as. If it's an edit, `own_id` is the report it's for.
+pub fn Occultation.match_of(self, seen: Observation, own_id: Int? = none) -> Report? {
+  claim match result {
+    some(found) => @reports.has(found) and found.id != own_id and are_one_report(found.seen, seen)
+    none => every report in @reports {
+      report.id == own_id or not are_one_report(report.seen, seen)
+    }
+  }
+
+  @reports.first_where(it => it.id != own_id and it.seen.is_same_as(seen))
+}
+
 // Puts a report at the end of the queue and returns its id, unless it's there already.
 pub fn Occultation.add(edit self, seen: Observation) -> ignorable Int? {
   claim @speed == old @speed
@@ -73,7 +85,7 @@ pub fn Occultation.add(edit self, seen: Observation) -> ignorable Int? {
     if is_mended_blink(first.seen, seen) { result is none }
   }
 
-  if @reports.any(it => it.seen.looks_like(seen)) { return none }
+  if @match_of(seen) is not none { return none }
   id = @next_id
   @reports.push(Report { id, seen })
   @next_id += 1
@@ -83,9 +95,10 @@ pub fn Occultation.add(edit self, seen: Observation) -> ignorable Int? {
 // Whether some report already says all that this one does. A repeat may say more.
 pub fn Occultation.has_details_of(self, seen: Observation) -> Bool {
   @reports.any(it => {
-    it.seen.looks_like(seen)
+    it.seen.track == seen.track
       and it.seen.sighting == seen.sighting
       and (seen.remarks.is_empty() or it.seen.remarks == seen.remarks)
+      and it.seen.has_observer_of(seen)
   })
 }
 
@@ -109,7 +122,7 @@ pub fn Occultation.decide(edit self, id: Int, decision: Decision) {
 }
 
 // A decision was about the old measurements, so the report waits again if those have changed.
-// Returns false, and changes nothing, if there's no such report or it would repeat another.
+// Returns false, and changes nothing, if there's no such report or it would be the same as another.
 pub fn Occultation.amend(edit self, id: Int, seen: Observation) -> ignorable Bool {
   spec is_there = any report in old @reports { report.id == id }
   spec is_repeat = any report in old @reports {
@@ -132,7 +145,7 @@ pub fn Occultation.amend(edit self, id: Int, seen: Observation) -> ignorable Boo
     }
   }
 
-  if @reports.any(it => it.id != id and it.seen.looks_like(seen)) { return false }
+  if @match_of(seen, own_id: id) is not none { return false }
   at = @reports.find_where(it => it.id == id) else return false
   before = @reports[at]
   is_same = before.seen.track == seen.track and before.seen.sighting == seen.sighting

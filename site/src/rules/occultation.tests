@@ -91,19 +91,34 @@ test "a report is a repeat however its observer's name was typed, either time" (
   sighting: Sighting,
 ) {
   seen = Observation { observer: respelled(first), track: 7000, sighting }
-  again = Observation { ..seen, observer: respelled(second) }
+
+  // A miss has no times to agree in, so it's the name that decides.
+  again = Observation { ..seen, observer: respelled(second), sighting: each(sighting, :miss) }
   var night = ball([seen])
   expect night.add(again) is none and not night.amend(1, again)
-  expect night.add(Observation { ..seen, observer: "Zo\u{eb} Vandam" }) == 7
+  expect night.add(miss("Zo\u{eb} Vandam", 7)) == 7
 }
 
-test "another observer, track or time is a new report" {
-  other = each(
+test "another observer, track or time is still the same report" {
+  mended = each(
     blink("Bob", 30, -4000, 4000),
     Observation { ..from_bo(bo), track: 30_001 },
     from_bo(Timing { ..bo, vanished: 7_196_001 }),
     from_bo(Timing { ..bo, duration: 8001 }),
     miss("Bo", 30),
+  )
+  var night = ball()
+  expect night.add(mended) is none and not night.amend(1, mended) and night == ball()
+  expect night.match_of(mended)?.id == 2 and not night.has_details_of(mended)
+}
+
+test "a report that's changed in two of those is a new one" {
+  other = each(
+    blink("Bob", 31, -4000, 4000),
+    blink("Bob", 30, -3999, 4001),
+    blink("Bo", 31, -4000, 4001),
+    miss("Bob", 30),
+    miss("Bo", 31),
   )
   var (added, amended) = (ball(), ball())
   expect added.add(other) == 6

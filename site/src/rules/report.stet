@@ -41,8 +41,8 @@ pub fn time_between(from: ClockTime, to: ClockTime) -> Int {
 
 pub fn Timing.returned(self) -> ClockTime { (@vanished + @duration) % day }
 
-// Whether the two are one report that has come in twice: one observer, on one track, with the same
-// two times or none. The predicted time, the timing error and the remarks aren't what they saw.
+// Whether the two are copies: one observer, on one track, with the same two times or none. The
+// predicted time, the timing error and the remarks aren't what they saw.
 pub fn Observation.repeats(self, other: Observation) -> Bool {
   // An exact copy is always one, and what differs in its track or its times never is.
   claim if @observer == other.observer and @track == other.track and @sighting == other.sighting {
@@ -61,28 +61,30 @@ pub fn Observation.repeats(self, other: Observation) -> Bool {
     and unicode.equals_no_case(@observer, other.observer)
 }
 
-// Whether it repeats the other once their names are taken as they look. This is what keeps a report
-// out of the queue. A saved night is only held to `repeats`, so that it opens with nothing dropped.
-pub fn Observation.looks_like(self, other: Observation) -> Bool {
+// Whether the two are one report, even if it has been mended. This is what keeps a report out of
+// the queue. A saved night is only held to `repeats`, so that it opens with nothing dropped.
+pub fn Observation.is_same_as(self, other: Observation) -> Bool {
+  claim result == are_one_report(self, other)
   claim if @repeats(other) { result }
-  claim if result {
-    Observation { ..self, observer: other.observer }.repeats(other)
-  }
 
-  @track == other.track
-    and @sighting.times() == other.sighting.times()
-    and (@repeats(other) or @observer_key() == other.observer_key())
+  // Names are slow to compare, so that's left until it would settle the matter.
+  in_track = @track == other.track
+  in_times = @sighting is :blink(_) and @sighting.times() == other.sighting.times()
+  (in_track and in_times) or ((in_track or in_times) and @has_observer_of(other))
 }
 
-// Two reports are the same one if they agree in at least two of these three.
+pub fn Observation.has_observer_of(self, other: Observation) -> Bool {
+  unicode.equals_no_case(@observer, other.observer) or @observer_key() == other.observer_key()
+}
+
+// Two reports are the same one if they agree in at least two of these three. Misses have no times
+// to agree in.
 pub spec fn are_one_report(a: Observation, b: Observation) -> Bool {
-  in_observer =
-    unicode.equals_no_case(a.observer, b.observer) or a.observer_key() == b.observer_key()
   in_times = a.sighting is :blink(first)
     and b.sighting is :blink(second)
     and first.vanished == second.vanished
     and first.duration == second.duration
-  [in_observer, a.track == b.track, in_times].count(it => it) >= 2
+  [a.has_observer_of(b), a.track == b.track, in_times].count(it => it) >= 2
 }
 
 // `again` is the blink `first` with only its name, its track or its timing changed, and any

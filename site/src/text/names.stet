@@ -1,27 +1,27 @@
 // What to call each of a night's reports in a sentence. One observer may have sent several.
-import ../rules/report { Report }
+import ../rules/report { Observation }
 import ./units
 
 // These are how many reports each observer has, in all and on each track.
 pub type Names { in_all: Map<Text, Int> = Map(), by_track: Map<(Text, Int), Int> = Map() }
 
-pub fn Names.new(reports: [Report]) -> Names {
+pub fn Names.new(reports: [Observation]) -> Names {
   var names = Names {}
-  for report in reports {
-    observer = report.seen.observer_key()
+  for seen in reports {
+    observer = seen.observer_key()
     names.in_all.get_or_insert(observer, 0) += 1
-    names.by_track.get_or_insert((observer, report.seen.track), 0) += 1
+    names.by_track.get_or_insert((observer, seen.track), 0) += 1
   }
 
   names
 }
 
 // The observer's name, with as much more as it takes to tell this report from their others.
-pub fn Names.of(self, report: Report) -> Text {
-  (name, observer) = (report.seen.observer, report.seen.observer_key())
+pub fn Names.of(self, seen: Observation) -> Text {
+  (name, observer) = (seen.observer, seen.observer_key())
   if @in_all.get(observer) == 1 { return name }
-  place = units.place(report.seen.track)
-  if @by_track.get((observer, report.seen.track)) == 1 { return "{name} ({place})" }
-  timing = report.timing() else return "{name} ({place}, miss)"
+  place = units.place(seen.track)
+  if @by_track.get((observer, seen.track)) == 1 { return "{name} ({place})" }
+  :blink(timing) = seen.sighting else return "{name} ({place}, miss)"
   "{name} ({place}, {units.clock(timing.vanished)} to {units.clock(timing.returned())})"
 }

@@ -64,17 +64,17 @@ pub fn dependence(parts: [Part]) -> List<Text> {
 }
 
 fn about(parts: [Part], plays: fn(Role) -> Bool, say: fn(Str) -> Text) -> Text? {
-  names = Names(parts.map(it => it.report))
-  players = parts.filter(it => plays(it.role)).map(it => names.of(it.report))
+  names = Names(parts.map(it => it.report.seen))
+  players = parts.filter(it => plays(it.role)).map(it => names.of(it.report.seen))
   if players.is_empty() { none } else { say(listed(players)) }
 }
 
 // A sentence for each line that has been slid.
 pub fn clocks(night: Occultation, outcome: Solution) -> List<Text> {
-  names = Names(night.reports)
+  names = Names(night.reports.map(it => it.seen))
   night.reports.filter_map(report => {
     correction = try outcome.correction_of(report, night.speed)
-    (who, slide) = (names.of(report), units.signed_seconds(correction))
+    (who, slide) = (names.of(report.seen), units.signed_seconds(correction))
     if report.decision is :offset {
       return some(
         "{who}’s clock was offset, so that line counts by its length alone. It fits if slid by {slide}."

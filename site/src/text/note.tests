@@ -1,4 +1,4 @@
-import ../rules/ball { accept_all, ball, blink, miss }
+import ../rules/ball { accept_all, ball, blink, miss, with_twins }
 import ../rules/outcome { outcome, parts_in }
 import ../rules/report { Observation }
 
@@ -53,13 +53,13 @@ test "the note says which of an observer's two stations it depends on" {
 type Choice = Int where 0 <= it <= 2
 
 test "the note never has the same words for two reports" (extras: List<(Choice, Choice, Choice)>) {
-  var night = ball()
-  for (who, lane, saw) in extras {
-    (name, north_km) = (["Ann", "Flo Ray", "flo  ray"][who], [0, 14, 70][lane])
-    night.add(
+  night = with_twins(
+    ball(),
+    extras.map(((who, lane, saw)) => {
+      (name, north_km) = (["Ann", "Flo Ray", "flo  ray"][who], [0, 14, 70][lane])
       if saw == 0 { miss(name, north_km) } else { blink(name, north_km, -5000, 5000 + saw) }
-    )
-  }
+    }),
+  )
 
   var sentences = Set<Text>()
   for id in night.reports.map(it => it.id) {

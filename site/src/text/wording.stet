@@ -67,8 +67,8 @@ pub fn lateness(seconds: F64) -> Text {
 
 // Says which reports the outline in a review was fitted to.
 pub fn basis(review: Review, night: Occultation) -> Text {
-  names = Names(night.reports)
-  observer = names.of(review.report)
+  names = Names(night.reports.map(it => it.seen))
+  observer = names.of(review.report.seen)
   var text = match review.others.fitting {
     :fitted(_) =>
       "The outline is fitted to {review.others.lines.size} other lines, leaving out {observer}."
@@ -76,8 +76,8 @@ pub fn basis(review: Review, night: Occultation) -> Text {
   }
 
   strays = night.reports.filter_map(it => {
-    if review.strays.by_length.has(it.id) { return some("{names.of(it)}’s line") }
-    if review.strays.by_clock.has(it.id) { some("{names.of(it)}’s clock") } else { none }
+    if review.strays.by_length.has(it.id) { return some("{names.of(it.seen)}’s line") }
+    if review.strays.by_clock.has(it.id) { some("{names.of(it.seen)}’s clock") } else { none }
   })
 
   if not strays.is_empty() {

@@ -7,6 +7,10 @@ with test_tabs
 const changed_elsewhere =
   "Another tab has changed this, so it wasn’t saved. Cancel, and edit it again."
 
+fn matches(name: Str) -> Text {
+  "This matches {name}’s report in at least two of observer, track and times, so it wasn’t saved. Edit that one instead."
+}
+
 fn fill_in_flo(tab: BrowserTab) {
   tab.click("Add a report")
   tab.type("Observer", "Flo")
@@ -100,7 +104,7 @@ test "renaming a night doesn't give its speed to one that another tab has opened
 }
 
 test "an edit can't turn a report into a copy of another, which would then vouch for it" {
-  var night = ball([blink("Ann", 1, -5000, 5000)])
+  var night = ball([blink("Ann", 1, -5000, 5010)])
   for id in [4, 5] { night.remove(id) }
   tab = open_night(night)
   for step in [css(".queue li:last-child button"), css("[aria-label='Edit this report']")] {
@@ -109,8 +113,7 @@ test "an edit can't turn a report into a copy of another, which would then vouch
 
   tab.type("Track, km north", "0")
   tab.click("Save")
-  expect tab.texts(css("dialog [role=alert]"))
-    == ["That report is in the queue already, so this wasn’t saved."]
+  expect tab.texts(css("dialog [role=alert]")) == [matches("Ann (0 km)")]
   expect tab.texts(css(".queue small"))
     == ["0 km · waiting", "30 km N · waiting", "40 km S · waiting", "1 km N · waiting"]
   expect tab.is_disabled("Undo")
@@ -128,7 +131,7 @@ test "a report that's typed in twice is kept once" {
     tab.click("Save")
   }
 
-  expect tab.is_visible("That report is in the queue already, so this wasn’t saved.")
+  expect tab.is_visible(matches("Flo"))
   expect tab.is_visible("0 of 6 decided")
 }
 
@@ -139,8 +142,7 @@ test "a report that's typed in again with a mended predicted time isn't thrown a
   fill_in_flo(tab)
   tab.type("Predicted time", "23:59:57")
   tab.click("Save")
-  expect tab.texts(css("dialog [role=alert]"))
-    == ["That report is in the queue already, so this wasn’t saved."]
+  expect tab.texts(css("dialog [role=alert]")) == [matches("Flo")]
   expect tab.value("Predicted time") == "23:59:57" and tab.is_visible("0 of 6 decided")
 }
 

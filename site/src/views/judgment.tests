@@ -1,6 +1,6 @@
 import test_tabs { BrowserTab, css }
 import ../reading { drawn_segment, open_night }
-import ../rules/ball { ball, blink, miss }
+import ../rules/ball { ball, blink, miss, with_twins }
 import ../rules/report { Observation }
 
 with test_tabs
@@ -71,7 +71,7 @@ test "the needle leaves the green band just when the verdict turns" {
 }
 
 test "the caption doesn't say that an observer is left out while her other line is in the fit" {
-  tab = open_night(ball([blink("Ann", 0, -5000, 5100)]))
+  tab = open_night(with_twins(ball(), [blink("Ann", 0, -5000, 5100)]))
   expect tab.texts(css(".basis")) == [
     "The outline is fitted to 5 other lines, leaving out Ann (0 km, 01:59:55.00 to 02:00:05.00).",
   ]

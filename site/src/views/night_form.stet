@@ -29,7 +29,7 @@ pub view NightForm(is_new: Bool, on.close) {
     if is_new {
       desk.open(Occultation(trimmed, speed))
     } else if desk.describe(@as_found, trimmed, speed) is some(refusal) {
-      @advice = refusal.advice
+      @advice = refusal.advice()
       return
     }
 

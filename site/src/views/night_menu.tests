@@ -78,7 +78,7 @@ test "a sheet that's added again says which of its changes weren't taken" {
   )
 }
 
-test "whichever cell of a row is changed, the row is added or the change is said to be left out" {
+test "whichever cell of a row is changed, the change is said to be left out" {
   set_time_limit(120s)
   ann = ["Ann", "0", "blink", "2:00:00", "1:59:55", "2:00:05", "0.02", ""]
   changed = ["Anne", "1", "miss", "2:00:02", "1:59:54", "2:00:06", "0.3", "Windy"]
@@ -89,7 +89,8 @@ test "whichever cell of a row is changed, the row is added or the change is said
     for step in ["Night", "Add from a spreadsheet…"] { tab.click(step) }
     tab.paste("Rows", "{sheet.heading}\n{cells.join(",")}")
     tab.click("Add these")
-    expect tab.is_visible("0 of 6 decided") != tab.has_text(css("body"), "other details for Ann")
+    expect tab.is_visible("0 of 5 decided")
+    expect tab.has_text(css("body"), "other details for {cells[0]},")
     tab.close()
   }
 }

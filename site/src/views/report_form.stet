@@ -81,7 +81,7 @@ pub view ReportForm(report: Report?, on.close) {
       if report is some(it) and it.decision is not :waiting {
         <p class="muted">"Changing a measurement puts this report back in the queue."</p>
       }
-      if @refusal is some(it) { <p class="danger" role="alert">{it.advice}</p> }
+      if @refusal is some(it) { <p class="danger" role="alert">{it.advice()}</p> }
       <footer>
         <button type="button" on.click={on.close()}>"Cancel"</button>
         <button class="primary">"Save"</button>

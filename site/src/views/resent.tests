@@ -1,8 +1,7 @@
 // Reports that come in again with something mended, by the form, a sheet or an old save.
-import json
-import test_tabs { BrowserTab, css, open_tab }
+import test_tabs { BrowserTab, css }
 import ../reading { open_night }
-import ../rules/ball { bare_ball, blink, miss }
+import ../rules/ball { bare_ball, blink, miss, with_twins }
 import ../rules/occultation { Occultation }
 import ../rules/report { Decision, Observation }
 import ../text/entry { Entry }
@@ -122,12 +121,10 @@ test "of a sheet's rows for one report, the first is kept, and the warning tells
 }
 
 test "a night that was saved with a report and its mended self opens with both" {
-  var night = bare_ball([blink("Di", 14, -7000, 7000), blink("Twin", 14, -7000, 7010)])
+  var night = with_twins(bare_ball([blink("Di", 14, -7000, 7000)]), [blink("Di", 14, -7000, 7010)])
   night.decide(4, :rejected)
   night.decide(5, :accepted(-1500))
-  tab = open_tab("/")
-  tab.store(:local, "night", json.encode(night).replace("Twin", "Di"))
-  tab.reload()
+  tab = open_night(night)
   expect tab.texts(css(".queue .name")) == ["Ann", "Bo", "Cy", "Di", "Di"]
   expect tab.texts(css(".queue small")) == [
     "0 km · accepted",

@@ -3,6 +3,7 @@ import uploads
 import widgets/dialog
 import widgets/toasts
 import ../desk
+import ../text/names { Names }
 import ../text/sheet
 import ../text/wording { listed }
 
@@ -33,7 +34,8 @@ pub view SheetForm(on.close) {
     added = desk.add(found)
     repeats = if added < found.size { " {found.size - added} already in the queue." } else { "" }
     toasts.show("{added.with_noun("report", "reports")} added.{repeats}")
-    left_out = found.filter(it => not desk.night.has_details_of(it)).map(it => it.observer)
+    names = Names(found)
+    left_out = found.filter(it => not desk.night.has_details_of(it)).map(it => names.of(it))
     if not left_out.is_empty() {
       toasts.show(
         "The sheet has other details for {listed(left_out)}, which weren’t taken. To change a report, edit it.",
