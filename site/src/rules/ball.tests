@@ -74,3 +74,16 @@ pub fn with_twins(night: Occultation, twins: [Observation]) -> Occultation {
   saved = OldSave { name: night.name, speed: night.speed, reports, next_id: reports.size + 1 }
   json.decode_saved<Occultation>(json.encode(saved))
 }
+
+// Four of the ball's five lines are near its edges. They're exact and accepted.
+pub fn edgy_ball(others: [Observation] = []) -> Occultation {
+  var night = Occultation("Ball", 10_000)
+  night.add(blink("Ann", 0, -5000, 5000))
+  night.add(blink("Bo", 48, -1400, 1400))
+  night.add(blink("Cy", -48, -1400, 1400))
+  night.add(Observation { ..blink("Di", 0, -1760, 1760), track: 46_800 })
+  night.add(Observation { ..blink("Ed", 0, -1760, 1760), track: -46_800 })
+  accept_all(edit night)
+  add_all(edit night, others)
+  night
+}

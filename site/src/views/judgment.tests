@@ -1,6 +1,6 @@
 import test_tabs { BrowserTab, css }
 import ../reading { drawn_segment, open_night }
-import ../rules/ball { ball, blink, miss, with_twins }
+import ../rules/ball { ball, blink, edgy_ball, miss, with_twins }
 import ../rules/report { Observation }
 
 with test_tabs
@@ -75,4 +75,18 @@ test "the caption doesn't say that an observer is left out while her other line 
   expect tab.texts(css(".basis")) == [
     "The outline is fitted to 5 other lines, leaving out Ann (0 km, 01:59:55.00 to 02:00:05.00).",
   ]
+}
+
+test "with most tracks near the edges, ends that are 2 km out agree, and a short line doesn't" {
+  tab = open_night(edgy_ball([blink("Flo", 14, -5000, 5000)]))
+  expect tab.is_visible("Its line is 100.0 km long, where the others predict 96.0 km.")
+  expect tab.texts(css(".judgment h3")) == ["Agrees with the others"]
+  tab.click("Review Bo")
+  expect tab.texts(css(".basis")) == ["The outline is fitted to 5 other lines, leaving out Bo."]
+
+  for step in ["Review Flo", "Edit this report"] { tab.click(step) }
+  tab.type("Star vanished", "01:59:57")
+  tab.type("Star returned", "02:00:03")
+  tab.click("Save")
+  expect tab.texts(css(".judgment h3")) == ["Too short for the outline"]
 }

@@ -2,6 +2,7 @@ import test_tabs { css, open_tab }
 import ../reading { drawn_axes, drawn_segment, open_night, under_review }
 import ../rules/ball { accept_all, ball, blink, miss }
 import ../rules/occultation { Occultation }
+import ../rules/report { Observation }
 
 with test_tabs
 
@@ -82,4 +83,15 @@ test "the note names a known correction, and the reports that don't count yet" {
   expect tab.is_visible("Size and shape so far") and drawn_axes(tab) == [200, 50]
   expect tab.texts(css(".note li"))[1..]
     == ["Not counted until reviewed: Di and Ed.", "Cy’s times are corrected by −1.00 s."]
+}
+
+test "one line through the middle and two at the very edges give the ball" {
+  var night = Occultation("Ball", 10_000)
+  night.add(blink("Ann", 0, -5000, 5000))
+  night.add(Observation { ..blink("Bo", 0, -200, 200), track: 49_960 })
+  night.add(Observation { ..blink("Cy", 0, -200, 200), track: -49_960 })
+  accept_all(edit night)
+  tab = open_night(night)
+  tab.click("Outcome")
+  expect tab.texts(css(".summary b")) == ["100.0 km", "100.0 km", "100.0 km", "None"]
 }
