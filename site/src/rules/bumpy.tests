@@ -2,6 +2,8 @@
 // the fit sizes its bumps.
 import random
 import ./ball { accept_all, ball, blink, edgy_ball }
+import ./fit { fit_lines }
+import ./line { lines_of }
 import ./occultation { Occultation }
 import ./outcome { outcome }
 import ./report { Observation }
@@ -39,7 +41,7 @@ fn honest_night(edit rng: random.Rng, crowding: Crowding) -> Occultation {
 
 test "few honest lines are called wrong or set aside, wherever the tracks lie" {
   (crowding, is_accepted) = (each(Crowding.all), each(false, true))
-  var rng = random.new(1), wrong = 0, set_aside = 0, judged = 0
+  var rng = random.new(1), wrong = 0, judged = 0, set_aside = 0, others = 0
   for _ in 0..100 {
     var night = honest_night(edit rng, crowding)
     if is_accepted { accept_all(edit night) }
@@ -47,14 +49,19 @@ test "few honest lines are called wrong or set aside, wherever the tracks lie" {
       it = review(night, report)
       if it.verdict() is not :untested { judged += 1 }
       if it.verdict() is :too_long | :too_short | :outside | :clock_off { wrong += 1 }
+
+      // If the other lines give no outline, there's only the median line to size the bumps by.
+      lines = lines_of(night.reports.filter(other => other.id != report.id), night.speed)
+      if fit_lines(lines) is :lacking(_) { continue }
+      others += lines.size
       set_aside += it.strays.by_length.size + it.strays.by_clock.size
     }
   }
 
   // There are 800 reviews, each with seven other lines.
-  expect judged >= 700
+  expect judged >= 700 and others >= 700 * 7
   expect wrong * 100 <= 3 * judged
-  expect set_aside * 100 <= 3 * 800 * 7
+  expect set_aside * 100 <= 3 * others
 }
 
 test "exact lines give the ball if one is near its middle, however near the edge the rest are" {

@@ -4,18 +4,19 @@
 // follow a straight line. So the fit is two linear ones, and needs no search or first guess. It
 // also keeps clocks apart from lengths: a line whose clock was offset is left out of the second.
 import ./curve { Curve, Quadratic }
-import ./line { Line, rough_radius }
+import ./line { Line, longest_half, rough_radius }
 import ./outline { Outline }
 
 // No known asteroid is more drawn out than this, so such a fit only means that the lines clash.
 const most_elongation = 10.0
 
-// Nor can lines say anything about an outline that's this many times their own size.
-const most_extrapolation = 10.0
+// Nor can lines say anything about an outline that's over ten times as wide as a circle on which
+// the longest of them would be the median.
+const most_extrapolation = 10.0 / 0.866
 
 pub type Shortfall = too_few_lines | too_few_clocks | no_ellipse
 
-// `radius` is the rough one by which the lines were weighted.
+// `radius` is the one that sized the bumps, by which the lines were weighted.
 pub data Fit { outline: Outline, squares: Curve, middles: Curve, radius: F64 }
 
 pub type Fitting = fitted(Fit) | lacking(Shortfall)
@@ -33,7 +34,17 @@ pub fn fit_lines(lines: [Line]) -> Fitting {
   if not has_three_tracks(lines) { return :lacking(:too_few_lines) }
   clocked = lines.filter(it => it.has_clock())
   if clocked.all(it => it.track == clocked[0].track) { return :lacking(:too_few_clocks) }
-  :fitted(least_squares(lines, clocked) else return :lacking(:no_ellipse))
+  :fitted(least_squares(lines, bump_radius(lines)) else return :lacking(:no_ellipse))
+}
+
+// The radius by which the edge's bumps are sized. The guess from the median line is too small when
+// most tracks are near an edge, so the outline that the lines give with that guess may raise it.
+pub fn bump_radius(lines: [Line]) -> F64 {
+  require not lines.is_empty()
+
+  guess = rough_radius(lines)
+  first = least_squares(lines, guess) else return guess
+  max(guess, first.outline.diameter() / 2.0)
 }
 
 // Wherever the lines with offset clocks lie along their tracks, the fit is the same.
@@ -58,10 +69,14 @@ pub proof fn an_offset_line_counts_by_length_alone(a: [Line], b: [Line]) {
     }
   }
 
-  spec clocked = a.filter(it => it.has_clock())
-  prove if not a.is_empty()
-      and least_squares(a, clocked) returns in_a
-      and least_squares(b, clocked) returns in_b {
+  prove if longest_half(a) returns in_a and longest_half(b) returns in_b { identical(in_a, in_b) }
+  prove every radius: F64 {
+    if least_squares(a, radius) returns in_a and least_squares(b, radius) returns in_b {
+      identical(in_a, in_b)
+    }
+  }
+
+  prove if not a.is_empty() and bump_radius(a) returns in_a and bump_radius(b) returns in_b {
     identical(in_a, in_b)
   }
 }
@@ -98,13 +113,13 @@ fn has_three_tracks(lines: [Line]) -> Bool {
   lines.any(it => it.track != first.track and it.track != second.track)
 }
 
-fn least_squares(lines: [Line], clocked: [Line]) -> Fit? {
-  radius = rough_radius(lines)
+fn least_squares(lines: [Line], radius: F64) -> Fit? {
+  clocked = lines.filter(it => it.has_clock())
   squares = try Curve.through(lines.map(it => it.square_sample(radius)), :parabola)
   middles = try Curve.through(clocked.map(it => it.middle_sample(radius)), :straight)
   outline = try outline_of(squares.best, middles.best)
   is_plausible = outline.long_axis() <= most_elongation * outline.short_axis()
-    and outline.half_width <= most_extrapolation * radius
+    and outline.half_width <= most_extrapolation * longest_half(lines)
   if is_plausible { Fit { outline, squares, middles, radius } } else { none }
 }
 

@@ -126,10 +126,20 @@ test "an outline can be up to ten times as long as it's wide, either way round" 
   }
 }
 
-test "lines at the very edge give no outline once it's about ten times wider than they are" {
-  // The middle lines are 8.9 km and 8.5 km long, and the limit is 0.866 of a tenth of 100 km.
-  expect fitted(upright(100.0, [49.7, 49.8, 49.9])).outline.diameter().is_near(100.0, 0.5)
-  expect fit_lines(upright(100.0, [49.7, 49.82, 49.9])) is :lacking(:no_ellipse)
+test "lines at the very edge give no outline once it's about ten times wider than the longest" {
+  // The longest lines are 8.9 km and 8.5 km, and the limit is 0.866 of a tenth of 100 km.
+  expect fitted(upright(100.0, [49.8, 49.85, 49.9])).outline.diameter().is_near(100.0, 0.5)
+  expect fit_lines(upright(100.0, [49.82, 49.85, 49.9])) is :lacking(:no_ellipse)
+}
+
+test "the bumps are sized by the outline, unless the median line suggests more or there's none" {
+  expect fitted(upright(100.0, [-48.0, 0.0, 48.0])).radius.is_near(50.0, 0.001)
+  expect fitted(upright(25.0, [-48.0, 0.0, 48.0])).radius.is_near(25.0, 0.001)
+
+  // The median line is 96 km long.
+  expect fitted(upright(100.0, [-14.0, 0.0, 40.0])).radius.is_near(48.0 / 0.866, 0.001)
+  waist = [line(-30.0, -48.0, 48.0), line(0.0, -20.0, 20.0), line(30.0, -48.0, 48.0)]
+  expect bump_radius(waist).is_near(48.0 / 0.866, 0.001)
 }
 
 test "an outline may be round if its axes differ by less than a bumpy edge could make them" {

@@ -128,3 +128,9 @@ pub fn rough_radius(lines: [Line]) -> F64 {
   median_mm = lines.map(it => it.chord.end - it.chord.start).sorted()[lines.size / 2]
   F64(median_mm) / 1e6 / 2.0 / 0.866
 }
+
+// Half of the longest line, in kilometers.
+pub fn longest_half(lines: [Line]) -> F64 {
+  longest_mm = lines.map(it => it.chord.end - it.chord.start).max() else 0
+  F64(longest_mm) / 1e6 / 2.0
+}

@@ -32,9 +32,13 @@ pub fn cut_of(report: Report, speed: Int) -> Cut? {
   }
 }
 
+// The larger of the guess from the median line, and half the mean diameter that it leads to.
 fn radius_of(cuts: [Cut]) -> F64 {
-  cuts.sorted_by(it => it.length)[cuts.size / 2].length / 2.0 / 0.866
+  guess = cuts.sorted_by(it => it.length)[cuts.size / 2].length / 2.0 / 0.866
+  if shape_with(cuts, guess) is some(first) { max(guess, first.diameter() / 2.0) } else { guess }
 }
+
+fn longest_of(cuts: [Cut]) -> F64 { cuts.sorted_by(it => it.length)[cuts.size - 1].length }
 
 // Each end is off by its timing error, and by a bump of 4% of the radius.
 pub fn Cut.square_error(self, half: F64, radius: F64) -> F64 {
@@ -114,16 +118,26 @@ fn inverse(take matrix: List<List<F64>>) -> List<List<F64>> {
 // The ids of the waiting lines whose lengths stray, and of those whose clocks do.
 pub fn strays_of(cuts: [Cut]) -> (List<Int>, List<Int>) {
   if cuts.is_empty() { return ([], []) }
-  radius = radius_of(cuts)
-  by_length = outliers(squares_of(cuts, radius), 3)
-  (by_length, outliers(middles_of(cuts.filter(it => not by_length.has(it.id)), radius), 2))
+  (wild_lengths, wild_clocks) = strays_with(cuts, none)
+  tame = cuts.filter(it => not wild_lengths.has(it.id))
+  radius =
+    radius_of(tame.map(it => Cut { ..it, has_clock: it.has_clock and not wild_clocks.has(it.id) }))
+  strays_with(cuts, radius)
 }
 
-fn outliers(readings: [Reading], size: Int) -> List<Int> {
-  if readings.size < size + 2 { return [] }
+// With no radius, it's half the longest line that's left.
+fn strays_with(cuts: [Cut], radius: F64?) -> (List<Int>, List<Int>) {
+  by_length = outliers(cuts, 3, radius)
+  (by_length, outliers(cuts.filter(it => it.has_clock and not by_length.has(it.id)), 2, radius))
+}
+
+fn outliers(cuts: [Cut], size: Int, given: F64?) -> List<Int> {
+  if cuts.size < size + 2 { return [] }
+  radius = given else (longest_of(cuts) / 2.0)
+  readings = if size == 3 { squares_of(cuts, radius) } else { middles_of(cuts, radius) }
   worst = readings.max_by(it => surprise(it, readings, size)) else return []
   if surprise(worst, readings, size) <= 3.0 { return [] }
-  rest = outliers(readings.filter(it => it.cut.id != worst.cut.id), size)
+  rest = outliers(cuts.filter(it => it.id != worst.cut.id), size, given)
   if worst.cut.is_waiting { [worst.cut.id] + rest } else { rest }
 }
 
@@ -138,8 +152,11 @@ pub data Shape { south: F64, north: F64, squares: Polynomial, middles: Polynomia
 
 // No two of the lines may be on one track.
 pub fn shape_of(cuts: [Cut]) -> Shape? {
+  if cuts.is_empty() { none } else { shape_with(cuts, radius_of(cuts)) }
+}
+
+fn shape_with(cuts: [Cut], radius: F64) -> Shape? {
   if cuts.size < 3 or cuts.count(it => it.has_clock) < 2 { return none }
-  radius = radius_of(cuts)
   squares = regress(squares_of(cuts, radius), 3)
   (c, b, a) = (squares.terms[0], squares.terms[1], squares.terms[2])
   if a >= 0.0 or b * b <= 4.0 * a * c { return none }
@@ -153,7 +170,8 @@ pub fn shape_of(cuts: [Cut]) -> Shape? {
   }
 
   (long, short) = shape.axes()
-  if long > 10.0 * short or shape.half_width() > 10.0 * radius { none } else { shape }
+  is_too_wide = 2.0 * shape.half_width() > 10.0 * longest_of(cuts) / 0.866
+  if long > 10.0 * short or is_too_wide { none } else { shape }
 }
 
 fn Shape.half_width(self) -> F64 { @squares.at((@south + @north) / 2.0).sqrt() }

@@ -132,7 +132,8 @@ pub proof fn no_copy_judges_it(night: Occultation, report: Report) {
   }
 }
 
-// Nothing about a report, or about one that was rejected, can move the outline that it's judged by.
+// Nothing about a report, or about one that was rejected, can move the outline that it's judged by,
+// or the radius that sizes that outline's bumps.
 pub proof fn no_report_judges_itself(a: Occultation, b: Occultation, in_a: Report, in_b: Report) {
   require a.speed == b.speed and in_a.id == in_b.id
   require a.reports.filter(it => it.id != in_a.id and it.decision != :rejected)

@@ -1,7 +1,8 @@
 // Keeps a bad report that's still in the queue from making the good ones look wrong. A report that
 // has been accepted is never doubted, however far it strays.
 import ./curve { Curve, Form, Sample }
-import ./line { Line, are_in_order, rough_radius }
+import ./fit { bump_radius }
+import ./line { Line, are_in_order, longest_half }
 
 // A difference of more standard errors than this is taken to be real.
 pub const tolerance = 3.0
@@ -16,14 +17,22 @@ pub fn Strays.among(lines: [Line]) -> Strays {
   claim every id in result.by_length { is_waiting(id, lines) }
   claim every id in result.by_clock { is_waiting(id, lines) }
 
-  if lines.is_empty() { return Strays {} }
-  radius = rough_radius(lines)
-  by_length = waiting_outliers(lines, :parabola, it => it.square_sample(radius))
+  // A wild line can stretch the outline until its bumps would excuse anything. So the bumps are
+  // sized without the lines that stray even from a ball that's as wide as the longest line.
+  tame = strays_by(lines, longest_half).set_aside(lines)
+  if tame.is_empty() { return Strays {} }
+  radius = bump_radius(tame)
+  strays_by(lines, _ => radius)
+}
+
+// `radius_of` sizes the bumps, given the lines that are left.
+fn strays_by(lines: [Line], radius_of: fn([Line]) -> F64) -> Strays {
+  claim every id in result.by_length { is_waiting(id, lines) }
+  claim every id in result.by_clock { is_waiting(id, lines) }
+
+  by_length = waiting_outliers(lines, :parabola, radius_of)
   clocked = lines.filter(it => it.has_clock() and not by_length.has(it.id))
-  Strays {
-    by_length,
-    by_clock: waiting_outliers(clocked, :straight, it => it.middle_sample(radius)),
-  }
+  Strays { by_length, by_clock: waiting_outliers(clocked, :straight, radius_of) }
 }
 
 spec fn is_waiting(id: Int, lines: [Line]) -> Bool {
@@ -53,7 +62,7 @@ spec fn Strays.keeps(self, line: Line, kept: Line) -> Bool {
 }
 
 // Takes away the most surprising line for as long as there's one beyond the tolerance.
-fn waiting_outliers(lines: [Line], form: Form, sample_of: fn(Line) -> Sample) -> List<Int> {
+fn waiting_outliers(lines: [Line], form: Form, radius_of: fn([Line]) -> F64) -> List<Int> {
   claim every id in result { is_waiting(id, lines) }
 
   var rest: List<Line> = lines, outliers = List<Int>()
@@ -64,12 +73,18 @@ fn waiting_outliers(lines: [Line], form: Form, sample_of: fn(Line) -> Sample) ->
       any given in lines { identical(given, line) }
     }
 
-    curve = Curve.through(rest.map(it => sample_of(it)), form) else break
-    worst = rest.max_by(it => curve.surprise(sample_of(it))) else break
-    if curve.surprise(sample_of(worst)) <= tolerance { break }
+    radius = radius_of(rest)
+    curve = Curve.through(rest.map(it => sample_of(it, form, radius)), form) else break
+    worst = rest.max_by(it => curve.surprise(sample_of(it, form, radius))) else break
+    if curve.surprise(sample_of(worst, form, radius)) <= tolerance { break }
     if worst.decision is :waiting { outliers.push(worst.id) }
     rest.retain(it => it.id != worst.id)
   }
 
   outliers
+}
+
+// Lengths follow the parabola, and middles the straight line.
+fn sample_of(line: Line, form: Form, radius: F64) -> Sample {
+  if form is :parabola { line.square_sample(radius) } else { line.middle_sample(radius) }
 }

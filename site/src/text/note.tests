@@ -36,7 +36,7 @@ test "an outline that stands square to the track has a small error in its tilt" 
   accept_all(edit night)
   night.speed = 5000
   tilt = tilt_measure(outcome(night).fit() else panic("there should be an outline"))
-  expect tilt.value.ends_with("90°") and tilt.error == "± 1°"
+  expect tilt.value.ends_with("90°") and tilt.error == "± 2°"
 }
 
 test "the note says which of an observer's two stations it depends on" {
