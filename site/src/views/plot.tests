@@ -1,7 +1,8 @@
 import random
 import test_tabs { BrowserTab, css, open_tab, wait }
+import ../picture/frame { width }
 import ../reading { drawn_axes, drawn_length, drawn_segment, open_night, pixels, under_review }
-import ../rules/ball { ball, blink, miss }
+import ../rules/ball { ball, bare_ball, blink, miss }
 import ../rules/occultation { Occultation }
 
 with test_tabs
@@ -160,4 +161,44 @@ test "however close the tracks, each is inside its own strip for clicks, and no 
     (top, size) = (pixels(tab, strip, "y"), pixels(tab, strip, "height"))
     expect tracks.filter(it => top < it < top + size) == [tracks[id - 1]]
   }
+}
+
+// This takes hold of the line under review, and moves it by some kilometers.
+fn hold_and_slide(tab: BrowserTab, by_km: F64) {
+  on_screen = tab.bounding_box(css(".plot")).width / width
+  km_per_pixel = drawn_length(tab, ".bar") / (pixels(tab, ".bar", "x2") - pixels(tab, ".bar", "x1"))
+  start_dragging_left(tab, -by_km / km_per_pixel * on_screen)
+}
+
+test "a dragged line is only a trial, and only a typed correction is accepted" {
+  tab = open_night(bare_ball([blink("Di", 14, -2800, 6800)]))
+  hold_and_slide(tab, -20.0)
+  expect tab.is_visible("Agrees with the others")
+  expect drawn_segment(tab, ".current .chord") == [-48, 48, 14]
+  tab.pointer_up()
+  expect tab.value(field) == "" and tab.is_visible("2.00 s late")
+  expect drawn_segment(tab, ".current .chord") == [-28, 68, 14]
+  expect tab.has_text(css("#clock-hint"), "only a typed correction is ever stored")
+
+  hold_and_slide(tab, -20.0)
+  tab.press("a")
+  tab.pointer_up()
+  expect tab.texts(css(".note li"))
+    == ["It uses these, but could spare any one: Ann, Bo, Cy and Di."]
+
+  tab.click("Undo")
+  expect tab.is_visible("2.00 s late")
+  tab.type(field, "-2")
+  hold_and_slide(tab, 10.0)
+  tab.pointer_up()
+  tab.click("Accept")
+  expect tab.is_visible("Di’s times are corrected by −2.00 s.")
+}
+
+test "a wobble on an offset line proposes nothing" {
+  tab = reviewing_flo()
+  for step in ["Allow offset", "Review Flo"] { tab.click(step) }
+  start_dragging_left(tab, 1.0)
+  tab.pointer_up()
+  expect tab.value(field) == "" and tab.has_text(css("#clock-hint"), "slid by −2.00 s")
 }
