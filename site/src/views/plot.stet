@@ -12,6 +12,10 @@ data Grip { report: Int, pointer: Int, client_x: F64, correction: Int, typed: Te
 
 // During a replay, `sweep` is how far across the picture it has got.
 pub view Plot(scene: Scene, sweep: F64?) {
+  // Nothing that's done in the picture is saved, or left where Accept would save it.
+  claim never uses Storage
+  claim desk.try_correction never called
+
   var grip: Grip? = none
 
   fn take_hold(trace: Trace, event: PointerEvent) {

@@ -1,9 +1,11 @@
+import json
 import random
 import test_tabs { BrowserTab, css, open_tab, wait }
 import ../picture/frame { width }
 import ../reading { drawn_axes, drawn_length, drawn_segment, open_night, pixels, under_review }
 import ../rules/ball { ball, bare_ball, blink, miss }
 import ../rules/occultation { Occultation }
+import ../rules/report { Decision }
 
 with test_tabs
 
@@ -201,4 +203,43 @@ test "a wobble on an offset line proposes nothing" {
   start_dragging_left(tab, 1.0)
   tab.pointer_up()
   expect tab.value(field) == "" and tab.has_text(css("#clock-hint"), "slid by −2.00 s")
+}
+
+// What's saved, and what the page then shows, after these keys and then an A.
+fn after_keys(
+  tab: BrowserTab,
+  decision: Decision,
+  typed: Str,
+  keys: Str,
+  is_held: Bool,
+) -> List<Text> {
+  var night = bare_ball([blink("Di", 14, -2800, 6800)])
+  night.decide(4, decision)
+  tab.store(:local, "night", json.encode(night))
+  tab.reload()
+  tab.click("Review Di")
+  if not typed.is_empty() { tab.type(field, typed) }
+  tab.focus("Reject")
+  if is_held { start_dragging_left(tab, 60.0) }
+  for key in keys.words() { tab.press(key) }
+  if is_held { tab.pointer_up() }
+  shown = tab.screen()
+  tab.press("a")
+  [shown, tab.stored(:local, "night") else panic("nothing is saved")]
+}
+
+test "whatever keys are pressed during a drag, all is as it would have been without the drag" {
+  set_time_limit(240s)
+  tab = open_tab("/")
+  for (decision, typed) in [
+    (Decision.waiting, ""),
+    (:waiting, "-1"),
+    (:accepted(500), ""),
+    (:offset, ""),
+  ] {
+    for keys in ["", "a", "o", "r", "j k", "a ctrl+z", "n escape"] {
+      expect after_keys(tab, decision, typed, keys, true)
+        == after_keys(tab, decision, typed, keys, false)
+    }
+  }
 }
