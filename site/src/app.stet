@@ -5,6 +5,7 @@ import ./desk { Stage }
 import ./picture/scene { Scene }
 import ./text/wording
 import ./views/dialogs
+import ./views/drag
 import ./views/figure { Figure }
 import ./views/keys
 import ./views/masthead { Masthead }
@@ -55,7 +56,7 @@ view Stages() {
 }
 
 view Reviewing() {
-  review = desk.current_review else return
+  review = drag.shown_review else return
 
   <div class="review">
     <Queue/>

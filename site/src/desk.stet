@@ -50,7 +50,7 @@ pub live current: Report? =
   @night.reports.min_by(it => (it.id != @chosen, it.decision is not :waiting))
 
 // A trial lapses if its report changes, as it may in another tab.
-pub live tried_text: Text? = if @trial?.report == @current { @trial?.typed } else { none }
+live tried_text: Text? = if @trial?.report == @current { @trial?.typed } else { none }
 live saved_correction = @current?.decision.known_correction() else 0
 
 pub live correction_text =
@@ -78,10 +78,9 @@ pub fn move_by(places: Int) {
   choose(@night.reports[(at + places).floor_mod(@night.reports.size)].id)
 }
 
-// With none, the report goes back to how it was saved.
-pub fn try_correction(text: Str?) {
+pub fn try_correction(typed: Str) {
   report = @current else return
-  @trial = text.map(typed => Trial { report, typed })
+  @trial = Trial { report, typed }
 }
 
 // Decides the report under review, and moves on to the next that's waiting, or else the outcome.

@@ -5,6 +5,7 @@ import ../picture/frame { width }
 import ../picture/scene { Scene }
 import ../rules/solution { Solution }
 import ../text/wording
+import ./drag
 import ./plot { Plot }
 
 const replay_ms = 5000.0
@@ -25,6 +26,15 @@ pub view Figure(scene: Scene, solution: Solution, caption: Str) {
     }
 
     @sweep = none
+  }
+
+  // The picture may never hear a drag's end if a key takes it away, or brings up another window.
+  task end_any_drag {
+    on_exit(() => drag.let_go())
+    loop {
+      await Window.wait_for(["blur"])
+      drag.let_go()
+    }
   }
 
   <figure>

@@ -93,7 +93,10 @@ view ClockField(review: Review) {
       value={desk.correction_text}
       on.input={desk.try_correction(value)}
     />
-    <small id="clock-hint">{clock_hint(review, desk.correction, desk.night.speed)}</small>
+    <small id="clock-hint">
+      {clock_hint(review, desk.correction, desk.night.speed)}
+      " Dragging the line is a trial, and only a typed correction is ever stored."
+    </small>
   </label>
 }
 
@@ -104,7 +107,7 @@ fn clock_hint(review: Review, typed: Correction?, speed: Speed) -> Text {
   }
 
   if review.report.decision is not :offset {
-    return "Type one, or drag the line. It keeps its length."
+    return "The line keeps its length."
   }
 
   slide = review.others.correction_of(review.report, speed) else return "Only its length counts."

@@ -2,13 +2,10 @@
 import ../desk
 import ../picture/frame { Frame, height, width }
 import ../picture/scene { Oval, Scene, Span, Trace }
-import ../rules/chord { km }
+import ./drag
 import ./queue { tone_of }
 
 const whole_width = Span { from: 0.0, to: width }
-
-// How things stood when a line was taken hold of.
-data Grip { report: Int, pointer: Int, client_x: F64, correction: Int, typed: Text? }
 
 // During a replay, `sweep` is how far across the picture it has got.
 pub view Plot(scene: Scene, sweep: F64?) {
@@ -16,47 +13,16 @@ pub view Plot(scene: Scene, sweep: F64?) {
   claim never uses Storage
   claim desk.try_correction never called
 
-  var grip: Grip? = none
-
-  fn take_hold(trace: Trace, event: PointerEvent) {
-    if event.button != 0 { return }
-    @grip = Grip {
-      report: trace.id,
-      pointer: event.id,
-      client_x: event.client_x,
-      correction: trace.correction,
-      typed: desk.tried_text,
-    }
-  }
-
-  // A key can bring up the next report in the middle of a drag, and that one mustn't move.
-  fn grip_of(event: PointerEvent) -> Grip? {
-    held = try @grip
-    if held.pointer == event.id and held.report == desk.current?.id { held } else { none }
-  }
-
-  fn slide(event: PointerEvent) {
-    held = grip_of(event) else return
-    pixels = (event.client_x - held.client_x) * width / event.width
-    seconds = pixels / scene.frame.scale / km(desk.night.speed)
-    desk.try_correction((F64(held.correction) / 1000.0 + seconds).to_fixed(3))
-  }
-
-  fn let_slip(event: PointerEvent) {
-    if grip_of(event) is some(held) { desk.try_correction(held.typed) }
-    @grip = none
-  }
-
   <svg
     class="plot"
     class.replaying={sweep is not none}
     viewBox="0 0 {width} {height}"
     role="img"
     aria-label="The observers’ lines across the shadow"
-    on.pointermove={slide(event)}
-    on.pointerup={@grip = none}
-    on.pointerleave={@grip = none}
-    on.pointercancel={let_slip(event)}
+    on.pointermove={drag.follow(event, scene.frame.scale * event.width / width)}
+    on.pointerup={drag.let_go()}
+    on.pointerleave={drag.let_go()}
+    on.pointercancel={drag.let_go()}
   >
     <defs>
       <radialGradient id="starlight" r="75%">
@@ -90,7 +56,7 @@ pub view Plot(scene: Scene, sweep: F64?) {
           span={span}
           heights={Span.around(current.y)}
           class="handle"
-          on.pointerdown={take_hold(current, event)}
+          on.pointerdown={drag.take_hold(current.id, current.correction, event)}
           on.pointermove={}
         />
       }

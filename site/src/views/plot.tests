@@ -59,10 +59,11 @@ test "a dragged line follows the pointer until it's let go, and keeps its length
   tab = reviewing_flo()
   before = tab.bounding_box(css(".handle"))
   start_dragging_left(tab, 60.0)
-  tab.pointer_up()
-  tab.point_at(css(".handle"), 20.0, 10.0)
   expect (before.x - tab.bounding_box(css(".handle")).x).is_near(60.0, 1.0)
   expect drawn_length(tab, ".current .chord").is_near(80.0, 1e-6)
+  tab.pointer_up()
+  tab.point_at(css(".handle"), 20.0, 10.0)
+  expect tab.bounding_box(css(".handle")).x == before.x
   expect tab.is_visible("0 of 6 decided")
 }
 
@@ -86,6 +87,7 @@ test "a decision in the middle of a drag leaves the next report alone" {
   start_dragging_left(tab, 60.0)
   tab.press("r")
   tab.point_at(css(".handle"), 20.0, 10.0)
+  expect drawn_segment(tab, ".current .chord") == [-50, 50, 0]
   tab.pointer_up()
   expect under_review(tab) == "Ann" and tab.value(field) == ""
 }
@@ -123,9 +125,10 @@ test "a drag carries on from the correction that's typed, at any speed" {
   tab.type(field, "-1")
   before = tab.bounding_box(css(".handle"))
   start_dragging_left(tab, 60.0)
-  tab.pointer_up()
   expect (before.x - tab.bounding_box(css(".handle")).x).is_near(60.0, 1.0)
   expect drawn_length(tab, ".current .chord").is_near(80.0, 1e-6)
+  tab.pointer_up()
+  expect tab.bounding_box(css(".handle")).x == before.x and tab.value(field) == "-1"
 }
 
 test "a rejected report is still drawn against the others when it's brought up" {
@@ -185,8 +188,8 @@ test "a dragged line is only a trial, and only a typed correction is accepted" {
   hold_and_slide(tab, -20.0)
   tab.press("a")
   tab.pointer_up()
-  expect tab.texts(css(".note li"))
-    == ["It uses these, but could spare any one: Ann, Bo, Cy and Di."]
+  expect tab.has_text(css("figcaption"), "rests on 4 accepted lines")
+  expect not tab.has_text(css(".note"), "corrected by")
 
   tab.click("Undo")
   expect tab.is_visible("2.00 s late")
@@ -242,4 +245,25 @@ test "whatever keys are pressed during a drag, all is as it would have been with
         == after_keys(tab, decision, typed, keys, false)
     }
   }
+}
+
+test "a line goes back wherever it's let go, even over a dialog or off the picture" {
+  for key in ["x", "n", "?"] {
+    tab = reviewing_flo()
+    start_dragging_left(tab, 60.0)
+    tab.press(key)
+    tab.point_at(css(if key == "x" { ".panel" } else { "dialog" }), 5.0, 5.0)
+    tab.pointer_up()
+    expect drawn_segment(tab, ".current .chord") == [-20, 60, -30]
+    tab.close()
+  }
+}
+
+test "a drag ends if a key takes the picture away" {
+  tab = open_night(bare_ball([blink("Di", 14, -2800, 6800)]))
+  start_dragging_left(tab, 60.0)
+  tab.press("a")
+  expect tab.is_visible("Size and shape")
+  tab.press("ctrl+z")
+  expect drawn_segment(tab, ".current .chord") == [-28, 68, 14]
 }
