@@ -5,7 +5,7 @@ import ../picture/frame { width }
 import ../reading { drawn_axes, drawn_length, drawn_segment, open_night, pixels, under_review }
 import ../rules/ball { ball, bare_ball, blink, miss }
 import ../rules/occultation { Occultation }
-import ../rules/report { Decision }
+import ../rules/report { Decision, Observation }
 
 with test_tabs
 
@@ -266,4 +266,19 @@ test "a drag ends if a key takes the picture away" {
   expect tab.is_visible("Size and shape")
   tab.press("ctrl+z")
   expect drawn_segment(tab, ".current .chord") == [-28, 68, 14]
+}
+
+// An SVG is painted in order, so these are the lines that could cover the one under review.
+fn lines_above_current(tab: BrowserTab) -> Int {
+  expect tab.count(css(".trace.current")) == 1
+  tab.count(css(".trace.current ~ .trace"))
+}
+
+test "of two lines that overlap, the one under review is on top" {
+  ed = Observation { ..blink("Ed", 14, -4900, 4900), track: 14_010 }
+  tab = open_night(bare_ball([blink("Di", 14, -4800, 4800), ed]))
+  for name in ["Di", "Ed"] {
+    tab.click("Review {name}")
+    expect tab.texts(css(".current text")) == [name] and lines_above_current(tab) == 0
+  }
 }
