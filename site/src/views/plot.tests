@@ -4,6 +4,7 @@ import test_tabs { BrowserTab, css, open_tab, wait }
 import ../picture/frame { width }
 import ../reading { drawn_axes, drawn_length, drawn_segment, open_night, pixels, under_review }
 import ../rules/ball { ball, bare_ball, blink, miss }
+import ../rules/invented { invented_night }
 import ../rules/occultation { Occultation }
 import ../rules/report { Decision, Observation }
 
@@ -280,5 +281,16 @@ test "of two lines that overlap, the one under review is on top" {
   for name in ["Di", "Ed"] {
     tab.click("Review {name}")
     expect tab.texts(css(".current text")) == [name] and lines_above_current(tab) == 0
+  }
+}
+
+test "every report is drawn above all the others in its review, whatever was decided" {
+  night = invented_night(each(0..4))
+  tab = open_night(night)
+  for report in night.reports {
+    tab.click("Review {report.seen.observer}")
+    expect lines_above_current(tab) == 0
+    expect tab.count(css(".trace"))
+      == 1 + night.reports.count(it => it.id != report.id and it.decision != :rejected)
   }
 }
