@@ -106,9 +106,7 @@ fn clock_hint(review: Review, typed: Correction?, speed: Speed) -> Text {
     return "Accept adds {units.signed_seconds(correction)} to both times, and trusts them."
   }
 
-  if review.report.decision is not :offset {
-    return "The line keeps its length."
-  }
+  if review.report.decision is not :offset { return "The line keeps its length." }
 
   slide = review.others.correction_of(review.report, speed) else return "Only its length counts."
   "Only its length counts. It’s drawn slid by {units.signed_seconds(slide)}, to meet the others."

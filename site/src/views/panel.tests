@@ -18,7 +18,7 @@ test "reports come in turn, and the decisions outlast a reload" {
   ]
   expect tab.texts(css(".testimony dd"))
     == ["14 km S", "9.60 s", "± 0.02 s", "02:00:00.00", "01:59:55.20", "02:00:04.80"]
-  expect tab.texts(css(".trace text")) == ["Ann", "Bo", "Di", "Ed"]
+  expect tab.texts(css(".trace text")) == ["Ann", "Bo", "Ed", "Di"]
 }
 
 test "a wrong report is drawn against the true ball, even once it's accepted" {

@@ -33,7 +33,8 @@ pub view Plot(scene: Scene, sweep: F64?) {
     <rect width={width} height={height} fill="url(#starlight)"/>
     if scene.oval is some(oval) { <Ellipse oval={oval} class="outline"/> }
     for at, oval in scene.alternatives key at { <Ellipse oval={oval} class="alternative"/> }
-    for trace in scene.traces {
+    // The line under review comes last, so that no other covers it.
+    for trace in scene.traces.sorted_by(it => it.is_current) {
       if trace.is_current and scene.expected is some(span) {
         <Segment span={span} y={trace.y} class="expected"/>
       }
