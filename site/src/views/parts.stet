@@ -74,7 +74,7 @@ fn describe(role: Role) -> Text {
     :supporting(_) => "Could be spared"
     :bounds(clearance) => "Nearest miss, {distance(clearance)} clear"
     :farther_out(clearance) => "A miss, {distance(clearance)} clear"
-    :no_outline_yet => "Ready for an outline"
+    :no_outline_yet => "Accepted, but there’s no outline"
     :waiting | :rejected => "Not counted"
   }
 }

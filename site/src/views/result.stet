@@ -14,12 +14,16 @@ pub view Outcome() {
   live solution = outcome(desk.night)
   live parts = parts_in(desk.night, @solution)
   live lines = @solution.lines.size.with_noun("accepted line", "accepted lines")
+  live basis = match @solution.fitting {
+    :fitted(_) => "The outcome rests on {@lines}."
+    :lacking(_) => "There’s no outline from {@lines}."
+  }
 
   <div class="outcome">
     <Figure
       scene={Scene.of_outcome(desk.night, @solution)}
       solution={@solution}
-      caption="The outcome rests on {@lines}. Reports that are waiting or rejected don’t count."
+      caption="{@basis} Reports that are waiting or rejected don’t count."
     />
     <Summary solution={@solution} parts={@parts}/>
     <section class="parts">

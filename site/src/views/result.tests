@@ -95,3 +95,14 @@ test "one line through the middle and two at the very edges give the ball" {
   tab.click("Outcome")
   expect tab.texts(css(".summary b")) == ["100.0 km", "100.0 km", "100.0 km", "None"]
 }
+
+test "an outcome with no outline doesn't say that it rests on anything, or is ready" {
+  tab = open_night(leaning())
+  for step in ["Accept", "Accept", "Outcome"] { tab.click(step) }
+  rest = "Reports that are waiting or rejected don’t count."
+  expect tab.texts(css(".basis")) == ["There’s no outline from 2 accepted lines. {rest}"]
+  expect tab.texts(css("tbody td")).count(it => it == "Accepted, but there’s no outline") == 2
+
+  for step in ["Review", "Allow offset", "Outcome"] { tab.click(step) }
+  expect tab.texts(css(".basis")) == ["The outcome rests on 3 accepted lines. {rest}"]
+}
