@@ -10,8 +10,10 @@ pub fn read_thousandths(text: Str) -> Int? {
 }
 
 // The reverse of `read_thousandths`, with no needless zeros.
-pub fn thousandths(units: Int) -> Text {
-  var text = Thousandths.units(units).text()
+pub fn thousandths(units: Int) -> Text { without_zeros(Thousandths.units(units).text()) }
+
+// `text` is a number that has a decimal point.
+pub fn without_zeros(take text: Text) -> Text {
   while text.ends_with("0") { text.truncate(text.size - 1) }
   text.strip_suffix(".") else text
 }
