@@ -134,7 +134,7 @@ pub fn describe(before: (Text, Speed), name: Str, speed: Speed) -> Refusal? {
   if (@night.name, @night.speed) != before { return :changed_elsewhere }
   change(it => {
     it.name = name
-    it.speed = speed
+    it.set_speed(speed)
   })
 
   none

@@ -1,14 +1,19 @@
 // One passage of an asteroid before a star, with its queue of reports.
 import json { Json }
 import ./chord { Speed }
-import ./report { Decision, Observation, Report, are_one_report, is_mended_blink }
+import ./prediction { Prediction, is_placed, is_star_down, placed, speed_of }
+import ./report { Decision, Observation, Report, are_one_report, is_mended_blink, is_moved }
 
 pub type Occultation {
   pub name: Text,
-  pub speed: Speed,
+  pub readonly speed: Speed,
+  pub readonly prediction: Prediction? = none,
   pub readonly reports: List<Report> = [],
   next_id: Int = 1,
 }
+  // What a prediction gives is never typed over, or left from an earlier one.
+  claim if @prediction is some(it) { @speed == speed_of(it) }
+  claim every report in @reports { is_placed(report.seen, @prediction) }
   // A report is left out of a fit by its id, so no two may share one.
   claim every report in @reports { report.id < @next_id }
   // allow(slow-guard): even the best observed occultations have only a few hundred reports.
@@ -36,6 +41,7 @@ pub Occultation is Json {
 
 // A night as it was saved while a report could still be in it twice.
 type OccultationV1 { name: Text, speed: Speed, reports: List<Report> = [], next_id: Int = 1 }
+  claim every report in @reports { report.seen.site is none }
   claim every report in @reports { report.id < @next_id }
   // allow(slow-guard): as above.
   claim every later in 0..@reports.size {
@@ -57,6 +63,55 @@ table rank(decision: Decision) -> Int {
 
 pub fn Occultation.new(name: Str, speed: Speed) -> Occultation { Occultation { name, speed } }
 
+pub fn Occultation.predicted(name: Str, prediction: Prediction) -> Occultation {
+  Occultation { name, speed: speed_of(prediction), prediction }
+}
+
+pub fn Occultation.set_speed(edit self, speed: Speed) {
+  require @prediction is none
+  claim identical(self, Occultation { ..old self, speed })
+
+  @speed = speed
+}
+
+// Places every site afresh. If that would put the star below any reports' horizons, it returns
+// those, and changes nothing.
+pub fn Occultation.predict(edit self, prediction: Prediction) -> List<Report> {
+  claim result == old @reports.filter(it => is_star_down(it.seen, prediction))
+  claim if result.is_empty() { @prediction == prediction } else { identical(self, old self) }
+
+  // The harm would be a report that's lost, or anything that was seen or decided being altered.
+  claim @name == old @name and @reports.size == old @reports.size
+  claim every at, before in old @reports {
+    @reports[at] == Report { ..before, seen: @reports[at].seen }
+      and is_moved(before.seen, @reports[at].seen)
+      and (before.seen.site is not none or @reports[at] == before)
+  }
+
+  in_the_dark = @reports.filter(it => placed(it.seen, prediction) is none)
+  if not in_the_dark.is_empty() { return in_the_dark }
+  @reports = @reports.map(it => {
+    Report { ..it, seen: placed(it.seen, prediction) else panic("the star is up for them all") }
+  })
+
+  @prediction = prediction
+  @speed = speed_of(prediction)
+  []
+}
+
+// Returns false, and changes nothing, while any report has a site. The speed stays.
+pub fn Occultation.drop_prediction(edit self) -> Bool {
+  claim result == every report in old @reports { report.seen.site is none }
+  claim identical(
+    self,
+    if result { Occultation { ..old self, prediction: none } } else { old self },
+  )
+
+  if @reports.any(it => it.seen.site is not none) { return false }
+  @prediction = none
+  true
+}
+
 pub fn Occultation.report(self, id: Int) -> Report? { @reports.first_where(it => it.id == id) }
 
 // The first report that this one is the same as. If it's an edit, `own_id` is the report it's for.
@@ -73,7 +128,8 @@ pub fn Occultation.match_of(self, seen: Observation, own_id: Int? = none) -> Rep
 
 // Puts a report at the end of the queue and returns its id, unless it's there already.
 pub fn Occultation.add(edit self, seen: Observation) -> ignorable Int? {
-  claim @speed == old @speed
+  require is_placed(seen, @prediction)
+  claim @speed == old @speed and @prediction == old @prediction
   claim (result is none) == any report in old @reports { are_one_report(report.seen, seen) }
   claim match result {
     some(added) => @reports == old @reports + [Report { id: added, seen, decision: :waiting }]
@@ -95,15 +151,14 @@ pub fn Occultation.add(edit self, seen: Observation) -> ignorable Int? {
 // Whether some report already says all that this one does. A repeat may say more.
 pub fn Occultation.has_details_of(self, seen: Observation) -> Bool {
   @reports.any(it => {
-    it.seen.track == seen.track
-      and it.seen.sighting == seen.sighting
+    it.seen.has_measurements_of(seen)
       and (seen.remarks.is_empty() or it.seen.remarks == seen.remarks)
       and it.seen.has_observer_of(seen)
   })
 }
 
 pub fn Occultation.remove(edit self, id: Int) {
-  claim @speed == old @speed
+  claim @speed == old @speed and @prediction == old @prediction
   claim every report in @reports { report.id != id }
   claim @reports == old @reports.filter(it => it.id != id)
 
@@ -112,7 +167,7 @@ pub fn Occultation.remove(edit self, id: Int) {
 
 // A decision never alters what was observed, or what was decided about another report.
 pub fn Occultation.decide(edit self, id: Int, decision: Decision) {
-  claim @speed == old @speed
+  claim @speed == old @speed and @prediction == old @prediction
   claim @reports.size == old @reports.size
   claim every at, before in old @reports {
     @reports[at] == if before.id == id { Report { ..before, decision } } else { before }
@@ -124,6 +179,7 @@ pub fn Occultation.decide(edit self, id: Int, decision: Decision) {
 // A decision was about the old measurements, so the report waits again if those have changed.
 // Returns false, and changes nothing, if there's no such report or it would be the same as another.
 pub fn Occultation.amend(edit self, id: Int, seen: Observation) -> ignorable Bool {
+  require is_placed(seen, @prediction)
   spec is_there = any report in old @reports { report.id == id }
   spec is_repeat = any report in old @reports {
     report.id != id and are_one_report(report.seen, seen)
@@ -134,7 +190,7 @@ pub fn Occultation.amend(edit self, id: Int, seen: Observation) -> ignorable Boo
     if first.id != id and is_mended_blink(first.seen, seen) { not result }
   }
 
-  claim @speed == old @speed
+  claim @speed == old @speed and @prediction == old @prediction
   claim if not result { identical(self, old self) }
   claim @reports.size == old @reports.size
   claim every at, before in old @reports {
@@ -148,13 +204,15 @@ pub fn Occultation.amend(edit self, id: Int, seen: Observation) -> ignorable Boo
   if @match_of(seen, own_id: id) is not none { return false }
   at = @reports.find_where(it => it.id == id) else return false
   before = @reports[at]
-  is_same = before.seen.track == seen.track and before.seen.sighting == seen.sighting
+  is_same = before.seen.has_measurements_of(seen)
   @reports[at] = Report { id, seen, decision: if is_same { before.decision } else { :waiting } }
   true
 }
 
 spec fn is_amended(before: Report, seen: Observation, after: Report) -> Bool {
-  is_remeasured = seen.track != before.seen.track or seen.sighting != before.seen.sighting
+  is_remeasured = seen.site != before.seen.site
+    or seen.track != before.seen.track
+    or seen.sighting != before.seen.sighting
   after == Report {
     id: before.id,
     seen,

@@ -1,8 +1,10 @@
 // The ticket's night on the plains, whose times were cut from an ellipse of 120 by 80 km at a
 // position angle of 40°.
 import time { Date }
-import ./prediction { Forecast, Prediction, Waypoint }
-import ./report { ClockTime, hour }
+import ./ball { accept_all }
+import ./occultation { Occultation }
+import ./prediction { Forecast, Prediction, Waypoint, placed }
+import ./report { ClockTime, Observation, Timing, hour }
 import ./site { Site, degree }
 
 pub fn angle(degrees: F64) -> Int { (degrees * F64(degree)).round().to_int_clamped() }
@@ -40,4 +42,34 @@ pub fn revised() -> Prediction {
     second: point(36.7, -107.0),
     time: past_four(3000),
   }
+}
+
+// The times are in milliseconds after 04:00.
+pub fn blink_at(observer: Str, site: Site, from: Int, to: Int) -> Observation {
+  timing = Timing { predicted: 0, vanished: past_four(from), duration: to - from, margin: 20 }
+  on_plains(Observation { observer, track: 0, sighting: :blink(timing), site })
+}
+
+pub fn miss_at(observer: Str, site: Site) -> Observation {
+  on_plains(Observation { observer, track: 0, sighting: :miss, site })
+}
+
+fn on_plains(seen: Observation) -> Observation {
+  placed(seen, over_plains()) else panic("the star should be up")
+}
+
+// Reports 1 to 5 are the ticket's, and accepted. Any others follow them, and are waiting.
+pub fn plains(others: [Observation] = []) -> Occultation {
+  var night = Occultation.predicted("The plains", over_plains())
+  night.add(blink_at("Ann", site_at(35.0, -100.0, 0), -4380, 4380))
+  night.add(blink_at("Bo", site_at(35.7, -101.8, 1100), 13_230, 20_830))
+  night.add(blink_at("Cy", site_at(35.55, -104.2, 1400), 32_380, 38_500))
+  night.add(blink_at("Di", site_at(36.4, -105.6, 2100), 44_940, 53_290))
+  night.add(miss_at("Mo", site_at(35.7, -100.0, 700)))
+  accept_all(edit night)
+  for seen in others {
+    _ = night.add(seen) else panic("{seen.observer}’s report should be new")
+  }
+
+  night
 }

@@ -4,7 +4,7 @@
 // shadow's center moves straight and steadily, and a site moves as the Earth turns.
 import time { Date }
 import ./chord { Speed }
-import ./report { ClockTime, Interval, Track, day }
+import ./report { ClockTime, Interval, Observation, Track, day, is_moved }
 import ./site { Latitude, Longitude, Site, degree }
 
 // WGS84's Earth, in kilometers.
@@ -77,6 +77,32 @@ pub fn place(prediction: Prediction, site: Site) -> Placement? {
     track: thousandths(gap.dot(shadow.positive_side(passing))),
     predicted: (prediction.time + thousandths(seconds)).floor_mod(day),
   }
+}
+
+// Gives a report the track and the predicted time that its site has. Typed ones stay.
+pub fn placed(seen: Observation, prediction: Prediction) -> Observation? {
+  claim match result {
+    some(after) => is_placed(after, prediction) and is_moved(seen, after)
+    none => is_star_down(seen, prediction)
+  }
+
+  claim if seen.site is none { result == seen }
+
+  site = seen.site else return seen
+  found = try place(prediction, site)
+  seen.moved_to(found.track, found.predicted)
+}
+
+// Whether a report has no site, or else just the track and predicted time that its site gives.
+pub fn is_placed(seen: Observation, prediction: Prediction?) -> Bool {
+  site = seen.site else return true
+  found = place(prediction else return false, site) else return false
+  seen.track == found.track
+    and (seen.sighting is not :blink(timing) or timing.predicted == found.predicted)
+}
+
+pub spec fn is_star_down(seen: Observation, prediction: Prediction) -> Bool {
+  seen.site is some(site) and place(prediction, site) is none
 }
 
 // The direction of an axis that has this tilt to the track, in degrees from celestial north through

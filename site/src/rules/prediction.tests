@@ -1,27 +1,27 @@
 import ./plains { date_of, over_plains, past_four, point, revised, site_at }
 import ./report { hour }
 
-fn placed(prediction: Prediction, north: F64, east: F64, meters: Int) -> (Int, Int)? {
+fn at(prediction: Prediction, north: F64, east: F64, meters: Int) -> (Int, Int)? {
   place(prediction, site_at(north, east, meters)).map(it => (it.track, it.predicted))
 }
 
 test "the plains' speed, tracks and predicted times are the ticket's" {
   plains = over_plains()
   expect speed_of(plains) == 9228
-  expect placed(plains, 35.0, -100.0, 0) == (0, past_four(0))
-  expect placed(plains, 35.7, -101.8, 1100) == (29_536, past_four(16_697))
-  expect placed(plains, 35.55, -104.2, 1400) == (-42_584, past_four(35_916))
-  expect placed(plains, 36.4, -105.6, 2100) == (18_247, past_four(48_910))
-  expect placed(plains, 36.4, -105.6, 0) == (18_111, past_four(48_783))
-  expect placed(plains, 35.7, -100.0, 700) == (74_361, past_four(1841))
-  expect placed(plains, 35.2, 101.0, 900) is none
+  expect at(plains, 35.0, -100.0, 0) == (0, past_four(0))
+  expect at(plains, 35.7, -101.8, 1100) == (29_536, past_four(16_697))
+  expect at(plains, 35.55, -104.2, 1400) == (-42_584, past_four(35_916))
+  expect at(plains, 36.4, -105.6, 2100) == (18_247, past_four(48_910))
+  expect at(plains, 36.4, -105.6, 0) == (18_111, past_four(48_783))
+  expect at(plains, 35.7, -100.0, 700) == (74_361, past_four(1841))
+  expect at(plains, 35.2, 101.0, 900) is none
   expect position_angle(plains, 79.0).is_near(40.25, 0.01)
 }
 
 test "so are the revised prediction's" {
   expect speed_of(revised()) == 9202
-  expect placed(revised(), 35.0, -100.0, 0) == (-21_234, past_four(2477))
-  expect placed(revised(), 36.4, -105.6, 2100) == (-3268, past_four(51_522))
+  expect at(revised(), 35.0, -100.0, 0) == (-21_234, past_four(2477))
+  expect at(revised(), 36.4, -105.6, 2100) == (-3268, past_four(51_522))
 }
 
 test "a shadow can run east, in the south, across midnight" {
@@ -36,8 +36,8 @@ test "a shadow can run east, in the south, across midnight" {
   }
 
   expect speed_of(prediction) == 8478 and prediction.second_time() == 30_000
-  expect placed(prediction, -29.5, 21.0, 1000) == (-17_389, day - 17_308)
-  expect placed(prediction, -27.5, 23.0, 1200) == (14_680, 17_334)
+  expect at(prediction, -29.5, 21.0, 1000) == (-17_389, day - 17_308)
+  expect at(prediction, -27.5, 23.0, 1200) == (14_680, 17_334)
 }
 
 test "a forecast is flawed if the star is down at a point, or its speed is out of range" {
@@ -62,6 +62,6 @@ test "a shadow that runs nearly north keeps its sides, even where it leans the o
   (_, passing) = shadow.past(prediction.view(site_at(0.0, -70.0, 0), 500.0), 500.0)
   expect shadow.past_first.east > 0.0 and passing.east < 0.0
   north = each(-50.0, 0.0)
-  expect placed(prediction, north, -75.0, 0) is some((1.., _))
-  expect placed(prediction, north, -65.0, 0) is some((..=-1, _))
+  expect at(prediction, north, -75.0, 0) is some((1.., _))
+  expect at(prediction, north, -65.0, 0) is some((..=-1, _))
 }

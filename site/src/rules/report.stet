@@ -1,6 +1,7 @@
 // What an observer sends in, and what the coordinator has made of it. Times are whole milliseconds
 // and distances are whole meters, so that nothing is rounded before the fit.
 import unicode
+import ./site { Site, are_one_site }
 
 pub const day = 86_400_000
 pub const hour = 3_600_000
@@ -27,7 +28,15 @@ pub type Sighting = blink(Timing) | miss
 // `offset` one is accepted too, but nobody knows how wrong its clock was.
 pub type Decision = waiting | accepted(Correction) | offset | rejected
 
-pub data Observation { observer: Text, track: Track, sighting: Sighting, remarks: Text = "" }
+// If it has a site, its track and predicted time aren't typed, but worked out from that.
+pub data Observation {
+  observer: Text,
+  track: Track,
+  sighting: Sighting,
+  remarks: Text = "",
+  site: Site? = none,
+}
+
 pub data Report { key id: Int, seen: Observation, decision: Decision = :waiting }
 
 // How long after `from` it is at `to`, by the shorter way round the clock, since an occultation
@@ -41,22 +50,20 @@ pub fn time_between(from: ClockTime, to: ClockTime) -> Int {
 
 pub fn Timing.returned(self) -> ClockTime { (@vanished + @duration) % day }
 
-// Whether the two are copies: one observer, on one track, with the same two times or none. The
+// Whether the two are copies: one observer, in one place, with the same two times or none. The
 // predicted time, the timing error and the remarks aren't what they saw.
 pub fn Observation.repeats(self, other: Observation) -> Bool {
-  // An exact copy is always one, and what differs in its track or its times never is.
-  claim if @observer == other.observer and @track == other.track and @sighting == other.sighting {
-    result
-  }
+  // An exact copy is always one, and what differs in its place or its times never is.
+  claim if other == Observation { ..self, remarks: other.remarks } { result }
 
   claim if result {
-    @track == other.track and match (@sighting, other.sighting) {
+    are_in_one_place(self, other) and match (@sighting, other.sighting) {
       (:blink(a), :blink(b)) => a.vanished == b.vanished and a.duration == b.duration
       (a, b) => a == b
     }
   }
 
-  @track == other.track
+  @has_place_of(other)
     and @sighting.times() == other.sighting.times()
     and unicode.equals_no_case(@observer, other.observer)
 }
@@ -68,9 +75,30 @@ pub fn Observation.is_same_as(self, other: Observation) -> Bool {
   claim if @repeats(other) { result }
 
   // Names are slow to compare, so that's left until it would settle the matter.
-  in_track = @track == other.track
+  in_place = @has_place_of(other)
   in_times = @sighting is :blink(_) and @sighting.times() == other.sighting.times()
-  (in_track and in_times) or ((in_track or in_times) and @has_observer_of(other))
+  (in_place and in_times) or ((in_place or in_times) and @has_observer_of(other))
+}
+
+// A site's track plays no part, so a new prediction can't make two reports the same.
+fn Observation.has_place_of(self, other: Observation) -> Bool {
+  claim result == are_in_one_place(self, other)
+
+  own = @site else return other.site is none and @track == other.track
+  other.site is some(theirs) and own.agrees_with(theirs)
+}
+
+// A site stands in for the track, and never agrees with a typed one.
+spec fn are_in_one_place(a: Observation, b: Observation) -> Bool {
+  match (a.site, b.site) {
+    (some(first), some(second)) => are_one_site(first, second)
+    (none, none) => a.track == b.track
+    else => false
+  }
+}
+
+pub fn Observation.has_measurements_of(self, other: Observation) -> Bool {
+  @track == other.track and @site == other.site and @sighting == other.sighting
 }
 
 pub fn Observation.has_observer_of(self, other: Observation) -> Bool {
@@ -84,17 +112,31 @@ pub spec fn are_one_report(a: Observation, b: Observation) -> Bool {
     and b.sighting is :blink(second)
     and first.vanished == second.vanished
     and first.duration == second.duration
-  [a.has_observer_of(b), a.track == b.track, in_times].count(it => it) >= 2
+  [a.has_observer_of(b), are_in_one_place(a, b), in_times].count(it => it) >= 2
 }
 
-// `again` is the blink `first` with only its name, its track or its timing changed, and any
+// `again` is the blink `first` with only its name, its place or its timing changed, and any
 // remarks.
 pub spec fn is_mended_blink(first: Observation, again: Observation) -> Bool {
   resent = Observation { ..first, remarks: again.remarks }
   first.sighting != :miss
     and (again == Observation { ..resent, observer: again.observer }
-      or again == Observation { ..resent, track: again.track }
-      or again == Observation { ..resent, sighting: again.sighting })
+      or again == Observation { ..resent, sighting: again.sighting }
+      or is_moved(resent, Observation { ..again, site: resent.site }))
+}
+
+// Nothing differs but the track and the predicted time.
+pub spec fn is_moved(before: Observation, after: Observation) -> Bool {
+  after == Observation { ..before, track: after.track, sighting: after.sighting }
+    and match (before.sighting, after.sighting) {
+      (:blink(a), :blink(b)) => b == Timing { ..a, predicted: b.predicted }
+      (a, b) => a == b
+    }
+}
+
+pub fn Observation.moved_to(self, track: Track, predicted: ClockTime) -> Observation {
+  :blink(timing) = @sighting else return Observation { ..self, track }
+  Observation { ..self, track, sighting: :blink(Timing { ..timing, predicted }) }
 }
 
 // It's the same for names that differ only in their capitals, or in what a page doesn't show.

@@ -1,6 +1,8 @@
 import ./ball { accept_all, ball, blink, miss }
 import ./invented { invented_night }
 import ./plain { Cut, Shape }
+import ./plains { over_plains }
+import ./prediction { placed }
 import ./report { Decision, Observation }
 
 fn review_of(night: Occultation, id: Int) -> Review {
@@ -95,9 +97,14 @@ test "any reports at all give numbers" (
   speed: Speed,
   reports: List<(Observation, Decision)>,
   on_ball: Bool,
+  has_prediction: Bool,
 ) {
   var night = if on_ball { ball() } else { Occultation("Any", speed) }
-  for (seen, decision) in reports {
+  if has_prediction { expect night.predict(over_plains()).is_empty() }
+  for (sent, decision) in reports {
+    // A site is placed before it's added, or if it can't be, the track stands as a typed one.
+    seen = (if has_prediction { placed(sent, over_plains()) } else { none })
+      else Observation { ..sent, site: none }
     if night.add(seen) is some(id) { night.decide(id, decision) }
   }
 

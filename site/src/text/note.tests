@@ -34,7 +34,7 @@ test "with too few reports, the copied note gives no size" {
 test "an outline that stands square to the track has a small error in its tilt" {
   var night = ball()
   accept_all(edit night)
-  night.speed = 5000
+  night.set_speed(5000)
   tilt = tilt_measure(outcome(night).fit() else panic("there should be an outline"))
   expect tilt.value.ends_with("90°") and tilt.error == "± 2°"
 }
