@@ -1,5 +1,6 @@
 // Reads and writes latitudes, longitudes and a star's place.
 import unicode
+import ../rules/prediction { RightAscension }
 import ../rules/site { Latitude, Longitude, arcsecond, degree }
 import ./units
 
@@ -11,6 +12,10 @@ type Seconds = Decimal(6)
 
 pub fn read_latitude(text: Str) -> Latitude? { Latitude.of(try read_signed(text, "n", "s")) }
 pub fn read_longitude(text: Str) -> Longitude? { Longitude.of(try read_signed(text, "e", "w")) }
+
+pub fn read_right_ascension(text: Str) -> RightAscension? {
+  RightAscension.of(try read_sixtieths(text))
+}
 
 // The side is given by a sign, or by a letter at either end. Only one is taken off, so a second
 // leaves something that can't be read.
@@ -60,6 +65,8 @@ fn unsigned(size: Int) -> Text {
 pub fn declination(angle: Latitude) -> Text {
   "{if angle < 0 { "-" } else { "+" }}{sixtieths(angle.abs())}"
 }
+
+pub fn right_ascension(angle: RightAscension) -> Text { sixtieths(angle) }
 
 fn sixtieths(millionths: Int) -> Text {
   (minutes, rest) = (millionths / (60 * arcsecond), millionths % (60 * arcsecond))

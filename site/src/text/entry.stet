@@ -16,7 +16,11 @@ pub data Entry {
   remarks: Text = "",
 }
 
-pub type Field = observer | track | predicted | vanished | returned | margin
+// These are a report's, and then a prediction's.
+pub type Field = observer | track | predicted | vanished | returned | margin | date | right_ascension | declination | first_latitude | first_longitude | first_time | second_latitude | second_longitude | second_time
+
+const latitude_advice = "Give the latitude as in 35.7 or 35 42 00 N, up to 90°, and not with both a sign and a letter."
+const longitude_advice = "Give the longitude as in -101.8 or 101 48 00 W, up to 180°, and not with both a sign and a letter."
 
 pub table Mistake | field: Field | advice: Str {
   no_observer     | :observer    | "Say who the observer was."
@@ -26,6 +30,16 @@ pub table Mistake | field: Field | advice: Str {
   bad_returned    | :returned    | "Give the time that the star returned as in 02:14:35.02."
   out_of_order    | :returned    | "The star has to return after it vanishes, and within an hour."
   bad_margin      | :margin      | "Give the timing error in seconds, from 0.001 to 3600."
+  bad_date | :date | "Give the date as in 2027-01-09."
+  bad_ascension | :right_ascension | "Give the right ascension in hours, minutes and seconds, as in 06 30 00.25."
+  bad_declination | :declination | "Give the declination as in +20 00 00 or -0.5, up to 90°."
+  bad_first_latitude | :first_latitude | latitude_advice
+  bad_first_longitude | :first_longitude | longitude_advice
+  bad_first_time | :first_time | "Give the first time as in 04:00:00.5."
+  bad_second_latitude | :second_latitude | latitude_advice
+  bad_second_longitude | :second_longitude | longitude_advice
+  bad_second_time | :second_time | "Give the second time as in 04:01:00.5."
+  points_out_of_order | :second_time | "The second time has to follow the first, and within an hour."
 }
 
 // Fails with the first mistake.

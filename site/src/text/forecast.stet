@@ -1,0 +1,65 @@
+// A prediction as it's typed.
+import time { Date }
+import ../rules/prediction { Flaw, Forecast, Waypoint }
+import ../rules/report { Interval, time_between }
+import ./angles
+import ./entry { Mistake }
+import ./units
+
+pub data PointEntry { latitude: Text = "", longitude: Text = "", time: Text = "" }
+
+pub data ForecastEntry {
+  date: Text = "",
+  right_ascension: Text = "",
+  declination: Text = "",
+  first: PointEntry = PointEntry {},
+  second: PointEntry = PointEntry {},
+}
+
+// Fails with the first mistake.
+pub fn ForecastEntry.read(self) -> Forecast fails Mistake {
+  date = Date.parse(@date.trim()) else fail Mistake.bad_date
+  right_ascension = angles.read_right_ascension(@right_ascension) else fail Mistake.bad_ascension
+  declination = angles.read_latitude(@declination) else fail Mistake.bad_declination
+  first = Waypoint {
+    latitude: angles.read_latitude(@first.latitude) else fail Mistake.bad_first_latitude,
+    longitude: angles.read_longitude(@first.longitude) else fail Mistake.bad_first_longitude,
+  }
+
+  time = units.read_clock(@first.time) else fail Mistake.bad_first_time
+  second = Waypoint {
+    latitude: angles.read_latitude(@second.latitude) else fail Mistake.bad_second_latitude,
+    longitude: angles.read_longitude(@second.longitude) else fail Mistake.bad_second_longitude,
+  }
+
+  second_time = units.read_clock(@second.time) else fail Mistake.bad_second_time
+  interval = Interval.of(time_between(time, second_time)) else fail Mistake.points_out_of_order
+  Forecast { date, right_ascension, declination, first, second, time, interval }
+}
+
+pub fn ForecastEntry.of(forecast: Forecast) -> ForecastEntry {
+  ForecastEntry {
+    date: "{forecast.date}",
+    right_ascension: angles.right_ascension(forecast.right_ascension),
+    declination: angles.declination(forecast.declination),
+    first: point_entry(forecast.first, units.clock(forecast.time)),
+    second: point_entry(forecast.second, units.clock(forecast.second_time())),
+  }
+}
+
+fn point_entry(point: Waypoint, time: Str) -> PointEntry {
+  PointEntry {
+    latitude: angles.signed(point.latitude),
+    longitude: angles.signed(point.longitude),
+    time,
+  }
+}
+
+pub fn advice(flaw: Flaw) -> Text {
+  check = "Check the date, the star’s place and the point."
+  match flaw {
+    :star_down_at_first => "The star is below the first point’s horizon at its time. {check}"
+    :star_down_at_second => "The star is below the second point’s horizon at its time. {check}"
+    :bad_speed(speed) => "This gives a speed of {units.thousandths(speed)} km/s, and it has to be from 2 to 100. Check the points and their times."
+  }
+}
