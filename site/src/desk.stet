@@ -4,22 +4,37 @@ import extra/undo
 import ./examples/examples
 import ./rules/chord { Speed }
 import ./rules/occultation { Occultation }
+import ./rules/prediction { Prediction }
 import ./rules/report { Correction, Decision, Observation, Report }
 import ./rules/review { review }
-import ./text/names { Names }
+import ./text/names { names_in }
 import ./text/units
+import ./text/wording { listed }
 
 pub table Stage | label: Str {
   review        | "Review"
   outcome       | "Outcome"
 }
 
-// Why what's in a form wasn't saved. `name` is what the report that it matches is called.
-pub type Refusal = same_as(name: Text) | changed_elsewhere
+// A night's speed is either typed, or worked out from a prediction.
+pub type Motion = typed(Speed) | predicted(Prediction)
+
+// What the night's form can change.
+pub data Details { name: Text, motion: Motion }
+
+// Why what's in a form wasn't saved. The names are those of the reports that are in the way.
+pub type Refusal =
+  | same_as(name: Text)
+  | star_down(names: List<Text>)
+  | has_sites
+  | changed_elsewhere
 
 pub fn Refusal.advice(self) -> Text {
   match self {
     :same_as(name) => "This matches {name}’s report in at least two of observer, track and times, so it wasn’t saved. Edit that one instead."
+    :star_down(names) =>
+      "This would put the star below the horizon for {listed(names)}, so it wasn’t saved."
+    :has_sites => "The prediction can’t be removed while any report has a site."
     :changed_elsewhere =>
       "Another tab has changed this, so it wasn’t saved. Cancel, and edit it again."
   }
@@ -41,6 +56,12 @@ var chosen: Int? = none
 var trial: Trial? = none
 
 pub live night = @saved.value
+
+pub live details = Details {
+  name: @night.name,
+  motion: if @night.prediction is some(it) { :predicted(it) } else { :typed(@night.speed) },
+}
+
 pub live is_unreadable = @saved.is_unreadable
 pub live can_undo = @history.can_undo()
 pub live can_redo = @history.can_redo()
@@ -120,24 +141,38 @@ pub fn amend(before: Report, seen: Observation) -> Refusal? {
   if is_amended { none } else { @night.match_of(seen, own_id: before.id).map(refusal_for) }
 }
 
-fn refusal_for(first: Report) -> Refusal {
-  :same_as(Names(@night.reports.map(it => it.seen)).of(first.seen))
-}
+fn refusal_for(first: Report) -> Refusal { :same_as(names_in(@night, [first])[0]) }
 
 pub fn remove(id: Int) {
   change(it => it.remove(id))
   choose(@night.next_waiting(id))
 }
 
-// `before` is the name and speed as the form found them.
-pub fn describe(before: (Text, Speed), name: Str, speed: Speed) -> Refusal? {
-  if (@night.name, @night.speed) != before { return :changed_elsewhere }
-  change(it => {
-    it.name = name
-    it.set_speed(speed)
-  })
+// `before` is the details as the form found them.
+pub fn describe(before: Details, wanted: Details) -> Refusal? {
+  if @details != before { return :changed_elsewhere }
+  var changed = copy @night
+  changed.name = wanted.name
+  match wanted.motion {
+    :typed(speed) => {
+      if not changed.drop_prediction() { return :has_sites }
+      changed.set_speed(speed)
+    }
+    :predicted(prediction) => {
+      in_the_dark = changed.predict(prediction)
+      if not in_the_dark.is_empty() { return :star_down(names_in(@night, in_the_dark)) }
+    }
+  }
 
+  change(it => it = copy changed)
   none
+}
+
+pub fn start(wanted: Details) {
+  open(match wanted.motion {
+    :typed(speed) => Occultation(wanted.name, speed)
+    :predicted(prediction) => Occultation.predicted(wanted.name, prediction)
+  })
 }
 
 pub fn open(other: Occultation) {

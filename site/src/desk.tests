@@ -1,5 +1,6 @@
 import json
 import test_tabs { BrowserTab, css, open_tab }
+import ./reading { saved_night }
 import ./rules/ball { ball }
 import ./text/entry { Entry }
 
@@ -25,7 +26,7 @@ fn retype(tab: BrowserTab, retyping: Retyping) {
 }
 
 fn is_saved(tab: BrowserTab, retyping: Retyping) -> Bool {
-  kept = json.decode_saved<Occultation>(tab.stored(:local, "night") else panic("nothing is saved"))
+  kept = saved_night(tab)
   ann = Entry.of(kept.reports[0].seen)
   match retyping {
     :track => ann.track == retyping.typed

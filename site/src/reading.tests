@@ -11,6 +11,10 @@ pub fn open_night(night: Occultation) -> BrowserTab {
   tab
 }
 
+pub fn saved_night(tab: BrowserTab) -> Occultation {
+  json.decode_saved<Occultation>(tab.stored(:local, "night") else panic("nothing is saved"))
+}
+
 pub fn under_review(tab: BrowserTab) -> Text { tab.texts(css(".panel h2")).join("") }
 
 pub fn pixels(tab: BrowserTab, selector: Str, name: Str) -> F64 {

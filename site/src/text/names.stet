@@ -1,5 +1,6 @@
 // What to call each of a night's reports in a sentence. One observer may have sent several.
-import ../rules/report { Observation }
+import ../rules/occultation { Occultation }
+import ../rules/report { Observation, Report }
 import ./units
 
 // These are how many reports each observer has, in all and on each track.
@@ -24,4 +25,10 @@ pub fn Names.of(self, seen: Observation) -> Text {
   if @by_track.get((observer, seen.track)) == 1 { return "{name} ({place})" }
   :blink(timing) = seen.sighting else return "{name} ({place}, miss)"
   "{name} ({place}, {units.clock(timing.vanished)} to {units.clock(timing.returned())})"
+}
+
+// What some of a night's reports are called.
+pub fn names_in(night: Occultation, chosen: [Report]) -> List<Text> {
+  names = Names(night.reports.map(it => it.seen))
+  chosen.map(it => names.of(it.seen))
 }

@@ -12,6 +12,7 @@ pub type Purpose =
   | add_sheet
   | new_night
   | edit_night
+  | edit_prediction
   | open_night
   | help
 
@@ -32,5 +33,6 @@ pub view Dialogs() {
     :open_night => <OpenDialog on.close={close()}/>
     :new_night => <NightForm is_new={true} on.close={close()}/>
     :edit_night => <NightForm is_new={false} on.close={close()}/>
+    :edit_prediction => <NightForm is_new={false} wants_prediction={true} on.close={close()}/>
   }
 }

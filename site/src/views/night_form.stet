@@ -1,16 +1,29 @@
 // The form that starts a new night, or changes this one's details.
 import unicode
 import widgets/dialog
-import ../desk
+import ../desk { Details, Motion }
 import ../rules/chord { Speed }
-import ../rules/occultation { Occultation }
+import ../rules/prediction { Prediction, speed_of }
+import ../text/entry { Mistake }
+import ../text/forecast { ForecastEntry }
+import ../text/names { names_in }
 import ../text/units
+import ../text/wording { listed }
+import ./input { Input, focus_on }
 
-pub view NightForm(is_new: Bool, on.close) {
+pub view NightForm(is_new: Bool, wants_prediction: Bool = false, on.close) {
   var name = if is_new { "" } else { desk.night.name }
   var typed_speed = if is_new { "" } else { units.thousandths(desk.night.speed) }
+  var has_prediction = wants_prediction or (not is_new and desk.night.prediction is not none)
+  var typed = if not is_new and desk.night.prediction is some(it) {
+    ForecastEntry.of(it)
+  } else {
+    ForecastEntry {}
+  }
+
   var advice = ""
-  var as_found = (desk.night.name, desk.night.speed)
+  var mistake: Mistake? = none
+  var as_found = desk.details
 
   live title = if is_new { "A new night" } else { "This night’s details" }
 
@@ -21,14 +34,10 @@ pub view NightForm(is_new: Bool, on.close) {
       return
     }
 
-    speed = read_speed(@typed_speed) else {
-      @advice = "Give the speed in km/s, from 0.001 to 100."
-      return
-    }
-
+    wanted = Details { name: trimmed, motion: read_motion() else return }
     if is_new {
-      desk.open(Occultation(trimmed, speed))
-    } else if desk.describe(@as_found, trimmed, speed) is some(refusal) {
+      desk.start(wanted)
+    } else if desk.describe(@as_found, wanted) is some(refusal) {
       @advice = refusal.advice()
       return
     }
@@ -36,11 +45,41 @@ pub view NightForm(is_new: Bool, on.close) {
     on.close()
   }
 
-  <dialog.AlertDialog aria-label={@title} on.close={on.close()}>
-    <form on.submit={save()}>
+  // If it returns none, it has said why.
+  fn read_motion() -> Motion? {
+    if not @has_prediction {
+      if read_speed(@typed_speed) is some(speed) { return :typed(speed) }
+      @advice = "Give the speed in km/s, from 0.001 to 100."
+      return none
+    }
+
+    given = @typed.read() catch found {
+      @mistake = found
+      focus_on(found)
+      return none
+    }
+
+    flaw = given.flaw() else return :predicted(given)
+    @advice = forecast.advice(flaw)
+    none
+  }
+
+  fn clear_advice() {
+    @advice = ""
+    @mistake = none
+  }
+
+  <dialog.AlertDialog class.wide={@has_prediction} aria-label={@title} on.close={on.close()}>
+    <form on.submit={save()} on.input={clear_advice()}>
       <h2>{@title}</h2>
       <label>"Asteroid" <input autocomplete="off" value={edit @name}/></label>
-      <label>"Shadow’s speed, km/s" <input autocomplete="off" value={edit @typed_speed}/></label>
+      <label><input type="checkbox" checked={edit @has_prediction}/>"It has a prediction"</label>
+      if @has_prediction {
+        <ForecastFields typed={edit @typed} mistake={@mistake}/>
+        if not is_new { <TypedWarning/> }
+      } else {
+        <label>"Shadow’s speed, km/s" <input autocomplete="off" value={edit @typed_speed}/></label>
+      }
       if not @advice.is_empty() { <p class="danger" role="alert">{@advice}</p> }
       if is_new {
         <p class="muted">
@@ -57,4 +96,96 @@ pub view NightForm(is_new: Bool, on.close) {
   </dialog.AlertDialog>
 }
 
+view ForecastFields(edit typed: ForecastEntry, mistake: Mistake?) {
+  <div class="triples">
+    <Input
+      field={:date}
+      label="Date"
+      hint="UTC, as in 2027-01-09."
+      text={edit @typed.date}
+      mistake={mistake}
+    />
+    <Input
+      field={:right_ascension}
+      label="Right ascension"
+      hint="Of date, as in 06 30 00."
+      text={edit @typed.right_ascension}
+      mistake={mistake}
+    />
+    <Input
+      field={:declination}
+      label="Declination"
+      hint="Of date, as in +20 00 00."
+      text={edit @typed.declination}
+      mistake={mistake}
+    />
+  </div>
+  <p class="muted">
+    "Give two points on the center line, at sea level. The speed is the one past the first, so choose that near the observers."
+  </p>
+  <div class="triples">
+    <Input
+      field={:first_latitude}
+      label="First latitude"
+      hint="As in 35.7 or 35 42 00 N."
+      text={edit @typed.first.latitude}
+      mistake={mistake}
+    />
+    <Input
+      field={:first_longitude}
+      label="First longitude"
+      hint="East is positive."
+      text={edit @typed.first.longitude}
+      mistake={mistake}
+    />
+    <Input
+      field={:first_time}
+      label="First time"
+      hint="UTC, on that date."
+      text={edit @typed.first.time}
+      mistake={mistake}
+    />
+    <Input
+      field={:second_latitude}
+      label="Second latitude"
+      text={edit @typed.second.latitude}
+      mistake={mistake}
+    />
+    <Input
+      field={:second_longitude}
+      label="Second longitude"
+      text={edit @typed.second.longitude}
+      mistake={mistake}
+    />
+    <Input
+      field={:second_time}
+      label="Second time"
+      hint="Up to an hour later."
+      text={edit @typed.second.time}
+      mistake={mistake}
+    />
+  </div>
+  <p class="speed">
+    match speed_from(@typed) {
+      some(speed) => "The shadow’s speed works out at {units.thousandths(speed)} km/s."
+      none => "The shadow’s speed is worked out from these."
+    }
+  </p>
+}
+
+view TypedWarning() {
+  live names = names_in(desk.night, desk.night.reports.filter(it => it.seen.site is none))
+
+  if not @names.is_empty() {
+    <p class="alert warning">
+      "Typed tracks and predicted times stay as they are, whatever the prediction. Check those of {listed(@names)}."
+    </p>
+  }
+}
+
 fn read_speed(text: Str) -> Speed? { Speed.of(try units.read_thousandths(text)) }
+
+fn speed_from(typed: ForecastEntry) -> Speed? {
+  given = typed.read() catch _ { return none }
+  speed_of(try Prediction.of(given))
+}

@@ -17,6 +17,9 @@ pub view NightMenu() {
     <menus.MenuItem on.click={dialogs.open(:edit_night)}>
       "Change the name or speed…"
     </menus.MenuItem>
+    <menus.MenuItem on.click={dialogs.open(:edit_prediction)}>
+      if desk.night.prediction is none { "Add a prediction…" } else { "Change the prediction…" }
+    </menus.MenuItem>
     <menus.MenuItem on.click={dialogs.open(:add_sheet)}>"Add from a spreadsheet…"</menus.MenuItem>
     <menus.MenuItem on.click={download()}>"Save as a file"</menus.MenuItem>
     <menus.MenuItem on.click={dialogs.open(:open_night)}>

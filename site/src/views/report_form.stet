@@ -2,7 +2,8 @@
 import widgets/dialog
 import ../desk { Refusal }
 import ../rules/report { Report }
-import ../text/entry { Entry, Field, Mistake }
+import ../text/entry { Entry, Mistake }
+import ./input { Input, focus_on }
 
 pub view ReportForm(report: Report?, on.close) {
   var entry = report.map(it => Entry.of(it.seen)) else Entry {}
@@ -14,7 +15,7 @@ pub view ReportForm(report: Report?, on.close) {
   fn save() {
     seen = @entry.read() catch found {
       @mistake = found
-      Window.focus("entry-{found.field.name}")
+      focus_on(found)
       return
     }
 
@@ -88,23 +89,4 @@ pub view ReportForm(report: Report?, on.close) {
       </footer>
     </form>
   </dialog.AlertDialog>
-}
-
-view Input(field: Field, label: Str, edit text: Text, mistake: Mistake?, hint: Str = "") {
-  live is_wrong = mistake?.field == field
-
-  <label>
-    {label}
-    <input
-      id="entry-{field.name}"
-      aria-label={label}
-      aria-describedby="hint-{field.name}"
-      aria-invalid={@is_wrong}
-      autocomplete="off"
-      value={edit @text}
-    />
-    <small id="hint-{field.name}" class.danger={@is_wrong}>
-      if mistake is some(it) and @is_wrong { {it.advice} } else { {hint} }
-    </small>
-  </label>
 }

@@ -1,0 +1,134 @@
+import test_tabs { BrowserTab, css, open_tab }
+import ../reading { open_night, saved_night }
+import ../rules/ball { miss }
+import ../rules/occultation { Occultation }
+import ../rules/plains { miss_at, over_plains, plains, site_at }
+
+with test_tabs
+
+fn type_all(tab: BrowserTab, fields: [(Str, Str)]) {
+  for (label, text) in fields { tab.type(label, text) }
+}
+
+pub fn fill_in_plains(tab: BrowserTab) {
+  type_all(tab, [
+    ("Date", "2027-01-09"), ("Right ascension", "06 30 00"), ("Declination", "+20 00 00"),
+  ])
+  type_all(tab, [("First latitude", "35"), ("First longitude", "−100"), ("First time", "04:00:00")])
+  type_all(tab, [
+    ("Second latitude", "36.5"), ("Second longitude", "−107"), ("Second time", "04:01:00"),
+  ])
+}
+
+pub fn start_plains() -> BrowserTab {
+  tab = open_tab("/")
+  for step in ["Night", "Start a new night…", "It has a prediction"] { tab.click(step) }
+  tab.type("Asteroid", "The plains")
+  fill_in_plains(tab)
+  tab.click("Replace")
+  tab
+}
+
+pub fn fill_in_revision(tab: BrowserTab) {
+  for step in ["Night", "Change the prediction…"] { tab.click(step) }
+  type_all(tab, [("First latitude", "35.2"), ("First time", "04:00:03")])
+  type_all(tab, [("Second latitude", "36.7"), ("Second time", "04:01:03")])
+}
+
+fn alerts(tab: BrowserTab) -> List<Text> { tab.texts(css("dialog [role=alert]")) }
+
+test "a night can start with a prediction, and its speed is worked out and can't be typed" {
+  tab = start_plains()
+  expect tab.has_text(css(".masthead"), "passed at 9.228 km/s")
+  expect saved_night(tab) == Occultation.predicted("The plains", over_plains())
+  for step in ["Night", "Change the name or speed…"] { tab.click(step) }
+  expect not tab.is_visible("Shadow’s speed, km/s")
+  expect tab.is_visible("The shadow’s speed works out at 9.228 km/s.")
+}
+
+test "a prediction that's opened and saved untouched is no change" {
+  tab = open_night(plains())
+  for step in ["Night", "Change the prediction…"] { tab.click(step) }
+  expect tab.count(css("dialog .warning")) == 0
+  tab.click("Save")
+  expect tab.count(css("dialog")) == 0 and tab.is_disabled("Undo")
+}
+
+test "a changed prediction moves the sites, warns of typed tracks, and is one step to undo" {
+  night = plains([miss("Flo", 90)])
+  tab = open_night(night)
+  fill_in_revision(tab)
+  expect tab.texts(css("dialog .warning")) == [
+    "Typed tracks and predicted times stay as they are, whatever the prediction. Check those of Flo.",
+  ]
+
+  tab.click("Save")
+  expect tab.has_text(css(".masthead"), "passed at 9.202 km/s") and tab.is_visible("5 of 6 decided")
+  tickets = tab.texts(css(".queue small"))
+  expect [0, 3, 4, 5].map(at => tickets[at]) == [
+    "21.234 km S · accepted",
+    "3.268 km S · accepted",
+    "53.116 km N · miss · accepted",
+    "90 km N · miss · waiting",
+  ]
+
+  tab.click("Outcome")
+  expect tab.texts(css(".summary b"))[1..3] == ["120.2 km", "79.9 km"]
+  tab.click("Undo")
+  expect saved_night(tab) == night and tab.is_disabled("Undo")
+}
+
+test "a change that's refused says why, and changes nothing" {
+  set_time_limit(120s)
+  night = plains([miss_at("Pia", site_at(40.0, -4.0, 600))])
+  tab = open_night(night)
+  for (label, text, advice) in [
+    (
+      "Right ascension",
+      "03 30 00",
+      "This would put the star below the horizon for Pia, so it wasn’t saved.",
+    ),
+    ("Right ascension", "18 30 00", "The star is below the first point’s horizon at its time."),
+    ("Second longitude", "107", "The star is below the second point’s horizon at its time."),
+    (
+      "Second time",
+      "04:10:00",
+      "This gives a speed of 0.939 km/s, and it has to be from 2 to 100.",
+    ),
+    ("Second time", "04:00:00", "The second time has to follow the first, and within an hour."),
+  ] {
+    for step in ["Night", "Change the prediction…"] { tab.click(step) }
+    type_all(tab, [("Asteroid", "Renamed"), (label, text)])
+    tab.click("Save")
+    expect tab.has_text(css("dialog"), advice) and tab.value(label) == text
+    tab.click("Cancel")
+  }
+
+  for step in ["Night", "Change the prediction…", "It has a prediction", "Save"] { tab.click(step) }
+  expect alerts(tab) == ["The prediction can’t be removed while any report has a site."]
+  expect saved_night(tab) == night and tab.is_disabled("Undo")
+}
+
+test "a mistake in a prediction is pointed out at its own field" {
+  set_time_limit(120s)
+  tab = open_night(plains())
+  for step in ["Night", "Change the prediction…"] { tab.click(step) }
+  of_points = ["First", "Second"].flat_map(it => ["{it} latitude", "{it} longitude", "{it} time"])
+  for label in ["Date", "Right ascension", "Declination"].map(it => "{it}") + of_points {
+    good = tab.value(label)
+    tab.type(label, "")
+    tab.click("Save")
+    expect tab.is_focused(label) and tab.count(css("[aria-invalid=true]")) == 1
+    tab.type(label, good)
+  }
+}
+
+test "a prediction isn't saved over another tab's" {
+  (first, second) = (open_night(plains()), open_tab("/"))
+  for step in ["Night", "Change the prediction…"] { second.click(step) }
+  fill_in_revision(first)
+  second.type("Asteroid", "Renamed")
+  for tab in [first, second] { tab.click("Save") }
+  expect alerts(second)[0].starts_with("Another tab has changed this")
+  expect saved_night(second).speed == 9202
+}
