@@ -51,3 +51,6 @@ h2 { font-family: var(--font-heading) }
   .desk { padding-inline: 0.75rem }
   .review { grid-template-columns: minmax(0, 1fr); grid-template-areas: "queue" "picture" "panel" }
 }
+
+/* A report's two times share a row, however many fields come before them. */
+label:has(#entry-vanished) { grid-column: 1 }

@@ -7,6 +7,7 @@ import ./rules/occultation { Occultation }
 import ./rules/prediction { Prediction }
 import ./rules/report { Correction, Decision, Observation, Report }
 import ./rules/review { review }
+import ./text/entry { Entry }
 import ./text/names { names_in }
 import ./text/units
 import ./text/wording { listed }
@@ -24,14 +25,14 @@ pub data Details { name: Text, motion: Motion }
 
 // Why what's in a form wasn't saved. The names are those of the reports that are in the way.
 pub type Refusal =
-  | same_as(name: Text)
+  | same_as(name: Text, has_site: Bool)
   | star_down(names: List<Text>)
   | has_sites
   | changed_elsewhere
 
 pub fn Refusal.advice(self) -> Text {
   match self {
-    :same_as(name) => "This matches {name}’s report in at least two of observer, track and times, so it wasn’t saved. Edit that one instead."
+    :same_as(name, has_site) => "This matches {name}’s report in at least two of observer, {if has_site { "site" } else { "track" }} and times, so it wasn’t saved. Edit that one instead."
     :star_down(names) =>
       "This would put the star below the horizon for {listed(names)}, so it wasn’t saved."
     :has_sites => "The prediction can’t be removed while any report has a site."
@@ -130,10 +131,11 @@ pub fn add_one(seen: Observation) -> Refusal? {
 
 // `before` is the report as the form found it. If another tab has removed it since, what was typed
 // is added as a new one. If that tab has changed it, or opened a night in which its id is someone
-// else's, then saving would undo that change, and adding would give the report a twin.
+// else's, then saving would undo that change, and adding would give the report a twin. A new
+// prediction changes nothing that the form has.
 pub fn amend(before: Report, seen: Observation) -> Refusal? {
   now = @night.report(before.id) else return add_one(seen)
-  if now.seen != before.seen { return :changed_elsewhere }
+  if Entry.of(now.seen) != Entry.of(before.seen) { return :changed_elsewhere }
 
   var is_amended = false
   change(it => is_amended = it.amend(before.id, seen))
@@ -141,7 +143,9 @@ pub fn amend(before: Report, seen: Observation) -> Refusal? {
   if is_amended { none } else { @night.match_of(seen, own_id: before.id).map(refusal_for) }
 }
 
-fn refusal_for(first: Report) -> Refusal { :same_as(names_in(@night, [first])[0]) }
+fn refusal_for(first: Report) -> Refusal {
+  :same_as(names_in(@night, [first])[0], first.seen.site is not none)
+}
 
 pub fn remove(id: Int) {
   change(it => it.remove(id))

@@ -17,6 +17,12 @@ pub fn saved_night(tab: BrowserTab) -> Occultation {
 
 pub fn under_review(tab: BrowserTab) -> Text { tab.texts(css(".panel h2")).join("") }
 
+// What the review says that its observer sent, and what follows from that, as in "Track 0 km".
+pub fn testimony(tab: BrowserTab) -> List<Text> {
+  (terms, values) = (tab.texts(css(".testimony dt")), tab.texts(css(".testimony dd")))
+  List.filled_by(terms.size, at => "{terms[at]} {values[at]}")
+}
+
 pub fn pixels(tab: BrowserTab, selector: Str, name: Str) -> F64 {
   tab.attribute(css(selector), name)?.to_float() else panic("it should be a number")
 }

@@ -1,13 +1,23 @@
 // A report as it's typed, in the form or in a row of a spreadsheet.
 import unicode
+import ../rules/prediction { Prediction, is_placed, placed }
 import ../rules/report { ClockTime, Interval, Observation, Sighting, Timing, Track, time_between }
+import ../rules/site { Height, Site }
+import ./angles
 import ./units
 
 pub type Saw = blink | miss
 
+// Which is read: the track and the predicted time, or the latitude, longitude and height.
+pub type Given = track | site
+
 pub data Entry {
   observer: Text = "",
+  given: Given = :track,
   track: Text = "",
+  latitude: Text = "",
+  longitude: Text = "",
+  height: Text = "",
   saw: Saw = :blink,
   predicted: Text = "",
   vanished: Text = "",
@@ -17,63 +27,120 @@ pub data Entry {
 }
 
 // These are a report's, and then a prediction's.
-pub type Field = observer | track | predicted | vanished | returned | margin | date | right_ascension | declination | first_latitude | first_longitude | first_time | second_latitude | second_longitude | second_time
+pub type Field =
+  | observer
+  | track
+  | latitude
+  | longitude
+  | height
+  | predicted
+  | vanished
+  | returned
+  | margin
+  | date
+  | right_ascension
+  | declination
+  | first_latitude
+  | first_longitude
+  | first_time
+  | second_latitude
+  | second_longitude
+  | second_time
 
-const latitude_advice = "Give the latitude as in 35.7 or 35 42 00 N, up to 90°, and not with both a sign and a letter."
+const latitude_advice =
+  "Give the latitude as in 35.7 or 35 42 00 N, up to 90°, and not with both a sign and a letter."
+
 const longitude_advice = "Give the longitude as in -101.8 or 101 48 00 W, up to 180°, and not with both a sign and a letter."
 
-pub table Mistake | field: Field | advice: Str {
-  no_observer     | :observer    | "Say who the observer was."
-  bad_track       | :track       | "Give the distance north in km, as in 12.5 or -30, and within 13000."
-  bad_predicted   | :predicted   | "Give the predicted time as in 02:14:30.5."
-  bad_vanished    | :vanished    | "Give the time that the star vanished as in 02:14:26.18."
-  bad_returned    | :returned    | "Give the time that the star returned as in 02:14:35.02."
-  out_of_order    | :returned    | "The star has to return after it vanishes, and within an hour."
-  bad_margin      | :margin      | "Give the timing error in seconds, from 0.001 to 3600."
-  bad_date | :date | "Give the date as in 2027-01-09."
-  bad_ascension | :right_ascension | "Give the right ascension in hours, minutes and seconds, as in 06 30 00.25."
-  bad_declination | :declination | "Give the declination as in +20 00 00 or -0.5, up to 90°."
-  bad_first_latitude | :first_latitude | latitude_advice
-  bad_first_longitude | :first_longitude | longitude_advice
-  bad_first_time | :first_time | "Give the first time as in 04:00:00.5."
-  bad_second_latitude | :second_latitude | latitude_advice
+pub table Mistake      | field: Field      | advice: Str {
+  no_observer          | :observer         | "Say who the observer was."
+  bad_track            | :track            | "Give the distance north in km, as in 12.5 or -30, and within 13000."
+  no_prediction        | :latitude         | "A site needs a prediction, and this night has none."
+  bad_latitude         | :latitude         | latitude_advice
+  bad_longitude        | :longitude        | longitude_advice
+  bad_height           | :height           | "Give the height in meters, from -500 to 9000."
+  star_down            | :longitude        | "The star is below this site’s horizon at its predicted time. Check the site, and that west is negative."
+  bad_predicted        | :predicted        | "Give the predicted time as in 02:14:30.5."
+  bad_vanished         | :vanished         | "Give the time that the star vanished as in 02:14:26.18."
+  bad_returned         | :returned         | "Give the time that the star returned as in 02:14:35.02."
+  out_of_order         | :returned         | "The star has to return after it vanishes, and within an hour."
+  bad_margin           | :margin           | "Give the timing error in seconds, from 0.001 to 3600."
+  bad_date             | :date             | "Give the date as in 2027-01-09."
+  bad_ascension        | :right_ascension  | "Give the right ascension in hours, minutes and seconds, as in 06 30 00.25."
+  bad_declination      | :declination      | "Give the declination as in +20 00 00 or -0.5, up to 90°."
+  bad_first_latitude   | :first_latitude   | latitude_advice
+  bad_first_longitude  | :first_longitude  | longitude_advice
+  bad_first_time       | :first_time       | "Give the first time as in 04:00:00.5."
+  bad_second_latitude  | :second_latitude  | latitude_advice
   bad_second_longitude | :second_longitude | longitude_advice
-  bad_second_time | :second_time | "Give the second time as in 04:01:00.5."
-  points_out_of_order | :second_time | "The second time has to follow the first, and within an hour."
+  bad_second_time      | :second_time      | "Give the second time as in 04:01:00.5."
+  points_out_of_order  | :second_time      | "The second time has to follow the first, and within an hour."
 }
 
-// Fails with the first mistake.
-pub fn Entry.read(self) -> Observation fails Mistake {
+// Fails with the first mistake. `prediction` is the night's, which places a site.
+pub fn Entry.read(self, prediction: Prediction? = none) -> Observation fails Mistake {
+  claim if succeeds {
+    is_placed(result, prediction) and (result.site is none) == (@given == :track)
+  }
+
   // An accent can be typed in two ways, which mustn't hide that a report is a repeat.
   observer = unicode.nfc(unicode.trim(@observer))
   if observer.is_empty() { fail Mistake.no_observer }
+  remarks = unicode.trim(@remarks)
+  if @given is :site {
+    known = prediction else fail Mistake.no_prediction
+    site = @read_site()
+
+    // The zeros give way to what the site gives.
+    sent = Observation { observer, track: 0, sighting: @read_sighting(0), remarks, site }
+    return placed(sent, known) else fail Mistake.star_down
+  }
+
   meters = units.read_thousandths(@track) else fail Mistake.bad_track
   track = Track.of(meters) else fail Mistake.bad_track
-  sighting: Sighting = if @saw is :miss { :miss } else { :blink(@read_timing()) }
-  Observation { observer, track, sighting, remarks: unicode.trim(@remarks) }
+  if @saw is :miss {
+    return Observation { observer, track, sighting: :miss, remarks }
+  }
+
+  predicted = units.read_clock(@predicted) else fail Mistake.bad_predicted
+  Observation { observer, track, sighting: @read_sighting(predicted), remarks }
 }
 
-fn Entry.read_timing(self) -> Timing fails Mistake {
-  predicted = units.read_clock(@predicted) else fail Mistake.bad_predicted
+fn Entry.read_site(self) -> Site fails Mistake {
+  latitude = angles.read_latitude(@latitude) else fail Mistake.bad_latitude
+  longitude = angles.read_longitude(@longitude) else fail Mistake.bad_longitude
+  millimeters = units.read_thousandths(@height) else fail Mistake.bad_height
+  Site { latitude, longitude, height: Height.of(millimeters) else fail Mistake.bad_height }
+}
+
+fn Entry.read_sighting(self, predicted: ClockTime) -> Sighting fails Mistake {
+  if @saw is :miss { return :miss }
   vanished = units.read_clock(@vanished) else fail Mistake.bad_vanished
   returned = units.read_clock(@returned) else fail Mistake.bad_returned
   duration = Interval.of(time_between(vanished, returned)) else fail Mistake.out_of_order
   margin_ms = units.read_thousandths(@margin) else fail Mistake.bad_margin
   margin = Interval.of(margin_ms) else fail Mistake.bad_margin
-  Timing { predicted, vanished, duration, margin }
+  :blink(Timing { predicted, vanished, duration, margin })
 }
 
+// It has only what was typed, so it's the same whatever the night's prediction.
 pub fn Entry.of(seen: Observation) -> Entry {
-  common = Entry {
-    observer: seen.observer,
-    track: units.thousandths(seen.track),
-    remarks: seen.remarks,
+  named = Entry { observer: seen.observer, remarks: seen.remarks }
+  common = match seen.site {
+    some(site) => Entry {
+      ..named,
+      given: :site,
+      latitude: angles.signed(site.latitude),
+      longitude: angles.signed(site.longitude),
+      height: units.thousandths(site.height),
+    }
+    none => Entry { ..named, track: units.thousandths(seen.track) }
   }
 
   :blink(timing) = seen.sighting else return Entry { ..common, saw: :miss }
   Entry {
     ..common,
-    predicted: units.clock(timing.predicted),
+    predicted: if seen.site is none { units.clock(timing.predicted) } else { "" },
     vanished: units.clock(timing.vanished),
     returned: units.clock(timing.returned()),
     margin: units.thousandths(timing.margin),

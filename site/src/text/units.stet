@@ -34,8 +34,13 @@ pub fn read_clock(text: Str) -> ClockTime? {
 
 // It has two decimals, or three if it needs them.
 pub fn clock(time: ClockTime) -> Text {
+  text = clock_to_ms(time)
+  text.strip_suffix("0") else text
+}
+
+pub fn clock_to_ms(time: ClockTime) -> Text {
   (minutes, ms) = (time / 60_000, time % 60_000)
-  fraction = if ms % 10 == 0 { (ms % 1000 / 10).zero_pad(2) } else { (ms % 1000).zero_pad(3) }
+  fraction = (ms % 1000).zero_pad(3)
   "{(minutes / 60).zero_pad(2)}:{(minutes % 60).zero_pad(2)}:{(ms / 1000).zero_pad(2)}.{fraction}"
 }
 

@@ -3,8 +3,10 @@ import icons { Icon }
 import widgets/toasts
 import ../desk
 import ../rules/chord { Speed }
+import ../rules/prediction { Prediction, place }
 import ../rules/report { Correction, Decision, Report }
 import ../rules/review { Review }
+import ../text/angles
 import ../text/units
 import ./dialogs
 import ./judgment { Judgment }
@@ -113,19 +115,34 @@ fn clock_hint(review: Review, typed: Correction?, speed: Speed) -> Text {
 }
 
 view Testimony(report: Report) {
+  live predicted = predicted_time(report, desk.night.prediction)
+
   <div class="testimony">
     <dl>
+      if report.seen.site is some(site) {
+        <div><dt>"Latitude"</dt><dd>{angles.latitude(site.latitude)}</dd></div>
+        <div><dt>"Longitude"</dt><dd>{angles.longitude(site.longitude)}</dd></div>
+        <div><dt>"Height"</dt><dd>"{units.thousandths(site.height).replace("-", "−")} m"</dd></div>
+      }
       <div><dt>"Track"</dt><dd>{units.place(report.seen.track)}</dd></div>
       if report.timing() is some(timing) {
         <div><dt>"Gone for"</dt><dd>{units.seconds(timing.duration)}</dd></div>
         <div><dt>"Timed to"</dt><dd>"± {units.seconds(timing.margin)}"</dd></div>
-        <div><dt>"Predicted"</dt><dd>{units.clock(timing.predicted)}</dd></div>
-        <div><dt>"Vanished"</dt><dd>{units.clock(timing.vanished)}</dd></div>
-        <div><dt>"Returned"</dt><dd>{units.clock(timing.returned())}</dd></div>
       } else {
         <div><dt>"Saw"</dt><dd>"A clear miss"</dd></div>
+      }
+      if @predicted is some(time) { <div><dt>"Predicted"</dt><dd>{time}</dd></div> }
+      if report.timing() is some(timing) {
+        <div><dt>"Vanished"</dt><dd>{units.clock(timing.vanished)}</dd></div>
+        <div><dt>"Returned"</dt><dd>{units.clock(timing.returned())}</dd></div>
       }
     </dl>
     if not report.seen.remarks.is_empty() { <p class="remarks">"“{report.seen.remarks}”"</p> }
   </div>
+}
+
+// A miss keeps no times, but its site still has one.
+fn predicted_time(report: Report, prediction: Prediction?) -> Text? {
+  site = report.seen.site else return units.clock((try report.timing()).predicted)
+  units.clock_to_ms((try place(try prediction, site)).predicted)
 }

@@ -6,14 +6,15 @@ import ../text/entry { Entry, Mistake }
 import ./input { Input, focus_on }
 
 pub view ReportForm(report: Report?, on.close) {
-  var entry = report.map(it => Entry.of(it.seen)) else Entry {}
+  var entry = report.map(it => Entry.of(it.seen))
+    else Entry { given: if desk.night.prediction is none { :track } else { :site } }
   var mistake: Mistake? = none
   var refusal: Refusal? = none
 
   live title = if report is none { "Add a report" } else { "Edit the report" }
 
   fn save() {
-    seen = @entry.read() catch found {
+    seen = @entry.read(desk.night.prediction) catch found {
       @mistake = found
       focus_on(found)
       return
@@ -32,14 +33,28 @@ pub view ReportForm(report: Report?, on.close) {
     <form on.submit={save()} on.input={clear_advice()}>
       <h2>{@title}</h2>
       <Input field={:observer} label="Observer" text={edit @entry.observer} mistake={@mistake}/>
+      // The choice stays if another tab removes the prediction from under a site.
+      if desk.night.prediction is not none or @entry.given is :site {
+        <label>
+          "Placed by"
+          <select aria-label="Placed by" value={edit @entry.given}>
+            <option value="site">"Their site"</option>
+            <option value="track">"A typed track"</option>
+          </select>
+        </label>
+      }
       <div class="pairs">
-        <Input
-          field={:track}
-          label="Track, km north"
-          hint="From the predicted center line, as seen from the star. South is negative."
-          text={edit @entry.track}
-          mistake={@mistake}
-        />
+        if @entry.given is :site {
+          <SiteFields entry={edit @entry} mistake={@mistake}/>
+        } else {
+          <Input
+            field={:track}
+            label="Track, km north"
+            hint="From the predicted center line, as seen from the star. South is negative."
+            text={edit @entry.track}
+            mistake={@mistake}
+          />
+        }
         <label>
           "They saw"
           <select aria-label="They saw" value={edit @entry.saw}>
@@ -48,13 +63,15 @@ pub view ReportForm(report: Report?, on.close) {
           </select>
         </label>
         if @entry.saw is :blink {
-          <Input
-            field={:predicted}
-            label="Predicted time"
-            hint="The middle of the event at their site."
-            text={edit @entry.predicted}
-            mistake={@mistake}
-          />
+          if @entry.given is :track {
+            <Input
+              field={:predicted}
+              label="Predicted time"
+              hint="The middle of the event at their site."
+              text={edit @entry.predicted}
+              mistake={@mistake}
+            />
+          }
           <Input
             field={:margin}
             label="Timing error, s"
@@ -80,7 +97,9 @@ pub view ReportForm(report: Report?, on.close) {
       </div>
       <label>"Remarks" <input autocomplete="off" value={edit @entry.remarks}/></label>
       if report is some(it) and it.decision is not :waiting {
-        <p class="muted">"Changing a measurement puts this report back in the queue."</p>
+        <p class="muted">
+          "Changing a {if it.seen.site is none { "" } else { "site or a " }}measurement puts this report back in the queue."
+        </p>
       }
       if @refusal is some(it) { <p class="danger" role="alert">{it.advice()}</p> }
       <footer>
@@ -89,4 +108,28 @@ pub view ReportForm(report: Report?, on.close) {
       </footer>
     </form>
   </dialog.AlertDialog>
+}
+
+view SiteFields(edit entry: Entry, mistake: Mistake?) {
+  <Input
+    field={:latitude}
+    label="Latitude"
+    hint="As in 35.7 or 35 42 00 N."
+    text={edit @entry.latitude}
+    mistake={mistake}
+  />
+  <Input
+    field={:longitude}
+    label="Longitude"
+    hint="As in -101.8 or 101 48 00 W."
+    text={edit @entry.longitude}
+    mistake={mistake}
+  />
+  <Input
+    field={:height}
+    label="Height, m"
+    hint="Above sea level."
+    text={edit @entry.height}
+    mistake={mistake}
+  />
 }

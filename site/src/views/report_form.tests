@@ -1,0 +1,136 @@
+// Reports that give a site.
+import test_tabs { BrowserTab, css, open_tab }
+import ../reading { open_night, saved_night, testimony }
+import ../rules/ball { ball }
+import ../rules/occultation { Occultation }
+import ../rules/plains { over_plains, plains }
+import ./night_form { fill_in_revision }
+
+with test_tabs
+
+fn fill_in_site(tab: BrowserTab, observer: Str, latitude: Str, longitude: Str, height: Str) {
+  tab.click("Add a report")
+  tab.type("Observer", observer)
+  tab.type("Latitude", latitude)
+  tab.type("Longitude", longitude)
+  tab.type("Height, m", height)
+}
+
+fn send_miss(tab: BrowserTab, observer: Str, latitude: Str, longitude: Str, height: Str) {
+  fill_in_site(tab, observer, latitude, longitude, height)
+  tab.type("They saw", "miss")
+  tab.click("Save")
+}
+
+fn retype(tab: BrowserTab, observer: Str, label: Str, text: Str) {
+  for step in ["Review {observer}", "Edit this report"] { tab.click(step) }
+  tab.type(label, text)
+  tab.click("Save")
+}
+
+test "a review shows the site, its track and its predicted time, for a blink or a miss" {
+  tab = open_night(plains())
+  tab.click("Review Di")
+  expect testimony(tab) == [
+    "Latitude 36.4 N",
+    "Longitude 105.6 W",
+    "Height 2100 m",
+    "Track 18.247 km N",
+    "Gone for 8.35 s",
+    "Timed to ± 0.02 s",
+    "Predicted 04:00:48.910",
+    "Vanished 04:00:44.94",
+    "Returned 04:00:53.29",
+  ]
+
+  tab.click("Review Mo")
+  expect testimony(tab)[3..] == ["Track 74.361 km N", "Saw A clear miss", "Predicted 04:00:01.841"]
+}
+
+test "a site that's saved untouched stays accepted, and one that's edited is placed and reopened" {
+  tab = open_night(plains())
+  for step in ["Review Di", "Edit this report", "Save"] { tab.click(step) }
+  expect tab.is_visible("18.247 km N · accepted") and tab.is_disabled("Undo")
+  retype(tab, "Di", "Height, m", "0")
+  expect tab.is_visible("18.111 km N · waiting") and testimony(tab).has("Predicted 04:00:48.783")
+  tab.click("Undo")
+  expect saved_night(tab) == plains()
+
+  retype(tab, "Mo", "Latitude", "35.4")
+  tab.click("Accept")
+  expect tab.texts(css(".flag")) == ["The outline crosses Mo’s accepted miss, at 42.518 km N."]
+}
+
+test "a report that's sent again is refused, by its site or by its times" {
+  tab = open_night(plains())
+  refusal = "This matches Bo’s report in at least two of observer, site and times, so it wasn’t saved. Edit that one instead."
+  fill_in_site(tab, "Bo", "35 42 00 N", "101:48:00 W", "1000")
+  tab.type("Star vanished", "04:00:13.23")
+  tab.type("Star returned", "04:00:20.84")
+  tab.click("Save")
+  expect tab.is_visible(refusal)
+
+  tab.type("Placed by", "track")
+  tab.type("Track, km north", "30")
+  tab.type("Predicted time", "04:00:17")
+  tab.type("Star returned", "04:00:20.83")
+  tab.click("Save")
+  expect tab.is_visible(refusal) and saved_night(tab) == plains()
+
+  tab.click("Cancel")
+  send_miss(tab, "Nan", "35.7", "-100", "700")
+  expect tab.is_visible("74.361 km N · miss · waiting")
+}
+
+test "a site is refused where the star is below its horizon" {
+  tab = open_night(plains())
+  send_miss(tab, "Ed", "35.2", "101", "900")
+  expect tab.has_text(css("dialog .danger"), "The star is below this site’s horizon")
+  tab.type("Longitude", "−101")
+  tab.click("Save")
+  expect tab.is_visible("4.065 km S · miss · waiting")
+}
+
+test "a mistake in a site is pointed out at its own field" {
+  set_time_limit(120s)
+  tab = open_night(plains())
+  send_miss(tab, "Ed", "35.2", "-101", "")
+  for (label, text, advice) in [
+    ("Height, m", "", "Give the height"),
+    ("Longitude", "−101 W", "Give the longitude"),
+    ("Latitude", "91", "Give the latitude"),
+    ("Latitude", "35 60 00", "Give the latitude"),
+    ("Latitude", "35 E", "Give the latitude"),
+  ] {
+    tab.type(label, text)
+    tab.click("Save")
+    expect tab.is_focused(label) and tab.has_text(css("dialog .danger"), advice)
+  }
+
+  expect saved_night(tab) == plains()
+}
+
+test "a night with no prediction offers no site" {
+  tab = open_night(ball())
+  tab.click("Add a report")
+  expect tab.is_visible("Track, km north") and not tab.is_visible("Placed by")
+}
+
+test "an edit is placed by the prediction that another tab has saved meanwhile" {
+  (first, second) = (open_night(plains()), open_tab("/"))
+  for step in ["Review Di", "Edit this report"] { second.click(step) }
+  second.type("Remarks", "Windy")
+  fill_in_revision(first)
+  for tab in [first, second] { tab.click("Save") }
+  expect second.is_visible("3.268 km S · accepted") and second.is_visible("“Windy”")
+  expect testimony(second).has("Predicted 04:00:51.522")
+}
+
+test "a site is refused if another tab has removed the prediction meanwhile" {
+  (first, second) = (open_night(Occultation.predicted("Empty", over_plains())), open_tab("/"))
+  fill_in_site(second, "Ed", "35.2", "-101", "900")
+  second.type("They saw", "miss")
+  for step in ["Night", "Change the prediction…", "It has a prediction"] { first.click(step) }
+  for tab in [first, second] { tab.click("Save") }
+  expect second.is_visible("A site needs a prediction, and this night has none.")
+}
