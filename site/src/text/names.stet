@@ -1,6 +1,7 @@
 // What to call each of a night's reports in a sentence. One observer may have sent several.
 import ../rules/occultation { Occultation }
 import ../rules/report { Observation, Report }
+import ./angles
 import ./units
 
 // These are how many reports each observer has, in all and on each track.
@@ -23,8 +24,12 @@ pub fn Names.of(self, seen: Observation) -> Text {
   if @in_all.get(observer) == 1 { return name }
   place = units.place(seen.track)
   if @by_track.get((observer, seen.track)) == 1 { return "{name} ({place})" }
-  :blink(timing) = seen.sighting else return "{name} ({place}, miss)"
-  "{name} ({place}, {units.clock(timing.vanished)} to {units.clock(timing.returned())})"
+
+  // Two sites can be on one track, and so can a site and a typed track.
+  site = seen.site.map(it => ", {angles.latitude(it.latitude)}, {angles.longitude(it.longitude)}")
+    else ""
+  :blink(timing) = seen.sighting else return "{name} ({place}{site}, miss)"
+  "{name} ({place}{site}, {units.clock(timing.vanished)} to {units.clock(timing.returned())})"
 }
 
 // What some of a night's reports are called.

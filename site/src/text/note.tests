@@ -1,5 +1,6 @@
 import ../rules/ball { accept_all, ball, blink, miss, with_twins }
 import ../rules/outcome { outcome, parts_in }
+import ../rules/plains { plains }
 import ../rules/report { Observation }
 
 fn note_on(night: Occultation) -> List<Text> {
@@ -47,6 +48,13 @@ test "the note says which of an observer's two stations it depends on" {
     "It uses these, but could spare any one: Ann (0 km), Bo, Cy, Di and Ed.",
     "Rejected: Ann (14 km N).",
   ]
+}
+
+test "the note tells an observer's site from their typed track, when both give one track" {
+  night = plains([Observation { ..miss("Mo", 0), track: 74_361 }])
+  expect note_on(night)
+    .has("It stops short of Mo (74.361 km N, 35.7 N, 100 W, miss), who saw no blink.")
+  expect note_on(night).has("Not counted until reviewed: Mo (74.361 km N, miss).")
 }
 
 // Few enough that many reports share an observer, a track, or a time.

@@ -1,15 +1,21 @@
 // Reads reports from a spreadsheet, whether it's saved as CSV or its cells are pasted.
 import csv
+import ../rules/prediction { Prediction }
 import ../rules/report { Observation }
 import ./entry { Entry, Saw }
 
 pub const heading = "observer,north_km,saw,predicted,vanished,returned,error_s,remarks"
 
+pub const site_heading =
+  "observer,latitude,longitude,height_m,saw,vanished,returned,error_s,remarks"
+
+const site_columns: List<Text> = ["latitude", "longitude", "height_m"]
+
 pub data BadRow { line: Int, advice: Text }
 
 // Gives every row or none of them, so that a mended sheet can be added again without repeats.
-pub fn read(text: Str) -> List<Observation> fails BadRow {
-  found = read_rows(text) catch csv.ParseError(e) {
+pub fn read(text: Str, prediction: Prediction? = none) -> List<Observation> fails BadRow {
+  found = read_rows(text, prediction) catch csv.ParseError(e) {
     fail BadRow { line: e.line, advice: "This isn't a table: {e.kind.message()}." }
   }
 
@@ -20,7 +26,7 @@ pub fn read(text: Str) -> List<Observation> fails BadRow {
   found
 }
 
-fn read_rows(text: Str) -> List<Observation> {
+fn read_rows(text: Str, prediction: Prediction?) -> List<Observation> {
   separator = csv.guess_separator(text)
 
   // Pasted cells may have quotes that aren't escaped, as in 8" telescope.
@@ -28,7 +34,9 @@ fn read_rows(text: Str) -> List<Observation> {
   var reader = csv.reader(strict, separator), found = List<Observation>()
   if not reader.next() { return [] }
   names = reader.row.map(name => name.trim().lower_ascii())
-  for name in ["observer", "north_km", "saw"] {
+  is_all_sites = not names.has("north_km") and site_columns.any(it => names.has(it))
+  needed: List<Text> = if is_all_sites { site_columns } else { ["north_km"] }
+  for name in ["observer"] + needed + ["saw"] {
     if not names.has(name) {
       fail BadRow { line: reader.line, advice: "The heading needs a column called {name}." }
     }
@@ -36,7 +44,7 @@ fn read_rows(text: Str) -> List<Observation> {
 
   while reader.next() {
     if reader.row.all(cell => cell.is_blank()) { continue }
-    found.push(read_row(Row { names, cells: reader.row }, reader.line))
+    found.push(read_row(Row { names, cells: reader.row }, reader.line, prediction))
   }
 
   found
@@ -50,7 +58,9 @@ fn Row.cell(self, name: Str) -> Str {
   if column < @cells.size { @cells[column] } else { "" }
 }
 
-fn read_row(row: Row, line: Int) -> Observation {
+fn Row.has_any_of(self, names: [Text]) -> Bool { names.any(it => not @cell(it).is_blank()) }
+
+fn read_row(row: Row, line: Int, prediction: Prediction?) -> Observation {
   if row.cells.size > row.names.size {
     fail BadRow {
       line,
@@ -60,9 +70,18 @@ fn read_row(row: Row, line: Int) -> Observation {
 
   saw = Saw.from_name(row.cell("saw").trim().lower_ascii())
     else fail BadRow { line, advice: "Say whether they saw a blink or a miss." }
+  has_site = row.has_any_of(site_columns) or not row.names.has("north_km")
+  if has_site and row.has_any_of(["north_km", "predicted"]) {
+    fail BadRow { line, advice: "A row with a site has to leave north_km and predicted empty." }
+  }
+
   entry = Entry {
     observer: row.cell("observer"),
+    given: if has_site { :site } else { :track },
     track: row.cell("north_km"),
+    latitude: row.cell("latitude"),
+    longitude: row.cell("longitude"),
+    height: row.cell("height_m"),
     saw,
     predicted: row.cell("predicted"),
     vanished: row.cell("vanished"),
@@ -71,5 +90,5 @@ fn read_row(row: Row, line: Int) -> Observation {
     remarks: row.cell("remarks"),
   }
 
-  entry.read() catch mistake { fail BadRow { line, advice: mistake.advice } }
+  entry.read(prediction) catch mistake { fail BadRow { line, advice: mistake.advice } }
 }

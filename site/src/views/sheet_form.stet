@@ -13,6 +13,12 @@ const sample = """
   Bo Park,80,miss
   """
 
+const site_sample = """
+  {sheet.site_heading}
+  Ann Lee,35.7,-101.8,1100,blink,02:14:25.1,02:14:35.4,0.04,GPS
+  Bo Park,36 24 00 N,105 36 00 W,2100,miss
+  """
+
 pub view SheetForm(on.close) {
   var rows = ""
   var advice = ""
@@ -26,7 +32,7 @@ pub view SheetForm(on.close) {
   }
 
   fn add() {
-    found = sheet.read(@rows) catch bad {
+    found = sheet.read(@rows, desk.night.prediction) catch bad {
       @advice = "Line {bad.line}: {bad.advice} Nothing was added."
       return
     }
@@ -51,7 +57,12 @@ pub view SheetForm(on.close) {
     <form on.submit={add()}>
       <h2>"Add from a spreadsheet"</h2>
       <p>"Paste its cells, or choose a CSV file. The first row names the columns, like this:"</p>
-      <pre>{sample}</pre>
+      if desk.night.prediction is none {
+        <pre>{sample}</pre>
+      } else {
+        <pre>{site_sample}</pre>
+        <p>"A row with no site needs the column north_km, and predicted too if it’s a blink."</p>
+      }
       <label>"Rows" <textarea spellcheck="false" value={edit @rows}></textarea></label>
       if not @advice.is_empty() { <p class="danger" role="alert">{@advice}</p> }
       <footer>
