@@ -3,12 +3,12 @@
 import random
 import ./plains { angle, date_of, point, site_at }
 import ./prediction { Forecast, Prediction, Waypoint, place, speed_of }
-import ./report { day }
+import ./report { Sighting, Timing, day }
 import ./site { Site }
 
-pub type Space = (F64, F64, F64)
+type Space = (F64, F64, F64)
 
-pub fn dot(a: Space, b: Space) -> F64 { a.0 * b.0 + a.1 * b.1 + a.2 * b.2 }
+fn dot(a: Space, b: Space) -> F64 { a.0 * b.0 + a.1 * b.1 + a.2 * b.2 }
 
 fn cross(a: Space, b: Space) -> Space {
   (a.1 * b.2 - a.2 * b.1, a.2 * b.0 - a.0 * b.2, a.0 * b.1 - a.1 * b.0)
@@ -51,7 +51,7 @@ fn on_shore(spot: Waypoint) -> Site {
 }
 
 // The way from the shadow's center to a site, as it's seen from the star.
-pub fn offset(it: Forecast, site: Site, seconds: F64) -> Space {
+fn offset(it: Forecast, site: Site, seconds: F64) -> Space {
   interval = F64(it.interval) / 1000.0
   (first, second) =
     (position(it, on_shore(it.first), 0.0), position(it, on_shore(it.second), interval))
@@ -63,7 +63,7 @@ fn drift(it: Forecast, site: Site, seconds: F64) -> Space {
   less(offset(it, site, seconds + 0.5), offset(it, site, seconds - 0.5))
 }
 
-pub fn nearest_moment(it: Forecast, site: Site) -> F64 {
+fn nearest_moment(it: Forecast, site: Site) -> F64 {
   var early = -20_000.0, late = 20_000.0
   for _ in 0..40 {
     middle = (early + late) / 2.0
@@ -84,9 +84,34 @@ fn track_km(it: Forecast, site: Site, seconds: F64) -> F64 {
   if is_left == is_left_north { dot(way, way).sqrt() } else { -dot(way, way).sqrt() }
 }
 
-pub fn between(edit rng: random.Rng, low: F64, high: F64) -> F64 {
-  low + (high - low) * rng.float()
+// What a site sees of a shadow that's an ellipse. Its long axis is twice its short one, and is at a
+// position angle of `degrees`.
+pub fn sighting_from(it: Forecast, site: Site, long_km: F64, degrees: F64) -> Sighting {
+  east = toward(0.0, 15.0 * in_degrees(it.right_ascension) + 90.0)
+  (north, turn) = (cross(star(it), east), degrees.to_radians())
+  long = moved(moved((0.0, 0.0, 0.0), north, turn.cos()), east, turn.sin())
+  short = cross(star(it), long)
+  nearest = nearest_moment(it, site)
+
+  // In these units, the ellipse is a circle of radius 1.
+  [from, way] = [offset(it, site, nearest), drift(it, site, nearest)].map(
+    km => (2.0 * dot(km, long) / long_km, 4.0 * dot(km, short) / long_km, 0.0)
+  ) else panic("there are two")
+  deepest = -dot(from, way) / dot(way, way)
+  inside = 1.0 - dot(moved(from, way, deepest), moved(from, way, deepest))
+  if inside <= 0.0 { return :miss }
+  half = (inside / dot(way, way)).sqrt()
+  :blink(Timing {
+    predicted: 0,
+    vanished: (it.time + in_ms(nearest + deepest - half)).floor_mod(day),
+    duration: in_ms(2.0 * half),
+    margin: 1,
+  })
 }
+
+fn in_ms(seconds: F64) -> Int { (seconds * 1000.0).round().to_int_clamped() }
+
+fn between(edit rng: random.Rng, low: F64, high: F64) -> F64 { low + (high - low) * rng.float() }
 
 // Anywhere on Earth, in any direction, and often as slow as a prediction can be.
 pub fn invented_forecast(edit rng: random.Rng) -> Forecast {

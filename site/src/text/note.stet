@@ -3,6 +3,7 @@ import ../rules/fit { Fit }
 import ../rules/occultation { Occultation }
 import ../rules/outcome { Part, Role, leaning_percent }
 import ../rules/outline { Outline }
+import ../rules/prediction { Prediction, position_angle }
 import ../rules/solution { Solution }
 import ./names { Names }
 import ./units
@@ -11,13 +12,20 @@ import ./wording { listed }
 pub data Measure { key name: Text, value: Text, error: Text }
 
 // An error is never rounded down to nothing, which would make its measure look exact.
-pub fn measures(found: Fit) -> List<Measure> {
-  [
+pub fn measures(found: Fit, prediction: Prediction?) -> List<Measure> {
+  tilt = tilt_measure(found)
+  var all: List<Measure> = [
     length_measure("Mean diameter", found, it => it.diameter()),
     length_measure("Long axis", found, it => it.long_axis()),
     length_measure("Short axis", found, it => it.short_axis()),
-    tilt_measure(found),
+    tilt,
   ]
+
+  if prediction is some(it) {
+    all.push(Measure { name: "Position angle", value: bearing(found, it), error: tilt.error })
+  }
+
+  all
 }
 
 fn length_measure(name: Str, found: Fit, length: fn(Outline) -> F64) -> Measure {
@@ -41,6 +49,12 @@ fn tilt_measure(found: Fit) -> Measure {
   sigma = found.sigma_of(it => (it.tilt() - tilt + 90.0).floor_mod(180.0))
   error = sigma.map(it => "± {max(it, 1.0).to_fixed(0)}°") else "(very uncertain)"
   Measure { name, value: "{tilt.round().to_int_clamped()}°".replace("-", "−"), error }
+}
+
+// An axis at 180° is the one at 0°.
+fn bearing(found: Fit, prediction: Prediction) -> Text {
+  if found.is_round() { return "None" }
+  "{position_angle(prediction, found.outline.tilt()).round().to_int_clamped() % 180}°"
 }
 
 // A sentence for each part that some report plays.
@@ -88,7 +102,8 @@ pub fn clocks(night: Occultation, outcome: Solution) -> List<Text> {
 // All of it as plain text, to paste into a message.
 pub fn whole(night: Occultation, outcome: Solution, parts: [Part]) -> Text {
   size = match outcome.fitting {
-    :fitted(found) => measures(found).map(it => "{it.name}: {it.value} {it.error}")
+    :fitted(found) =>
+      measures(found, night.prediction).map(it => "{it.name}: {it.value} {it.error}")
     :lacking(shortfall) => ["No outline. {wording.need(shortfall)}"]
   }
 

@@ -1,7 +1,11 @@
+import random
 import ../rules/ball { accept_all, ball, blink, miss, with_twins }
+import ../rules/globe { invented_forecast, sighting_from }
 import ../rules/outcome { outcome, parts_in }
-import ../rules/plains { plains }
+import ../rules/plains { over_plains, plains }
+import ../rules/prediction { place, placed }
 import ../rules/report { Observation }
+import ../rules/site { Site, degree }
 
 fn note_on(night: Occultation) -> List<Text> {
   solution = outcome(night)
@@ -98,4 +102,58 @@ test "no error is given as zero, whatever the size and shape" {
     error = measure.cut_text("± ").1 else continue
     expect error.chars.any(it => it is '1'..='9')
   }
+}
+
+// Its sites are on a grid round the first point. Its times are cut by the plain model, from an
+// ellipse that's small enough for them to span it.
+fn night_under(prediction: Prediction, degrees: F64) -> Occultation {
+  sites = List.filled_by(25, at => Site {
+    latitude: prediction.first.latitude + (at / 5 - 2) * degree / 5,
+    longitude: prediction.first.longitude + (at % 5 - 2) * degree / 5,
+    height: 0,
+  })
+
+  widest = sites.filter_map(it => place(prediction, it)?.track).max() else panic("the star is up")
+  var night = Occultation.predicted("Cut", prediction)
+  for at, site in sites {
+    sighting = sighting_from(prediction, site, F64(2 * widest) / 1000.0, degrees)
+    sent = Observation { observer: "Site {at}", track: 0, sighting, site }
+    night.add(placed(sent, prediction) else continue)
+  }
+
+  accept_all(edit night)
+  night
+}
+
+fn position_angle_of(night: Occultation) -> Text {
+  measures(outcome(night).fit() else panic("there should be an outline"), night.prediction)[4].value
+}
+
+test "the position angle is the one that the times were cut with, whichever way the shadow runs" {
+  var rng = random.new(3), tried = 0
+  for _ in 0..400 {
+    prediction = Prediction.of(invented_forecast(edit rng)) else continue
+    degrees = rng.below(180)
+    expect position_angle_of(night_under(prediction, F64(degrees))) == "{degrees}°"
+    tried += 1
+  }
+
+  expect tried > 100
+}
+
+test "a position angle that rounds to 180° is given as 0°" {
+  expect position_angle_of(night_under(over_plains(), 179.8)) == "0°"
+}
+
+test "a ball has no position angle, as it has no tilt" {
+  var night = Occultation.predicted("Ball", over_plains())
+
+  // The ball's tracks, shrunk to suit the plains' 9.228 km/s.
+  for report in ball().reports {
+    night.add(Observation { ..report.seen, track: report.seen.track * 9228 / 10_000 })
+  }
+
+  accept_all(edit night)
+  expect note_on(night)[4..6]
+    == ["Tilt to the track: None (it may be round)", "Position angle: None (it may be round)"]
 }

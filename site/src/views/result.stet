@@ -41,7 +41,7 @@ view Summary(solution: Solution, parts: List<Part>) {
           if desk.night.waiting_count() > 0 { "Size and shape so far" } else { "Size and shape" }
         </h2>
         <dl>
-          for measure in note.measures(found) {
+          for measure in note.measures(found, desk.night.prediction) {
             <div>
               <dt>{measure.name}</dt>
               <dd><b>{measure.value}</b>" "<small>{measure.error}</small></dd>
@@ -50,6 +50,9 @@ view Summary(solution: Solution, parts: List<Part>) {
         </dl>
         <small>
           "Each ± is one standard error. The mean diameter is that of a circle of the same area."
+          if desk.night.prediction is not none {
+            " The position angle is the long axis’s, from celestial north through east."
+          }
         </small>
         <h2>"What it depends on"</h2>
       }
