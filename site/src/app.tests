@@ -1,6 +1,7 @@
 import test_tabs { css, open_tab }
 import ./reading { drawn_length, open_night }
-import ./rules/ball { accept_all, ball, blink }
+import ./rules/ball { accept_all, ball, blink, miss }
+import ./rules/plains { plains }
 
 with test_tabs
 
@@ -49,4 +50,9 @@ test "a night of 300 reports still works" {
 test "random clicking and typing breaks nothing" {
   set_time_limit(120s)
   open_tab("/").run_random_steps(150)
+}
+
+test "nor does it on a night with a prediction" {
+  set_time_limit(120s)
+  open_night(plains([miss("Flo", 90)])).run_random_steps(150)
 }

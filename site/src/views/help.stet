@@ -28,6 +28,11 @@ pub view Help(on.close) {
         <b>"A miss is a check. "</b>
         "It never bends the fit, but any outline that crosses an accepted miss is flagged."
       </p>
+      <p>
+        <b>"A prediction places each site. "</b>
+        "If the night has one, a report can give its latitude, longitude and height, and its track "
+        "and predicted time are worked out. They follow any change to the prediction."
+      </p>
       <shortcuts.Sheet commands={keys.commands}/>
     </div>
   </dialog.Sheet>

@@ -65,6 +65,7 @@ pub view OpenDialog(on.close) {
         "Example: Halloran, with three bad reports"
       </button>
       <button on.click={open(examples.vesper())}>"Example: Vesper, with barely enough"</button>
+      <button on.click={open(examples.meseta())}>"Example: Meseta, with sites"</button>
       <button class="ghost" on.click={on.close()}>"Cancel"</button>
     </div>
   </dialog.Dialog>

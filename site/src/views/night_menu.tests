@@ -1,5 +1,5 @@
 import test_tabs { css, open_tab }
-import ../reading { open_night, under_review }
+import ../reading { open_night, testimony, under_review }
 import ../rules/ball { ball }
 import ../text/sheet
 
@@ -29,6 +29,16 @@ test "opening an example can be undone" {
   expect under_review(tab) == "Lena Fischer"
   tab.click("Undo")
   expect under_review(tab) == "Ann"
+}
+
+test "there's an example with sites" {
+  tab = open_tab("/")
+  for step in ["Night", "Open a file or an example…", "Example: Meseta, with sites"] {
+    tab.click(step)
+  }
+
+  expect testimony(tab)[..4]
+    == ["Latitude 41.15 N", "Longitude 1.1 E", "Height 120 m", "Track 2.27 km N"]
 }
 
 test "a sheet with a bad row adds nothing until it's mended" {
