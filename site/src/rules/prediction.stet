@@ -37,27 +37,39 @@ pub data Forecast {
 // A forecast that a night can use.
 pub type Prediction = Forecast where it.flaw() is none
 
-pub type Flaw = star_down_at_first | star_down_at_second | bad_speed(meters_a_second: Int)
+pub type Flaw = star_down_at_first | star_down_at_second | bad_speed(meters_a_second: F64)
 
 pub data Placement { track: Track, predicted: ClockTime }
 
 pub fn Forecast.flaw(self) -> Flaw? {
-  claim if result is none { 2000 <= @meters_a_second() <= 100_000 }
-
   if not @view(@first.site(), 0.0).is_star_up { return :star_down_at_first }
   if not @view(@second.site(), @seconds()).is_star_up { return :star_down_at_second }
   speed = @meters_a_second()
-  if 2000 <= speed <= 100_000 { none } else { :bad_speed(speed) }
+  if 2000.0 <= speed <= 100_000.0 { none } else { :bad_speed(speed) }
 }
 
 pub fn Forecast.second_time(self) -> ClockTime { (@time + @interval) % day }
 
 // How fast the shadow passes the first point.
-pub fn speed_of(prediction: Prediction) -> Speed { prediction.meters_a_second() }
+pub fn speed_of(prediction: Prediction) -> Speed {
+  claim 2000 <= result <= 100_000
+
+  prediction.meters_a_second().to_int() else panic("a prediction's speed is in range")
+}
 
 // When the shadow's center passes nearest to a site, and how near. It's none if the star is below
 // the site's horizon then.
 pub fn place(prediction: Prediction, site: Site) -> Placement? {
+  nearest = approach(prediction, site)
+  if not nearest.is_star_up { return none }
+  nearest.placement else panic("the shadow is never that far from a site")
+}
+
+// The placement is none if it's out of range. That's kept from panicking here, since every night
+// that's read is checked with it.
+type Approach { is_star_up: Bool, placement: Placement? }
+
+fn approach(prediction: Prediction, site: Site) -> Approach {
   shadow = prediction.shadow()
 
   // Each round goes to when the center would be nearest if the site kept its velocity. A site's is
@@ -71,12 +83,15 @@ pub fn place(prediction: Prediction, site: Site) -> Placement? {
   }
 
   seen = prediction.view(site, seconds)
-  if not seen.is_star_up { return none }
   (gap, passing) = shadow.past(seen, seconds)
-  Placement {
-    track: thousandths(gap.dot(shadow.positive_side(passing))),
-    predicted: (prediction.time + thousandths(seconds)).floor_mod(day),
-  }
+  kilometers = gap.dot(shadow.positive_side(passing))
+  Approach { is_star_up: seen.is_star_up, placement: rounded(kilometers, prediction.time, seconds) }
+}
+
+fn rounded(kilometers: F64, start: ClockTime, seconds: F64) -> Placement? {
+  meters = try (kilometers * 1000.0).round().to_int()
+  ms = try (seconds * 1000.0).round().to_int(-day, day)
+  Placement { track: try Track.of(meters), predicted: (start + ms).floor_mod(day) }
 }
 
 // Gives a report the track and the predicted time that its site has. Typed ones stay.
@@ -96,13 +111,15 @@ pub fn placed(seen: Observation, prediction: Prediction) -> Observation? {
 // Whether a report has no site, or else just the track and predicted time that its site gives.
 pub fn is_placed(seen: Observation, prediction: Prediction?) -> Bool {
   site = seen.site else return true
-  found = place(prediction else return false, site) else return false
-  seen.track == found.track
+  nearest = approach(prediction else return false, site)
+  found = nearest.placement else return false
+  nearest.is_star_up
+    and seen.track == found.track
     and (seen.sighting is not :blink(timing) or timing.predicted == found.predicted)
 }
 
 pub spec fn is_star_down(seen: Observation, prediction: Prediction) -> Bool {
-  seen.site is some(site) and place(prediction, site) is none
+  seen.site is some(site) and not approach(prediction, site).is_star_up
 }
 
 // The direction of an axis that has this tilt to the track, in degrees from celestial north through
@@ -116,7 +133,7 @@ pub fn position_angle(prediction: Prediction, tilt: F64) -> F64 {
   axis.east.atan2(axis.north).to_degrees().floor_mod(180.0)
 }
 
-fn Forecast.meters_a_second(self) -> Int { thousandths(@shadow().past_first.length()) }
+fn Forecast.meters_a_second(self) -> F64 { (@shadow().past_first.length() * 1000.0).round() }
 fn Forecast.seconds(self) -> F64 { F64(@interval) / 1000.0 }
 
 fn Waypoint.site(self) -> Site {
@@ -182,10 +199,6 @@ fn in_meridian(site: Site) -> (F64, F64) {
 }
 
 fn radians(angle: Int) -> F64 { (F64(angle) / F64(degree)).to_radians() }
-
-fn thousandths(number: F64) -> Int {
-  (number * 1000.0).round().to_int() else panic("nothing on Earth is that far or that fast")
-}
 
 // Toward celestial east and north.
 type Vector { east: F64, north: F64 }

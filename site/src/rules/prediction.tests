@@ -44,9 +44,10 @@ test "a forecast is flawed if the star is down at a point, or its speed is out o
   plains = over_plains()
   expect Forecast { ..plains, right_ascension: 18_500 * hour }.flaw() == :star_down_at_first
   expect Forecast { ..plains, second: point(36.5, 107.0) }.flaw() == :star_down_at_second
-  expect Forecast { ..plains, interval: 600_000 }.flaw() == :bad_speed(939)
-  expect Forecast { ..plains, interval: each(1, 5000) }.flaw() is some(:bad_speed(100_001..))
-  expect Forecast { ..plains, second: plains.first }.flaw() is some(:bad_speed(0..=9))
+  expect Forecast { ..plains, interval: 600_000 }.flaw() == :bad_speed(939.0)
+  expect Forecast { ..plains, interval: each(1, 5000) }.flaw() is some(:bad_speed(fast))
+    and fast > 1e5
+  expect Forecast { ..plains, second: plains.first }.flaw() is some(:bad_speed(slow)) and slow < 9.0
 }
 
 test "a shadow that runs nearly north keeps its sides, even where it leans the other way" {

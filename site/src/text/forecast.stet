@@ -60,6 +60,6 @@ pub fn advice(flaw: Flaw) -> Text {
   match flaw {
     :star_down_at_first => "The star is below the first point’s horizon at its time. {check}"
     :star_down_at_second => "The star is below the second point’s horizon at its time. {check}"
-    :bad_speed(speed) => "This gives a speed of {units.thousandths(speed)} km/s, and it has to be from 2 to 100. Check the points and their times."
+    :bad_speed(speed) => "This gives a speed of {(speed / 1000.0).to_fixed(3)} km/s, and it has to be from 2 to 100. Check the points and their times."
   }
 }
