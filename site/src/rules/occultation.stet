@@ -99,6 +99,23 @@ pub fn Occultation.predict(edit self, prediction: Prediction) -> List<Report> {
   []
 }
 
+// The harm would be a site whose place depends on what was typed, on the other reports or on an
+// earlier prediction.
+pub proof fn only_the_prediction_places_a_site(
+  a: Occultation,
+  b: Occultation,
+  in_a: Report,
+  in_b: Report,
+) {
+  require a.prediction == b.prediction and a.reports.has(in_a) and b.reports.has(in_b)
+  require in_a.seen.site is not none and in_a.seen.site == in_b.seen.site
+
+  claim a.prediction is not none and a.speed == b.speed and in_a.seen.track == in_b.seen.track
+  claim if in_a.seen.sighting is :blink(first) and in_b.seen.sighting is :blink(second) {
+    first.predicted == second.predicted
+  }
+}
+
 // Returns false, and changes nothing, while any report has a site. The speed stays.
 pub fn Occultation.drop_prediction(edit self) -> Bool {
   claim result == every report in old @reports { report.seen.site is none }
