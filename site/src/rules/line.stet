@@ -10,6 +10,10 @@ pub const roughness = 0.04
 // `margin` is the standard error of each end, in kilometers.
 pub data Line { key id: Int, track: Track, chord: Chord, margin: F64, decision: Decision }
 
+// How many kilometers longer a line is than an outline on its track, and how many seconds later its
+// middle is.
+pub data Misfit { excess: F64, lateness: F64 }
+
 // A miss has no line.
 pub fn Line.of(report: Report, speed: Speed) -> Line? {
   // Whatever was decided about the clock, the line is as long as the star was gone.
@@ -89,6 +93,13 @@ pub spec fn are_in_order(lines: [Line]) -> Bool {
 pub fn Line.has_clock(self) -> Bool { @decision is not :offset }
 
 pub fn Line.half_length(self) -> F64 { @chord.length_km() / 2.0 }
+
+pub fn Line.misfit(self, outline: Outline, speed: Speed) -> Misfit {
+  Misfit {
+    excess: @chord.length_km() - outline.length_at(@track),
+    lateness: (@chord.middle_km() - outline.middle_at(@track)) / km(speed),
+  }
+}
 
 // The further correction that would slide it to the middle of an outline.
 pub fn Line.correction_onto(self, outline: Outline, speed: Speed) -> Correction {

@@ -1,6 +1,7 @@
 // The size and shape that the accepted reports give, and how much each report matters to it.
+import ./chord { Speed }
 import ./fit { fit_lines, has_two_clocks, spans_three_tracks }
-import ./line { Line, is_line_of, lines_of }
+import ./line { Line, Misfit, is_line_of, lines_of }
 import ./occultation { Occultation }
 import ./outline { Outline }
 import ./report { Report, settle_an_ellipse }
@@ -25,7 +26,9 @@ pub type Role =
   | waiting
   | rejected
 
-pub data Part { report: Report, role: Role }
+// `misfit` is against the outline of the other accepted lines. It's none for a miss, and if either
+// those lines or the outcome have no outline.
+pub data Part { report: Report, role: Role, misfit: Misfit? }
 
 pub fn outcome(night: Occultation) -> Solution {
   spec accepted_lines = night.reports.count(is_accepted_blink)
@@ -116,14 +119,36 @@ pub fn parts_in(night: Occultation, solution: Solution) -> List<Part> {
       and (part.role == :rejected) == (part.report.decision == :rejected)
   }
 
-  night.reports.map(report => Part { report, role: role_of(report, night, solution) })
+  night.reports.map(report => part_of(report, night, solution))
 }
 
-fn role_of(report: Report, night: Occultation, solution: Solution) -> Role {
+fn part_of(report: Report, night: Occultation, solution: Solution) -> Part {
+  // With many reports, this fit takes most of the outcome's time, so it's made once for both uses.
+  without = outline_without(report.id, solution)
+  Part {
+    report,
+    role: role_of(report, night, solution, without),
+    misfit: misfit_of(report, night.speed, without),
+  }
+}
+
+// It's none if the outcome has no outline, even if this report's line is what spoils it.
+fn outline_without(id: Int, solution: Solution) -> Outline? {
+  whole = try solution.outline()
+  if not solution.lines.any(it => it.id == id) { return whole }
+  :fitted(found) = fit_lines(solution.lines.filter(it => it.id != id)) else return none
+  found.outline
+}
+
+fn misfit_of(report: Report, speed: Speed, outline: Outline?) -> Misfit? {
+  (try Line.of(report, speed)).misfit(try outline, speed)
+}
+
+fn role_of(report: Report, night: Occultation, solution: Solution, without: Outline?) -> Role {
   if report.decision is :waiting { return :waiting }
   if report.decision is :rejected { return :rejected }
   outline = solution.outline() else return :no_outline_yet
-  if not report.is_miss() { return role_of_line(report.id, solution.lines, outline) }
+  if not report.is_miss() { return role_of_line(outline, without else return :essential) }
 
   depth = outline.depth_of(report.seen.track)
   if solution.is_flagged(report.id) { return :crossed(depth) }
@@ -134,11 +159,10 @@ fn role_of(report: Report, night: Occultation, solution: Solution) -> Role {
   }
 }
 
-fn role_of_line(id: Int, lines: [Line], outline: Outline) -> Role {
-  :fitted(without) = fit_lines(lines.filter(it => it.id != id)) else return :essential
+fn role_of_line(outline: Outline, without: Outline) -> Role {
   effect = Effect {
-    edge_shift: outline.distance_to(without.outline),
-    diameter_change: without.outline.diameter() - outline.diameter(),
+    edge_shift: outline.distance_to(without),
+    diameter_change: without.diameter() - outline.diameter(),
   }
 
   is_large = effect.edge_shift > leaning_percent / 100.0 * outline.diameter() / 2.0

@@ -1,6 +1,8 @@
-import ./ball { accept_all, ball, blink, miss }
+import ./ball { accept_all, ball, bare_ball, blink, miss }
 import ./invented { invented_night }
 import ./plain
+import ./report { Decision }
+import ./review { review }
 
 fn roles_in(night: Occultation) -> List<Role> { parts_in(night, outcome(night)).map(it => it.role) }
 
@@ -120,4 +122,87 @@ test "a nearer miss that's still waiting doesn't bound the outline" {
   accept_all(edit night)
   night.decide(7, :waiting)
   expect roles_in(night)[5..] == [:bounds(20.0), :waiting]
+}
+
+fn misfits_in(night: Occultation) -> List<Misfit?> {
+  parts_in(night, outcome(night)).map(it => it.misfit)
+}
+
+test "a line is as far off once it's accepted as it was before, since it can't judge itself" (
+  decision: Decision,
+) {
+  var night = ball([blink("Long", 14, -6000, 8000)])
+  accept_all(edit night)
+  night.decide(6, decision)
+  misfit = misfits_in(night)[5] else {
+    // A wild enough correction leaves the outcome itself with no outline.
+    expect outcome(night).outline() is none and decision.known_correction().abs() > 10_000
+    return
+  }
+
+  expect misfit.excess.is_near(140.0 - 96.0, 1e-6)
+  expect misfit.lateness.is_near(1.0 + F64(decision.known_correction()) / 1000.0, 1e-6)
+}
+
+test "a line that there's no outline without has nothing to be measured against" {
+  night = bare_ball([blink("Flo", 14, -4800, 4800), miss("Gus", 60)])
+  expect misfits_in(night).map(it => it is not none) == [false, false, false, true, false]
+}
+
+test "no line is measured if the outcome has no outline, even the one that spoils it" {
+  var night = bare_ball([blink("Wild", 70, -10_000, 10_000)])
+  expect misfits_in(night)[3]?.excess == 200.0
+  night.decide(4, :accepted(0))
+  expect outcome(night).fitting is :lacking(:no_ellipse)
+  expect misfits_in(night).all(it => it is none)
+}
+
+test "each line is as far off as the plain model finds, from the other accepted lines" {
+  var counted = 0, left_out = 0, beyond = 0, unmeasured = 0
+  for seed in 0..300 {
+    night = invented_night(seed)
+    accepted = night.reports.filter(it => it.decision is :accepted(_) | :offset)
+    cuts = accepted.filter_map(it => plain.cut_of(it, night.speed))
+    has_outline = plain.shape_of(cuts) is not none
+    for part in parts_in(night, outcome(night)) {
+      rest = cuts.filter(it => it.id != part.report.id)
+      others = if has_outline { plain.shape_of(rest) } else { none }
+      (some(cut), some(shape)) = (plain.cut_of(part.report, night.speed), others) else {
+        expect part.misfit is none
+        unmeasured += 1
+        continue
+      }
+
+      misfit = part.misfit else panic("it should be measured")
+      late_km = cut.middle - shape.middles.at(cut.y)
+      expect misfit.excess.is_near(cut.length - shape.length_at(cut.y), 0.001)
+      expect misfit.lateness.is_near(late_km * 1000.0 / F64(night.speed), 0.0005)
+      if accepted.has(part.report) { counted += 1 } else { left_out += 1 }
+      if shape.length_at(cut.y) == 0.0 { beyond += 1 }
+    }
+  }
+
+  expect counted >= 100 and left_out >= 100 and beyond >= 10 and unmeasured >= 100
+}
+
+test "once nothing is waiting, each line is exactly as far off as its review finds" {
+  var compared = 0
+  for seed in 0..300 {
+    var night = invented_night(seed)
+    for id in night.reports.filter(it => it.decision == :waiting).map(it => it.id) {
+      night.decide(id, :accepted(0))
+    }
+
+    if outcome(night).outline() is none { continue }
+    for part in parts_in(night, outcome(night)) {
+      if review(night, part.report).finding is :line(it) {
+        expect part.misfit == Misfit { excess: it.excess.size, lateness: it.lateness.size }
+        compared += 1
+      } else {
+        expect part.misfit is none
+      }
+    }
+  }
+
+  expect compared >= 1000
 }

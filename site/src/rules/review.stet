@@ -202,30 +202,26 @@ fn compare(line: Line, speed: Speed, found: Fit) -> Comparison {
   length = line.chord.length_km()
   expected_length = found.outline.length_at(line.track)
   middle_sigma = line.middle_sigma(found.radius).hypot(found.middles.sigma_at(y))
-  lateness = Gap {
-    size: (line.chord.middle_km() - found.outline.middle_at(line.track)) / km(speed),
-    sigma: middle_sigma / km(speed),
-  }
-
+  misfit = line.misfit(found.outline, speed)
   Comparison {
     length,
     expected_length,
-    excess: excess_length(line, expected_length, found),
-    lateness,
+    excess: Gap { size: misfit.excess, sigma: excess_sigma(line, expected_length, found) },
+    lateness: Gap { size: misfit.lateness, sigma: middle_sigma / km(speed) },
     is_loose: found.is_loose_at(y),
   }
 }
 
 // Lengths are compared by their squares, as in the fit. Those go on falling beyond the outline's
 // edge, so a short line is a small surprise just outside it and a large one far away.
-fn excess_length(line: Line, expected_length: F64, found: Fit) -> Gap {
+fn excess_sigma(line: Line, expected_length: F64, found: Fit) -> F64 {
   y = km(line.track)
   length = line.chord.length_km()
   mean_half = (length + expected_length) / 4.0
   square_sigma = line.square_sigma(mean_half, found.radius).hypot(found.squares.sigma_at(y))
   shortfall = max(0.0, -found.squares.best.at(y))
   square_per_km = mean_half + shortfall / length
-  Gap { size: length - expected_length, sigma: square_sigma / square_per_km }
+  square_sigma / square_per_km
 }
 
 // The fit's error is taken on the miss's own track. At the edge it may be far larger.
