@@ -35,7 +35,8 @@ test "working through the example gives its size, its errors and each report's e
     == ["122.8 km ± 1.5 km", "147.5 km ± 2.7 km", "102.3 km ± 2.2 km", "28° ± 3°"]
   cells = tab.texts(css("tbody td, tbody th"))
   ruiz = cells.find_where(it => it == "47 km S") else panic("no row")
-  expect cells[ruiz + 1..ruiz + 5] == ["accepted", "Could be spared", "1.1 km", "0.61 km less"]
+  expect cells[ruiz + 1] == "accepted"
+  expect cells[ruiz + 4..ruiz + 7] == ["Could be spared", "1.1 km", "0.61 km less"]
 }
 
 test "a night of 300 reports still works" {

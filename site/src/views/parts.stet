@@ -1,16 +1,22 @@
-// A table of the part that each report plays in the outcome.
+// A table of how far off each report's line is, and the part that it plays in the outcome.
 import fields
 import extra/data_table
 import ../desk
 import ../rules/outcome { Effect, Part, Role }
 import ../text/units { distance }
+import ../text/wording
 import ./queue { status_of }
 
+// A column sorts by its field, so `length` and `time` have no sign. Their readings are shown.
 pub data Row {
   id: Int,
   observer: Text,
   track: Int,
   decision: Text,
+  length: F64?,
+  length_reading: Text,
+  time: F64?,
+  time_reading: Text,
   role: Text,
   edge_shift: F64?,
   diameter_change: F64?,
@@ -23,6 +29,8 @@ pub view PartsTable(parts: List<Part>) {
     data_table.column("observer", "Observer"),
     data_table.column("track", "Track", numeric: true),
     data_table.column("decision", "Decision"),
+    data_table.column("length", "Length", numeric: true),
+    data_table.column("time", "Time", numeric: true),
     data_table.column("role", "Part in the outcome", width: 270),
     data_table.column("edge_shift", "Edge moves without it", numeric: true),
     data_table.column("diameter_change", "Diameter without it", numeric: true),
@@ -40,6 +48,8 @@ pub view PartsTable(parts: List<Part>) {
       match field {
         "observer" => <button class="link" on.click={desk.choose(row.id)}>{row.observer}</button>
         "track" => "{units.place(row.track)}"
+        "length" => "{row.length_reading}"
+        "time" => "{row.time_reading}"
         "edge_shift" => "{row.edge_shift.map(distance) else "–"}"
         "diameter_change" => "{row.diameter_change.map(change) else "–"}"
         else => "{@table.cell_text(row, field)}"
@@ -55,6 +65,10 @@ fn row_of(part: Part) -> Row {
     observer: part.report.seen.observer,
     track: part.report.seen.track,
     decision: status_of(part.report.decision),
+    length: part.misfit?.excess.abs(),
+    length_reading: part.misfit.map(it => wording.excess(it.excess)) else "–",
+    time: part.misfit?.lateness.abs(),
+    time_reading: part.misfit.map(it => wording.lateness(it.lateness)) else "–",
     role: describe(part.role),
     edge_shift: effect?.edge_shift,
     diameter_change: effect?.diameter_change,

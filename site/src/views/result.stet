@@ -28,6 +28,10 @@ pub view Outcome() {
     <Summary solution={@solution} parts={@parts}/>
     <section class="parts">
       <h2>"Report by report"</h2>
+      <small>
+        "Length and Time set each line against the outline that the other accepted lines give. "
+        "If there’s none without it, they have dashes."
+      </small>
       <PartsTable parts={@parts}/>
     </section>
   </div>

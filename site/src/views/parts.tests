@@ -1,0 +1,158 @@
+import json
+import test_tabs { BrowserTab, css }
+import ../reading { open_night, saved_night }
+import ../rules/ball { bare_ball, blink, miss }
+import ../rules/occultation { Occultation }
+import ../rules/plains { plains }
+import ../rules/report { Decision, Observation, Timing }
+import ./night_form { fill_in_revision }
+
+with test_tabs
+
+// Each has its track in kilometers north, and its times in milliseconds after 02:00:00.
+const blinks: List<(Text, Int, Int, Int, Decision)> = [
+  ("Ann", 0, 25_000, 35_000, :accepted(0)),
+  ("Bo", 30, 26_000, 34_000, :accepted(0)),
+  ("Cy", -40, 27_000, 33_000, :accepted(0)),
+  ("Di", 14, 25_200, 34_800, :accepted(0)),
+  ("Ed", -30, 26_000, 34_000, :accepted(0)),
+  ("Flo", 40, 29_000, 35_000, :offset),
+  ("Gus", -14, 25_200, 32_800, :rejected),
+  ("Hal", 48, 28_850, 32_150, :waiting),
+  ("Ivy", 60, 29_800, 30_800, :rejected),
+]
+
+// The ticket's ball. Each blink is `lean` milliseconds later for each kilometer north.
+fn mixed_ball(lean: Int = 0) -> Occultation {
+  var night = Occultation("The ball", 10_000)
+  for (observer, north, from, to, decision) in blinks {
+    vanished = 7_200_000 + from + lean * north
+    timing = Timing { predicted: 7_230_000, vanished, duration: to - from, margin: 20 }
+    seen = Observation { observer, track: north * 1000, sighting: :blink(timing) }
+    night.decide(night.add(seen) else panic("it's new"), decision)
+  }
+
+  night.decide(night.add(miss("Mo", -60)) else panic("it's new"), :accepted(0))
+  night
+}
+
+const on_the_ball: List<Text> = [
+  "Ivy: 10.0 km longer, 0.30 s late",
+  "Hal: 5.0 km longer, 0.50 s late",
+  "Flo: as predicted, 2.00 s late",
+  "Bo: as predicted, on time",
+  "Di: as predicted, on time",
+  "Ann: as predicted, on time",
+  "Gus: 20.0 km shorter, 1.00 s early",
+  "Ed: as predicted, on time",
+  "Cy: as predicted, on time",
+  "Mo: –, –",
+]
+
+fn open_outcome(night: Occultation) -> BrowserTab {
+  tab = open_night(night)
+  tab.click("Outcome")
+  tab
+}
+
+// Each row's observer, Length and Time, from the top.
+fn readings(tab: BrowserTab) -> List<Text> {
+  tab.texts(css("tbody td, tbody th")).chunks(8).map(row => "{row[0]}: {row[3]}, {row[4]}")
+}
+
+fn observers(tab: BrowserTab) -> List<Text> { tab.texts(css("tbody .link")) }
+
+test "every blink has a Length and a Time after its decision, in order of track" {
+  tab = open_outcome(mixed_ball())
+  expect tab.texts(css(".summary b"))[0] == "100.0 km"
+  expect tab.texts(css("thead th"))[2..5] == ["Decision", "Length", "Time"]
+  expect readings(tab) == on_the_ball
+}
+
+test "an offset line is timed as it was reported, and a corrected one as corrected" {
+  tab = open_outcome(mixed_ball())
+  tab.click("Flo")
+  tab.type("Known clock correction", "−2")
+  tab.click("Outcome")
+  expect readings(tab) == on_the_ball  // The correction is only being tried.
+
+  tab.click("Review")
+  tab.press("a")
+  tab.click("Outcome")
+  expect readings(tab)[2] == "Flo: as predicted, on time"
+  for step in ["Undo", "Outcome"] { tab.click(step) }
+  expect readings(tab) == on_the_ball
+}
+
+test "each column sorts by size whichever the direction, with dashes last, and saves nothing" {
+  tab = open_outcome(mixed_ball())
+  tab.click("Length")
+  expect observers(tab)[6..] == ["Hal", "Ivy", "Gus", "Mo"]
+  tab.click("Length")
+  expect observers(tab)[..3] == ["Gus", "Ivy", "Hal"] and observers(tab)[9] == "Mo"
+  tab.click("Time")
+  expect observers(tab)[5..] == ["Ivy", "Hal", "Gus", "Flo", "Mo"]
+  tab.click("Time")
+  expect observers(tab)[..4] == ["Flo", "Gus", "Hal", "Ivy"] and observers(tab)[9] == "Mo"
+  expect saved_night(tab) == mixed_ball()
+}
+
+test "a new speed changes each Length, and no Time" {
+  tab = open_outcome(mixed_ball())
+  for step in ["Night", "Change the name or speed…"] { tab.click(step) }
+  tab.type("Shadow’s speed, km/s", "5")
+  tab.click("Save")
+  var halved = copy on_the_ball
+  halved[0] = "Ivy: 5.0 km longer, 0.30 s late"
+  halved[1] = "Hal: 2.5 km longer, 0.50 s late"
+  halved[6] = "Gus: 10.0 km shorter, 1.00 s early"
+  expect readings(tab) == halved
+}
+
+test "a leaning outline gives the same readings, even beyond its edge" {
+  tab = open_outcome(mixed_ball(lean: 50))
+  expect tab.texts(css(".summary b"))[3] != "None"
+  expect readings(tab) == on_the_ball
+}
+
+test "with no outline, every row has two dashes" {
+  tab = open_outcome(mixed_ball())
+  for name in ["Cy", "Di", "Ed", "Flo"] {
+    for step in [name, "Put back in the queue", "Outcome"] { tab.click(step) }
+  }
+
+  expect tab.is_visible("No outline")
+  expect readings(tab) == on_the_ball.map(it => "{it.cut(':').0}: –, –")
+}
+
+test "a bad line that another tab accepts looks no better, and a sorted table follows" {
+  tab = open_outcome(mixed_ball())
+  for step in ["Length", "Length"] { tab.click(step) }
+  var night = mixed_ball()
+  night.decide(7, :accepted(0))
+  tab.store(:local, "night", json.encode(night))
+  expect tab.texts(css(".summary b"))[0] != "100.0 km"
+  expect readings(tab)[0] == "Gus: 20.0 km shorter, 1.00 s early"
+  expect not readings(tab).any(it => it.contains("as predicted"))
+
+  night.amend(9, blink("Ivy", 60, -1500, 1500))
+  tab.store(:local, "night", json.encode(night))
+  expect readings(tab)[0].starts_with("Ivy: 30.0 km longer")
+}
+
+test "three lines can't vouch for themselves, though they can measure a fourth" {
+  tab = open_outcome(bare_ball([blink("Di", 14, -4800, 5000)]))
+  expect readings(tab) == ["Bo: –, –", "Di: 2.0 km longer, 0.10 s late", "Ann: –, –", "Cy: –, –"]
+}
+
+test "a new prediction shows up a typed track that it has left behind" {
+  // This is the plains' line through the center, as Ann saw it.
+  tab = open_outcome(plains([blink("Flo", 0, -4380, 4380)]))
+  before = readings(tab)
+  fill_in_revision(tab)
+  tab.click("Save")
+  flo = readings(tab).first_where(it => it.starts_with("Flo")) else panic("no row")
+  expect flo.ends_with(" s late") and not before.has(flo)
+  tab.click("Flo")
+  expect flo == "Flo: {tab.texts(css(".gauge strong")).join(", ")}"
+}
