@@ -54,3 +54,11 @@ h2 { font-family: var(--font-heading) }
 
 /* A report's two times share a row, however many fields come before them. */
 label:has(#entry-vanished) { grid-column: 1 }
+
+/* The outcome's table has eight columns, so they sit closer than usual, and their headings wrap.
+   In a narrower window its rows are cards. */
+@media (width > 48rem) {
+  .parts :is(th, td) { padding: 0.3rem 0.5rem }
+  .parts thead th, .parts thead th * { white-space: normal }
+  .parts .table-sort { height: auto; min-height: 1.75rem; text-align: inherit }
+}

@@ -25,15 +25,16 @@ pub data Row {
 pub Row is fields.Fields
 
 pub view PartsTable(parts: List<Part>) {
+  // These widths let all eight fit a window of 1024 pixels. Observer and Part share what's left.
   live columns = [
     data_table.column("observer", "Observer"),
-    data_table.column("track", "Track", numeric: true),
-    data_table.column("decision", "Decision"),
-    data_table.column("length", "Length", numeric: true),
-    data_table.column("time", "Time", numeric: true),
-    data_table.column("role", "Part in the outcome", width: 270),
-    data_table.column("edge_shift", "Edge moves without it", numeric: true),
-    data_table.column("diameter_change", "Diameter without it", numeric: true),
+    data_table.column("track", "Track", width: 112, numeric: true),
+    data_table.column("decision", "Decision", width: 104),
+    data_table.column("length", "Length", width: 132, numeric: true),
+    data_table.column("time", "Time", width: 124, numeric: true),
+    data_table.column("role", "Part in the outcome", cell_class: "wrap"),
+    data_table.column("edge_shift", "Edge moves without it", width: 116, numeric: true),
+    data_table.column("diameter_change", "Diameter without it", width: 116, numeric: true),
   ]
   live table = data_table.table(
     parts.map(row_of),

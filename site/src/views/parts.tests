@@ -156,3 +156,24 @@ test "a new prediction shows up a typed track that it has left behind" {
   tab.click("Flo")
   expect flo == "Flo: {tab.texts(css(".gauge strong")).join(", ")}"
 }
+
+test "no heading or cell is cut off on a desk, a tablet or a phone" {
+  // Jo's clock is an hour out, and hers are the widest readings.
+  var night = mixed_ball()
+  night.add(blink("Jo", 1, -3_600_200, -3_600_199))
+  night.add(Observation { ..blink("Kit", 0, -60_000, 60_000), track: -123_456 })
+  tab = open_outcome(night)
+  for width in [1920, 1280, 1024, 769, 768, 360] {
+    tab.resize(width, 4000)
+    expect readings(tab).has("Jo: 100.0 km shorter, 3600.20 s early")
+    expect not tab.overflows_horizontally(css("html, .parts tbody tr > *"))
+    if width > 768 {
+      expect not tab.overflows_horizontally(css(".parts thead th, .parts thead th *"))
+    }
+
+    // In between, the table scrolls sideways, though Length and Time are in view from the start.
+    if width >= 1024 or width <= 768 { expect not tab.overflows_horizontally(css(".data-table")) }
+    time = tab.bounding_box(css("td", text: "3600.20 s early"))
+    expect time.x + time.width <= F64(width)
+  }
+}
