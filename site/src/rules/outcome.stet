@@ -1,5 +1,5 @@
 // The size and shape that the accepted reports give, and how much each report matters to it.
-import ./chord { Speed }
+import ./chord { Speed, km }
 import ./fit { fit_lines, has_two_clocks, spans_three_tracks }
 import ./line { Line, Misfit, is_line_of, lines_of }
 import ./occultation { Occultation }
@@ -119,7 +119,72 @@ pub fn parts_in(night: Occultation, solution: Solution) -> List<Part> {
       and (part.role == :rejected) == (part.report.decision == :rejected)
   }
 
+  claim if identical(solution.fitting, fit_lines(solution.lines)) {
+    every part in result { is_measured_by_the_rest(part, night.speed, solution) }
+  }
+
   night.reports.map(report => part_of(report, night, solution))
+}
+
+// Every blink, whatever was decided about it, is set against the fit of all the outcome's lines but
+// its own. It has no figures just when that fit or the outcome has no outline.
+spec fn is_measured_by_the_rest(part: Part, speed: Speed, solution: Solution) -> Bool {
+  :fitted(_) = solution.fitting else return part.misfit is none
+  line = Line.of(part.report, speed) else return part.misfit is none
+  :fitted(rest) =
+    fit_lines(solution.lines.filter(it => it.id != part.report.id)) else return part.misfit is none
+
+  part.misfit is some(misfit)
+    and identical(misfit.excess, line.chord.length_km() - rest.outline.length_at(line.track))
+    and identical(
+      misfit.lateness,
+      (line.chord.middle_km() - rest.outline.middle_at(line.track)) / km(speed),
+    )
+}
+
+// The harm would be a line that looks better for having been accepted, or a figure that's swayed by
+// a miss, or by a report that's waiting or rejected. Only a known correction may move its time.
+pub proof fn accepting_never_flatters_a_line(a: Occultation, b: Occultation, at: Int) {
+  require 0 <= at < a.reports.size and at < b.reports.size
+  require a.speed == b.speed and a.reports[at].seen == b.reports[at].seen
+  require other_blinks(a, a.reports[at].id) == other_blinks(b, b.reports[at].id)
+
+  spec in_a = parts_in(a, outcome(a))[at]
+  spec in_b = parts_in(b, outcome(b))[at]
+  claim if in_a.misfit is some(first) and in_b.misfit is some(second) {
+    identical(first.excess, second.excess)
+      and (in_a.report.decision.known_correction() != in_b.report.decision.known_correction()
+        or identical(first.lateness, second.lateness))
+  }
+
+  the_rest_are_the_other_blinks(a, a.reports[at].id)
+  the_rest_are_the_other_blinks(b, b.reports[at].id)
+  prove is_measured_by_the_rest(in_a, a.speed, outcome(a))
+  prove is_measured_by_the_rest(in_b, b.speed, outcome(b))
+}
+
+spec fn other_blinks(night: Occultation, id: Int) -> [Report] {
+  night.reports.filter(is_accepted_blink).filter(it => it.id != id)
+}
+
+proof fn the_rest_are_the_other_blinks(night: Occultation, id: Int) {
+  claim identical(
+    outcome(night).lines.filter(it => it.id != id),
+    other_blinks(night, id).filter_map(it => Line.of(it, night.speed)),
+  )
+
+  spec blinks = night.reports.filter(is_accepted_blink)
+  prove identical(outcome(night).lines, blinks.filter_map(it => Line.of(it, night.speed)))
+  leaving_a_line_out(blinks, night.speed, id)
+}
+
+proof fn leaving_a_line_out(reports: [Report], speed: Speed, id: Int) {
+  claim identical(
+    reports.filter_map(it => Line.of(it, speed)).filter(it => it.id != id),
+    reports.filter(it => it.id != id).filter_map(it => Line.of(it, speed)),
+  )
+
+  if not reports.is_empty() { leaving_a_line_out(reports[..reports.size - 1], speed, id) }
 }
 
 fn part_of(report: Report, night: Occultation, solution: Solution) -> Part {
