@@ -74,6 +74,8 @@ pub fn review(night: Occultation, report: Report) -> Review {
 
   lines = lines_of(rest_of(night, report.id), night.speed)
   prove are_in_order(lines)
+
+  // These are the lines of the other reports that aren't rejected: no more, and no fewer.
   prove every line in lines {
     any other in night.reports {
       other.id != report.id and other.decision != :rejected and is_line_of(line, other, night.speed)
@@ -88,6 +90,8 @@ pub fn review(night: Occultation, report: Report) -> Review {
   }
 
   strays = Strays.among(lines)
+
+  // A stray is found among those lines, so it's never the report under review.
   prove every other in night.reports {
     if strays.has(other.id) { other.decision == :waiting and other.id != report.id }
   }
