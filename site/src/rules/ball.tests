@@ -87,3 +87,31 @@ pub fn edgy_ball(others: [Observation] = []) -> Occultation {
   add_all(edit night, others)
   night
 }
+
+// The times are in milliseconds after 02:00:00, and the middle was predicted for 02:00:30.
+pub fn timed(observer: Str, north_meters: Int, from: Int, to: Int) -> Observation {
+  blink(observer, 0, from, to).moved_to(north_meters, 7_230_000)
+}
+
+// They're all waiting.
+pub fn night_of(reports: [Observation], speed: Int = 10_000) -> Occultation {
+  var night = Occultation("Ball", speed)
+  add_all(edit night, reports)
+  night
+}
+
+// The ball at 02:00:30, with no line further north than 30 km. Reports 1 to 5 are exact and
+// accepted.
+pub fn settled_ball(others: [Observation] = []) -> Occultation {
+  var night = night_of([
+    timed("Ann", 0, 25_000, 35_000),
+    timed("Bo", 30_000, 26_000, 34_000),
+    timed("Cy", -40_000, 27_000, 33_000),
+    timed("Di", 14_000, 25_200, 34_800),
+    timed("Ed", -30_000, 26_000, 34_000),
+  ])
+
+  accept_all(edit night)
+  add_all(edit night, others)
+  night
+}

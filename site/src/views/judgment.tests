@@ -1,6 +1,6 @@
 import test_tabs { BrowserTab, css }
 import ../reading { drawn_segment, open_night }
-import ../rules/ball { ball, blink, edgy_ball, miss, with_twins }
+import ../rules/ball { ball, blink, edgy_ball, miss, night_of, settled_ball, timed, with_twins }
 import ../rules/report { Observation }
 
 with test_tabs
@@ -89,4 +89,54 @@ test "with most tracks near the edges, ends that are 2 km out agree, and a short
   tab.type("Star returned", "02:00:03")
   tab.click("Save")
   expect tab.texts(css(".judgment h3")) == ["Too short for the outline"]
+}
+
+const far_off = "Far off, but too uncertain to call wrong"
+
+// The others are all north of the ball's middle. They predict 79.8 km for Di, and a fifth of their
+// longest line is 17.68 km.
+fn reviewing_di(from: Int, to: Int, is_accepted: Bool = false) -> BrowserTab {
+  var night = night_of([
+    timed("Di", 30_000, from, to),
+    timed("Ann", 45_000, 27_800, 32_200),
+    timed("Bo", 35_000, 26_500, 33_500),
+    timed("Cy", 25_000, 25_580, 34_420),
+  ])
+
+  if is_accepted {
+    for id in 2..=4 { night.decide(id, :accepted(0)) }
+  }
+
+  open_night(night)
+}
+
+test "a line that's far off doesn't agree, however uncertain the others are" {
+  (from, to) =
+    each((29_950, 30_050), (20_000, 40_000), (36_000, 44_000), (27_800, 32_200), (27_800, 35_800))
+  tab = reviewing_di(from, to, is_accepted: each(false, true))
+  expect tab.has_text(css(".finding"), "the others predict 79.8 km")
+  expect tab.texts(css(".judgment.unsure h3")) == [far_off] and tab.count(css(".beyond")) == 0
+}
+
+test "a line whose ends are within a fifth of the longest line can agree" {
+  (from, to) = each((26_000, 34_000), (27_700, 32_300), (27_700, 35_700))
+  tab = reviewing_di(from, to, is_accepted: each(false, true))
+  expect tab.texts(css(".judgment.good h3")) == ["Agrees with the others"]
+}
+
+test "a far line agrees once a correction brings it near" {
+  tab = reviewing_di(36_000, 44_000)
+  tab.type("Known clock correction", "−10")
+  expect tab.texts(css(".judgment h3")) == ["Agrees with the others"]
+}
+
+test "where the others are sure, a far line is called wrong" {
+  (from, to, verdict) = each(
+    (25_000, 35_000, "Agrees with the others"),
+    (27_500, 32_500, "Too short for the outline"),
+    (27_200, 36_800, "Plausible length, wrong time"),
+  )
+
+  tab = open_night(settled_ball([timed("Flo", -14_000, from, to)]))
+  expect tab.texts(css(".judgment h3")) == [verdict]
 }
