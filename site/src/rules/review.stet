@@ -174,6 +174,29 @@ pub proof fn no_miss_among_blinks_is_excused(night: Occultation, report: Report)
       and fit.outline.south <= track <= fit.outline.north)
 }
 
+// However uncertain the others are, a line that's far from where they put it is never said to
+// agree.
+pub proof fn no_far_line_agrees(night: Occultation, report: Report) {
+  spec it = review(night, report)
+  claim if it.verdict() == :agrees { has_both_ends_near(report, night.speed, it.others) }
+}
+
+// Beyond the outline's edge its length is 0, so both ends belong where a line's middle would.
+spec fn has_both_ends_near(report: Report, speed: Speed, others: Solution) -> Bool {
+  :fitted(fit) = others.fitting else return false
+  line = Line.of(report, speed) else return false
+  (middle, half) = (fit.outline.middle_at(line.track), fit.outline.length_at(line.track) / 2.0)
+  any other in others.lines {
+    is_within_a_fifth(line.chord.start_km() - (middle - half), other)
+      and is_within_a_fifth(line.chord.end_km() - (middle + half), other)
+  }
+}
+
+// The distance is in kilometers, and is taken to the nearest millimeter.
+spec fn is_within_a_fifth(distance: F64, line: Line) -> Bool {
+  5.0 * (distance.abs() * 1e6).round() <= F64(line.chord.end - line.chord.start)
+}
+
 fn rest_of(night: Occultation, id: Int) -> List<Report> {
   night.reports.filter(it => it.id != id and it.decision != :rejected)
 }
