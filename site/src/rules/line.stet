@@ -101,6 +101,16 @@ pub fn Line.misfit(self, outline: Outline, speed: Speed) -> Misfit {
   }
 }
 
+// Whether both of its ends are where an outline puts them, to within a fifth of the longest line
+// that the outline was fitted to. That goes by whole millimeters, so exactly a fifth is within.
+pub fn Line.is_near(self, outline: Outline, fitted: [Line]) -> Bool {
+  (middle, half) = (outline.middle_at(@track), outline.length_at(@track) / 2.0)
+  gaps = [@chord.start_km() - (middle - half), @chord.end_km() - (middle + half)]
+  gaps.all(
+    gap => (gap.abs() * 1e6).round().to_int() is some(mm) and mm <= longest_mm(fitted).floor_div(5)
+  )
+}
+
 // The further correction that would slide it to the middle of an outline.
 pub fn Line.correction_onto(self, outline: Outline, speed: Speed) -> Correction {
   seconds = (outline.middle_at(@track) - @chord.middle_km()) / km(speed)
@@ -141,7 +151,6 @@ pub fn rough_radius(lines: [Line]) -> F64 {
 }
 
 // Half of the longest line, in kilometers.
-pub fn longest_half(lines: [Line]) -> F64 {
-  longest_mm = lines.map(it => it.chord.end - it.chord.start).max() else 0
-  F64(longest_mm) / 1e6 / 2.0
-}
+pub fn longest_half(lines: [Line]) -> F64 { F64(longest_mm(lines)) / 1e6 / 2.0 }
+
+fn longest_mm(lines: [Line]) -> Int { lines.map(it => it.chord.end - it.chord.start).max() else 0 }

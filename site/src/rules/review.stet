@@ -18,6 +18,7 @@ pub data Comparison {
   excess: Gap,
   lateness: Gap,
   is_loose: Bool,
+  is_near: Bool,
 }
 
 // `depth` is how many kilometers a miss's track is inside the outline's nearer edge.
@@ -27,6 +28,7 @@ pub type Verdict =
   | untested
   | agrees
   | inconclusive
+  | far_off
   | clock_off
   | too_long
   | too_short
@@ -179,6 +181,7 @@ pub proof fn no_miss_among_blinks_is_excused(night: Occultation, report: Report)
 pub proof fn no_far_line_agrees(night: Occultation, report: Report) {
   spec it = review(night, report)
   claim if it.verdict() == :agrees { has_both_ends_near(report, night.speed, it.others) }
+  claim if it.verdict() == :far_off { not has_both_ends_near(report, night.speed, it.others) }
 }
 
 // Beyond the outline's edge its length is 0, so both ends belong where a line's middle would.
@@ -194,7 +197,8 @@ spec fn has_both_ends_near(report: Report, speed: Speed, others: Solution) -> Bo
 
 // The distance is in kilometers, and is taken to the nearest millimeter.
 spec fn is_within_a_fifth(distance: F64, line: Line) -> Bool {
-  5.0 * (distance.abs() * 1e6).round() <= F64(line.chord.end - line.chord.start)
+  (distance.abs() * 1e6).round().to_int() is some(mm)
+    and 5 * mm <= line.chord.end - line.chord.start
 }
 
 fn rest_of(night: Occultation, id: Int) -> List<Report> {
@@ -210,8 +214,15 @@ fn examine(report: Report, speed: Speed, others: Solution) -> Finding {
       and is_crossed == (fit.outline.south <= report.seen.track <= fit.outline.north)
   }
 
+  claim if result is :line(it) and not others.lines.is_empty() {
+    it.is_near == has_both_ends_near(report, speed, others)
+  }
+
   found = others.fit() else return :nothing
-  if Line.of(report, speed) is some(line) { return :line(compare(line, speed, found)) }
+  if Line.of(report, speed) is some(line) {
+    return :line(compare(line, speed, found, others.lines))
+  }
+
   track = report.seen.track
   :miss(depth_inside(found, track), found.outline.crosses(track))
 }
@@ -224,7 +235,7 @@ spec fn measures(comparison: Comparison, report: Report, speed: Speed, outline: 
     and identical(comparison.excess.size, comparison.length - comparison.expected_length)
 }
 
-fn compare(line: Line, speed: Speed, found: Fit) -> Comparison {
+fn compare(line: Line, speed: Speed, found: Fit, others: [Line]) -> Comparison {
   y = km(line.track)
   length = line.chord.length_km()
   expected_length = found.outline.length_at(line.track)
@@ -236,6 +247,7 @@ fn compare(line: Line, speed: Speed, found: Fit) -> Comparison {
     excess: Gap { size: misfit.excess, sigma: excess_sigma(line, expected_length, found) },
     lateness: Gap { size: misfit.lateness, sigma: middle_sigma / km(speed) },
     is_loose: found.is_loose_at(y),
+    is_near: line.is_near(found.outline, others),
   }
 }
 
@@ -275,7 +287,8 @@ pub fn Review.verdict(self) -> Verdict {
     :line(it) if it.excess.is_real() and it.expected_length == 0.0 => :outside
     :line(it) if it.excess.is_real() => if it.excess.size > 0.0 { :too_long } else { :too_short }
     :line(it) if it.lateness.is_real() => :clock_off
-    :line(it) => if it.is_loose { :inconclusive } else { :agrees }
+    :line(it) if it.is_loose => :inconclusive
+    :line(it) => if it.is_near { :agrees } else { :far_off }
     :miss(_, false) => :clear
     :miss(depth, true) => if depth.is_real() or @is_among_blinks() { :crossed } else { :grazed }
   }

@@ -3,7 +3,7 @@ import ./invented { invented_night }
 import ./plain { Cut, Shape }
 import ./plains { over_plains }
 import ./prediction { placed }
-import ./report { Decision, Observation }
+import ./report { Decision, Observation, Timing }
 
 fn review_of(night: Occultation, id: Int) -> Review {
   review(night, night.report(id) else panic("no such report"))
@@ -66,6 +66,33 @@ test "a line isn't said to agree with others that clash among themselves" {
   expect review_of(night, 1).verdict() == :inconclusive
 }
 
+// It's timed only to 2 s, so it's hard to call wrong.
+fn rough_blink(north_km: Int, from: Int, to: Int) -> Observation {
+  seen = blink("Flo", north_km, from, to)
+  :blink(timing) = seen.sighting else panic("it's a blink")
+  Observation { ..seen, sighting: :blink(Timing { ..timing, margin: 2000 }) }
+}
+
+test "an end may be out by exactly a fifth of the longest line, and no more" {
+  (north_km, half) = each((-30, 4000), (14, 4800), (48, 1400))
+  for (by, verdict) in [(2000, Verdict.agrees), (2001, :far_off)] {
+    for (early, late) in [(by, 0), (-by, 0), (0, by), (0, -by), (by, by), (-by, -by)] {
+      expect verdict_on(rough_blink(north_km, early - half, late + half)) == verdict
+    }
+  }
+}
+
+test "beyond the edge, both ends are measured from where the line's middle belongs" {
+  expect verdict_on(rough_blink(51, -2000, 2000)) == :agrees
+  expect verdict_on(each(rough_blink(51, -2001, -1900), rough_blink(51, 1900, 2001))) == :far_off
+}
+
+test "a long line that's set aside or rejected doesn't let a far one agree, and nor does its own" {
+  var night = ball([rough_blink(14, -6900, 4800), blink("Long", -30, -50_000, 50_000)])
+  if each(false, true) { night.decide(7, :rejected) }
+  expect review_of(night, 6).verdict() == :far_off
+}
+
 test "with three lines in all, none can be judged" {
   var night = ball()
   night.remove(4)
@@ -118,7 +145,7 @@ test "any reports at all give numbers" (
 }
 
 // The model's verdict on a line, and how many standard errors it's too long and too late by.
-fn judge_line(cut: Cut, shape: Shape) -> (Verdict, List<F64>) {
+fn judge_line(cut: Cut, shape: Shape, cuts: [Cut]) -> (Verdict, List<F64>) {
   expected = shape.length_at(cut.y)
   square_error = cut.square_error((cut.length + expected) / 4.0, shape.radius)
   square = if expected > 0.0 { (expected / 2.0).powi(2) } else { shape.squares.at(cut.y) }
@@ -128,7 +155,15 @@ fn judge_line(cut: Cut, shape: Shape) -> (Verdict, List<F64>) {
   is_loose = shape.squares.error_at(cut.y) > 0.3 * shape.radius.powi(2)
     or shape.middles.error_at(cut.y) > 0.15 * shape.radius
 
-  var verdict: Verdict = if is_loose { :inconclusive } else { :agrees }
+  // One end is out by the whole slide, and by half of the difference in length as well.
+  worse_end = (cut.middle - shape.middles.at(cut.y)).abs() + (cut.length - expected).abs() / 2.0
+  var verdict: Verdict = if cuts.all(it => worse_end > it.length / 5.0) {
+    :far_off
+  } else {
+    :agrees
+  }
+
+  if is_loose { verdict = :inconclusive }
   if lateness.abs() > 3.0 { verdict = :clock_off }
   if excess < -3.0 { verdict = :too_short }
   if excess > 3.0 {
@@ -177,7 +212,7 @@ test "every review of 300 invented nights agrees with the plain model" {
       (verdict, sigmas) = match (shape, plain.cut_of(report, night.speed)) {
         (none, _) => (Verdict.untested, List<F64>())
         (some(it), none) => judge_miss(F64(report.seen.track) / 1000.0, it, kept)
-        (some(it), some(cut)) => judge_line(cut, it)
+        (some(it), some(cut)) => judge_line(cut, it, kept)
       }
 
       expect real.verdict() == verdict

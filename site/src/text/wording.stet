@@ -10,6 +10,7 @@ pub table headline(verdict: Verdict) -> Str {
   :untested     => "Nothing to judge it by"
   :agrees       => "Agrees with the others"
   :inconclusive => "The others are too loose to test it"
+  :far_off      => "Far off, but too uncertain to call wrong"
   :clock_off    => "Plausible length, wrong time"
   :too_long     => "Too long for the outline"
   :too_short    => "Too short for the outline"
@@ -23,6 +24,7 @@ pub table advice(verdict: Verdict) -> Str {
   :untested               => "Decide it on the observer’s word, or wait for more reports."
   :agrees                 => "That’s within what timing errors and a bumpy edge allow."
   :inconclusive           => "They leave the outline so uncertain here that nearly any line would pass."
+  :far_off                => "An end is out by over a fifth of their longest line, but the errors here are large enough to allow that."
   :clock_off              => "It’s out of place, as a wrong clock would leave it."
   :too_long or :too_short => "No clock correction can mend a length."
   :outside                => "It could be a cloud, a wrong position or a moon."

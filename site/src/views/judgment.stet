@@ -29,8 +29,8 @@ view Gauge(label: Str, reading: Str, gap: Gap) {
 }
 
 table mood_of(verdict: Verdict) -> Literal {
-  :agrees or :clear                               => "good"
-  :untested or :inconclusive or :grazed           => "unsure"
-  :clock_off                                      => "mendable"
-  :too_long or :too_short or :outside or :crossed => "bad"
+  :agrees or :clear                                 => "good"
+  :untested or :inconclusive or :far_off or :grazed => "unsure"
+  :clock_off                                        => "mendable"
+  :too_long or :too_short or :outside or :crossed   => "bad"
 }
