@@ -1,7 +1,7 @@
-// Sheets whose rows give sites.
+// Sheets whose rows give sites, or have quotes in their remarks.
 import test_tabs { BrowserTab, css }
 import ../reading { open_night, saved_night }
-import ../rules/ball { ball }
+import ../rules/ball { ball, night_of }
 import ../rules/plains { plains }
 import ./night_form { start_plains }
 
@@ -56,4 +56,52 @@ test "a sheet adds nothing, and names the line, if a site can't be used" {
     expect tab.has_text(css("dialog .danger"), "Line 3: {advice}") and saved_night(tab) == night
     tab.close()
   }
+}
+
+fn rows_with(ann: Str = "", bo: Str = "", mo: Str = "", cy: Str = "") -> Text {
+  """
+    {sheet.heading}
+    Ann,0,blink,02:00:30,02:00:25,02:00:35,0.02,{ann}
+    Bo,30,blink,02:00:30,02:00:26,02:00:34,0.02,{bo}
+    Mo,45,miss,,,,,{mo}
+    Cy,-40,blink,02:00:30,02:00:27,02:00:33,0.02,{cy}
+    Ed,-30,blink,02:00:30,02:00:26,02:00:34,0.02,
+    """
+}
+
+test "a sheet adds nothing, and names both lines, if a quote takes in a report" {
+  (rows, opening, taken) = each(
+    (rows_with(bo: `"`, mo: `"`), 3, 4),
+    (rows_with(ann: `"Seeing was poor`, cy: `used my 8"`), 2, 3),
+  )
+  tab = open_night(night_of([]))
+  add_sheet(tab, rows.replace(",", each(",", "\t")))
+  expect saved_night(tab).reports.is_empty()
+  expect tab.texts(css("dialog .danger")) == [
+    "Line {opening}: A quote opens here and takes in line {taken}, which looks like a report. Remove or close the quote. Nothing was added.",
+  ]
+}
+
+test "without its ditto marks, the sheet's miss is added and flagged" {
+  tab = open_night(night_of([]))
+  add_sheet(tab, rows_with(bo: "ok", mo: "ok"))
+  expect tab.is_visible("5 reports added.")
+  for _ in 0..5 { tab.click("Accept") }
+  expect tab.texts(css(".flag")) == ["The outline crosses Mo’s accepted miss, at 45 km N."]
+}
+
+test "a remark can have two lines, even if one mentions a miss" {
+  rows = """
+    {sheet.heading}
+    Ann,0,blink,02:00:30,02:00:25,02:00:35,0.02,
+    Bo,30,blink,02:00:30,02:00:26,02:00:34,0.02,"Thin cloud,
+    but not a miss"
+    Cy,-40,blink,02:00:30,02:00:27,02:00:33,0.02,8" scope
+    """
+
+  tab = open_night(night_of([]))
+  add_sheet(tab, rows)
+  expect tab.is_visible("3 reports added.")
+  expect saved_night(tab).reports.map(it => it.seen.remarks)
+    == ["", "Thin cloud,\nbut not a miss", `8" scope`]
 }
