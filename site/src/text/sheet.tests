@@ -1,3 +1,4 @@
+import random
 import ../rules/ball { blink, miss }
 import ../rules/plains { miss_at, over_plains, site_at }
 
@@ -52,4 +53,54 @@ test "a sheet with no north_km needs all three of a site's columns, and each row
   }
 
   expect read("{site_heading}\nEd,,,,miss", over_plains()) fails BadRow { line: 2, .. }
+}
+
+// Cells as they're written in a sheet. The first six are whole, and the rest may run on or end one
+// that did.
+const notes: List<Text> = [
+  "",
+  "ok",
+  `8" scope`,
+  `"Good" seeing`,
+  `"wind, rain"`,
+  `"my 8"""`,
+  `"`,
+  `"Poor`,
+  `my 8"`,
+  `"""`,
+]
+
+// Each row is a report, with two of the first `kinds` of note. The columns are in any order.
+fn drawn_sheet(edit rng: random.Rng, rows: Int, kinds: Int) -> Text {
+  var order = List.filled_by(9, at => at)
+  rng.shuffle(edit order)
+  var table: List<List<Text>> = ["{heading},telescope".split(',').list().map(it => "{it}")]
+  for at in 0..rows {
+    observer = ["Site {at}", "\"Site {at}, UK\""][rng.below(2)]
+    saw = ["miss", "blink", " Miss ", `"BLINK"`][rng.below(4)]
+    (remark, telescope) = (notes[rng.below(kinds)], notes[rng.below(kinds)])
+    table.push([observer, "{at}", saw, "2:0:0", "2:0:0", "2:0:1", "0.1", remark, telescope])
+  }
+
+  text = table.map(cells => order.map(at => cells[at]).join(",")).join("\n")
+  separator = [",", "\t", ";"][rng.below(3)]
+  text.replace(",", separator).replace("\n", ["\n", "\r\n", "\r"][rng.below(3)])
+}
+
+test "whatever quotes a sheet has, it's refused or else every row is a report" {
+  var rng = random.new(1), taken = 0
+  for _ in 0..10_000 {
+    rows = 1 + rng.below(4)
+    text = drawn_sheet(edit rng, rows, notes.size)
+    found = read(text) catch _ { continue }
+    expect (text, found.map(it => Int(it.track))) == (text, List.filled_by(rows, at => 1000 * at))
+    taken += 1
+  }
+
+  expect taken >= 1000
+}
+
+test "a sheet whose quotes all close in their own cells is never refused" {
+  var rng = random.new(1)
+  for _ in 0..1000 { expect read(drawn_sheet(edit rng, 4, 6)).size == 4 }
 }
