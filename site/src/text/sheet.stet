@@ -3,6 +3,7 @@ import csv
 import ../rules/prediction { Prediction }
 import ../rules/report { Observation }
 import ./entry { Entry, Saw }
+import ./quotes
 
 pub const heading = "observer,north_km,saw,predicted,vanished,returned,error_s,remarks"
 
@@ -28,9 +29,7 @@ pub fn read(text: Str, prediction: Prediction? = none) -> List<Observation> fail
 
 fn read_rows(text: Str, prediction: Prediction?) -> List<Observation> {
   separator = csv.guess_separator(text)
-
-  // Pasted cells may have quotes that aren't escaped, as in 8" telescope.
-  strict = csv.repair(text, separator, csv.Leniency { quotes: :allow_stray })
+  strict = csv.repair(text, separator, quotes.leniency)
   var reader = csv.reader(strict, separator), found = List<Observation>()
   if not reader.next() { return [] }
   names = reader.row.map(name => name.trim().lower_ascii())
@@ -39,6 +38,14 @@ fn read_rows(text: Str, prediction: Prediction?) -> List<Observation> {
   for name in ["observer"] + needed + ["saw"] {
     if not names.has(name) {
       fail BadRow { line: reader.line, advice: "The heading needs a column called {name}." }
+    }
+  }
+
+  for quoted in quotes.quoted_lines(text, separator) {
+    if Row { names, cells: quoted.cells }.saw() is none { continue }
+    fail BadRow {
+      line: quoted.opening_line,
+      advice: "A quote opens here and takes in line {quoted.line}, which looks like a report. Remove or close the quote.",
     }
   }
 
@@ -58,6 +65,8 @@ fn Row.cell(self, name: Str) -> Str {
   if column < @cells.size { @cells[column] } else { "" }
 }
 
+fn Row.saw(self) -> Saw? { Saw.from_name(@cell("saw").trim().lower_ascii()) }
+
 fn Row.has_any_of(self, names: [Text]) -> Bool { names.any(it => not @cell(it).is_blank()) }
 
 fn read_row(row: Row, line: Int, prediction: Prediction?) -> Observation {
@@ -68,8 +77,7 @@ fn read_row(row: Row, line: Int, prediction: Prediction?) -> Observation {
     }
   }
 
-  saw = Saw.from_name(row.cell("saw").trim().lower_ascii())
-    else fail BadRow { line, advice: "Say whether they saw a blink or a miss." }
+  saw = row.saw() else fail BadRow { line, advice: "Say whether they saw a blink or a miss." }
   has_site = row.has_any_of(site_columns) or not row.names.has("north_km")
   if has_site and row.has_any_of(["north_km", "predicted"]) {
     fail BadRow { line, advice: "A row with a site has to leave north_km and predicted empty." }

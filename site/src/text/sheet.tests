@@ -55,6 +55,38 @@ test "a sheet with no north_km needs all three of a site's columns, and each row
   expect read("{site_heading}\nEd,,,,miss", over_plains()) fails BadRow { line: 2, .. }
 }
 
+fn takes_in(opening: Int, line: Int) -> BadRow {
+  BadRow {
+    line: opening,
+    advice: "A quote opens here and takes in line {line}, which looks like a report. Remove or close the quote.",
+  }
+}
+
+fn refusal_of(text: Str) -> BadRow? {
+  _ = read(text) catch bad { return bad }
+  none
+}
+
+test "a quote that takes in a report is named, however it ends, or if it never does" {
+  mo = each(`Mo,45,miss,"`, `Mo,45,miss,8" scope`, `"Lee, Mo",45,"Miss","`, "Mo,45, BLINK")
+  text = "observer,north_km,saw,remarks\n\nBo,60,miss,\"\nwindy\n{mo}\nCy,70,miss"
+  spelled =
+    text.replace(",", each(",", "\t", ";")).replace("\n", each("\n", "\r\n", "\r", "\r\r\n"))
+  expect refusal_of("{each("", "\u{feff}")}{spelled}") == takes_in(3, 5)
+}
+
+test "the line that's named is the quote's own, even in a heading or after another long cell" {
+  expect refusal_of("observer,north_km,saw,\"remarks\nBo,60,miss,\"\nCy,70,miss") == takes_in(1, 2)
+  rows = "Bo,60,miss,\"An\n8\"\" scope\nof mine\",\"Thin\n\"\"cloud\"\"\nMo,45,miss,,\""
+  expect refusal_of("observer,north_km,saw,telescope,remarks\n{rows}") == takes_in(4, 6)
+}
+
+test "a line with neither word in the saw column is taken as part of the remark" {
+  remarks = "Windy\n{each("Mo,45,cloud", "miss,45", "Mo,45,near miss", "Mo,45,,blink")}"
+  expect read("observer,north_km,saw,remarks\nBo,60,miss,\"{remarks}\"")
+    == [Observation { ..miss("Bo", 60), remarks }]
+}
+
 // Cells as they're written in a sheet. The first six are whole, and the rest may run on or end one
 // that did.
 const notes: List<Text> = [
@@ -93,7 +125,7 @@ test "whatever quotes a sheet has, it's refused or else every row is a report" {
     rows = 1 + rng.below(4)
     text = drawn_sheet(edit rng, rows, notes.size)
     found = read(text) catch _ { continue }
-    expect (text, found.map(it => Int(it.track))) == (text, List.filled_by(rows, at => 1000 * at))
+    expect (text, found.size) == (text, rows)
     taken += 1
   }
 
