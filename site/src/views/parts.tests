@@ -1,7 +1,7 @@
 import json
 import test_tabs { BrowserTab, css }
 import ../reading { open_night, saved_night }
-import ../rules/ball { bare_ball, blink, miss }
+import ../rules/ball { bare_ball, blink, miss, settled_ball, timed }
 import ../rules/occultation { Occultation }
 import ../rules/plains { plains }
 import ../rules/report { Decision, Observation, Timing }
@@ -115,7 +115,7 @@ test "a leaning outline gives the same readings, even beyond its edge" {
   expect readings(tab) == on_the_ball
 }
 
-test "with no outline, every row has two dashes" {
+test "with only two accepted lines, every row has two dashes" {
   tab = open_outcome(mixed_ball())
   for name in ["Cy", "Di", "Ed", "Flo"] {
     for step in [name, "Put back in the queue", "Outcome"] { tab.click(step) }
@@ -123,6 +123,16 @@ test "with no outline, every row has two dashes" {
 
   expect tab.is_visible("No outline")
   expect readings(tab) == on_the_ball.map(it => "{it.cut(':').0}: –, –")
+}
+
+test "an accepted line that spoils the outline is still measured by the others" {
+  var night =
+    settled_ball([timed("Gus", -14_000, 85_200, 94_800), timed("Hal", 48_000, 28_850, 32_150)])
+  night.decide(6, :accepted(0))
+  tab = open_outcome(night)
+  expect tab.is_visible("No outline") and readings(tab)[0] == "Hal: –, –"
+  for step in ["Time", "Time"] { tab.click(step) }
+  expect readings(tab)[0] == "Gus: as predicted, 60.00 s late"
 }
 
 test "a bad line that another tab accepts looks no better, and a sorted table follows" {
