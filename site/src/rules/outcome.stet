@@ -142,8 +142,9 @@ spec fn is_measured_by_the_rest(part: Part, speed: Speed, solution: Solution) ->
     )
 }
 
-// The harm would be a line that looks better for having been accepted, or a figure that's swayed by
-// a miss, or by a report that's waiting or rejected. Only a known correction may move its time.
+// The harm would be a line that looks better or loses its figures for having been accepted, or a
+// figure that's swayed by a miss, or by a report that's waiting or rejected. Only a known
+// correction may move its time.
 pub proof fn accepting_never_flatters_a_line(a: Occultation, b: Occultation, at: Int) {
   require 0 <= at < a.reports.size and at < b.reports.size
   require a.speed == b.speed and a.reports[at].seen == b.reports[at].seen
@@ -151,6 +152,7 @@ pub proof fn accepting_never_flatters_a_line(a: Occultation, b: Occultation, at:
 
   spec in_a = parts_in(a, outcome(a))[at]
   spec in_b = parts_in(b, outcome(b))[at]
+  claim (in_a.misfit is none) == (in_b.misfit is none)
   claim if in_a.misfit is some(first) and in_b.misfit is some(second) {
     identical(first.excess, second.excess)
       and (in_a.report.decision.known_correction() != in_b.report.decision.known_correction()
