@@ -26,8 +26,8 @@ pub type Role =
   | waiting
   | rejected
 
-// `misfit` is against the outline of the other accepted lines. It's none for a miss, and if either
-// those lines or the outcome have no outline.
+// `misfit` is against the outline of the other accepted lines. It's none for a miss, and if those
+// lines have no outline.
 pub data Part { report: Report, role: Role, misfit: Misfit? }
 
 pub fn outcome(night: Occultation) -> Solution {
@@ -127,9 +127,8 @@ pub fn parts_in(night: Occultation, solution: Solution) -> List<Part> {
 }
 
 // Every blink, whatever was decided about it, is set against the fit of all the outcome's lines but
-// its own. It has no figures just when that fit or the outcome has no outline.
+// its own. It has no figures just when that fit has no outline.
 spec fn is_measured_by_the_rest(part: Part, speed: Speed, solution: Solution) -> Bool {
-  :fitted(_) = solution.fitting else return part.misfit is none
   line = Line.of(part.report, speed) else return part.misfit is none
   :fitted(rest) =
     fit_lines(solution.lines.filter(it => it.id != part.report.id)) else return part.misfit is none
@@ -199,10 +198,9 @@ fn part_of(report: Report, night: Occultation, solution: Solution) -> Part {
   }
 }
 
-// It's none if the outcome has no outline, even if this report's line is what spoils it.
+// There may be one even if the outcome has none, when this report's line is what spoils it.
 fn outline_without(id: Int, solution: Solution) -> Outline? {
-  whole = try solution.outline()
-  if not solution.lines.any(it => it.id == id) { return whole }
+  if not solution.lines.any(it => it.id == id) { return solution.outline() }
   :fitted(found) = fit_lines(solution.lines.filter(it => it.id != id)) else return none
   found.outline
 }

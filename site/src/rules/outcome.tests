@@ -134,12 +134,7 @@ test "a line is as far off once it's accepted as it was before, since it can't j
   var night = ball([blink("Long", 14, -6000, 8000)])
   accept_all(edit night)
   night.decide(6, decision)
-  misfit = misfits_in(night)[5] else {
-    // A wild enough correction leaves the outcome itself with no outline.
-    expect outcome(night).outline() is none and decision.known_correction().abs() > 10_000
-    return
-  }
-
+  misfit = misfits_in(night)[5] else panic("the other five should measure it")
   expect misfit.excess.is_near(140.0 - 96.0, 1e-6)
   expect misfit.lateness.is_near(1.0 + F64(decision.known_correction()) / 1000.0, 1e-6)
 }
@@ -149,16 +144,17 @@ test "a line that there's no outline without has nothing to be measured against"
   expect misfits_in(night).map(it => it is not none) == [false, false, false, true, false]
 }
 
-test "no line is measured if the outcome has no outline, even the one that spoils it" {
-  var night = bare_ball([blink("Wild", 70, -10_000, 10_000)])
+test "a line that spoils the outcome's outline is measured, and a waiting or rejected one isn't" {
+  var night = bare_ball([blink("Wild", 70, -10_000, 10_000), blink("Flo", 14, -4800, 4800)])
   expect misfits_in(night)[3]?.excess == 200.0
-  night.decide(4, :accepted(0))
+  night.decide(4, each(Decision.accepted(0), Decision.offset))
+  night.decide(5, each(Decision.waiting, Decision.rejected))
   expect outcome(night).fitting is :lacking(:no_ellipse)
-  expect misfits_in(night).all(it => it is none)
+  expect misfits_in(night).map(it => it?.excess) == [none, none, none, 200.0, none]
 }
 
 test "each line is as far off as the plain model finds, from the other accepted lines" {
-  var counted = 0, left_out = 0, beyond = 0, unmeasured = 0
+  var counted = 0, left_out = 0, beyond = 0, unmeasured = 0, spoilers = 0
   for seed in 0..300 {
     night = invented_night(seed)
     accepted = night.reports.filter(it => it.decision is :accepted(_) | :offset)
@@ -166,7 +162,7 @@ test "each line is as far off as the plain model finds, from the other accepted 
     has_outline = plain.shape_of(cuts) is not none
     for part in parts_in(night, outcome(night)) {
       rest = cuts.filter(it => it.id != part.report.id)
-      others = if has_outline { plain.shape_of(rest) } else { none }
+      others = plain.shape_of(rest)
       (some(cut), some(shape)) = (plain.cut_of(part.report, night.speed), others) else {
         expect part.misfit is none
         unmeasured += 1
@@ -179,10 +175,15 @@ test "each line is as far off as the plain model finds, from the other accepted 
       expect misfit.lateness.is_near(late_km * 1000.0 / F64(night.speed), 0.0005)
       if accepted.has(part.report) { counted += 1 } else { left_out += 1 }
       if shape.length_at(cut.y) == 0.0 { beyond += 1 }
+      if not has_outline { spoilers += 1 }
     }
   }
 
-  expect counted >= 100 and left_out >= 100 and beyond >= 10 and unmeasured >= 100
+  expect counted >= 100
+    and left_out >= 100
+    and beyond >= 10
+    and unmeasured >= 100
+    and spoilers >= 10
 }
 
 test "once nothing is waiting, each line is exactly as far off as its review finds" {
@@ -193,7 +194,6 @@ test "once nothing is waiting, each line is exactly as far off as its review fin
       night.decide(id, :accepted(0))
     }
 
-    if outcome(night).outline() is none { continue }
     for part in parts_in(night, outcome(night)) {
       if review(night, part.report).finding is :line(it) {
         expect part.misfit == Misfit { excess: it.excess.size, lateness: it.lateness.size }
