@@ -140,3 +140,29 @@ test "where the others are sure, a far line is called wrong" {
   tab = open_night(settled_ball([timed("Flo", -14_000, from, to)]))
   expect tab.texts(css(".judgment h3")) == [verdict]
 }
+
+test "a track that's typed in meters is set aside, and no good line is blamed" {
+  set_time_limit(120s)
+  night = night_of(
+    [
+      timed("Ann", 0, 29_500, 30_500),
+      timed("Bo", 1500, 29_600, 30_400),
+      timed("Cy", -2000, 29_700, 30_300),
+      timed("Di", 700, 29_520, 30_480),
+      timed("Ed", -1500, 29_600, 30_400),
+      timed("Flo", 2000, 29_700, 30_300),
+      timed("Gus", 1000 * each(-700, -300, -13_000, 13_000), 29_520, 30_480),
+    ],
+    speed: 5000,
+  )
+
+  tab = open_night(night)
+  for name in ["Ann", "Bo", "Cy", "Di", "Ed", "Flo"] {
+    tab.click("Review {name}")
+    expect tab.texts(css(".judgment h3")) == ["Agrees with the others"]
+    expect tab.has_text(css(".basis"), "set aside until reviewed: Gus’s line.")
+  }
+
+  tab.click("Review Gus")
+  expect tab.texts(css(".judgment h3")) == ["A blink outside the outline"]
+}
