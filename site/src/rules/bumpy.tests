@@ -1,13 +1,14 @@
 // The ball with a bumpy edge, wherever its tracks lie. These go by the true ball, and not by how
 // the fit sizes its bumps.
 import random
-import ./ball { accept_all, ball, blink, edgy_ball }
+import ./ball { accept_all, ball, blink, edgy_ball, night_of }
 import ./fit { fit_lines }
 import ./line { lines_of }
 import ./occultation { Occultation }
 import ./outcome { outcome }
 import ./report { Observation }
 import ./review { review }
+import ./strays { Strays }
 
 // Where six of a night's eight tracks lie. The other two are anywhere within 40 km of the center.
 type Crowding = spread | north_edge | both_edges
@@ -101,4 +102,92 @@ test "one wild line doesn't hide a smaller fault, nor get an honest line set asi
   night = edgy_ball([wild, faulty, blink("Flo", 14, -5000, 5000), blink("Hal", 1, -4990, 4990)])
   strays = review(night, night.reports[8]).strays
   expect (strays.by_length + strays.by_clock).sorted() == [6, 7]
+}
+
+// The first `count` of six exact lines of the ball, with this many meters for each of its
+// kilometers. Each is `lean` milliseconds later for each of those kilometers north.
+fn scaled_lines(meters: Int, count: Int = 6, lean: Int = 0) -> List<Observation> {
+  cuts = [(0, 5000), (40, 3000), (-40, 3000), (14, 4800), (30, 4000), (-30, 4000)]
+  cuts[..count].map(((north, half)) => Observation {
+    ..blink("Site {north}", 0, lean * north - half, lean * north + half),
+    track: north * meters,
+  })
+}
+
+test "a far line is set aside at any distance, on any size of ball and anywhere in the queue" {
+  (meters, at) = (each(2, 50, 1000), each(0, 3, 6))
+  for track in [100 * meters, 1000 * meters, 10_000 * meters, 700_000, 13_000_000] {
+    for (side, half) in [(1, 100), (-1, 4700), (1, 4700), (-1, 100_000)] {
+      var reports = scaled_lines(meters)
+      reports.insert(at, Observation { ..blink("Far", 0, -half, half), track: side * track })
+      night = night_of(reports, speed: 10 * meters)
+      for report in night.reports.filter(it => it.id != at + 1) {
+        found = review(night, report)
+        expect found.strays == Strays { by_length: [at + 1] } and found.verdict() == :agrees
+      }
+    }
+  }
+}
+
+test "a far clock is set aside at any distance, even with too few lines to doubt its length" {
+  meters = each(2, 50, 1000)
+  far = Observation { ..blink("Far", 0, -4700, 4700), track: each(500 * meters, -13_000_000) }
+  night = night_of(scaled_lines(meters, count: 4, lean: 50) + [far], speed: 10 * meters)
+  expect review(night, night.reports[3]).strays == Strays { by_clock: [5] }
+}
+
+test "beside bumpy lines, a far one that's found outside is set aside, and gets no other blamed" {
+  crowding = each(Crowding.all)
+  var rng = random.new(1), tried = 0
+  for _ in 0..100 {
+    var honest = honest_night(edit rng, crowding)
+    for id in 0..rng.below(4) { honest.remove(id + 1) }
+    report = honest.reports[rng.below(honest.reports.size)]
+    north_km = [-13_000, -1500, -500, 500, 1500, 13_000][rng.below(6)]
+    half = 1000 + rng.below(9000)
+    var night = copy honest
+    id = night.add(blink("Far", north_km, -half, half)) else panic("it's new")
+
+    // This is its own review, by the same lines that it's among in the report's.
+    var others = copy night
+    others.remove(report.id)
+    if review(others, night.reports[night.reports.size - 1]).verdict() != :outside { continue }
+    tried += 1
+
+    before = review(honest, report)
+    after = review(night, report)
+    expect after.strays.by_length.sorted() == before.strays.by_length.sorted() + [id]
+    expect after.strays.by_clock == before.strays.by_clock and after.finding == before.finding
+
+    // Once it's accepted it counts, but that's no reason to doubt the rest.
+    night.decide(id, :accepted(0))
+    expect review(night, report).strays == before.strays
+  }
+
+  expect tried >= 30
+}
+
+test "two far lines don't hide each other" {
+  far = [
+    blink("Far", -7000, -4700, 4700),
+    blink("Farther", each(-7010, 7000, -13_000), -4000, 4000),
+  ]
+  night = night_of(scaled_lines(1000) + far)
+  found = review(night, night.reports[each(0..6)])
+  expect found.strays == Strays { by_length: [7, 8] } and found.verdict() == :agrees
+}
+
+test "it takes five other lines to set a line aside, and four trusted clocks for a clock" {
+  (wild, needed) = each(
+    (blink("Long", -14, -9000, 9000), 5),
+    (blink("Far", -7000, -4700, 4700), 5),
+    (blink("Late", -14, 5200, 14_800), 4),
+  )
+
+  // The first is under review, so the wild one and the rest are as many as these.
+  for count in [needed - 1, needed] {
+    night = night_of(scaled_lines(1000, count: count) + [wild])
+    strays = review(night, night.reports[0]).strays
+    expect strays.by_length + strays.by_clock == if count == needed { [count + 1] } else { [] }
+  }
 }

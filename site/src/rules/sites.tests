@@ -3,7 +3,7 @@ import json
 import ./ball { miss }
 import ./occultation { Occultation }
 import ./plains { blink_at, miss_at, over_plains, plains, revised, site_at }
-import ./prediction { Forecast, Prediction }
+import ./prediction { Forecast, Prediction, place }
 import ./report { Observation, hour }
 import ./review { review }
 import ./site { Site }
@@ -81,6 +81,28 @@ test "a report with a site is judged as it would be with the same figures typed"
 
   for at, report in night.reports {
     expect review(night, report).finding == review(typed, typed.reports[at]).finding
+  }
+}
+
+// What's seen of a ball of 5 km from `north`, by an observer who gives the latitude as `typed`.
+fn small_blink(observer: Str, north: F64, typed: F64) -> Observation {
+  found = place(over_plains(), site_at(north, -100.0, 0)) else panic("the star should be up")
+  half = ((2500.0.powi(2) - F64(found.track).powi(2)).sqrt() / 9.228).round().to_int_clamped()
+  middle = found.predicted - 4 * hour
+  blink_at(observer, site_at(typed, -100.0, 0), middle - half, middle + half)
+}
+
+test "a site whose latitude is mistyped is set aside, and no other" {
+  var night = Occultation.predicted("Small", over_plains())
+  for north in [34.978, 34.983, 34.995, 35.005, 35.017, 35.022] {
+    night.add(small_blink("At {north}", north, north))
+  }
+
+  night.add(small_blink("Gus", 35.001, each(35.701, 41.001, 53.001, -35.001)))
+  for report in night.reports[..6] {
+    found = review(night, report)
+    expect found.strays.by_length == [7] and found.strays.by_clock.is_empty()
+    expect found.verdict() == :agrees
   }
 }
 
