@@ -78,13 +78,29 @@ fn Curve.variance_at(self, x: F64) -> F64 { @errors.sum(it => it.at(x).powi(2)) 
 // The standard error of the curve's value at x.
 pub fn Curve.sigma_at(self, x: F64) -> F64 { @scatter * @variance_at(x).sqrt() }
 
-// For one of the curve's own samples, how many standard errors it is from a curve through the rest.
-pub fn Curve.surprise(self, sample: Sample) -> F64 {
-  unexplained = 1.0 - @variance_at(sample.x) / sample.sigma.powi(2)
+// How many standard errors it is from a sample that isn't one of its own.
+pub fn Curve.sigmas_from(self, sample: Sample) -> F64 {
+  (sample.y - @best.at(sample.x)).abs() / sample.sigma.hypot(@sigma_at(sample.x))
+}
 
-  // The curve has to pass through a sample that it can't do without, so nothing tests that one.
-  if unexplained < 1e-9 { return 0.0 }
-  (sample.y - @best.at(sample.x)).abs() / (sample.sigma * unexplained.sqrt())
+// For each sample, how many standard errors it is from a curve through the rest, if those are as
+// good as they say. It's none if the samples don't settle a curve.
+pub fn surprises(samples: [Sample], form: Form) -> List<F64>? {
+  curve = try Curve.through(samples, form)
+  List.filled_by(samples.size, at => {
+    sample = samples[at]
+    unexplained = 1.0 - curve.variance_at(sample.x) / sample.sigma.powi(2)
+
+    if unexplained > 1e-3 {
+      return (sample.y - curve.best.at(sample.x)).abs() / (sample.sigma * unexplained.sqrt())
+    }
+
+    // The curve bends to meet a sample that's far from the rest, until only rounding is left of
+    // their difference. So that one needs a curve of its own, and if there's none, nothing can test
+    // it.
+    rest = Curve.through(samples[..at] + samples[at + 1..], form) else return 0.0
+    Curve { ..rest, scatter: 1.0 }.sigmas_from(sample)
+  })
 }
 
 // The curves that are one standard error to either side of the best, in each independent way.

@@ -22,7 +22,17 @@ test "a straight line and its errors match the textbook's formulas" {
   expect curve.sigma_at(2.0).is_near(14.0.sqrt(), 1e-9)
 
   // The outer two predict 3 for the middle one, and the difference has a variance of 1 + 1/2.
-  expect curve.surprise(samples[1]).is_near(3.0 / 1.5.sqrt(), 1e-9)
+  expect surprises(samples, :straight) is some(found) and found[1].is_near(3.0 / 1.5.sqrt(), 1e-9)
+}
+
+test "a sample is tested however far it is from the rest, unless the curve can't do without it" {
+  far = each(3.0, 30.0, 1000.0, 1e7)
+  samples = samples_of([(far, 0.0), (-1.0, 0.0), (0.0, 6.0), (1.0, 6.0)])
+
+  // The other three predict 4 + 3x, with a variance of 1/3 + x²/2.
+  expected = (4.0 + 3.0 * far) / (4.0 / 3.0 + far * far / 2.0).sqrt()
+  expect surprises(samples, :straight) is some(found) and found[0].is_near(expected, 1e-9)
+  expect surprises(samples_of([(far, 9.0), (0.0, 0.0), (0.0, 1.0)]), :straight)?.first() == 0.0
 }
 
 test "a sample with half the error has four times the weight" {

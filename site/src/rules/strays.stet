@@ -1,6 +1,6 @@
 // Keeps a bad report that's still in the queue from making the good ones look wrong. A report that
 // has been accepted is never doubted, however far it strays.
-import ./curve { Curve, Form, Sample }
+import ./curve { Form, Sample, surprises }
 import ./fit { bump_radius }
 import ./line { Line, are_in_order, longest_half }
 
@@ -74,9 +74,10 @@ fn waiting_outliers(lines: [Line], form: Form, radius_of: fn([Line]) -> F64) -> 
     }
 
     radius = radius_of(rest)
-    curve = Curve.through(rest.map(it => sample_of(it, form, radius)), form) else break
-    worst = rest.max_by(it => curve.surprise(sample_of(it, form, radius))) else break
-    if curve.surprise(sample_of(worst, form, radius)) <= tolerance { break }
+    found = surprises(rest.map(it => sample_of(it, form, radius)), form) else break
+    at = List.filled_by(rest.size, it => it).max_by(it => found[it]) else break
+    if found[at] <= tolerance { break }
+    worst = copy rest[at]
     if worst.decision is :waiting { outliers.push(worst.id) }
     rest.retain(it => it.id != worst.id)
   }
