@@ -118,6 +118,32 @@ fn inverse(take matrix: List<List<F64>>) -> List<List<F64>> {
 // The ids of the waiting lines whose lengths stray, and of those whose clocks do.
 pub fn strays_of(cuts: [Cut]) -> (List<Int>, List<Int>) {
   if cuts.is_empty() { return ([], []) }
+  far = far_strays(cuts)
+  (by_length, by_clock) = joint_strays(cuts.filter(it => not far.has(it)))
+  (far.filter(it => it.is_waiting).map(it => it.id) + by_length, by_clock)
+}
+
+// The lines that are over two longest lines from the median track, and stray from four or more that
+// aren't.
+fn far_strays(cuts: [Cut]) -> List<Cut> {
+  median = cuts.sorted_by(it => it.y)[cuts.size / 2].y
+  near = cuts.filter(it => (it.y - median).abs() <= 2.0 * longest_of(cuts))
+  if near.size < 4 or near.size == cuts.size { return [] }
+  (by_length, by_clock) = joint_strays(near)
+  kept = near.filter(it => not by_length.has(it.id))
+  shape = shape_of(kept.map(it => Cut {
+    ..it,
+    has_clock: it.has_clock and not by_clock.has(it.id),
+  })) else return []
+
+  cuts.filter(cut => {
+    half = cut.length / 2.0
+    error = cut.square_error(half, shape.radius).hypot(shape.squares.error_at(cut.y))
+    not near.has(cut) and (half * half - shape.squares.at(cut.y)).abs() > 3.0 * error
+  })
+}
+
+fn joint_strays(cuts: [Cut]) -> (List<Int>, List<Int>) {
   (wild_lengths, wild_clocks) = strays_with(cuts, none)
   tame = cuts.filter(it => not wild_lengths.has(it.id))
   radius =

@@ -234,3 +234,21 @@ test "every review of 300 invented nights agrees with the plain model" {
 
   expect verdicts.size == Verdict.all.size
 }
+
+test "with a track moved far off, the lines that are set aside are the plain model's" {
+  var moved_aside = 0
+  for seed in 0..300 {
+    var night = invented_night(seed)
+    first = night.reports[0].seen
+    night.amend(1, Observation { ..first, track: first.track + (seed % 7 - 3) * 400_000 })
+    for report in night.reports {
+      others = night.reports.filter(it => it.id != report.id and it.decision != :rejected)
+      (by_length, by_clock) =
+        plain.strays_of(others.filter_map(it => plain.cut_of(it, night.speed)))
+      expect review(night, report).strays == Strays { by_length, by_clock }
+      if by_length.has(1) { moved_aside += 1 }
+    }
+  }
+
+  expect moved_aside >= 300
+}

@@ -1,7 +1,8 @@
 // Keeps a bad report that's still in the queue from making the good ones look wrong. A report that
 // has been accepted is never doubted, however far it strays.
+import ./chord { km }
 import ./curve { Form, Sample, surprises }
-import ./fit { bump_radius }
+import ./fit { bump_radius, fit_lines }
 import ./line { Line, are_in_order, longest_half }
 
 // A difference of more standard errors than this is taken to be real.
@@ -14,6 +15,33 @@ pub data Strays { by_length: List<Int> = [], by_clock: List<Int> = [] }
 pub spec fn Strays.has(self, id: Int) -> Bool { @by_length.has(id) or @by_clock.has(id) }
 
 pub fn Strays.among(lines: [Line]) -> Strays {
+  claim every id in result.by_length { is_waiting(id, lines) }
+  claim every id in result.by_clock { is_waiting(id, lines) }
+
+  far = far_outliers(lines)
+  waiting = lines.filter(it => far.has(it.id) and it.decision is :waiting).map(it => it.id)
+  rest = strays_together(lines.filter(it => not far.has(it.id)))
+  Strays { ..rest, by_length: waiting + rest.by_length }
+}
+
+// A fit bends to meet a line on a far-off track, which can leave a good line looking worse than
+// that one does. So a line that's over twice the longest line from the median track is judged
+// first, by the outline that the nearer ones give.
+fn far_outliers(lines: [Line]) -> List<Int> {
+  median = lines.map(it => it.track).sorted().get(lines.size / 2) else return []
+  reach = 4.0 * longest_half(lines)
+  far = lines.filter(it => km(it.track - median).abs() > reach)
+  near = lines.filter(it => km(it.track - median).abs() <= reach)
+
+  // The near ones need a line to spare, or one of them could be the one that's wrong.
+  if far.is_empty() or near.size <= Form.parabola.unknowns { return [] }
+  :fitted(found) = fit_lines(strays_together(near).set_aside(near)) else return []
+  outliers = far.filter(it => found.squares.sigmas_from(it.square_sample(found.radius)) > tolerance)
+  outliers.map(it => it.id)
+}
+
+// Each of these lines is judged by all the others.
+fn strays_together(lines: [Line]) -> Strays {
   claim every id in result.by_length { is_waiting(id, lines) }
   claim every id in result.by_clock { is_waiting(id, lines) }
 
