@@ -3,10 +3,10 @@ import random
 import test_tabs { BrowserTab, css, open_tab, wait }
 import ../picture/frame { width }
 import ../reading { drawn_axes, drawn_length, drawn_segment, open_night, pixels, under_review }
-import ../rules/ball { ball, bare_ball, blink, miss }
+import ../rules/ball { ball, bare_ball, blink, miss, settled_ball, timed }
 import ../rules/invented { invented_night }
 import ../rules/occultation { Occultation }
-import ../rules/report { Decision, Observation }
+import ../rules/report { Decision, Observation, hour }
 
 with test_tabs
 
@@ -37,6 +37,47 @@ test "a typed correction slides the line, and is kept once it's accepted" {
   tab.reload()
   tab.click("Review Flo")
   expect tab.value(field) == "-1.9" and tab.is_visible("Decided: corrected.")
+}
+
+// Her clock was this many hours ahead, so it didn't show the times that are given here.
+fn reviewing_clock_out(hours: Int, north_km: Int, from: Int, to: Int) -> BrowserTab {
+  ahead = hours * hour
+  open_night(settled_ball([timed("Flo", 1000 * north_km, ahead + from, ahead + to)]))
+}
+
+test "the right correction for a clock that's 13 hours ahead puts its line on time" {
+  tab = reviewing_clock_out(13, -14, 25_200, 34_800)
+  for typed in ["39600", "−46800"] {
+    tab.type(field, typed)
+    expect tab.texts(css(".gauge strong")) == ["as predicted", "on time"]
+    expect tab.is_visible("Agrees with the others")
+    expect drawn_segment(tab, ".current .chord") == [-48, 48, -14]
+  }
+
+  tab.click("Accept")
+  for _ in 0..2 {
+    tab.click("Outcome")
+    expect tab.texts(css(".summary b"))[0] == "100.0 km"
+    expect tab.texts(css("tbody td, tbody th"))[24..29]
+      == ["Flo", "14 km S", "corrected", "as predicted", "on time"]
+    expect drawn_segment(tab, ".trace[data-report='6'] .chord") == [-48, 48, -14]
+    expect tab.is_visible("Flo’s times are corrected by −46800.00 s.")
+    tab.reload()
+  }
+
+  tab.click("Review Flo")
+  expect tab.value(field) == "-46800"
+}
+
+test "corrections that differ by a day give the same line" {
+  (hours, corrections) = each((12, "−43200 43200"), (0, "0 86400 −86400"))
+  tab = reviewing_clock_out(hours, 48, 30_100, 32_900)
+  for typed in corrections.words() {
+    tab.type(field, typed)
+    expect tab.has_text(css(".finding"), "Its line is 28.0 km long")
+    expect tab.texts(css(".gauge strong")) == ["as predicted", "1.50 s late"]
+    expect drawn_segment(tab, ".current .chord") == [1, 29, 48]
+  }
 }
 
 test "a correction that can't be read can't be accepted, and doesn't follow her to another report" {
