@@ -2,7 +2,7 @@
 import ./chord { Chord, Speed, km }
 import ./curve { Sample }
 import ./outline { Outline }
-import ./report { Correction, Decision, Report, Track, day, time_between }
+import ./report { Correction, Decision, Report, Timing, Track, day, time_between }
 
 // A real asteroid's edge strays from an ellipse by about this share of its radius.
 pub const roughness = 0.04
@@ -61,6 +61,24 @@ pub proof fn a_decision_only_slides(report: Report, speed: Speed, correction: Co
       and corrected.track == reported.track
       and corrected.chord.start == reported.chord.start + correction * speed
       and corrected.chord.end == reported.chord.end + correction * speed
+  }
+}
+
+// The harm would be a right correction that leaves its line in the wrong place. `typed` is the same
+// blink from a clock that needed none, whichever side of midnight or noon that puts it.
+pub proof fn a_corrected_line_lies_where_its_times_put_it(
+  report: Report,
+  typed: Report,
+  speed: Speed,
+  correction: Correction,
+) {
+  require report.decision == :accepted(correction) and typed.decision == :accepted(0)
+
+  claim if report.seen.sighting is :blink(seen)
+      and typed.seen.sighting is :blink(right)
+      and right == Timing { ..seen, vanished: right.vanished }
+      and (seen.vanished + correction - right.vanished) % day == 0 {
+    Line.of(report, speed)?.chord == Line.of(typed, speed)?.chord
   }
 }
 
