@@ -3,7 +3,7 @@ import ../rules/chord { Chord, Speed, km }
 import ../rules/line { Line, lines_of }
 import ../rules/occultation { Occultation }
 import ../rules/outline { Outline }
-import ../rules/report { Correction, Report }
+import ../rules/report { Report }
 import ../rules/review { Review }
 import ../rules/solution {
   Solution, flags_every_crossing, is_contradicted, is_crossed_miss, needs_flag,
@@ -105,10 +105,10 @@ fn possible_outlines(night: Occultation, solution: Solution) -> List<Outline> {
 }
 
 fn trace_of(report: Report, speed: Speed, solution: Solution, frame: Frame) -> Trace {
-  // However far it's slid, a line is drawn between two points as far apart as it's long.
-  claim if report.seen.sighting is :blink(seen) {
-    Correction.of(result.correction) is some(slide)
-      and identical(result.line, some(span_of(Chord.of(seen, speed, slide), frame)))
+  // A line is drawn just where a fit has it, or if it's offset, at the same length further along.
+  claim if Line.of(report, speed) is some(line) {
+    slide = if report.decision == :offset { result.correction * speed } else { 0 }
+    identical(result.line, some(span_of(line.chord.slid(slide), frame)))
   }
 
   var trace = Trace { id: report.id, report, y: frame.y(km(report.seen.track)) }
@@ -119,12 +119,16 @@ fn trace_of(report: Report, speed: Speed, solution: Solution, frame: Frame) -> T
   timing = report.timing() else return trace
   correction = solution.correction_of(report, speed) else 0
   trace.correction = correction
-  trace.line = span_of(Chord.of(timing, speed, correction), frame)
-  trace.margin = F64(timing.margin * speed) / 1e6 * frame.scale
-  if correction != 0 {
-    trace.as_reported = span_of(Chord.of(timing, speed, 0), frame)
+  reported = Chord.of(timing, speed, 0)
+  if report.decision is :offset {
+    // It's slid by a distance, which doesn't go round the clock as a time of day does.
+    trace.line = span_of(reported.slid(correction * speed), frame)
+  } else {
+    trace.line = span_of(Chord.of(timing, speed, correction), frame)
   }
 
+  trace.margin = F64(timing.margin * speed) / 1e6 * frame.scale
+  if correction != 0 { trace.as_reported = span_of(reported, frame) }
   trace
 }
 

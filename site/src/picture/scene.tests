@@ -1,6 +1,6 @@
-import ../rules/ball { accept_all, ball, blink, miss }
+import ../rules/ball { accept_all, ball, blink, miss, night_of }
 import ../rules/outcome { outcome }
-import ../rules/report { Observation }
+import ../rules/report { Observation, hour }
 import ../rules/review { review }
 
 fn scene_for(night: Occultation, index: Int) -> Scene {
@@ -27,6 +27,22 @@ test "an offset line is slid onto the outline at its own length" {
   scene = Scene.of_outcome(night, outcome(night))
   expect scene.traces[5].line == Span { from: scene.frame.x(-40.0), to: scene.frame.x(40.0) }
   expect scene.traces[5].as_reported == Span { from: scene.frame.x(-20.0), to: scene.frame.x(60.0) }
+}
+
+test "an offset line is slid onto an outline that's half a day from the prediction" {
+  late = 12 * hour + 2000
+  var night = night_of([
+    blink("Ann", 0, late - 5000, late + 5000),
+    blink("Bo", 30, late - 4000, late + 4000),
+    blink("Cy", -40, late - 3000, late + 3000),
+    blink("Flo", 48, late - 9400, late - 6600),
+  ])
+
+  accept_all(edit night)
+  night.decide(4, :offset)
+  scene = Scene.of_outcome(night, outcome(night))
+  (some(line), some(oval)) = (scene.traces[3].line, scene.oval) else panic("both should be drawn")
+  expect ((line.from + line.to) / 2.0).is_near(oval.x, 0.001)
 }
 
 test "a single report is in view" {

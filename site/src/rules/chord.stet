@@ -1,5 +1,5 @@
 // A timing, as a line across the shadow.
-import ./report { Correction, Timing, time_between }
+import ./report { Correction, Timing, day, time_between }
 
 // How fast the shadow moves, in meters a second. Nothing that orbits the Sun passes us faster.
 pub type Speed = Int where 1 <= it <= 100_000
@@ -12,16 +12,35 @@ pub data Chord { start: Int, end: Int }
 pub fn Chord.of(timing: Timing, speed: Speed, correction: Correction) -> Chord {
   claim result.end - result.start == timing.duration * speed
 
-  start = (time_between(timing.predicted, timing.vanished) + correction) * speed
+  // The time of day is corrected first, since that decides which way round the clock is shorter.
+  start = time_between(timing.predicted, (timing.vanished + correction).floor_mod(day)) * speed
   Chord { start, end: start + timing.duration * speed }
+}
+
+pub fn Chord.slid(self, millimeters: Int) -> Chord {
+  claim result.end - result.start == @end - @start
+
+  Chord { start: @start + millimeters, end: @end + millimeters }
 }
 
 // A clock correction moves both ends by the distance that the shadow covers in that time.
 pub proof fn a_correction_only_slides(timing: Timing, speed: Speed, correction: Correction) {
   spec reported = Chord.of(timing, speed, 0)
   spec corrected = Chord.of(timing, speed, correction)
-  claim corrected.start == reported.start + correction * speed
-  claim corrected.end == reported.end + correction * speed
+  claim corrected.start == reported.start + slide_by(correction, timing) * speed
+  claim corrected.end == reported.end + slide_by(correction, timing) * speed
+}
+
+// It's the correction itself, give or take a day if that would leave the blink half a day out.
+pub spec fn slide_by(correction: Correction, timing: Timing) -> Int {
+  late = time_between(timing.predicted, timing.vanished) + correction
+  if late >= day / 2 {
+    correction - day
+  } else if late < -day / 2 {
+    correction + day
+  } else {
+    correction
+  }
 }
 
 pub fn Chord.start_km(self) -> F64 { F64(@start) / 1e6 }

@@ -1,5 +1,5 @@
 // A report's line, and how much it should count in a fit.
-import ./chord { Chord, Speed, km }
+import ./chord { Chord, Speed, km, slide_by }
 import ./curve { Sample }
 import ./outline { Outline }
 import ./report { Correction, Decision, Report, Timing, Track, day, time_between }
@@ -46,7 +46,7 @@ pub spec fn is_line_of(line: Line, report: Report, speed: Speed) -> Bool {
 pub spec fn has_measurements_of(line: Line, report: Report, speed: Speed) -> Bool {
   :blink(timing) = report.seen.sighting else return false
   correction = if report.decision is :accepted(known) { known } else { 0 }
-  vanished = time_between(timing.predicted, timing.vanished) + correction
+  vanished = time_between(timing.predicted, timing.vanished) + slide_by(correction, timing)
   line.id == report.id
     and line.track == report.seen.track
     and line.chord.start == vanished * speed
@@ -59,8 +59,9 @@ pub proof fn a_decision_only_slides(report: Report, speed: Speed, correction: Co
   claim if Line.of(Report { ..report, decision: :waiting }, speed) is some(reported) {
     Line.of(Report { ..report, decision: :accepted(correction) }, speed) is some(corrected)
       and corrected.track == reported.track
-      and corrected.chord.start == reported.chord.start + correction * speed
-      and corrected.chord.end == reported.chord.end + correction * speed
+      and report.seen.sighting is :blink(timing)
+      and corrected.chord.start == reported.chord.start + slide_by(correction, timing) * speed
+      and corrected.chord.end == reported.chord.end + slide_by(correction, timing) * speed
   }
 }
 

@@ -136,7 +136,10 @@ test "a line is as far off once it's accepted as it was before, since it can't j
   night.decide(6, decision)
   misfit = misfits_in(night)[5] else panic("the other five should measure it")
   expect misfit.excess.is_near(140.0 - 96.0, 1e-6)
-  expect misfit.lateness.is_near(1.0 + F64(decision.known_correction()) / 1000.0, 1e-6)
+
+  // It vanished 6 s early and its middle is 7 s after that, on a clock that goes round in a day.
+  vanished = (decision.known_correction() - 6000 + 43_200_000).floor_mod(86_400_000) - 43_200_000
+  expect misfit.lateness.is_near(F64(vanished) / 1000.0 + 7.0, 1e-6)
 }
 
 test "a line that there's no outline without has nothing to be measured against" {

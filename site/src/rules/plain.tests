@@ -17,9 +17,9 @@ pub data Cut {
 pub fn cut_of(report: Report, speed: Int) -> Cut? {
   :blink(timing) = report.seen.sighting else return none
   var late = timing.vanished - timing.predicted
-  if late >= 43_200_000 { late -= 86_400_000 }
-  if late < -43_200_000 { late += 86_400_000 }
   if report.decision is :accepted(correction) { late += correction }
+  while late >= 43_200_000 { late -= 86_400_000 }
+  while late < -43_200_000 { late += 86_400_000 }
   km_per_ms = F64(speed) / 1e6
   Cut {
     id: report.id,

@@ -33,7 +33,9 @@ pub fn follow(event: PointerEvent, scale: F64) {
   if held.pointer != event.id { return }
   seconds = (event.client_x - held.client_x) / scale / km(desk.night.speed)
   ms = F64(held.correction) + 1000.0 * seconds
-  @grip = Grip { ..held, tried: ms.round().to_int_clamped(-day, day) }
+
+  // Whole days make no difference, and a line that's corrected by one has to move both ways.
+  @grip = Grip { ..held, tried: ms.round().to_int_clamped() % day }
 }
 
 pub fn let_go() { @grip = none }

@@ -164,13 +164,14 @@ test "a slow, off-center shadow is drawn, judged and corrected at its own speed"
 
 test "a drag carries on from the correction that's typed, at any speed" {
   tab = reviewing_flo_off_center()
-  tab.type(field, "-1")
+  typed = each("-1", "-86400")
+  tab.type(field, typed)
   before = tab.bounding_box(css(".handle"))
   start_dragging_left(tab, 60.0)
   expect (before.x - tab.bounding_box(css(".handle")).x).is_near(60.0, 1.0)
   expect drawn_length(tab, ".current .chord").is_near(80.0, 1e-6)
   tab.pointer_up()
-  expect tab.bounding_box(css(".handle")).x == before.x and tab.value(field) == "-1"
+  expect tab.bounding_box(css(".handle")).x == before.x and tab.value(field) == typed
 }
 
 test "a rejected report is still drawn against the others when it's brought up" {
