@@ -1,5 +1,7 @@
 # Reviews
 
+Bugs 1 to 4 below have since been fixed, and so has the blank table. README.md says what holds today.
+
 ## 2027-01-09, of 398ea8c
 
 I drove the built page in Chromium, and found two bugs. "The ball" below is a new night at 10 km/s
