@@ -1,7 +1,7 @@
 import test_tabs { css, open_tab }
 import ./reading { drawn_length, open_night }
 import ./rules/ball { accept_all, ball, blink, miss }
-import ./rules/plains { plains }
+import ./rules/prairie { prairie }
 
 with test_tabs
 
@@ -55,5 +55,5 @@ test "random clicking and typing breaks nothing" {
 
 test "nor does it on a night with a prediction" {
   set_time_limit(120s)
-  open_night(plains([miss("Flo", 90)])).run_random_steps(150)
+  open_night(prairie([miss("Flo", 90)])).run_random_steps(150)
 }

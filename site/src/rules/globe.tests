@@ -1,7 +1,8 @@
-// A slow, plain model of a prediction, from the ticket's words. It works in three dimensions, takes
-// each velocity from two positions, and finds the nearest moment by halving.
+// A slow, plain model of a prediction, as README.md describes one. It works in three dimensions,
+// takes each velocity from two positions, and finds the nearest moment by halving. It has to stay
+// apart from the code that it checks.
 import random
-import ./plains { angle, date_of, point, site_at }
+import ./prairie { angle, date_of, point, site_at }
 import ./prediction { Forecast, Prediction, Waypoint, place, speed_of }
 import ./report { Sighting, Timing, day }
 import ./site { Site }

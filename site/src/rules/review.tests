@@ -1,7 +1,7 @@
 import ./ball { accept_all, ball, blink, miss }
 import ./invented { invented_night }
 import ./plain { Cut, Shape }
-import ./plains { over_plains }
+import ./prairie { over_prairie }
 import ./prediction { placed }
 import ./report { Decision, Observation, Timing }
 
@@ -127,10 +127,10 @@ test "any reports at all give numbers" (
   has_prediction: Bool,
 ) {
   var night = if on_ball { ball() } else { Occultation("Any", speed) }
-  if has_prediction { expect night.predict(over_plains()).is_empty() }
+  if has_prediction { expect night.predict(over_prairie()).is_empty() }
   for (sent, decision) in reports {
     // A site is placed before it's added, or if it can't be, the track stands as a typed one.
-    seen = (if has_prediction { placed(sent, over_plains()) } else { none })
+    seen = (if has_prediction { placed(sent, over_prairie()) } else { none })
       else Observation { ..sent, site: none }
     if night.add(seen) is some(id) { night.decide(id, decision) }
   }

@@ -1,19 +1,19 @@
-import ../rules/plains { over_plains }
+import ../rules/prairie { over_prairie }
 
 test "opening a report with a site and saving it changes nothing" (site: Site, sighting: Sighting) {
   sent = Observation { observer: "Ann", track: 0, sighting, site }
-  if placed(sent, over_plains()) is some(seen) {
-    expect Entry.of(seen).read(over_plains()) == seen
+  if placed(sent, over_prairie()) is some(seen) {
+    expect Entry.of(seen).read(over_prairie()) == seen
   } else {
-    expect Entry.of(sent).read(over_plains()) fails Mistake.star_down
+    expect Entry.of(sent).read(over_prairie()) fails Mistake.star_down
   }
 }
 
 test "a site needs a prediction, and a height from -500 to 9000 m" {
   ed = Entry { observer: "Ed", given: :site, latitude: "35.2", longitude: "-101", saw: :miss }
-  expect Entry { ..ed, height: each("-500", "900.25", "9000") }.read(over_plains()) succeeds
+  expect Entry { ..ed, height: each("-500", "900.25", "9000") }.read(over_prairie()) succeeds
   expect Entry { ..ed, height: each("", "-500.001", "9000.001") }.read(
-    over_plains()
+    over_prairie()
   ) fails Mistake.bad_height
   expect Entry { ..ed, height: "900" }.read() fails Mistake.no_prediction
 }

@@ -1,4 +1,4 @@
-import ../rules/plains { over_plains }
+import ../rules/prairie { over_prairie }
 import ../rules/report { hour }
 
 const typed = ForecastEntry {
@@ -9,7 +9,7 @@ const typed = ForecastEntry {
   second: PointEntry { latitude: "36 30 00 N", longitude: "107 W", time: "04:01:00" },
 }
 
-expect typed.read() == over_plains()
+expect typed.read() == over_prairie()
 
 test "opening a prediction and saving it changes nothing" (forecast: Forecast) {
   expect ForecastEntry.of(forecast).read() == forecast

@@ -2,7 +2,7 @@ import random
 import ../rules/ball { accept_all, ball, blink, miss, with_twins }
 import ../rules/globe { invented_forecast, sighting_from }
 import ../rules/outcome { outcome, parts_in }
-import ../rules/plains { over_plains, plains }
+import ../rules/prairie { over_prairie, prairie }
 import ../rules/prediction { place, placed }
 import ../rules/report { Observation }
 import ../rules/site { Site, degree }
@@ -55,7 +55,7 @@ test "the note says which of an observer's two stations it depends on" {
 }
 
 test "the note tells an observer's site from their typed track, when both give one track" {
-  night = plains([Observation { ..miss("Mo", 0), track: 74_361 }])
+  night = prairie([Observation { ..miss("Mo", 0), track: 74_361 }])
   expect note_on(night)
     .has("It stops short of Mo (74.361 km N, 35.7 N, 100 W, miss), who saw no blink.")
   expect note_on(night).has("Not counted until reviewed: Mo (74.361 km N, miss).")
@@ -142,13 +142,13 @@ test "the position angle is the one that the times were cut with, whichever way 
 }
 
 test "a position angle that rounds to 180° is given as 0°" {
-  expect position_angle_of(night_under(over_plains(), 179.8)) == "0°"
+  expect position_angle_of(night_under(over_prairie(), 179.8)) == "0°"
 }
 
 test "a ball has no position angle, as it has no tilt" {
-  var night = Occultation.predicted("Ball", over_plains())
+  var night = Occultation.predicted("Ball", over_prairie())
 
-  // The ball's tracks, shrunk to suit the plains' 9.228 km/s.
+  // The ball's tracks, shrunk to suit the prairie's 9.228 km/s.
   for report in ball().reports {
     night.add(Observation { ..report.seen, track: report.seen.track * 9228 / 10_000 })
   }

@@ -1,6 +1,6 @@
 import random
 import ../rules/ball { blink, miss }
-import ../rules/plains { miss_at, over_plains, site_at }
+import ../rules/prairie { miss_at, over_prairie, site_at }
 
 test "rows are read with commas or tabs between their cells" {
   text = "{heading}\nAnn,-14,Blink,02:00:00,01:59:55.2,02:00:04.8,0.02,\n,,,,,,,\nBo,60,miss\n"
@@ -29,30 +29,30 @@ expect read("\u{feff}\"observer\",north_km,saw,remarks\r\nBo,60,miss,\"8\"\" f/4
 const both_kinds = "observer,saw,north_km,predicted,latitude,longitude,height_m"
 
 test "a sheet can have rows with sites and rows with tracks" {
-  expect read("{both_kinds}\nEd,miss, ,,35 12 00 N,-101,900\nFlo,miss,90", over_plains())
+  expect read("{both_kinds}\nEd,miss, ,,35 12 00 N,-101,900\nFlo,miss,90", over_prairie())
     == [miss_at("Ed", site_at(35.2, -101.0, 900)), miss("Flo", 90)]
 }
 
 test "a row with any part of a site can't have a track or a predicted time" {
   row = each("4,,35.2,-101,900", ",04:00:00,35.2,-101,900", "4,,,,900")
-  expect read("{both_kinds}\nEd,miss,{row}", over_plains()) fails BadRow {
+  expect read("{both_kinds}\nEd,miss,{row}", over_prairie()) fails BadRow {
     line: 2,
     advice: "A row with a site has to leave north_km and predicted empty.",
   }
 }
 
 test "a sheet with no north_km needs all three of a site's columns, and each row needs a site" {
-  expect read("observer,saw,latitude,longitude\nEd,miss,35.2,-101", over_plains()) fails BadRow {
+  expect read("observer,saw,latitude,longitude\nEd,miss,35.2,-101", over_prairie()) fails BadRow {
     line: 1,
     advice: "The heading needs a column called height_m.",
   }
 
-  expect read("observer,saw\nEd,miss", over_plains()) fails BadRow {
+  expect read("observer,saw\nEd,miss", over_prairie()) fails BadRow {
     line: 1,
     advice: "The heading needs a column called north_km.",
   }
 
-  expect read("{site_heading}\nEd,,,,miss", over_plains()) fails BadRow { line: 2, .. }
+  expect read("{site_heading}\nEd,,,,miss", over_prairie()) fails BadRow { line: 2, .. }
 }
 
 fn takes_in(opening: Int, line: Int) -> BadRow {

@@ -2,7 +2,7 @@ import test_tabs { BrowserTab, css, open_tab }
 import ../reading { open_night, saved_night }
 import ../rules/ball { miss }
 import ../rules/occultation { Occultation }
-import ../rules/plains { miss_at, over_plains, plains, site_at }
+import ../rules/prairie { miss_at, over_prairie, prairie, site_at }
 
 with test_tabs
 
@@ -10,7 +10,7 @@ fn type_all(tab: BrowserTab, fields: [(Str, Str)]) {
   for (label, text) in fields { tab.type(label, text) }
 }
 
-pub fn fill_in_plains(tab: BrowserTab) {
+pub fn fill_in_prairie(tab: BrowserTab) {
   type_all(tab, [
     ("Date", "2027-01-09"), ("Right ascension", "06 30 00"), ("Declination", "+20 00 00"),
   ])
@@ -20,11 +20,11 @@ pub fn fill_in_plains(tab: BrowserTab) {
   ])
 }
 
-pub fn start_plains() -> BrowserTab {
+pub fn start_prairie() -> BrowserTab {
   tab = open_tab("/")
   for step in ["Night", "Start a new night…", "It has a prediction"] { tab.click(step) }
-  tab.type("Asteroid", "The plains")
-  fill_in_plains(tab)
+  tab.type("Asteroid", "The prairie")
+  fill_in_prairie(tab)
   tab.click("Replace")
   tab
 }
@@ -38,16 +38,16 @@ pub fn fill_in_revision(tab: BrowserTab) {
 fn alerts(tab: BrowserTab) -> List<Text> { tab.texts(css("dialog [role=alert]")) }
 
 test "a night can start with a prediction, and its speed is worked out and can't be typed" {
-  tab = start_plains()
+  tab = start_prairie()
   expect tab.has_text(css(".masthead"), "passed at 9.228 km/s")
-  expect saved_night(tab) == Occultation.predicted("The plains", over_plains())
+  expect saved_night(tab) == Occultation.predicted("The prairie", over_prairie())
   for step in ["Night", "Change the name or speed…"] { tab.click(step) }
   expect not tab.is_visible("Shadow’s speed, km/s")
   expect tab.is_visible("The shadow’s speed works out at 9.228 km/s.")
 }
 
 test "a prediction that's opened and saved untouched is no change" {
-  tab = open_night(plains())
+  tab = open_night(prairie())
   for step in ["Night", "Change the prediction…"] { tab.click(step) }
   expect tab.count(css("dialog .warning")) == 0
   tab.click("Save")
@@ -55,7 +55,7 @@ test "a prediction that's opened and saved untouched is no change" {
 }
 
 test "a changed prediction moves the sites, warns of typed tracks, and is one step to undo" {
-  night = plains([miss("Flo", 90)])
+  night = prairie([miss("Flo", 90)])
   tab = open_night(night)
   fill_in_revision(tab)
   expect tab.texts(css("dialog .warning")) == [
@@ -80,7 +80,7 @@ test "a changed prediction moves the sites, warns of typed tracks, and is one st
 
 test "a change that's refused says why, and changes nothing" {
   set_time_limit(120s)
-  night = plains([miss_at("Pia", site_at(40.0, -4.0, 600))])
+  night = prairie([miss_at("Pia", site_at(40.0, -4.0, 600))])
   tab = open_night(night)
   for (label, text, advice) in [
     (
@@ -111,7 +111,7 @@ test "a change that's refused says why, and changes nothing" {
 
 test "a mistake in a prediction is pointed out at its own field" {
   set_time_limit(120s)
-  tab = open_night(plains())
+  tab = open_night(prairie())
   for step in ["Night", "Change the prediction…"] { tab.click(step) }
   of_points = ["First", "Second"].flat_map(it => ["{it} latitude", "{it} longitude", "{it} time"])
   for label in ["Date", "Right ascension", "Declination"].map(it => "{it}") + of_points {
@@ -124,7 +124,7 @@ test "a mistake in a prediction is pointed out at its own field" {
 }
 
 test "a prediction isn't saved over another tab's" {
-  (first, second) = (open_night(plains()), open_tab("/"))
+  (first, second) = (open_night(prairie()), open_tab("/"))
   for step in ["Night", "Change the prediction…"] { second.click(step) }
   fill_in_revision(first)
   second.type("Asteroid", "Renamed")

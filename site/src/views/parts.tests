@@ -3,7 +3,7 @@ import test_tabs { BrowserTab, css }
 import ../reading { open_night, saved_night }
 import ../rules/ball { bare_ball, blink, miss, settled_ball, timed }
 import ../rules/occultation { Occultation }
-import ../rules/plains { plains }
+import ../rules/prairie { prairie }
 import ../rules/report { Decision, Observation, Timing }
 import ./night_form { fill_in_revision }
 
@@ -22,7 +22,7 @@ const blinks: List<(Text, Int, Int, Int, Decision)> = [
   ("Ivy", 60, 29_800, 30_800, :rejected),
 ]
 
-// The ticket's ball. Each blink is `lean` milliseconds later for each kilometer north.
+// The ball, with a report of every kind. Each blink is `lean` milliseconds later for each kilometer north.
 fn mixed_ball(lean: Int = 0) -> Occultation {
   var night = Occultation("The ball", 10_000)
   for (observer, north, from, to, decision) in blinks {
@@ -156,8 +156,8 @@ test "three lines can't vouch for themselves, though they can measure a fourth" 
 }
 
 test "a new prediction shows up a typed track that it has left behind" {
-  // This is the plains' line through the center, as Ann saw it.
-  tab = open_outcome(plains([blink("Flo", 0, -4380, 4380)]))
+  // This is the prairie's line through the center, as Ann saw it.
+  tab = open_outcome(prairie([blink("Flo", 0, -4380, 4380)]))
   before = readings(tab)
   fill_in_revision(tab)
   tab.click("Save")

@@ -3,7 +3,7 @@ import test_tabs { BrowserTab, css, open_tab }
 import ../reading { open_night, saved_night, testimony }
 import ../rules/ball { ball }
 import ../rules/occultation { Occultation }
-import ../rules/plains { over_plains, plains }
+import ../rules/prairie { over_prairie, prairie }
 import ./night_form { fill_in_revision }
 
 with test_tabs
@@ -29,7 +29,7 @@ fn retype(tab: BrowserTab, observer: Str, label: Str, text: Str) {
 }
 
 test "a review shows the site, its track and its predicted time, for a blink or a miss" {
-  tab = open_night(plains())
+  tab = open_night(prairie())
   tab.click("Review Di")
   expect testimony(tab) == [
     "Latitude 36.4 N",
@@ -48,13 +48,13 @@ test "a review shows the site, its track and its predicted time, for a blink or 
 }
 
 test "a site that's saved untouched stays accepted, and one that's edited is placed and reopened" {
-  tab = open_night(plains())
+  tab = open_night(prairie())
   for step in ["Review Di", "Edit this report", "Save"] { tab.click(step) }
   expect tab.is_visible("18.247 km N · accepted") and tab.is_disabled("Undo")
   retype(tab, "Di", "Height, m", "0")
   expect tab.is_visible("18.111 km N · waiting") and testimony(tab).has("Predicted 04:00:48.783")
   tab.click("Undo")
-  expect saved_night(tab) == plains()
+  expect saved_night(tab) == prairie()
 
   retype(tab, "Mo", "Latitude", "35.4")
   tab.click("Accept")
@@ -62,7 +62,7 @@ test "a site that's saved untouched stays accepted, and one that's edited is pla
 }
 
 test "a report that's sent again is refused, by its site or by its times" {
-  tab = open_night(plains())
+  tab = open_night(prairie())
   refusal = "This matches Bo’s report in at least two of observer, site and times, so it wasn’t saved. Edit that one instead."
   fill_in_site(tab, "Bo", "35 42 00 N", "101:48:00 W", "1000")
   tab.type("Star vanished", "04:00:13.23")
@@ -75,7 +75,7 @@ test "a report that's sent again is refused, by its site or by its times" {
   tab.type("Predicted time", "04:00:17")
   tab.type("Star returned", "04:00:20.83")
   tab.click("Save")
-  expect tab.is_visible(refusal) and saved_night(tab) == plains()
+  expect tab.is_visible(refusal) and saved_night(tab) == prairie()
 
   tab.click("Cancel")
   send_miss(tab, "Nan", "35.7", "-100", "700")
@@ -83,7 +83,7 @@ test "a report that's sent again is refused, by its site or by its times" {
 }
 
 test "a site is refused where the star is below its horizon" {
-  tab = open_night(plains())
+  tab = open_night(prairie())
   send_miss(tab, "Ed", "35.2", "101", "900")
   expect tab.has_text(css("dialog .danger"), "The star is below this site’s horizon")
   tab.type("Longitude", "−101")
@@ -93,7 +93,7 @@ test "a site is refused where the star is below its horizon" {
 
 test "a mistake in a site is pointed out at its own field" {
   set_time_limit(120s)
-  tab = open_night(plains())
+  tab = open_night(prairie())
   send_miss(tab, "Ed", "35.2", "-101", "")
   for (label, text, advice) in [
     ("Height, m", "", "Give the height"),
@@ -107,7 +107,7 @@ test "a mistake in a site is pointed out at its own field" {
     expect tab.is_focused(label) and tab.has_text(css("dialog .danger"), advice)
   }
 
-  expect saved_night(tab) == plains()
+  expect saved_night(tab) == prairie()
 }
 
 test "a night with no prediction offers no site" {
@@ -117,7 +117,7 @@ test "a night with no prediction offers no site" {
 }
 
 test "an edit is placed by the prediction that another tab has saved meanwhile" {
-  (first, second) = (open_night(plains()), open_tab("/"))
+  (first, second) = (open_night(prairie()), open_tab("/"))
   for step in ["Review Di", "Edit this report"] { second.click(step) }
   second.type("Remarks", "Windy")
   fill_in_revision(first)
@@ -127,7 +127,7 @@ test "an edit is placed by the prediction that another tab has saved meanwhile" 
 }
 
 test "a site is refused if another tab has removed the prediction meanwhile" {
-  (first, second) = (open_night(Occultation.predicted("Empty", over_plains())), open_tab("/"))
+  (first, second) = (open_night(Occultation.predicted("Empty", over_prairie())), open_tab("/"))
   fill_in_site(second, "Ed", "35.2", "-101", "900")
   second.type("They saw", "miss")
   for step in ["Night", "Change the prediction…", "It has a prediction"] { first.click(step) }

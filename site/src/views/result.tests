@@ -2,9 +2,9 @@ import test_tabs { css, open_tab }
 import ../reading { drawn_axes, drawn_segment, open_night, saved_night, under_review }
 import ../rules/ball { accept_all, ball, blink, miss }
 import ../rules/occultation { Occultation }
-import ../rules/plains { plains }
+import ../rules/prairie { prairie }
 import ../rules/report { Observation }
-import ./night_form { fill_in_plains }
+import ./night_form { fill_in_prairie }
 
 with test_tabs
 
@@ -109,29 +109,29 @@ test "an outcome with no outline doesn't say that it rests on anything, or is re
   expect tab.texts(css(".basis")) == ["The outcome rests on 3 accepted lines. {rest}"]
 }
 
-const plains_shape: List<Text> = ["98.1 km", "120.1 km", "80.1 km", "79°", "40°"]
+const prairie_shape: List<Text> = ["98.1 km", "120.1 km", "80.1 km", "79°", "40°"]
 
-test "the plains' outcome has a position angle, in the note too, after a reload and from a file" {
+test "the prairie's outcome has a position angle, in the note too, after a reload and from a file" {
   set_time_limit(120s)
-  tab = open_night(plains())
+  tab = open_night(prairie())
   for step in ["Outcome", "Copy the note", "Night", "Save as a file"] { tab.click(step) }
-  expect tab.texts(css(".summary b")) == plains_shape and tab.count(css(".flag")) == 0
+  expect tab.texts(css(".summary b")) == prairie_shape and tab.count(css(".flag")) == 0
   errors = tab.texts(css(".summary dd small"))
   expect errors[4] == errors[3]
     and tab.copied()?.contains("\nPosition angle: 40° {errors[3]}\n") == true
 
   other = open_tab("/", browser: "laptop")
-  other.add_file("plains.json", "application/json", tab.downloads()[0].body)
+  other.add_file("prairie.json", "application/json", tab.downloads()[0].body)
   for step in ["Night", "Open a file or an example…"] { other.click(step) }
-  other.type(css("input[type=file]"), "plains.json")
-  expect other.is_visible("5 of 5 decided") and saved_night(other) == plains()
+  other.type(css("input[type=file]"), "prairie.json")
+  expect other.is_visible("5 of 5 decided") and saved_night(other) == prairie()
   other.reload()
   other.click("Outcome")
-  expect other.texts(css(".summary b")) == plains_shape
+  expect other.texts(css(".summary b")) == prairie_shape
 }
 
-// The plains with its tracks typed, as the page saved it before there were predictions.
-const saved_earlier = `{"stet_version":2,"name":"The plains","speed":9228,"reports":[`
+// The prairie with its tracks typed, as the page saved it before there were predictions.
+const saved_earlier = `{"stet_version":2,"name":"The prairie","speed":9228,"reports":[`
   + `{"id":1,"seen":{"observer":"Ann","track":0,"sighting":{"blink":{"predicted":14400000,`
   + `"vanished":14395620,"duration":8760,"margin":20}},"remarks":""},"decision":{"accepted":0}},`
   + `{"id":2,"seen":{"observer":"Bo","track":29536,"sighting":{"blink":{"predicted":14416697,`
@@ -149,15 +149,15 @@ test "a night that was saved earlier has a position angle just while it has a pr
   tab.store(:local, "night", saved_earlier)
   tab.reload()
   tab.click("Outcome")
-  expect tab.texts(css(".summary b")) == plains_shape[..4]
+  expect tab.texts(css(".summary b")) == prairie_shape[..4]
 
   for step in ["Night", "Add a prediction…"] { tab.click(step) }
-  fill_in_plains(tab)
+  fill_in_prairie(tab)
   expect tab.has_text(css("dialog .warning"), "those of Ann, Bo, Cy, Di and Mo.")
   tab.click("Save")
-  expect tab.texts(css(".summary b")) == plains_shape
+  expect tab.texts(css(".summary b")) == prairie_shape
 
   for step in ["Night", "Change the prediction…", "It has a prediction", "Save"] { tab.click(step) }
-  expect tab.texts(css(".summary b")) == plains_shape[..4]
+  expect tab.texts(css(".summary b")) == prairie_shape[..4]
   expect tab.stored(:local, "night") == saved_earlier
 }

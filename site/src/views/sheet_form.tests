@@ -2,12 +2,12 @@
 import test_tabs { BrowserTab, css }
 import ../reading { open_night, saved_night }
 import ../rules/ball { ball, night_of }
-import ../rules/plains { plains }
-import ./night_form { start_plains }
+import ../rules/prairie { prairie }
+import ./night_form { start_prairie }
 
 with test_tabs
 
-const plains_rows = """
+const prairie_rows = """
   {sheet.site_heading}
   Ann,35,−100,0,blink,03:59:55.62,04:00:04.38,0.02
   Bo,35.7,−101.8,1100,blink,04:00:13.23,04:00:20.83,0.02
@@ -23,8 +23,8 @@ fn add_sheet(tab: BrowserTab, rows: Str) {
 }
 
 test "a sheet of sites needs no north_km or predicted column" {
-  tab = start_plains()
-  add_sheet(tab, plains_rows)
+  tab = start_prairie()
+  add_sheet(tab, prairie_rows)
   expect tab.texts(css(".queue small")) == [
     "0 km · waiting",
     "29.536 km N · waiting",
@@ -34,12 +34,12 @@ test "a sheet of sites needs no north_km or predicted column" {
   ]
 
   for _ in 0..5 { tab.click("Accept") }
-  expect saved_night(tab) == plains()
+  expect saved_night(tab) == prairie()
 }
 
 test "a sheet of sites that's added again adds nothing, and says which changes weren't taken" {
-  tab = open_night(plains())
-  add_sheet(tab, plains_rows.replace("2100", "2100.001"))
+  tab = open_night(prairie())
+  add_sheet(tab, prairie_rows.replace("2100", "2100.001"))
   expect tab.is_visible("0 reports added. 5 already in the queue.")
   expect tab.has_text(css("body"), "other details for Di, which")
 }
@@ -47,8 +47,8 @@ test "a sheet of sites that's added again adds nothing, and says which changes w
 test "a sheet adds nothing, and names the line, if a site can't be used" {
   set_time_limit(120s)
   for (night, row, advice) in [
-    (plains(), "4,35.2,-101,900", "A row with a site has to leave north_km and predicted empty."),
-    (plains(), ",35.2,101,900", "The star is below this site’s horizon at its predicted time."),
+    (prairie(), "4,35.2,-101,900", "A row with a site has to leave north_km and predicted empty."),
+    (prairie(), ",35.2,101,900", "The star is below this site’s horizon at its predicted time."),
     (ball(), ",35.2,-101,900", "A site needs a prediction, and this night has none."),
   ] {
     tab = open_night(night)

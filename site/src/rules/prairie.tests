@@ -1,5 +1,5 @@
-// The ticket's night on the plains, whose times were cut from an ellipse of 120 by 80 km at a
-// position angle of 40°.
+// A night with a prediction and sites, on the American prairie. Its times were cut from an ellipse
+// of 120 by 80 km, at a position angle of 40°.
 import time { Date }
 import ./ball { accept_all }
 import ./occultation { Occultation }
@@ -22,7 +22,7 @@ pub fn date_of(text: Str) -> Date { Date.parse(text) else panic("it should be a 
 // This many milliseconds after 04:00.
 pub fn past_four(ms: Int) -> ClockTime { 4 * hour + ms }
 
-pub fn over_plains() -> Prediction {
+pub fn over_prairie() -> Prediction {
   Forecast {
     date: date_of("2027-01-09"),
     right_ascension: 6500 * hour,
@@ -37,7 +37,7 @@ pub fn over_plains() -> Prediction {
 // The same, 0.2° further north and 3 s later.
 pub fn revised() -> Prediction {
   Forecast {
-    ..over_plains(),
+    ..over_prairie(),
     first: point(35.2, -100.0),
     second: point(36.7, -107.0),
     time: past_four(3000),
@@ -47,20 +47,20 @@ pub fn revised() -> Prediction {
 // The times are in milliseconds after 04:00.
 pub fn blink_at(observer: Str, site: Site, from: Int, to: Int) -> Observation {
   timing = Timing { predicted: 0, vanished: past_four(from), duration: to - from, margin: 20 }
-  on_plains(Observation { observer, track: 0, sighting: :blink(timing), site })
+  on_prairie(Observation { observer, track: 0, sighting: :blink(timing), site })
 }
 
 pub fn miss_at(observer: Str, site: Site) -> Observation {
-  on_plains(Observation { observer, track: 0, sighting: :miss, site })
+  on_prairie(Observation { observer, track: 0, sighting: :miss, site })
 }
 
-fn on_plains(seen: Observation) -> Observation {
-  placed(seen, over_plains()) else panic("the star should be up")
+fn on_prairie(seen: Observation) -> Observation {
+  placed(seen, over_prairie()) else panic("the star should be up")
 }
 
-// Reports 1 to 5 are the ticket's, and accepted. Any others follow them, and are waiting.
-pub fn plains(others: [Observation] = []) -> Occultation {
-  var night = Occultation.predicted("The plains", over_plains())
+// Reports 1 to 5 are four blinks and a miss, all accepted. Any others follow, and are waiting.
+pub fn prairie(others: [Observation] = []) -> Occultation {
+  var night = Occultation.predicted("The prairie", over_prairie())
   night.add(blink_at("Ann", site_at(35.0, -100.0, 0), -4380, 4380))
   night.add(blink_at("Bo", site_at(35.7, -101.8, 1100), 13_230, 20_830))
   night.add(blink_at("Cy", site_at(35.55, -104.2, 1400), 32_380, 38_500))
