@@ -9,7 +9,7 @@ with test_tabs
 // Each is something to type in a form that changes what's already there.
 table Retyping | is_of_night: Bool | field: Str             | typed: Str {
   track        | false             | "Track, km north"      | "2"
-  time         | false             | "Star returned"        | "02:00:05.10"
+  time         | false             | "Star returned"        | "02:00:35.10"
   remarks      | false             | "Remarks"              | "Windy"
   name         | true              | "Asteroid"             | "Big ball"
   speed        | true              | "Shadow’s speed, km/s" | "15"

@@ -61,7 +61,7 @@ test "not even a faint outline crosses an accepted miss without a flag" {
 }
 
 test "two observers side by side can each be picked from their own side" {
-  scene = scene_for(ball([Observation { ..miss("Flo", 30), track: 30_001 }]), 0)
+  scene = scene_for(ball([miss("Flo", 30.001)]), 0)
   (bo, flo) = (scene.strip_of(scene.traces[1]), scene.strip_of(scene.traces[5]))
   expect flo.to == bo.from and (bo.to - flo.from).is_near(28.0, 0.1)
 }

@@ -4,22 +4,21 @@ import json { Json }
 import ./occultation { Occultation }
 import ./report { Observation, Report, Timing }
 
-// The times are in milliseconds from the predicted middle.
-pub fn blink(observer: Str, north_km: Int, from: Int, to: Int) -> Observation {
-  Observation {
-    observer,
-    track: north_km * 1000,
-    sighting: :blink(Timing {
-      predicted: 7_200_000,
-      vanished: 7_200_000 + from,
-      duration: to - from,
-      margin: 20,
-    }),
-  }
+// Every blink is predicted for 02:00:30.
+const predicted = 7_230_000
+
+// The times are in milliseconds from the predicted one, and so is their error.
+pub fn blink(observer: Str, north_km: F64, from: Int, to: Int, margin: Int = 20) -> Observation {
+  timing = Timing { predicted, vanished: predicted + from, duration: to - from, margin }
+  Observation { observer, track: in_meters(north_km), sighting: :blink(timing) }
 }
 
-pub fn miss(observer: Str, north_km: Int) -> Observation {
-  Observation { observer, track: north_km * 1000, sighting: :miss }
+pub fn miss(observer: Str, north_km: F64) -> Observation {
+  Observation { observer, track: in_meters(north_km), sighting: :miss }
+}
+
+fn in_meters(km: F64) -> Int {
+  (km * 1000.0).round().to_int() else panic("it should be a number")
 }
 
 // Reports 1 to 5 are exact, and any others follow them.
@@ -81,16 +80,11 @@ pub fn edgy_ball(others: [Observation] = []) -> Occultation {
   night.add(blink("Ann", 0, -5000, 5000))
   night.add(blink("Bo", 48, -1400, 1400))
   night.add(blink("Cy", -48, -1400, 1400))
-  night.add(Observation { ..blink("Di", 0, -1760, 1760), track: 46_800 })
-  night.add(Observation { ..blink("Ed", 0, -1760, 1760), track: -46_800 })
+  night.add(blink("Di", 46.8, -1760, 1760))
+  night.add(blink("Ed", -46.8, -1760, 1760))
   accept_all(edit night)
   add_all(edit night, others)
   night
-}
-
-// The times are in milliseconds after 02:00:00, and the middle was predicted for 02:00:30.
-pub fn timed(observer: Str, north_meters: Int, from: Int, to: Int) -> Observation {
-  blink(observer, 0, from, to).moved_to(north_meters, 7_230_000)
 }
 
 // They're all waiting.
@@ -100,15 +94,15 @@ pub fn night_of(reports: [Observation], speed: Int = 10_000) -> Occultation {
   night
 }
 
-// The ball at 02:00:30, with no line further north than 30 km. Reports 1 to 5 are exact and
+// The ball, with no line further north than 30 km. Reports 1 to 5 are exact and
 // accepted.
 pub fn settled_ball(others: [Observation] = []) -> Occultation {
   var night = night_of([
-    timed("Ann", 0, 25_000, 35_000),
-    timed("Bo", 30_000, 26_000, 34_000),
-    timed("Cy", -40_000, 27_000, 33_000),
-    timed("Di", 14_000, 25_200, 34_800),
-    timed("Ed", -30_000, 26_000, 34_000),
+    blink("Ann", 0, -5000, 5000),
+    blink("Bo", 30, -4000, 4000),
+    blink("Cy", -40, -3000, 3000),
+    blink("Di", 14, -4800, 4800),
+    blink("Ed", -30, -4000, 4000),
   ])
 
   accept_all(edit night)

@@ -2,6 +2,7 @@
 // the fit sizes its bumps.
 import random
 import ./ball { accept_all, ball, blink, edgy_ball, night_of }
+import ./chord { km }
 import ./fit { fit_lines }
 import ./line { lines_of }
 import ./occultation { Occultation }
@@ -34,7 +35,7 @@ fn honest_night(edit rng: random.Rng, crowding: Crowding) -> Occultation {
   for at in 0..8 {
     track = track_for(edit rng, crowding, at)
     (from, to) = (-edge_time(edit rng, track), edge_time(edit rng, track))
-    night.add(Observation { ..blink("Site {at}", 0, from, to), track })
+    night.add(blink("Site {at}", km(track), from, to))
   }
 
   night
@@ -71,9 +72,8 @@ test "exact lines give the ball if one is near its middle, however near the edge
   shortest = each(20, 50, 200, 1000)
   for at in 0..each(2..=7) {
     half = shortest + 10 * at
-    meters = (50_000.0.powi(2) - F64(10 * half).powi(2)).sqrt().round().to_int_clamped()
-    track = if at % 2 == 0 { meters } else { -meters }
-    night.add(Observation { ..blink("Site {at}", 0, -half, half), track })
+    north_km = (50.0.powi(2) - km(10 * half).powi(2)).sqrt()
+    night.add(blink("Site {at}", if at % 2 == 0 { north_km } else { -north_km }, -half, half))
   }
 
   accept_all(edit night)
@@ -86,7 +86,7 @@ test "a wild waiting line is set aside, wherever it lies and however long it is"
   for north_km in -75..=75 by 5 {
     for half_km in [1, 20, 35, 50, 65, 80, 100, 150, 500, 5000] {
       if (half_km * half_km + north_km * north_km - 50 * 50).abs() < 2000 { continue }
-      wild = blink("Wild", north_km, -100 * half_km, 100 * half_km + 1)
+      wild = blink("Wild", F64(north_km), -100 * half_km, 100 * half_km + 1)
       var night = if is_edgy { edgy_ball([wild]) } else { ball([wild]) }
       night.add(blink("Flo", 14, -4799, 4799))
       found = review(night, night.reports[6])
@@ -108,9 +108,8 @@ test "one wild line doesn't hide a smaller fault, nor get an honest line set asi
 // kilometers. Each is `lean` milliseconds later for each of those kilometers north.
 fn scaled_lines(meters: Int, count: Int = 6, lean: Int = 0) -> List<Observation> {
   cuts = [(0, 5000), (40, 3000), (-40, 3000), (14, 4800), (30, 4000), (-30, 4000)]
-  cuts[..count].map(((north, half)) => Observation {
-    ..blink("Site {north}", 0, lean * north - half, lean * north + half),
-    track: north * meters,
+  cuts[..count].map(((north, half)) => {
+    blink("Site {north}", km(north * meters), lean * north - half, lean * north + half)
   })
 }
 
@@ -119,7 +118,7 @@ test "a far line is set aside at any distance, on any size of ball and anywhere 
   for track in [100 * meters, 1000 * meters, 10_000 * meters, 700_000, 13_000_000] {
     for (side, half) in [(1, 100), (-1, 4700), (1, 4700), (-1, 100_000)] {
       var reports = scaled_lines(meters)
-      reports.insert(at, Observation { ..blink("Far", 0, -half, half), track: side * track })
+      reports.insert(at, blink("Far", km(side * track), -half, half))
       night = night_of(reports, speed: 10 * meters)
       for report in night.reports.filter(it => it.id != at + 1) {
         found = review(night, report)
@@ -131,7 +130,7 @@ test "a far line is set aside at any distance, on any size of ball and anywhere 
 
 test "a far clock is set aside at any distance, even with too few lines to doubt its length" {
   meters = each(2, 50, 1000)
-  far = Observation { ..blink("Far", 0, -4700, 4700), track: each(500 * meters, -13_000_000) }
+  far = blink("Far", each(km(500 * meters), -13_000.0), -4700, 4700)
   night = night_of(scaled_lines(meters, count: 4, lean: 50) + [far], speed: 10 * meters)
   expect review(night, night.reports[3]).strays == Strays { by_clock: [5] }
 }
@@ -146,7 +145,7 @@ test "beside bumpy lines, a far one that's found outside is set aside, and gets 
     north_km = [-13_000, -1500, -500, 500, 1500, 13_000][rng.below(6)]
     half = 1000 + rng.below(9000)
     var night = copy honest
-    id = night.add(blink("Far", north_km, -half, half)) else panic("it's new")
+    id = night.add(blink("Far", F64(north_km), -half, half)) else panic("it's new")
 
     // This is its own review, by the same lines that it's among in the report's.
     var others = copy night

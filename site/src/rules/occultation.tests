@@ -1,7 +1,7 @@
 import json
 import unicode
 import ./ball { ball, blink, miss }
-import ./report { Sighting, Timing }
+import ./report { Sighting }
 
 fn three_misses() -> Occultation {
   var night = Occultation("Test", 5000)
@@ -38,19 +38,16 @@ test "a removed report's id is never used again" {
   expect night.reports.map(it => it.id) == [1, 2, 4]
 }
 
-const bo = Timing { predicted: 7_200_000, vanished: 7_196_000, duration: 8000, margin: 20 }
-
-fn from_bo(timing: Timing) -> Observation {
-  Observation { observer: "Bo", track: 30_000, sighting: :blink(timing) }
-}
+// This is report 2 of the ball.
+const bo = blink("Bo", 30, -4000, 4000)
 
 test "the same two times are a repeat, however the rest of the report is filled in" {
   repeat = each(
-    from_bo(bo),
-    from_bo(Timing { ..bo, margin: 100 }),
-    from_bo(Timing { ..bo, predicted: 7_200_500 }),
-    Observation { ..from_bo(bo), observer: "BO" },
-    Observation { ..from_bo(bo), remarks: "Sent again" },
+    bo,
+    blink("Bo", 30, -4000, 4000, margin: 100),
+    bo.moved_to(bo.track, 7_230_500),
+    Observation { ..bo, observer: "BO" },
+    Observation { ..bo, remarks: "Sent again" },
     miss("ZOË", 60),
   )
   before = ball([miss("Zoë", 60)])
@@ -102,9 +99,9 @@ test "a report is a repeat however its observer's name was typed, either time" (
 test "another observer, track or time is still the same report" {
   mended = each(
     blink("Bob", 30, -4000, 4000),
-    Observation { ..from_bo(bo), track: 30_001 },
-    from_bo(Timing { ..bo, vanished: 7_196_001 }),
-    from_bo(Timing { ..bo, duration: 8001 }),
+    blink("Bo", 30.001, -4000, 4000),
+    blink("Bo", 30, -3999, 4001),
+    blink("Bo", 30, -4000, 4001),
     miss("Bo", 30),
   )
   var night = ball()
@@ -127,7 +124,7 @@ test "a report that's changed in two of those is a new one" {
 
 test "a report isn't a repeat of itself, so its timing error can be mended" {
   var night = ball()
-  mended = from_bo(Timing { ..bo, margin: 100 })
+  mended = blink("Bo", 30, -4000, 4000, margin: 100)
   expect night.amend(2, mended) and night.reports[1].seen == mended
 }
 

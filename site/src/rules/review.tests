@@ -3,7 +3,7 @@ import ./invented { invented_night }
 import ./plain { Cut, Shape }
 import ./prairie { over_prairie }
 import ./prediction { placed }
-import ./report { Decision, Observation, Timing }
+import ./report { Decision, Observation }
 
 fn review_of(night: Occultation, id: Int) -> Review {
   review(night, night.report(id) else panic("no such report"))
@@ -67,17 +67,15 @@ test "a line isn't said to agree with others that clash among themselves" {
 }
 
 // It's timed only to 2 s, so it's hard to call wrong.
-fn rough_blink(north_km: Int, from: Int, to: Int) -> Observation {
-  seen = blink("Flo", north_km, from, to)
-  :blink(timing) = seen.sighting else panic("it's a blink")
-  Observation { ..seen, sighting: :blink(Timing { ..timing, margin: 2000 }) }
+fn rough_blink(north_km: F64, from: Int, to: Int) -> Observation {
+  blink("Flo", north_km, from, to, margin: 2000)
 }
 
 test "an end may be out by exactly a fifth of the longest line, and no more" {
   (north_km, half) = each((-30, 4000), (14, 4800), (48, 1400))
   for (by, verdict) in [(2000, Verdict.agrees), (2001, :far_off)] {
     for (early, late) in [(by, 0), (-by, 0), (0, by), (0, -by), (by, by), (-by, -by)] {
-      expect verdict_on(rough_blink(north_km, early - half, late + half)) == verdict
+      expect verdict_on(rough_blink(F64(north_km), early - half, late + half)) == verdict
     }
   }
 }
@@ -114,7 +112,7 @@ test "a miss beside long lines isn't put down to the edge, however uncertain tha
     (-16, :crossed),
     (45, :grazed),
   ] {
-    var night = ball([blink("Flo", 14, -4800, 4800), miss("Gus", north_km)])
+    var night = ball([blink("Flo", 14, -4800, 4800), miss("Gus", F64(north_km))])
     for id in [2, 3, 5] { night.remove(id) }
     expect review_of(night, 7).verdict() == verdict
   }

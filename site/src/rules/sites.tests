@@ -39,7 +39,7 @@ test "a prediction can be removed once no report has a site, and its speed stays
 }
 
 test "a report that a new prediction puts on its observer's other track is kept, and saved" {
-  var night = prairie([Observation { ..miss("Mo", 0), track: 53_116 }])
+  var night = prairie([miss("Mo", 53.116)])
   expect night.predict(revised()).is_empty()
   expect night.reports[4..].map(it => it.seen.track) == [53_116, 53_116]
   expect json.decode_saved<Occultation>(json.encode(night)) == night

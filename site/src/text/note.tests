@@ -55,7 +55,7 @@ test "the note says which of an observer's two stations it depends on" {
 }
 
 test "the note tells an observer's site from their typed track, when both give one track" {
-  night = prairie([Observation { ..miss("Mo", 0), track: 74_361 }])
+  night = prairie([miss("Mo", 74.361)])
   expect note_on(night)
     .has("It stops short of Mo (74.361 km N, 35.7 N, 100 W, miss), who saw no blink.")
   expect note_on(night).has("Not counted until reviewed: Mo (74.361 km N, miss).")
@@ -68,7 +68,7 @@ test "the note never has the same words for two reports" (extras: List<(Choice, 
   night = with_twins(
     ball(),
     extras.map(((who, lane, saw)) => {
-      (name, north_km) = (["Ann", "Flo Ray", "flo  ray"][who], [0, 14, 70][lane])
+      (name, north_km) = (["Ann", "Flo Ray", "flo  ray"][who], [0.0, 14.0, 70.0][lane])
       if saw == 0 { miss(name, north_km) } else { blink(name, north_km, -5000, 5000 + saw) }
     }),
   )

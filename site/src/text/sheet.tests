@@ -3,7 +3,7 @@ import ../rules/ball { blink, miss }
 import ../rules/prairie { miss_at, over_prairie, site_at }
 
 test "rows are read with commas or tabs between their cells" {
-  text = "{heading}\nAnn,-14,Blink,02:00:00,01:59:55.2,02:00:04.8,0.02,\n,,,,,,,\nBo,60,miss\n"
+  text = "{heading}\nAnn,-14,Blink,02:00:30,02:00:25.2,02:00:34.8,0.02,\n,,,,,,,\nBo,60,miss\n"
   expect read(text.replace(",", each(",", "\t")))
     == [blink("Ann", -14, -4800, 4800), miss("Bo", 60)]
 }

@@ -43,7 +43,7 @@ test "a mistake is pointed out, and a canceled form leaves nothing behind" {
 test "an accepted blink that's changed to a miss has to be decided again" {
   tab = open_night(ball())
   for step in ["Accept", "Review Ann", "Edit this report"] { tab.click(step) }
-  expect tab.value("Star vanished") == "01:59:55.00"
+  expect tab.value("Star vanished") == "02:00:25.00"
   tab.type("They saw", "miss")
   tab.click("Save")
   expect tab.is_visible("0 km · miss · waiting")
@@ -86,7 +86,7 @@ test "a time that's mended while another tab edits the remarks doesn't become a 
   (first, second) = (open_night(ball()), open_tab("/"))
   for tab in [first, second] { tab.click("Edit this report") }
   first.type("Remarks", "Windy")
-  second.type("Star returned", "02:00:05.1")
+  second.type("Star returned", "02:00:35.1")
   for tab in [first, second] { tab.click("Save") }
   expect first.texts(css(".queue .name")) == ["Ann", "Bo", "Cy", "Di", "Ed"]
 }

@@ -1,6 +1,6 @@
 import test_tabs { BrowserTab, css }
 import ../reading { drawn_segment, open_night }
-import ../rules/ball { ball, blink, edgy_ball, miss, night_of, settled_ball, timed, with_twins }
+import ../rules/ball { ball, blink, edgy_ball, miss, night_of, settled_ball, with_twins }
 import ../rules/report { Observation }
 
 with test_tabs
@@ -73,7 +73,7 @@ test "the needle leaves the green band just when the verdict turns" {
 test "the caption doesn't say that an observer is left out while her other line is in the fit" {
   tab = open_night(with_twins(ball(), [blink("Ann", 0, -5000, 5100)]))
   expect tab.texts(css(".basis")) == [
-    "The outline is fitted to 5 other lines, leaving out Ann (0 km, 01:59:55.00 to 02:00:05.00).",
+    "The outline is fitted to 5 other lines, leaving out Ann (0 km, 02:00:25.00 to 02:00:35.00).",
   ]
 }
 
@@ -85,8 +85,8 @@ test "with most tracks near the edges, ends that are 2 km out agree, and a short
   expect tab.texts(css(".basis")) == ["The outline is fitted to 5 other lines, leaving out Bo."]
 
   for step in ["Review Flo", "Edit this report"] { tab.click(step) }
-  tab.type("Star vanished", "01:59:57")
-  tab.type("Star returned", "02:00:03")
+  tab.type("Star vanished", "02:00:27")
+  tab.type("Star returned", "02:00:33")
   tab.click("Save")
   expect tab.texts(css(".judgment h3")) == ["Too short for the outline"]
 }
@@ -97,10 +97,10 @@ const far_off = "Far off, but too uncertain to call wrong"
 // longest line is 17.68 km.
 fn reviewing_di(from: Int, to: Int, is_accepted: Bool = false) -> BrowserTab {
   var night = night_of([
-    timed("Di", 30_000, from, to),
-    timed("Ann", 45_000, 27_800, 32_200),
-    timed("Bo", 35_000, 26_500, 33_500),
-    timed("Cy", 25_000, 25_580, 34_420),
+    blink("Di", 30, from, to),
+    blink("Ann", 45, -2200, 2200),
+    blink("Bo", 35, -3500, 3500),
+    blink("Cy", 25, -4420, 4420),
   ])
 
   if is_accepted {
@@ -111,33 +111,32 @@ fn reviewing_di(from: Int, to: Int, is_accepted: Bool = false) -> BrowserTab {
 }
 
 test "a line that's far off doesn't agree, however uncertain the others are" {
-  (from, to) =
-    each((29_950, 30_050), (20_000, 40_000), (36_000, 44_000), (27_800, 32_200), (27_800, 35_800))
+  (from, to) = each((-50, 50), (-10_000, 10_000), (6000, 14_000), (-2200, 2200), (-2200, 5800))
   tab = reviewing_di(from, to, is_accepted: each(false, true))
   expect tab.has_text(css(".finding"), "the others predict 79.8 km")
   expect tab.texts(css(".judgment.unsure h3")) == [far_off] and tab.count(css(".beyond")) == 0
 }
 
 test "a line whose ends are within a fifth of the longest line can agree" {
-  (from, to) = each((26_000, 34_000), (27_700, 32_300), (27_700, 35_700))
+  (from, to) = each((-4000, 4000), (-2300, 2300), (-2300, 5700))
   tab = reviewing_di(from, to, is_accepted: each(false, true))
   expect tab.texts(css(".judgment.good h3")) == ["Agrees with the others"]
 }
 
 test "a far line agrees once a correction brings it near" {
-  tab = reviewing_di(36_000, 44_000)
+  tab = reviewing_di(6000, 14_000)
   tab.type("Known clock correction", "−10")
   expect tab.texts(css(".judgment h3")) == ["Agrees with the others"]
 }
 
 test "where the others are sure, a far line is called wrong" {
   (from, to, verdict) = each(
-    (25_000, 35_000, "Agrees with the others"),
-    (27_500, 32_500, "Too short for the outline"),
-    (27_200, 36_800, "Plausible length, wrong time"),
+    (-5000, 5000, "Agrees with the others"),
+    (-2500, 2500, "Too short for the outline"),
+    (-2800, 6800, "Plausible length, wrong time"),
   )
 
-  tab = open_night(settled_ball([timed("Flo", -14_000, from, to)]))
+  tab = open_night(settled_ball([blink("Flo", -14, from, to)]))
   expect tab.texts(css(".judgment h3")) == [verdict]
 }
 
@@ -145,13 +144,13 @@ test "a track that's typed in meters is set aside, and no good line is blamed" {
   set_time_limit(120s)
   night = night_of(
     [
-      timed("Ann", 0, 29_500, 30_500),
-      timed("Bo", 1500, 29_600, 30_400),
-      timed("Cy", -2000, 29_700, 30_300),
-      timed("Di", 700, 29_520, 30_480),
-      timed("Ed", -1500, 29_600, 30_400),
-      timed("Flo", 2000, 29_700, 30_300),
-      timed("Gus", 1000 * each(-700, -300, -13_000, 13_000), 29_520, 30_480),
+      blink("Ann", 0, -500, 500),
+      blink("Bo", 1.5, -400, 400),
+      blink("Cy", -2, -300, 300),
+      blink("Di", 0.7, -480, 480),
+      blink("Ed", -1.5, -400, 400),
+      blink("Flo", 2, -300, 300),
+      blink("Gus", each(-700, -300, -13_000, 13_000), -480, 480),
     ],
     speed: 5000,
   )

@@ -69,7 +69,7 @@ test "adding a longer copy of a sheet adds only its new rows" {
 test "a row isn't added again because its name has a second space, which the page doesn't show" {
   tab = open_night(ball())
   for step in ["Night", "Add from a spreadsheet…"] { tab.click(step) }
-  rest = "14,blink,2:00:00,1:59:53,2:00:07,0.02"
+  rest = "14,blink,2:00:30,2:00:23,2:00:37,0.02"
   tab.paste("Rows", "{sheet.heading}\nFlo Ray,{rest}\nFlo  Ray,{rest}")
   tab.click("Add these")
   expect tab.texts(css(".queue .name"))[5..] == ["Flo Ray"]
@@ -78,8 +78,8 @@ test "a row isn't added again because its name has a second space, which the pag
 test "a sheet that's added again says which of its changes weren't taken" {
   tab = open_night(ball())
   for step in ["Night", "Add from a spreadsheet…"] { tab.click(step) }
-  ann = "Ann,0,blink,2:00:02,1:59:55,2:00:05,0.02"
-  bo = "Bo,30,blink,2:00:00,1:59:56,2:00:04,0.02"
+  ann = "Ann,0,blink,2:00:32,2:00:25,2:00:35,0.02"
+  bo = "Bo,30,blink,2:00:30,2:00:26,2:00:34,0.02"
   tab.paste("Rows", "{sheet.heading}\n{ann}\n{bo}")
   tab.click("Add these")
   expect tab.is_visible("0 reports added. 2 already in the queue.")
@@ -90,8 +90,8 @@ test "a sheet that's added again says which of its changes weren't taken" {
 
 test "whichever cell of a row is changed, the change is said to be left out" {
   set_time_limit(120s)
-  ann = ["Ann", "0", "blink", "2:00:00", "1:59:55", "2:00:05", "0.02", ""]
-  changed = ["Anne", "1", "miss", "2:00:02", "1:59:54", "2:00:06", "0.3", "Windy"]
+  ann = ["Ann", "0", "blink", "2:00:30", "2:00:25", "2:00:35", "0.02", ""]
+  changed = ["Anne", "1", "miss", "2:00:32", "2:00:24", "2:00:36", "0.3", "Windy"]
   for at, cell in changed {
     var cells = copy ann
     cells[at] = cell

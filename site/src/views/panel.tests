@@ -17,7 +17,7 @@ test "reports come in turn, and the decisions outlast a reload" {
     "40 km N · waiting",
   ]
   expect tab.texts(css(".testimony dd"))
-    == ["14 km S", "9.60 s", "± 0.02 s", "02:00:00.00", "01:59:55.20", "02:00:04.80"]
+    == ["14 km S", "9.60 s", "± 0.02 s", "02:00:30.00", "02:00:25.20", "02:00:34.80"]
   expect tab.texts(css(".trace text")) == ["Ann", "Bo", "Ed", "Di"]
 }
 

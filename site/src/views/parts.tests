@@ -1,34 +1,33 @@
 import json
 import test_tabs { BrowserTab, css }
 import ../reading { open_night, saved_night }
-import ../rules/ball { bare_ball, blink, miss, settled_ball, timed }
+import ../rules/ball { bare_ball, blink, miss, settled_ball }
 import ../rules/occultation { Occultation }
 import ../rules/prairie { prairie }
-import ../rules/report { Decision, Observation, Timing }
+import ../rules/report { Decision }
 import ./night_form { fill_in_revision }
 
 with test_tabs
 
-// Each has its track in kilometers north, and its times in milliseconds after 02:00:00.
+// Each has its track in kilometers north, and its times in milliseconds from the predicted one.
 const blinks: List<(Text, Int, Int, Int, Decision)> = [
-  ("Ann", 0, 25_000, 35_000, :accepted(0)),
-  ("Bo", 30, 26_000, 34_000, :accepted(0)),
-  ("Cy", -40, 27_000, 33_000, :accepted(0)),
-  ("Di", 14, 25_200, 34_800, :accepted(0)),
-  ("Ed", -30, 26_000, 34_000, :accepted(0)),
-  ("Flo", 40, 29_000, 35_000, :offset),
-  ("Gus", -14, 25_200, 32_800, :rejected),
-  ("Hal", 48, 28_850, 32_150, :waiting),
-  ("Ivy", 60, 29_800, 30_800, :rejected),
+  ("Ann", 0, -5000, 5000, :accepted(0)),
+  ("Bo", 30, -4000, 4000, :accepted(0)),
+  ("Cy", -40, -3000, 3000, :accepted(0)),
+  ("Di", 14, -4800, 4800, :accepted(0)),
+  ("Ed", -30, -4000, 4000, :accepted(0)),
+  ("Flo", 40, -1000, 5000, :offset),
+  ("Gus", -14, -4800, 2800, :rejected),
+  ("Hal", 48, -1150, 2150, :waiting),
+  ("Ivy", 60, -200, 800, :rejected),
 ]
 
-// The ball, with a report of every kind. Each blink is `lean` milliseconds later for each kilometer north.
+// The ball, with a report of every kind. Each blink is `lean` milliseconds later for each kilometer
+// north.
 fn mixed_ball(lean: Int = 0) -> Occultation {
   var night = Occultation("The ball", 10_000)
   for (observer, north, from, to, decision) in blinks {
-    vanished = 7_200_000 + from + lean * north
-    timing = Timing { predicted: 7_230_000, vanished, duration: to - from, margin: 20 }
-    seen = Observation { observer, track: north * 1000, sighting: :blink(timing) }
+    seen = blink(observer, F64(north), from + lean * north, to + lean * north)
     night.decide(night.add(seen) else panic("it's new"), decision)
   }
 
@@ -126,8 +125,7 @@ test "with only two accepted lines, every row has two dashes" {
 }
 
 test "an accepted line that spoils the outline is still measured by the others" {
-  var night =
-    settled_ball([timed("Gus", -14_000, 85_200, 94_800), timed("Hal", 48_000, 28_850, 32_150)])
+  var night = settled_ball([blink("Gus", -14, 55_200, 64_800), blink("Hal", 48, -1150, 2150)])
   night.decide(6, :accepted(0))
   tab = open_outcome(night)
   expect tab.is_visible("No outline") and readings(tab)[0] == "Hal: –, –"
@@ -171,7 +169,7 @@ test "no heading or cell is cut off on a desk, a tablet or a phone" {
   // Jo's clock is an hour out, and hers are the widest readings.
   var night = mixed_ball()
   night.add(blink("Jo", 1, -3_600_200, -3_600_199))
-  night.add(Observation { ..blink("Kit", 0, -60_000, 60_000), track: -123_456 })
+  night.add(blink("Kit", -123.456, -60_000, 60_000))
   tab = open_outcome(night)
   for width in [1920, 1280, 1024, 769, 768, 360] {
     tab.resize(width, 4000)

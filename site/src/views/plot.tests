@@ -3,7 +3,7 @@ import random
 import test_tabs { BrowserTab, css, open_tab, wait }
 import ../picture/frame { width }
 import ../reading { drawn_axes, drawn_length, drawn_segment, open_night, pixels, under_review }
-import ../rules/ball { ball, bare_ball, blink, miss, settled_ball, timed }
+import ../rules/ball { ball, bare_ball, blink, miss, settled_ball }
 import ../rules/invented { invented_night }
 import ../rules/occultation { Occultation }
 import ../rules/report { Decision, Observation, hour }
@@ -40,13 +40,13 @@ test "a typed correction slides the line, and is kept once it's accepted" {
 }
 
 // Her clock was this many hours ahead, so it didn't show the times that are given here.
-fn reviewing_clock_out(hours: Int, north_km: Int, from: Int, to: Int) -> BrowserTab {
+fn reviewing_clock_out(hours: Int, north_km: F64, from: Int, to: Int) -> BrowserTab {
   ahead = hours * hour
-  open_night(settled_ball([timed("Flo", 1000 * north_km, ahead + from, ahead + to)]))
+  open_night(settled_ball([blink("Flo", north_km, ahead + from, ahead + to)]))
 }
 
 test "the right correction for a clock that's 13 hours ahead puts its line on time" {
-  tab = reviewing_clock_out(13, -14, 25_200, 34_800)
+  tab = reviewing_clock_out(13, -14, -4800, 4800)
   for typed in ["39600", "−46800"] {
     tab.type(field, typed)
     expect tab.texts(css(".gauge strong")) == ["as predicted", "on time"]
@@ -71,7 +71,7 @@ test "the right correction for a clock that's 13 hours ahead puts its line on ti
 
 test "corrections that differ by a day give the same line" {
   (hours, corrections) = each((12, "−43200 43200"), (0, "0 86400 −86400"))
-  tab = reviewing_clock_out(hours, 48, 30_100, 32_900)
+  tab = reviewing_clock_out(hours, 48, 100, 2900)
   for typed in corrections.words() {
     tab.type(field, typed)
     expect tab.has_text(css(".finding"), "Its line is 28.0 km long")
@@ -185,8 +185,8 @@ test "a correction that's being tried lapses if another tab changes that report'
   tab.type(field, "-2")
   other = open_tab("/")
   for step in ["Review Flo", "Edit this report"] { other.click(step) }
-  other.type("Star vanished", "01:59:56")
-  other.type("Star returned", "02:00:04")
+  other.type("Star vanished", "02:00:26")
+  other.type("Star returned", "02:00:34")
   other.click("Save")
   expect tab.value(field) == "" and drawn_segment(tab, ".current .chord") == [-40, 40, -30]
 }
@@ -202,7 +202,7 @@ test "a click on a track brings up that report, and not its close neighbor" {
 test "however close the tracks, each is inside its own strip for clicks, and no other" {
   var rng = random.new(1), north_km = List.filled_by(40, at => 2 * at - 39)
   rng.shuffle(edit north_km)
-  tab = open_night(ball(north_km[..15].map(it => miss("At {it}", it))))
+  tab = open_night(ball(north_km[..15].map(it => miss("At {it}", F64(it)))))
   tracks = List.filled_by(20, at => pixels(tab, ".trace[data-report='{at + 1}'] .track", "y1"))
   for id in 2..=20 {
     strip = ".pick[data-report='{id}']"
@@ -318,7 +318,7 @@ fn lines_above_current(tab: BrowserTab) -> Int {
 }
 
 test "of two lines that overlap, the one under review is on top" {
-  ed = Observation { ..blink("Ed", 14, -4900, 4900), track: 14_010 }
+  ed = blink("Ed", 14.01, -4900, 4900)
   tab = open_night(bare_ball([blink("Di", 14, -4800, 4800), ed]))
   for name in ["Di", "Ed"] {
     tab.click("Review {name}")

@@ -3,7 +3,6 @@ import ../reading { drawn_axes, drawn_segment, open_night, saved_night, under_re
 import ../rules/ball { accept_all, ball, blink, miss }
 import ../rules/occultation { Occultation }
 import ../rules/prairie { prairie }
-import ../rules/report { Observation }
 import ./night_form { fill_in_prairie }
 
 with test_tabs
@@ -90,8 +89,8 @@ test "the note names a known correction, and the reports that don't count yet" {
 test "one line through the middle and two at the very edges give the ball" {
   var night = Occultation("Ball", 10_000)
   night.add(blink("Ann", 0, -5000, 5000))
-  night.add(Observation { ..blink("Bo", 0, -200, 200), track: 49_960 })
-  night.add(Observation { ..blink("Cy", 0, -200, 200), track: -49_960 })
+  night.add(blink("Bo", 49.96, -200, 200))
+  night.add(blink("Cy", -49.96, -200, 200))
   accept_all(edit night)
   tab = open_night(night)
   tab.click("Outcome")
