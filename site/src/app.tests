@@ -41,7 +41,7 @@ test "working through the example gives its size, its errors and each report's e
 
 test "a night of 300 reports still works" {
   set_time_limit(120s)
-  var night = ball(List.filled_by(295, at => blink("Station {at}", 14, at - 4947, at + 4653)))
+  var night = ball(List.filled_by(295, at => blink("Station {at}", -14, at - 4947, at + 4653)))
   accept_all(edit night)
   tab = open_night(night)
   tab.click("Accept")

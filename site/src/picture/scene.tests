@@ -8,7 +8,7 @@ fn scene_for(night: Occultation, index: Int) -> Scene {
 }
 
 test "far reports get an arrow, and don't shrink the picture" {
-  far = [blink("Hour", -30, 3_596_000, 3_604_000), miss("Oslo", 900), miss("Rome", -900)]
+  far = [blink("Hour", -14, 3_595_200, 3_604_800), miss("Oslo", 900), miss("Rome", -900)]
   scene = scene_for(ball(far), 0)
   expect scene.frame.scale.is_near(scene_for(ball(), 0).frame.scale, 1e-6)
   expect scene.traces[4..].map(it => it.arrow()) == ["", " →", " ↑", " ↓"]
@@ -21,12 +21,12 @@ test "of two names that would overlap, the one under review is shown" {
 }
 
 test "an offset line is slid onto the outline at its own length" {
-  var night = ball([blink("Flo", -30, -2000, 6000)])
+  var night = ball([blink("Flo", -14, -2800, 6800)])
   accept_all(edit night)
   night.decide(6, :offset)
   scene = Scene.of_outcome(night, outcome(night))
-  expect scene.traces[5].line == Span { from: scene.frame.x(-40.0), to: scene.frame.x(40.0) }
-  expect scene.traces[5].as_reported == Span { from: scene.frame.x(-20.0), to: scene.frame.x(60.0) }
+  expect scene.traces[5].line == Span { from: scene.frame.x(-48.0), to: scene.frame.x(48.0) }
+  expect scene.traces[5].as_reported == Span { from: scene.frame.x(-28.0), to: scene.frame.x(68.0) }
 }
 
 test "an offset line is slid onto an outline that's half a day from the prediction" {

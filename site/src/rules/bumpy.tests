@@ -1,7 +1,7 @@
 // The ball with a bumpy edge, wherever its tracks lie. These go by the true ball, and not by how
 // the fit sizes its bumps.
 import random
-import ./ball { accept_all, ball, blink, edgy_ball, night_of }
+import ./ball { accept_all, ball, ball_lines, blink, edgy_ball, night_of }
 import ./chord { km }
 import ./fit { fit_lines }
 import ./line { lines_of }
@@ -88,7 +88,7 @@ test "a wild waiting line is set aside, wherever it lies and however long it is"
       if (half_km * half_km + north_km * north_km - 50 * 50).abs() < 2000 { continue }
       wild = blink("Wild", F64(north_km), -100 * half_km, 100 * half_km + 1)
       var night = if is_edgy { edgy_ball([wild]) } else { ball([wild]) }
-      night.add(blink("Flo", 14, -4799, 4799))
+      night.add(blink("Flo", -14, -4799, 4799))
       found = review(night, night.reports[6])
       expect found.strays.by_length == [6] and found.strays.by_clock.is_empty()
       expect found.verdict() == :agrees
@@ -104,20 +104,11 @@ test "one wild line doesn't hide a smaller fault, nor get an honest line set asi
   expect (strays.by_length + strays.by_clock).sorted() == [6, 7]
 }
 
-// The first `count` of six exact lines of the ball, with this many meters for each of its
-// kilometers. Each is `lean` milliseconds later for each of those kilometers north.
-fn scaled_lines(meters: Int, count: Int = 6, lean: Int = 0) -> List<Observation> {
-  cuts = [(0, 5000), (40, 3000), (-40, 3000), (14, 4800), (30, 4000), (-30, 4000)]
-  cuts[..count].map(((north, half)) => {
-    blink("Site {north}", km(north * meters), lean * north - half, lean * north + half)
-  })
-}
-
 test "a far line is set aside at any distance, on any size of ball and anywhere in the queue" {
   (meters, at) = (each(2, 50, 1000), each(0, 3, 6))
   for track in [100 * meters, 1000 * meters, 10_000 * meters, 700_000, 13_000_000] {
     for (side, half) in [(1, 100), (-1, 4700), (1, 4700), (-1, 100_000)] {
-      var reports = scaled_lines(meters)
+      var reports = ball_lines(count: 6, scale: km(meters))
       reports.insert(at, blink("Far", km(side * track), -half, half))
       night = night_of(reports, speed: 10 * meters)
       for report in night.reports.filter(it => it.id != at + 1) {
@@ -128,11 +119,16 @@ test "a far line is set aside at any distance, on any size of ball and anywhere 
   }
 }
 
+// Di is under review, so the others are on tracks of 0 and ±40 km.
 test "a far clock is set aside at any distance, even with too few lines to doubt its length" {
   meters = each(2, 50, 1000)
   far = blink("Far", each(km(500 * meters), -13_000.0), -4700, 4700)
-  night = night_of(scaled_lines(meters, count: 4, lean: 50) + [far], speed: 10 * meters)
-  expect review(night, night.reports[3]).strays == Strays { by_clock: [5] }
+
+  // Beside three lines that don't reach both edges, its length could make the bumps excuse it.
+  near = ball_lines(count: 6, scale: km(meters), lean: 50)
+    .filter(it => it.observer != "Bo" and it.observer != "Ed")
+  night = night_of(near + [far], speed: 10 * meters)
+  expect review(night, night.reports[2]).strays == Strays { by_clock: [5] }
 }
 
 test "beside bumpy lines, a far one that's found outside is set aside, and gets no other blamed" {
@@ -171,7 +167,7 @@ test "two far lines don't hide each other" {
     blink("Far", -7000, -4700, 4700),
     blink("Farther", each(-7010, 7000, -13_000), -4000, 4000),
   ]
-  night = night_of(scaled_lines(1000) + far)
+  night = night_of(ball_lines(count: 6) + far)
   found = review(night, night.reports[each(0..6)])
   expect found.strays == Strays { by_length: [7, 8] } and found.verdict() == :agrees
 }
@@ -185,7 +181,7 @@ test "it takes five other lines to set a line aside, and four trusted clocks for
 
   // The first is under review, so the wild one and the rest are as many as these.
   for count in [needed - 1, needed] {
-    night = night_of(scaled_lines(1000, count: count) + [wild])
+    night = night_of(ball_lines(count: count) + [wild])
     strays = review(night, night.reports[0]).strays
     expect strays.by_length + strays.by_clock == if count == needed { [count + 1] } else { [] }
   }

@@ -33,7 +33,7 @@ test "lines that agree exactly can each be spared" {
 }
 
 test "the outcome leans on a line that stretches it, and without that it's the ball again" {
-  var night = ball([blink("Long", 14, -7000, 7000)])
+  var night = ball([blink("Long", -14, -7000, 7000)])
   accept_all(edit night)
   stretched = outcome(night).outline() else panic("there should be an outline")
   :leaned_on(effect) = roles_in(night)[5] else panic("it should matter")
@@ -52,8 +52,8 @@ test "two outlines are as far apart as their edges get" {
 
 test "the times of a report whose clock was offset can't move the outcome" (error: i16) {
   var (right, wrong) = (
-    ball([blink("Flo", -30, -4500, 4500)]),
-    ball([blink("Flo", -30, Int(error) - 4500, Int(error) + 4500)]),
+    ball([blink("Flo", -14, -5300, 5300)]),
+    ball([blink("Flo", -14, Int(error) - 5300, Int(error) + 5300)]),
   )
   accept_all(edit right)
   accept_all(edit wrong)
@@ -131,7 +131,7 @@ fn misfits_in(night: Occultation) -> List<Misfit?> {
 test "a line is as far off once it's accepted as it was before, since it can't judge itself" (
   decision: Decision,
 ) {
-  var night = ball([blink("Long", 14, -6000, 8000)])
+  var night = ball([blink("Long", -14, -6000, 8000)])
   accept_all(edit night)
   night.decide(6, decision)
   misfit = misfits_in(night)[5] else panic("the other five should measure it")

@@ -1,7 +1,7 @@
 // A night with a prediction and sites, on the American prairie. Its times were cut from an ellipse
 // of 120 by 80 km, at a position angle of 40°.
 import time { Date }
-import ./ball { accept_all }
+import ./ball { accept_all, add_all }
 import ./occultation { Occultation }
 import ./prediction { Forecast, Prediction, Waypoint, placed }
 import ./report { ClockTime, Observation, Timing, hour }
@@ -67,9 +67,6 @@ pub fn prairie(others: [Observation] = []) -> Occultation {
   night.add(blink_at("Di", site_at(36.4, -105.6, 2100), 44_940, 53_290))
   night.add(miss_at("Mo", site_at(35.7, -100.0, 700)))
   accept_all(edit night)
-  for seen in others {
-    _ = night.add(seen) else panic("{seen.observer}’s report should be new")
-  }
-
+  add_all(edit night, others)
   night
 }

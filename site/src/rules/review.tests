@@ -17,10 +17,10 @@ fn comparison_of(night: Occultation, id: Int) -> Comparison {
 fn verdict_on(seen: Observation) -> Verdict { review_of(ball([seen]), 6).verdict() }
 
 test "each kind of trouble gets its own verdict" {
-  expect verdict_on(blink("Flo", -30, -4000, 4000)) == :agrees
-  expect verdict_on(blink("Flo", -30, -2000, 6000)) == :clock_off
-  expect verdict_on(blink("Flo", -30, -6000, 6000)) == :too_long
-  expect verdict_on(blink("Flo", -30, 0, 4000)) == :too_short
+  expect verdict_on(blink("Flo", -14, -4800, 4800)) == :agrees
+  expect verdict_on(blink("Flo", -14, -2800, 6800)) == :clock_off
+  expect verdict_on(blink("Flo", -14, -6800, 6800)) == :too_long
+  expect verdict_on(blink("Flo", -14, -800, 4800)) == :too_short
   expect verdict_on(blink("Flo", 70, -200, 200)) == :outside
   expect verdict_on(blink("Flo", 51, -200, 200)) == :agrees
   expect verdict_on(miss("Flo", -51)) == :clear
@@ -29,30 +29,30 @@ test "each kind of trouble gets its own verdict" {
 }
 
 test "a wrong report is measured against the true ball, which it hasn't pulled toward itself" {
-  var night = ball([blink("Flo", -30, -3000, 7000)])
+  var night = ball([blink("Flo", -14, -3800, 7800)])
   if each(false, true) { accept_all(edit night) }
   comparison = comparison_of(night, 6)
-  expect comparison.expected_length.is_near(80.0, 1e-6)
+  expect comparison.expected_length.is_near(96.0, 1e-6)
   expect comparison.excess.size.is_near(20.0, 1e-6)
   expect comparison.lateness.size.is_near(2.0, 1e-6)
 }
 
 test "a correction changes how late a line is, and not how long" {
-  var night = ball([blink("Flo", -30, -2000, 6000)])
+  var night = ball([blink("Flo", -14, -2800, 6800)])
   night.decide(6, :accepted(-1500))
   comparison = comparison_of(night, 6)
-  expect comparison.length == 80.0 and comparison.lateness.size.is_near(0.5, 1e-6)
+  expect comparison.length == 96.0 and comparison.lateness.size.is_near(0.5, 1e-6)
 }
 
 test "waiting reports that stray don't spoil the outline for the rest" {
-  night = ball([blink("Hour", -30, 3_596_000, 3_604_000), blink("Cloud", 14, -9000, 9000)])
+  night = ball([blink("Hour", 40, 3_597_000, 3_603_000), blink("Cloud", -14, -9000, 9000)])
   ann = review_of(night, 1)
   expect ann.strays == Strays { by_length: [7], by_clock: [6] }
   expect comparison_of(night, 1).expected_length.is_near(100.0, 1e-6)
 }
 
 test "an accepted report counts however far it strays, and a rejected one doesn't" {
-  var night = ball([blink("Cloud", 14, -7000, 7000)])
+  var night = ball([blink("Cloud", -14, -7000, 7000)])
   night.decide(6, :accepted(0))
   expect review_of(night, 1).strays == Strays {}
   expect comparison_of(night, 1).expected_length > 110.0
@@ -61,7 +61,7 @@ test "an accepted report counts however far it strays, and a rejected one doesn'
 }
 
 test "a line isn't said to agree with others that clash among themselves" {
-  var night = ball([blink("Cloud", 14, -500, 500), blink("Late", -30, 3000, 11_000)])
+  var night = ball([blink("Cloud", -14, -500, 500), blink("Late", 40, 4000, 10_000)])
   accept_all(edit night)
   expect review_of(night, 1).verdict() == :inconclusive
 }
@@ -72,7 +72,7 @@ fn rough_blink(north_km: F64, from: Int, to: Int) -> Observation {
 }
 
 test "an end may be out by exactly a fifth of the longest line, and no more" {
-  (north_km, half) = each((-30, 4000), (14, 4800), (48, 1400))
+  (north_km, half) = each((40, 3000), (-14, 4800), (48, 1400))
   for (by, verdict) in [(2000, Verdict.agrees), (2001, :far_off)] {
     for (early, late) in [(by, 0), (-by, 0), (0, by), (0, -by), (by, by), (-by, -by)] {
       expect verdict_on(rough_blink(F64(north_km), early - half, late + half)) == verdict
@@ -86,7 +86,7 @@ test "beyond the edge, both ends are measured from where the line's middle belon
 }
 
 test "a long line that's set aside or rejected doesn't let a far one agree, and nor does its own" {
-  var night = ball([rough_blink(14, -6900, 4800), blink("Long", -30, -50_000, 50_000)])
+  var night = ball([rough_blink(-14, -6900, 4800), blink("Long", 40, -50_000, 50_000)])
   if each(false, true) { night.decide(7, :rejected) }
   expect review_of(night, 6).verdict() == :far_off
 }
@@ -112,7 +112,7 @@ test "a miss beside long lines isn't put down to the edge, however uncertain tha
     (-16, :crossed),
     (45, :grazed),
   ] {
-    var night = ball([blink("Flo", 14, -4800, 4800), miss("Gus", F64(north_km))])
+    var night = ball([blink("Flo", -14, -4800, 4800), miss("Gus", F64(north_km))])
     for id in [2, 3, 5] { night.remove(id) }
     expect review_of(night, 7).verdict() == verdict
   }

@@ -1,5 +1,5 @@
 import random
-import ../rules/ball { accept_all, ball, blink, miss, with_twins }
+import ../rules/ball { accept_all, add_all, ball, ball_lines, blink, miss, night_of, with_twins }
 import ../rules/globe { invented_forecast, sighting_from }
 import ../rules/outcome { outcome, parts_in }
 import ../rules/prairie { over_prairie, prairie }
@@ -14,7 +14,7 @@ fn note_on(night: Occultation) -> List<Text> {
 
 test "the copied note has every flag, what the outline depends on, and each clock" {
   var night =
-    ball([miss("Flo", 20), miss("Gus", -50), miss("Hal", 60), blink("Ida", 14, -3800, 5800)])
+    ball([miss("Flo", 20), miss("Gus", -50), miss("Hal", 60), blink("Ida", -14, -3800, 5800)])
   accept_all(edit night)
   night.decide(9, :accepted(-1000))
   expect note_on(night)[5..] == [
@@ -45,12 +45,12 @@ test "an outline that stands square to the track has a small error in its tilt" 
 }
 
 test "the note says which of an observer's two stations it depends on" {
-  var night = ball([blink("Ann", 14, -9000, 9000)])
+  var night = ball([blink("Ann", -14, -9000, 9000)])
   accept_all(edit night)
   night.decide(6, :rejected)
   expect note_on(night)[5..] == [
     "It uses these, but could spare any one: Ann (0 km), Bo, Cy, Di and Ed.",
-    "Rejected: Ann (14 km N).",
+    "Rejected: Ann (14 km S).",
   ]
 }
 
@@ -84,11 +84,7 @@ test "the note never has the same words for two reports" (extras: List<(Choice, 
 
 // The ball, with this many meters for each of its kilometers, and stretched along the track.
 fn shrunk_ball(meters: Int, stretch: Int) -> Occultation {
-  var night = Occultation("Small", 10 * meters * stretch)
-  for report in ball().reports {
-    night.add(Observation { ..report.seen, track: report.seen.track / 1000 * meters })
-  }
-
+  var night = night_of(ball_lines(scale: F64(meters) / 1000.0), speed: 10 * meters * stretch)
   accept_all(edit night)
   night
 }
@@ -149,10 +145,7 @@ test "a ball has no position angle, as it has no tilt" {
   var night = Occultation.predicted("Ball", over_prairie())
 
   // The ball's tracks, shrunk to suit the prairie's 9.228 km/s.
-  for report in ball().reports {
-    night.add(Observation { ..report.seen, track: report.seen.track * 9228 / 10_000 })
-  }
-
+  add_all(edit night, ball_lines(scale: 0.9228))
   accept_all(edit night)
   expect note_on(night)[4..6]
     == ["Tilt to the track: None (it may be round)", "Position angle: None (it may be round)"]

@@ -14,17 +14,17 @@ fn matches(name: Str) -> Text {
 fn fill_in_flo(tab: BrowserTab) {
   tab.click("Add a report")
   tab.type("Observer", "Flo")
-  tab.type("Track, km north", "-30")
+  tab.type("Track, km north", "-14")
   tab.type("Predicted time", "23:59:59")
-  tab.type("Star vanished", "23:59:55")
-  tab.type("Star returned", "0:00:03")
+  tab.type("Star vanished", "23:59:54.2")
+  tab.type("Star returned", "0:00:03.8")
 }
 
 test "a report that spans midnight is entered and brought up" {
   tab = open_night(ball())
   fill_in_flo(tab)
   tab.click("Save")
-  expect under_review(tab) == "Flo" and drawn_segment(tab, ".current .chord") == [-40, 40, -30]
+  expect under_review(tab) == "Flo" and drawn_segment(tab, ".current .chord") == [-48, 48, -14]
 }
 
 test "a mistake is pointed out, and a canceled form leaves nothing behind" {

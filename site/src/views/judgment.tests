@@ -12,7 +12,7 @@ fn reviewing(seen: Observation) -> BrowserTab {
 }
 
 test "a late line is measured against the others" {
-  tab = reviewing(blink("Flo", -30, -2000, 6000))
+  tab = reviewing(blink("Flo", -14, -2800, 6800))
   expect tab.is_visible("Plausible length, wrong time")
   expect tab.texts(css(".gauge strong")) == ["as predicted", "2.00 s late"]
   expect tab.attribute(css(".beyond .needle"), "style")?.contains("100%") == true
@@ -24,20 +24,20 @@ test "a late line is measured against the others" {
 }
 
 test "a short, early line is called short" {
-  tab = reviewing(blink("Flo", -30, -3000, 2000))
+  tab = reviewing(blink("Flo", -14, -3800, 2800))
   expect tab.is_visible("Too short for the outline")
-  expect tab.is_visible("Its line is 50.0 km long, where the others predict 80.0 km.")
+  expect tab.is_visible("Its line is 66.0 km long, where the others predict 96.0 km.")
   expect tab.texts(css(".gauge strong")) == ["30.0 km shorter", "0.50 s early"]
 }
 
 test "a crossed miss is flagged beside every report, for as long as it's accepted" {
-  tab = reviewing(miss("Flo", 14))
+  tab = reviewing(miss("Flo", -14))
   expect tab.is_visible("Its track is 36.0 km inside the edge.") and tab.count(css(".flag")) == 0
   tab.click("Accept")
   for name in ["Ann", "Ed", "Flo"] {
     tab.click("Review {name}")
-    expect tab.texts(css(".flag")) == ["The outline crosses Flo’s accepted miss, at 14 km N."]
-    expect drawn_segment(tab, ".crossing") == [-48, 48, 14]
+    expect tab.texts(css(".flag")) == ["The outline crosses Flo’s accepted miss, at 14 km S."]
+    expect drawn_segment(tab, ".crossing") == [-48, 48, -14]
   }
 
   tab.click("Reject")
@@ -61,7 +61,7 @@ test "with only two other lines, no outline is drawn" {
 }
 
 test "the needle leaves the green band just when the verdict turns" {
-  tab = reviewing(blink("Flo", -30, -4000, 4000))
+  tab = reviewing(blink("Flo", -14, -4800, 4800))
   for tenths in 0..=12 {
     tab.type("Known clock correction", (F64(tenths) / 10.0).to_fixed(1))
     style = tab.attribute(css(".gauge + .gauge .needle"), "style") else panic("no needle")
@@ -81,8 +81,8 @@ test "with most tracks near the edges, ends that are 2 km out agree, and a short
   tab = open_night(edgy_ball([blink("Flo", 14, -5000, 5000)]))
   expect tab.is_visible("Its line is 100.0 km long, where the others predict 96.0 km.")
   expect tab.texts(css(".judgment h3")) == ["Agrees with the others"]
-  tab.click("Review Bo")
-  expect tab.texts(css(".basis")) == ["The outline is fitted to 5 other lines, leaving out Bo."]
+  tab.click("Review Gil")
+  expect tab.texts(css(".basis")) == ["The outline is fitted to 5 other lines, leaving out Gil."]
 
   for step in ["Review Flo", "Edit this report"] { tab.click(step) }
   tab.type("Star vanished", "02:00:27")

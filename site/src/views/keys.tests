@@ -8,7 +8,7 @@ test "the queue can be worked from the keyboard" {
   tab = open_night(ball())
   for key in ["a", "j", "o", "k", "k", "r", "a", "ctrl+z"] { tab.press(key) }
   expect tab.texts(css(".queue small"))[..4]
-    == ["0 km · accepted", "30 km N · rejected", "40 km S · clock offset", "14 km S · waiting"]
+    == ["0 km · accepted", "30 km N · rejected", "40 km S · clock offset", "14 km N · waiting"]
   tab.press("?")
   expect tab.is_visible("Allow that its clock was offset")
 }

@@ -69,7 +69,7 @@ test "adding a longer copy of a sheet adds only its new rows" {
 test "a row isn't added again because its name has a second space, which the page doesn't show" {
   tab = open_night(ball())
   for step in ["Night", "Add from a spreadsheet…"] { tab.click(step) }
-  rest = "14,blink,2:00:30,2:00:23,2:00:37,0.02"
+  rest = "-14,blink,2:00:30,2:00:23,2:00:37,0.02"
   tab.paste("Rows", "{sheet.heading}\nFlo Ray,{rest}\nFlo  Ray,{rest}")
   tab.click("Add these")
   expect tab.texts(css(".queue .name"))[5..] == ["Flo Ray"]

@@ -13,22 +13,22 @@ test "reports come in turn, and the decisions outlast a reload" {
     "0 km · accepted",
     "30 km N · clock offset",
     "40 km S · rejected",
-    "14 km S · waiting",
-    "40 km N · waiting",
+    "14 km N · waiting",
+    "30 km S · waiting",
   ]
   expect tab.texts(css(".testimony dd"))
-    == ["14 km S", "9.60 s", "± 0.02 s", "02:00:30.00", "02:00:25.20", "02:00:34.80"]
+    == ["14 km N", "9.60 s", "± 0.02 s", "02:00:30.00", "02:00:25.20", "02:00:34.80"]
   expect tab.texts(css(".trace text")) == ["Ann", "Bo", "Ed", "Di"]
 }
 
 test "a wrong report is drawn against the true ball, even once it's accepted" {
-  tab = open_night(ball([blink("Flo", -30, -3000, 7000)]))
+  tab = open_night(ball([blink("Flo", -14, -3800, 7800)]))
   tab.click("Review Flo")
   tab.click("Accept")
   tab.click("Review Flo")
   expect drawn_axes(tab) == [100, 100]
-  expect drawn_segment(tab, ".current .chord") == [-30, 70, -30]
-  expect drawn_segment(tab, ".expected") == [-40, 40, -30]
+  expect drawn_segment(tab, ".current .chord") == [-38, 78, -14]
+  expect drawn_segment(tab, ".expected") == [-48, 48, -14]
 }
 
 test "a double click decides only one report" {

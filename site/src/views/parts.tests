@@ -1,7 +1,7 @@
 import json
 import test_tabs { BrowserTab, css }
 import ../reading { open_night, saved_night }
-import ../rules/ball { bare_ball, blink, miss, settled_ball }
+import ../rules/ball { ball_lines, bare_ball, blink, miss, settled, settled_ball }
 import ../rules/occultation { Occultation }
 import ../rules/prairie { prairie }
 import ../rules/report { Decision }
@@ -9,24 +9,16 @@ import ./night_form { fill_in_revision }
 
 with test_tabs
 
-// Each has its track in kilometers north, and its times in milliseconds from the predicted one.
-const blinks: List<(Text, Int, Int, Int, Decision)> = [
-  ("Ann", 0, -5000, 5000, :accepted(0)),
-  ("Bo", 30, -4000, 4000, :accepted(0)),
-  ("Cy", -40, -3000, 3000, :accepted(0)),
-  ("Di", 14, -4800, 4800, :accepted(0)),
-  ("Ed", -30, -4000, 4000, :accepted(0)),
-  ("Flo", 40, -1000, 5000, :offset),
-  ("Gus", -14, -4800, 2800, :rejected),
-  ("Hal", 48, -1150, 2150, :waiting),
-  ("Ivy", 60, -200, 800, :rejected),
-]
-
 // The ball, with a report of every kind. Each blink is `lean` milliseconds later for each kilometer
 // north.
 fn mixed_ball(lean: Int = 0) -> Occultation {
-  var night = Occultation("The ball", 10_000)
-  for (observer, north, from, to, decision) in blinks {
+  var night = settled(ball_lines(lean: lean))
+  for (observer, north, from, to, decision) in [
+    ("Flo", 40, -1000, 5000, Decision.offset),
+    ("Gus", -14, -4800, 2800, :rejected),
+    ("Hal", 48, -1150, 2150, :waiting),
+    ("Ivy", 60, -200, 800, :rejected),
+  ] {
     seen = blink(observer, F64(north), from + lean * north, to + lean * north)
     night.decide(night.add(seen) else panic("it's new"), decision)
   }

@@ -12,9 +12,9 @@ with test_tabs
 
 const field = "Known clock correction"
 
-// Flo's line should run from -40 km to 40 km, but her clock was 2 s ahead.
+// Flo's line should run from -48 km to 48 km, but her clock was 2 s ahead.
 fn reviewing_flo() -> BrowserTab {
-  tab = open_night(ball([blink("Flo", -30, -2000, 6000)]))
+  tab = open_night(ball([blink("Flo", -14, -2800, 6800)]))
   tab.click("Review Flo")
   tab
 }
@@ -28,8 +28,8 @@ fn start_dragging_left(tab: BrowserTab, distance: F64) {
 test "a typed correction slides the line, and is kept once it's accepted" {
   tab = reviewing_flo()
   tab.type(field, "-1.9")
-  expect drawn_segment(tab, ".current .chord") == [-39, 41, -30]
-  expect drawn_segment(tab, ".as-reported") == [-20, 60, -30] and drawn_axes(tab) == [100, 100]
+  expect drawn_segment(tab, ".current .chord") == [-47, 49, -14]
+  expect drawn_segment(tab, ".as-reported") == [-28, 68, -14] and drawn_axes(tab) == [100, 100]
   expect tab.texts(css(".gauge strong")) == ["as predicted", "0.10 s late"]
   expect not tab.is_visible("Decided: corrected.")
   tab.click("Accept")
@@ -93,7 +93,7 @@ test "allowing an offset slides the line onto the others' outline" {
   tab.type(field, "5")
   tab.click("Allow offset")
   tab.click("Review Flo")
-  expect drawn_segment(tab, ".current .chord") == [-40, 40, -30]
+  expect drawn_segment(tab, ".current .chord") == [-48, 48, -14]
   expect tab.has_text(css("#clock-hint"), "slid by −2.00 s") and tab.value(field) == ""
 }
 
@@ -102,7 +102,7 @@ test "a dragged line follows the pointer until it's let go, and keeps its length
   before = tab.bounding_box(css(".handle"))
   start_dragging_left(tab, 60.0)
   expect (before.x - tab.bounding_box(css(".handle")).x).is_near(60.0, 1.0)
-  expect drawn_length(tab, ".current .chord").is_near(80.0, 1e-6)
+  expect drawn_length(tab, ".current .chord").is_near(96.0, 1e-6)
   tab.pointer_up()
   tab.point_at(css(".handle"), 20.0, 10.0)
   expect tab.bounding_box(css(".handle")).x == before.x
@@ -177,7 +177,7 @@ test "a drag carries on from the correction that's typed, at any speed" {
 test "a rejected report is still drawn against the others when it's brought up" {
   tab = reviewing_flo()
   for step in ["Reject", "Review Flo"] { tab.click(step) }
-  expect drawn_segment(tab, ".current .chord") == [-20, 60, -30]
+  expect drawn_segment(tab, ".current .chord") == [-28, 68, -14]
 }
 
 test "a correction that's being tried lapses if another tab changes that report's times" {
@@ -185,10 +185,10 @@ test "a correction that's being tried lapses if another tab changes that report'
   tab.type(field, "-2")
   other = open_tab("/")
   for step in ["Review Flo", "Edit this report"] { other.click(step) }
-  other.type("Star vanished", "02:00:26")
-  other.type("Star returned", "02:00:34")
+  other.type("Star vanished", "02:00:25.2")
+  other.type("Star returned", "02:00:34.8")
   other.click("Save")
-  expect tab.value(field) == "" and drawn_segment(tab, ".current .chord") == [-40, 40, -30]
+  expect tab.value(field) == "" and drawn_segment(tab, ".current .chord") == [-48, 48, -14]
 }
 
 test "a click on a track brings up that report, and not its close neighbor" {
@@ -297,7 +297,7 @@ test "a line goes back wherever it's let go, even over a dialog or off the pictu
     tab.press(key)
     tab.point_at(css(if key == "x" { ".panel" } else { "dialog" }), 5.0, 5.0)
     tab.pointer_up()
-    expect drawn_segment(tab, ".current .chord") == [-20, 60, -30]
+    expect drawn_segment(tab, ".current .chord") == [-28, 68, -14]
     tab.close()
   }
 }

@@ -1,6 +1,6 @@
 import test_tabs { css, open_tab }
 import ../reading { drawn_axes, drawn_segment, open_night, saved_night, under_review }
-import ../rules/ball { accept_all, ball, blink, miss }
+import ../rules/ball { accept_all, ball, ball_lines, blink, miss, night_of }
 import ../rules/occultation { Occultation }
 import ../rules/prairie { prairie }
 import ./night_form { fill_in_prairie }
@@ -55,7 +55,7 @@ test "a crossed miss is flagged on the outcome, in its table and in the copied n
 
 test "the table says how much the outcome would change without a line" {
   // Without Ann, who alone says that the middle bulges, the diameter is 100 km.
-  var night = ball()
+  var night = night_of(ball_lines(count: 6))
   night.amend(1, blink("Ann", 0, -7000, 7000))
   accept_all(edit night)
   tab = open_night(night)
