@@ -2,6 +2,7 @@
 // Its radius is 50 km, so a line on a track of 14, 30, 40 or 48 km reaches 48, 40, 30 or 14 km to
 // each side. Its shadow moves at 10 km/s.
 import json { Json }
+import random
 import ./occultation { Occultation }
 import ./report { Observation, Report, Timing }
 
@@ -39,6 +40,16 @@ pub fn ball_lines(count: Int = 5, scale: F64 = 1.0, lean: Int = 0) -> List<Obser
   exact_lines[..count].map(((observer, north, half)) => {
     blink(observer, F64(north) * scale, lean * north - half, lean * north + half)
   })
+}
+
+// How many kilometers from the middle a track meets the ball's edge, if that's bumpy by 2 km.
+pub fn bumpy_edge(edit rng: random.Rng, north_km: F64) -> F64 {
+  var bump = -6.0
+  for _ in 0..12 { bump += rng.float() }
+  square = (50.0 + 2.0 * bump).powi(2) - north_km.powi(2)
+
+  // Only those who saw a blink have a line.
+  if square < 1.0 { bumpy_edge(edit rng, north_km) } else { square.sqrt() }
 }
 
 // Reports 1 to 5 are Ann's to Ed's, and any others follow them. They're all waiting.

@@ -1,7 +1,7 @@
 // The ball with a bumpy edge, wherever its tracks lie. These go by the true ball, and not by how
 // the fit sizes its bumps.
 import random
-import ./ball { accept_all, ball, ball_lines, blink, edgy_ball, night_of }
+import ./ball { accept_all, ball, ball_lines, blink, bumpy_edge, edgy_ball, night_of }
 import ./chord { km }
 import ./fit { fit_lines }
 import ./line { lines_of }
@@ -20,22 +20,15 @@ fn track_for(edit rng: random.Rng, crowding: Crowding, at: Int) -> Int {
   if crowding is :both_edges and at % 2 == 0 { -near_edge } else { near_edge }
 }
 
-// How many milliseconds from the middle a track meets the edge, which is rough by 2 km.
-fn edge_time(edit rng: random.Rng, track: Int) -> Int {
-  var bump = -6.0
-  for _ in 0..12 { bump += rng.float() }
-  square = (50.0 + 2.0 * bump).powi(2) - (F64(track) / 1000.0).powi(2)
-
-  // Only those who saw a blink have a line.
-  if square < 1.0 { edge_time(edit rng, track) } else { (square.sqrt() * 100.0).to_int_clamped() }
-}
+// How long the ball's shadow takes to cover these kilometers.
+fn in_ms(distance: F64) -> Int { (distance * 100.0).to_int_clamped() }
 
 fn honest_night(edit rng: random.Rng, crowding: Crowding) -> Occultation {
   var night = Occultation("Bumpy", 10_000)
   for at in 0..8 {
-    track = track_for(edit rng, crowding, at)
-    (from, to) = (-edge_time(edit rng, track), edge_time(edit rng, track))
-    night.add(blink("Site {at}", km(track), from, to))
+    north_km = km(track_for(edit rng, crowding, at))
+    (before, after) = (bumpy_edge(edit rng, north_km), bumpy_edge(edit rng, north_km))
+    night.add(blink("Site {at}", north_km, -in_ms(before), in_ms(after)))
   }
 
   night

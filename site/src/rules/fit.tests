@@ -1,4 +1,5 @@
 import random
+import ./ball { bumpy_edge }
 import ./chord { Chord }
 import ./report { Decision, Track }
 
@@ -86,19 +87,12 @@ test "lines that are bunched together leave the size open" {
   expect fitted(lines).sigma_of(it => it.diameter()) is none
 }
 
-// Where a track leaves a ball of radius 50 km, whose edge is rough by 2 km.
-fn rough_edge(edit rng: random.Rng, y: F64) -> F64 {
-  var bump = -6.0
-  for _ in 0..12 { bump += rng.float() }
-  ((50.0 + 2.0 * bump).powi(2) - y * y).sqrt()
-}
-
 test "the stated error covers the true size about two times in three" {
   var rng = random.new(1), covered = 0
   for _ in 0..500 {
     var lines = List<Line>()
     for y in [-40.0, -25.0, -10.0, 8.0, 25.0, 39.0] {
-      lines.push(line(y, -rough_edge(edit rng, y), rough_edge(edit rng, y)))
+      lines.push(line(y, -bumpy_edge(edit rng, y), bumpy_edge(edit rng, y)))
     }
 
     found = fitted(lines)
