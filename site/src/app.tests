@@ -1,7 +1,8 @@
 import test_tabs { css, open_tab }
-import ./reading { drawn_length, open_night }
+import ./reading { drawn_length }
 import ./rules/ball { accept_all, ball, blink, miss }
 import ./rules/prairie { prairie }
+import ./steps { open_night }
 
 with test_tabs
 

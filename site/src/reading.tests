@@ -1,21 +1,17 @@
-// Helpers for the page's tests. They read the picture back in kilometers, by its own scale bar, as
-// a person with a ruler would.
+// What the page's tests read back from it. They measure the picture in kilometers, by its own scale
+// bar, as a person with a ruler would.
 import json
 import test_tabs { BrowserTab, css, open_tab }
 import ./rules/occultation { Occultation }
-
-pub fn open_night(night: Occultation) -> BrowserTab {
-  tab = open_tab("/")
-  tab.store(:local, "night", json.encode(night))
-  tab.reload()
-  tab
-}
 
 pub fn saved_night(tab: BrowserTab) -> Occultation {
   json.decode_saved<Occultation>(tab.stored(:local, "night") else panic("nothing is saved"))
 }
 
 pub fn under_review(tab: BrowserTab) -> Text { tab.texts(css(".panel h2")).join("") }
+
+// What an open form says is wrong, apart from any advice beside a field.
+pub fn alerts(tab: BrowserTab) -> List<Text> { tab.texts(css("dialog [role=alert]")) }
 
 // What the review says that its observer sent, and what follows from that, as in "Track 0 km".
 pub fn testimony(tab: BrowserTab) -> List<Text> {

@@ -1,6 +1,8 @@
-import test_tabs { BrowserTab, css, open_tab }
-import ../reading { drawn_axes, drawn_segment, open_night, under_review }
+import test_tabs { css, open_tab }
+import ../reading { alerts, drawn_axes, drawn_segment, under_review }
 import ../rules/ball { accept_all, ball, blink }
+import ../steps { add_report, choose_from_menu, open_night, open_vesper }
+import ../text/entry { Entry }
 
 with test_tabs
 
@@ -11,27 +13,23 @@ fn matches(name: Str) -> Text {
   "This matches {name}’s report in at least two of observer, track and times, so it wasn’t saved. Edit that one instead."
 }
 
-fn fill_in_flo(tab: BrowserTab) {
-  tab.click("Add a report")
-  tab.type("Observer", "Flo")
-  tab.type("Track, km north", "-14")
-  tab.type("Predicted time", "23:59:59")
-  tab.type("Star vanished", "23:59:54.2")
-  tab.type("Star returned", "0:00:03.8")
+const flo_at_midnight = Entry {
+  observer: "Flo",
+  track: "-14",
+  predicted: "23:59:59",
+  vanished: "23:59:54.2",
+  returned: "0:00:03.8",
 }
 
 test "a report that spans midnight is entered and brought up" {
   tab = open_night(ball())
-  fill_in_flo(tab)
-  tab.click("Save")
+  add_report(tab, flo_at_midnight)
   expect under_review(tab) == "Flo" and drawn_segment(tab, ".current .chord") == [-48, 48, -14]
 }
 
 test "a mistake is pointed out, and a canceled form leaves nothing behind" {
   tab = open_night(ball())
-  fill_in_flo(tab)
-  tab.type("Star returned", "23:59:50")
-  tab.click("Save")
+  add_report(tab, Entry { ..flo_at_midnight, returned: "23:59:50" })
   expect tab.is_visible("The star has to return after it vanishes, and within an hour.")
   expect tab.is_focused("Star returned") and tab.value("Observer") == "Flo"
   tab.click("Cancel")
@@ -62,12 +60,9 @@ test "an edit doesn't land on someone else's report if another tab opens a diffe
   tab = open_night(ball())
   tab.click("Edit this report")
   other = open_tab("/")
-  for step in ["Night", "Open a file or an example…", "Example: Vesper, with barely enough"] {
-    other.click(step)
-  }
-
+  open_vesper(other)
   tab.click("Save")
-  expect tab.texts(css("dialog [role=alert]")) == [changed_elsewhere]
+  expect alerts(tab) == [changed_elsewhere]
   expect tab.texts(css(".queue .name"))
     == ["Lena Fischer", "Omar Said", "Yuki Mori", "Beth Carver", "Jon Eriksen"]
 }
@@ -93,11 +88,8 @@ test "a time that's mended while another tab edits the remarks doesn't become a 
 
 test "renaming a night doesn't give its speed to one that another tab has opened" {
   (first, second) = (open_night(ball()), open_tab("/"))
-  for step in ["Night", "Change the name or speed…"] { first.click(step) }
-  for step in ["Night", "Open a file or an example…", "Example: Vesper, with barely enough"] {
-    second.click(step)
-  }
-
+  choose_from_menu(first, "Change the name or speed…")
+  open_vesper(second)
   first.type("Asteroid", "Big ball")
   first.click("Save")
   expect second.has_text(css(".masthead"), "passed at 7.8 km/s")
@@ -113,7 +105,7 @@ test "an edit can't turn a report into a copy of another, which would then vouch
 
   tab.type("Track, km north", "0")
   tab.click("Save")
-  expect tab.texts(css("dialog [role=alert]")) == [matches("Ann (0 km)")]
+  expect alerts(tab) == [matches("Ann (0 km)")]
   expect tab.texts(css(".queue small"))
     == ["0 km · waiting", "30 km N · waiting", "40 km S · waiting", "1 km N · waiting"]
   expect tab.is_disabled("Undo")
@@ -126,23 +118,16 @@ test "an edit can't turn a report into a copy of another, which would then vouch
 
 test "a report that's typed in twice is kept once" {
   tab = open_night(ball())
-  for _ in 0..2 {
-    fill_in_flo(tab)
-    tab.click("Save")
-  }
-
+  for _ in 0..2 { add_report(tab, flo_at_midnight) }
   expect tab.is_visible(matches("Flo"))
   expect tab.is_visible("0 of 6 decided")
 }
 
 test "a report that's typed in again with a mended predicted time isn't thrown away unseen" {
   tab = open_night(ball())
-  fill_in_flo(tab)
-  tab.click("Save")
-  fill_in_flo(tab)
-  tab.type("Predicted time", "23:59:57")
-  tab.click("Save")
-  expect tab.texts(css("dialog [role=alert]")) == [matches("Flo")]
+  add_report(tab, flo_at_midnight)
+  add_report(tab, Entry { ..flo_at_midnight, predicted: "23:59:57" })
+  expect alerts(tab) == [matches("Flo")]
   expect tab.value("Predicted time") == "23:59:57" and tab.is_visible("0 of 6 decided")
 }
 
@@ -156,7 +141,7 @@ test "Undo brings back a deleted report" {
 
 test "a faster shadow stretches the outline along the track" {
   tab = open_night(ball())
-  for step in ["Night", "Change the name or speed…"] { tab.click(step) }
+  choose_from_menu(tab, "Change the name or speed…")
   tab.type("Shadow’s speed, km/s", "0")
   tab.click("Save")
   expect tab.is_visible("Give the speed in km/s, from 0.001 to 100.")
@@ -169,7 +154,7 @@ test "a new speed reopens no report" {
   var night = ball()
   accept_all(edit night)
   tab = open_night(night)
-  for step in ["Night", "Change the name or speed…"] { tab.click(step) }
+  choose_from_menu(tab, "Change the name or speed…")
   tab.type("Shadow’s speed, km/s", "15")
   tab.click("Save")
   expect drawn_axes(tab) == [150, 100] and tab.is_visible("5 of 5 decided")
@@ -177,7 +162,7 @@ test "a new speed reopens no report" {
 
 test "a new night starts empty" {
   tab = open_tab("/")
-  for step in ["Night", "Start a new night…"] { tab.click(step) }
+  choose_from_menu(tab, "Start a new night…")
   tab.type("Asteroid", "Kleopatra")
   tab.type("Shadow’s speed, km/s", "9")
   tab.click("Replace")

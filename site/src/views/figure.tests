@@ -1,9 +1,10 @@
 import test_tabs { BrowserTab, css }
-import ../reading { drawn_outline_reaches, open_night }
+import ../reading { drawn_outline_reaches }
 import ../rules/ball { accept_all }
 import ../rules/invented { invented_night }
 import ../rules/occultation { Occultation }
 import ../rules/report { Observation }
+import ../steps { open_night }
 
 with test_tabs
 

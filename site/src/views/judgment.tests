@@ -1,7 +1,8 @@
 import test_tabs { BrowserTab, css }
-import ../reading { drawn_segment, open_night }
+import ../reading { drawn_segment }
 import ../rules/ball { ball, blink, edgy_ball, miss, night_of, settled_ball, with_twins }
 import ../rules/report { Observation }
+import ../steps { edit_report, open_night }
 
 with test_tabs
 
@@ -84,10 +85,7 @@ test "with most tracks near the edges, ends that are 2 km out agree, and a short
   tab.click("Review Gil")
   expect tab.texts(css(".basis")) == ["The outline is fitted to 5 other lines, leaving out Gil."]
 
-  for step in ["Review Flo", "Edit this report"] { tab.click(step) }
-  tab.type("Star vanished", "02:00:27")
-  tab.type("Star returned", "02:00:33")
-  tab.click("Save")
+  edit_report(tab, "Flo", [("Star vanished", "02:00:27"), ("Star returned", "02:00:33")])
   expect tab.texts(css(".judgment h3")) == ["Too short for the outline"]
 }
 

@@ -1,6 +1,7 @@
 import test_tabs { css }
-import ../reading { open_night, under_review }
+import ../reading { under_review }
 import ../rules/ball { ball, miss }
+import ../steps { open_night }
 
 with test_tabs
 

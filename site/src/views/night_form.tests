@@ -1,54 +1,24 @@
-import test_tabs { BrowserTab, css, open_tab }
-import ../reading { open_night, saved_night }
+import test_tabs { css, open_tab }
+import ../reading { alerts, saved_night }
 import ../rules/ball { miss }
 import ../rules/occultation { Occultation }
 import ../rules/prairie { miss_at, over_prairie, prairie, site_at }
+import ../steps { choose_from_menu, fill_in_revision, open_night, start_prairie, type_all }
 
 with test_tabs
-
-fn type_all(tab: BrowserTab, fields: [(Str, Str)]) {
-  for (label, text) in fields { tab.type(label, text) }
-}
-
-pub fn fill_in_prairie(tab: BrowserTab) {
-  type_all(tab, [
-    ("Date", "2027-01-09"), ("Right ascension", "06 30 00"), ("Declination", "+20 00 00"),
-  ])
-  type_all(tab, [("First latitude", "35"), ("First longitude", "−100"), ("First time", "04:00:00")])
-  type_all(tab, [
-    ("Second latitude", "36.5"), ("Second longitude", "−107"), ("Second time", "04:01:00"),
-  ])
-}
-
-pub fn start_prairie() -> BrowserTab {
-  tab = open_tab("/")
-  for step in ["Night", "Start a new night…", "It has a prediction"] { tab.click(step) }
-  tab.type("Asteroid", "The prairie")
-  fill_in_prairie(tab)
-  tab.click("Replace")
-  tab
-}
-
-pub fn fill_in_revision(tab: BrowserTab) {
-  for step in ["Night", "Change the prediction…"] { tab.click(step) }
-  type_all(tab, [("First latitude", "35.2"), ("First time", "04:00:03")])
-  type_all(tab, [("Second latitude", "36.7"), ("Second time", "04:01:03")])
-}
-
-fn alerts(tab: BrowserTab) -> List<Text> { tab.texts(css("dialog [role=alert]")) }
 
 test "a night can start with a prediction, and its speed is worked out and can't be typed" {
   tab = start_prairie()
   expect tab.has_text(css(".masthead"), "passed at 9.228 km/s")
   expect saved_night(tab) == Occultation.predicted("The prairie", over_prairie())
-  for step in ["Night", "Change the name or speed…"] { tab.click(step) }
+  choose_from_menu(tab, "Change the name or speed…")
   expect not tab.is_visible("Shadow’s speed, km/s")
   expect tab.is_visible("The shadow’s speed works out at 9.228 km/s.")
 }
 
 test "a prediction that's opened and saved untouched is no change" {
   tab = open_night(prairie())
-  for step in ["Night", "Change the prediction…"] { tab.click(step) }
+  choose_from_menu(tab, "Change the prediction…")
   expect tab.count(css("dialog .warning")) == 0
   tab.click("Save")
   expect tab.count(css("dialog")) == 0 and tab.is_disabled("Undo")
@@ -97,7 +67,7 @@ test "a change that's refused says why, and changes nothing" {
     ),
     ("Second time", "04:00:00", "The second time has to follow the first, and within an hour."),
   ] {
-    for step in ["Night", "Change the prediction…"] { tab.click(step) }
+    choose_from_menu(tab, "Change the prediction…")
     type_all(tab, [("Asteroid", "Renamed"), (label, text)])
     tab.click("Save")
     expect tab.has_text(css("dialog"), advice) and tab.value(label) == text
@@ -112,7 +82,7 @@ test "a change that's refused says why, and changes nothing" {
 test "a mistake in a prediction is pointed out at its own field" {
   set_time_limit(120s)
   tab = open_night(prairie())
-  for step in ["Night", "Change the prediction…"] { tab.click(step) }
+  choose_from_menu(tab, "Change the prediction…")
   of_points = ["First", "Second"].flat_map(it => ["{it} latitude", "{it} longitude", "{it} time"])
   for label in ["Date", "Right ascension", "Declination"].map(it => "{it}") + of_points {
     good = tab.value(label)
@@ -125,7 +95,7 @@ test "a mistake in a prediction is pointed out at its own field" {
 
 test "a prediction isn't saved over another tab's" {
   (first, second) = (open_night(prairie()), open_tab("/"))
-  for step in ["Night", "Change the prediction…"] { second.click(step) }
+  choose_from_menu(second, "Change the prediction…")
   fill_in_revision(first)
   second.type("Asteroid", "Renamed")
   for tab in [first, second] { tab.click("Save") }

@@ -1,6 +1,7 @@
 import test_tabs { css, open_tab }
-import ../reading { open_night, testimony, under_review }
+import ../reading { testimony, under_review }
 import ../rules/ball { ball }
+import ../steps { add_sheet, choose_from_menu, open_night, open_vesper }
 import ../text/sheet
 
 with test_tabs
@@ -13,7 +14,7 @@ test "a night that's saved as a file opens in another browser, with its decision
   other = open_tab("/", browser: "laptop")
   other.add_file("Ball.json", "application/json", saved.body)
   other.add_file("other.json", "application/json", "[]")
-  for step in ["Night", "Open a file or an example…"] { other.click(step) }
+  choose_from_menu(other, "Open a file or an example…")
   other.type(css("input[type=file]"), "other.json")
   expect other.is_visible("That isn’t a night that this page saved.")
   other.type(css("input[type=file]"), "Ball.json")
@@ -22,10 +23,7 @@ test "a night that's saved as a file opens in another browser, with its decision
 
 test "opening an example can be undone" {
   tab = open_night(ball())
-  for step in ["Night", "Open a file or an example…", "Example: Vesper, with barely enough"] {
-    tab.click(step)
-  }
-
+  open_vesper(tab)
   expect under_review(tab) == "Lena Fischer"
   tab.click("Undo")
   expect under_review(tab) == "Ann"
@@ -43,7 +41,7 @@ test "there's an example with sites" {
 
 test "a sheet with a bad row adds nothing until it's mended" {
   tab = open_night(ball())
-  for step in ["Night", "Add from a spreadsheet…"] { tab.click(step) }
+  choose_from_menu(tab, "Add from a spreadsheet…")
   sample = "observer,north_km,saw\nFlo,60,miss\n"
   tab.add_file("rows.csv", "text/csv", sample + "Gus,south,miss")
   tab.type(css("input[type=file]"), "rows.csv")
@@ -57,9 +55,7 @@ test "a sheet with a bad row adds nothing until it's mended" {
 test "adding a longer copy of a sheet adds only its new rows" {
   tab = open_night(ball())
   for rows in ["Flo,60,miss", "Flo,60,miss\nGus,-70,miss"] {
-    for step in ["Night", "Add from a spreadsheet…"] { tab.click(step) }
-    tab.type("Rows", "observer,north_km,saw\n{rows}")
-    tab.click("Add these")
+    add_sheet(tab, "observer,north_km,saw\n{rows}")
   }
 
   expect tab.is_visible("0 of 7 decided")
@@ -68,20 +64,16 @@ test "adding a longer copy of a sheet adds only its new rows" {
 
 test "a row isn't added again because its name has a second space, which the page doesn't show" {
   tab = open_night(ball())
-  for step in ["Night", "Add from a spreadsheet…"] { tab.click(step) }
   rest = "-14,blink,2:00:30,2:00:23,2:00:37,0.02"
-  tab.paste("Rows", "{sheet.heading}\nFlo Ray,{rest}\nFlo  Ray,{rest}")
-  tab.click("Add these")
+  add_sheet(tab, "{sheet.heading}\nFlo Ray,{rest}\nFlo  Ray,{rest}")
   expect tab.texts(css(".queue .name"))[5..] == ["Flo Ray"]
 }
 
 test "a sheet that's added again says which of its changes weren't taken" {
   tab = open_night(ball())
-  for step in ["Night", "Add from a spreadsheet…"] { tab.click(step) }
   ann = "Ann,0,blink,2:00:32,2:00:25,2:00:35,0.02"
   bo = "Bo,30,blink,2:00:30,2:00:26,2:00:34,0.02"
-  tab.paste("Rows", "{sheet.heading}\n{ann}\n{bo}")
-  tab.click("Add these")
+  add_sheet(tab, "{sheet.heading}\n{ann}\n{bo}")
   expect tab.is_visible("0 reports added. 2 already in the queue.")
   expect tab.is_visible(
     "The sheet has other details for Ann, which weren’t taken. To change a report, edit it."
@@ -96,9 +88,7 @@ test "whichever cell of a row is changed, the change is said to be left out" {
     var cells = copy ann
     cells[at] = cell
     tab = open_night(ball())
-    for step in ["Night", "Add from a spreadsheet…"] { tab.click(step) }
-    tab.paste("Rows", "{sheet.heading}\n{cells.join(",")}")
-    tab.click("Add these")
+    add_sheet(tab, "{sheet.heading}\n{cells.join(",")}")
     expect tab.is_visible("0 of 5 decided")
     expect tab.has_text(css("body"), "other details for {cells[0]},")
     tab.close()

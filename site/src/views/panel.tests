@@ -1,6 +1,7 @@
 import test_tabs { css, open_tab }
-import ../reading { drawn_axes, drawn_segment, open_night, under_review }
+import ../reading { drawn_axes, drawn_segment, under_review }
 import ../rules/ball { ball, blink, miss }
+import ../steps { open_night }
 
 with test_tabs
 

@@ -1,11 +1,11 @@
 import json
 import test_tabs { BrowserTab, css }
-import ../reading { open_night, saved_night }
+import ../reading { saved_night }
 import ../rules/ball { ball_lines, bare_ball, blink, miss, settled, settled_ball }
 import ../rules/occultation { Occultation }
 import ../rules/prairie { prairie }
 import ../rules/report { Decision }
-import ./night_form { fill_in_revision }
+import ../steps { choose_from_menu, fill_in_revision, open_night }
 
 with test_tabs
 
@@ -90,7 +90,7 @@ test "each column sorts by size whichever the direction, with dashes last, and s
 
 test "a new speed changes each Length, and no Time" {
   tab = open_outcome(mixed_ball())
-  for step in ["Night", "Change the name or speed…"] { tab.click(step) }
+  choose_from_menu(tab, "Change the name or speed…")
   tab.type("Shadow’s speed, km/s", "5")
   tab.click("Save")
   var halved = copy on_the_ball

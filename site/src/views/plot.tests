@@ -2,11 +2,12 @@ import json
 import random
 import test_tabs { BrowserTab, css, open_tab, wait }
 import ../picture/frame { width }
-import ../reading { drawn_axes, drawn_length, drawn_segment, open_night, pixels, under_review }
+import ../reading { drawn_axes, drawn_length, drawn_segment, pixels, under_review }
 import ../rules/ball { ball, bare_ball, blink, miss, settled_ball }
 import ../rules/invented { invented_night }
 import ../rules/occultation { Occultation }
 import ../rules/report { Decision, Observation, hour }
+import ../steps { edit_report, open_night }
 
 with test_tabs
 
@@ -184,10 +185,7 @@ test "a correction that's being tried lapses if another tab changes that report'
   tab = reviewing_flo()
   tab.type(field, "-2")
   other = open_tab("/")
-  for step in ["Review Flo", "Edit this report"] { other.click(step) }
-  other.type("Star vanished", "02:00:25.2")
-  other.type("Star returned", "02:00:34.8")
-  other.click("Save")
+  edit_report(other, "Flo", [("Star vanished", "02:00:25.2"), ("Star returned", "02:00:34.8")])
   expect tab.value(field) == "" and drawn_segment(tab, ".current .chord") == [-48, 48, -14]
 }
 

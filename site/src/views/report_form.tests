@@ -1,31 +1,17 @@
 // Reports that give a site.
-import test_tabs { BrowserTab, css, open_tab }
-import ../reading { open_night, saved_night, testimony }
+import test_tabs { css, open_tab }
+import ../reading { saved_night, testimony }
 import ../rules/ball { ball }
 import ../rules/occultation { Occultation }
 import ../rules/prairie { over_prairie, prairie }
-import ./night_form { fill_in_revision }
+import ../steps {
+  add_report, edit_report, fill_in_report, fill_in_revision, open_night, start_editing,
+}
 
 with test_tabs
 
-fn fill_in_site(tab: BrowserTab, observer: Str, latitude: Str, longitude: Str, height: Str) {
-  tab.click("Add a report")
-  tab.type("Observer", observer)
-  tab.type("Latitude", latitude)
-  tab.type("Longitude", longitude)
-  tab.type("Height, m", height)
-}
-
-fn send_miss(tab: BrowserTab, observer: Str, latitude: Str, longitude: Str, height: Str) {
-  fill_in_site(tab, observer, latitude, longitude, height)
-  tab.type("They saw", "miss")
-  tab.click("Save")
-}
-
-fn retype(tab: BrowserTab, observer: Str, label: Str, text: Str) {
-  for step in ["Review {observer}", "Edit this report"] { tab.click(step) }
-  tab.type(label, text)
-  tab.click("Save")
+fn miss_from(observer: Str, latitude: Str, longitude: Str, height: Str) -> Entry {
+  Entry { observer, given: :site, latitude, longitude, height, saw: :miss }
 }
 
 test "a review shows the site, its track and its predicted time, for a blink or a miss" {
@@ -49,14 +35,14 @@ test "a review shows the site, its track and its predicted time, for a blink or 
 
 test "a site that's saved untouched stays accepted, and one that's edited is placed and reopened" {
   tab = open_night(prairie())
-  for step in ["Review Di", "Edit this report", "Save"] { tab.click(step) }
+  edit_report(tab, "Di", [])
   expect tab.is_visible("18.247 km N · accepted") and tab.is_disabled("Undo")
-  retype(tab, "Di", "Height, m", "0")
+  edit_report(tab, "Di", [("Height, m", "0")])
   expect tab.is_visible("18.111 km N · waiting") and testimony(tab).has("Predicted 04:00:48.783")
   tab.click("Undo")
   expect saved_night(tab) == prairie()
 
-  retype(tab, "Mo", "Latitude", "35.4")
+  edit_report(tab, "Mo", [("Latitude", "35.4")])
   tab.click("Accept")
   expect tab.texts(css(".flag")) == ["The outline crosses Mo’s accepted miss, at 42.518 km N."]
 }
@@ -64,10 +50,8 @@ test "a site that's saved untouched stays accepted, and one that's edited is pla
 test "a report that's sent again is refused, by its site or by its times" {
   tab = open_night(prairie())
   refusal = "This matches Bo’s report in at least two of observer, site and times, so it wasn’t saved. Edit that one instead."
-  fill_in_site(tab, "Bo", "35 42 00 N", "101:48:00 W", "1000")
-  tab.type("Star vanished", "04:00:13.23")
-  tab.type("Star returned", "04:00:20.84")
-  tab.click("Save")
+  bo = miss_from("Bo", "35 42 00 N", "101:48:00 W", "1000")
+  add_report(tab, Entry { ..bo, saw: :blink, vanished: "04:00:13.23", returned: "04:00:20.84" })
   expect tab.is_visible(refusal)
 
   tab.type("Placed by", "track")
@@ -78,13 +62,13 @@ test "a report that's sent again is refused, by its site or by its times" {
   expect tab.is_visible(refusal) and saved_night(tab) == prairie()
 
   tab.click("Cancel")
-  send_miss(tab, "Nan", "35.7", "-100", "700")
+  add_report(tab, miss_from("Nan", "35.7", "-100", "700"))
   expect tab.is_visible("74.361 km N · miss · waiting")
 }
 
 test "a site is refused where the star is below its horizon" {
   tab = open_night(prairie())
-  send_miss(tab, "Ed", "35.2", "101", "900")
+  add_report(tab, miss_from("Ed", "35.2", "101", "900"))
   expect tab.has_text(css("dialog .danger"), "The star is below this site’s horizon")
   tab.type("Longitude", "−101")
   tab.click("Save")
@@ -94,7 +78,7 @@ test "a site is refused where the star is below its horizon" {
 test "a mistake in a site is pointed out at its own field" {
   set_time_limit(120s)
   tab = open_night(prairie())
-  send_miss(tab, "Ed", "35.2", "-101", "")
+  add_report(tab, miss_from("Ed", "35.2", "-101", ""))
   for (label, text, advice) in [
     ("Height, m", "", "Give the height"),
     ("Longitude", "−101 W", "Give the longitude"),
@@ -118,8 +102,7 @@ test "a night with no prediction offers no site" {
 
 test "an edit is placed by the prediction that another tab has saved meanwhile" {
   (first, second) = (open_night(prairie()), open_tab("/"))
-  for step in ["Review Di", "Edit this report"] { second.click(step) }
-  second.type("Remarks", "Windy")
+  start_editing(second, "Di", [("Remarks", "Windy")])
   fill_in_revision(first)
   for tab in [first, second] { tab.click("Save") }
   expect second.is_visible("3.268 km S · accepted") and second.is_visible("“Windy”")
@@ -128,8 +111,7 @@ test "an edit is placed by the prediction that another tab has saved meanwhile" 
 
 test "a site is refused if another tab has removed the prediction meanwhile" {
   (first, second) = (open_night(Occultation.predicted("Empty", over_prairie())), open_tab("/"))
-  fill_in_site(second, "Ed", "35.2", "-101", "900")
-  second.type("They saw", "miss")
+  fill_in_report(second, miss_from("Ed", "35.2", "-101", "900"))
   for step in ["Night", "Change the prediction…", "It has a prediction"] { first.click(step) }
   for tab in [first, second] { tab.click("Save") }
   expect second.is_visible("A site needs a prediction, and this night has none.")

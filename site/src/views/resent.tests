@@ -1,44 +1,17 @@
 // Reports that come in again with something mended, by the form, a sheet or an old save.
 import test_tabs { BrowserTab, css }
-import ../reading { open_night }
+import ../reading { alerts }
 import ../rules/ball { bare_ball, blink, miss, with_twins }
 import ../rules/occultation { Occultation }
 import ../rules/report { Decision, Observation }
+import ../steps { add_report, add_sheet, edit_report, open_night }
 import ../text/entry { Entry }
 import ../text/sheet
 
 with test_tabs
 
-fn send(tab: BrowserTab, seen: Observation) {
-  entry = Entry.of(seen)
-  tab.click("Add a report")
-  tab.type("Observer", entry.observer)
-  tab.type("Track, km north", entry.track)
-  tab.type("They saw", entry.saw.name)
-  if entry.saw is :blink {
-    tab.type("Predicted time", entry.predicted)
-    tab.type("Timing error, s", entry.margin)
-    tab.type("Star vanished", entry.vanished)
-    tab.type("Star returned", entry.returned)
-  }
-
-  tab.click("Save")
-}
-
-fn move_track(tab: BrowserTab, observer: Str, north_km: Str) {
-  for step in ["Review {observer}", "Edit this report"] { tab.click(step) }
-  tab.type("Track, km north", north_km)
-  tab.click("Save")
-}
-
-fn add_sheet(tab: BrowserTab, rows: [Str]) {
-  for step in ["Night", "Add from a spreadsheet…"] { tab.click(step) }
-  tab.paste("Rows", "{sheet.heading}\n{rows.join("\n")}")
-  tab.click("Add these")
-}
-
 fn is_refused_for(tab: BrowserTab, name: Str) -> Bool {
-  tab.texts(css("dialog [role=alert]")) == [
+  alerts(tab) == [
     "This matches {name}’s report in at least two of observer, track and times, so it wasn’t saved. Edit that one instead.",
   ]
 }
@@ -62,7 +35,7 @@ test "a report that's sent again with one thing mended is refused, whatever was 
       blink("Di", 15, -7000, 7000),
       miss("Di", 14),
     ] {
-      send(tab, again)
+      add_report(tab, Entry.of(again))
       expect tab.count(css(".queue li")) == 4
       expect is_refused_for(tab, "Di") and tab.value("Observer") == again.observer
       tab.click("Cancel")
@@ -84,19 +57,21 @@ test "a report that shares only a name, a track or its times is added, until it 
     miss("Mo", -70),
     miss("Nan", 70),
   ] {
-    send(tab, seen)
+    add_report(tab, Entry.of(seen))
   }
 
   expect tab.texts(css(".queue .name"))[3..] == ["Ann", "Ed", "Flo", "Mo", "Mo", "Nan"]
-  move_track(tab, "Ed", "30")
+  edit_report(tab, "Ed", [("Track, km north", "30")])
   expect is_refused_for(tab, "Bo") and tab.is_visible("30 km S · waiting")
 }
 
 test "the form says which of an observer's reports is the match" {
   tab = open_night(bare_ball([blink("Ann", 14, -4800, 4800)]))
-  send(tab, blink("Anne", 14, -4800, 4800))
+  add_report(tab, Entry.of(blink("Anne", 14, -4800, 4800)))
   expect is_refused_for(tab, "Ann (14 km N)")
 }
+
+fn headed(rows: [Str]) -> Text { "{sheet.heading}\n{rows.join("\n")}" }
 
 const ann_row = "Ann,0,blink,2:00:30,2:00:25,2:00:35,0.02"
 const bo_row = "Bo,30,blink,2:00:30,2:00:26,2:00:34,0.02"
@@ -105,16 +80,21 @@ const di_row = "Di,14,blink,2:00:30,2:00:25.2,2:00:34.8,0.02"
 
 test "a sheet that's added again doesn't bring back a report that has been edited since" {
   tab = open_night(Occultation("Ball", 10_000))
-  add_sheet(tab, [ann_row, bo_row, cy_row])
-  move_track(tab, "Bo", "31")
-  add_sheet(tab, [ann_row, bo_row, cy_row, di_row])
+  add_sheet(tab, headed([ann_row, bo_row, cy_row]))
+  edit_report(tab, "Bo", [("Track, km north", "31")])
+  add_sheet(tab, headed([ann_row, bo_row, cy_row, di_row]))
   expect tab.texts(css(".queue .name")) == ["Ann", "Bo", "Cy", "Di"]
   expect tab.is_visible("31 km N · waiting") and is_warned_of(tab, "Bo")
 }
 
 test "of a sheet's rows for one report, the first is kept, and the warning tells the rest apart" {
   tab = open_night(Occultation("Ball", 10_000))
-  add_sheet(tab, [di_row, di_row.replace(",14,", ",15,"), di_row.replace("Di", "Di Ray"), ann_row])
+  add_sheet(tab, headed([
+    di_row,
+    di_row.replace(",14,", ",15,"),
+    di_row.replace("Di", "Di Ray"),
+    ann_row,
+  ]))
   expect tab.texts(css(".queue .name, .queue small"))
     == ["Di", "14 km N · waiting", "Ann", "0 km · waiting"]
   expect is_warned_of(tab, "Di (15 km N) and Di Ray")

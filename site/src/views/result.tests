@@ -1,9 +1,9 @@
 import test_tabs { css, open_tab }
-import ../reading { drawn_axes, drawn_segment, open_night, saved_night, under_review }
+import ../reading { drawn_axes, drawn_segment, saved_night, under_review }
 import ../rules/ball { accept_all, ball, ball_lines, blink, miss, night_of }
 import ../rules/occultation { Occultation }
 import ../rules/prairie { prairie }
-import ./night_form { fill_in_prairie }
+import ../steps { choose_from_menu, fill_in_prairie, open_night }
 
 with test_tabs
 
@@ -121,7 +121,7 @@ test "the prairie's outcome has a position angle, in the note too, after a reloa
 
   other = open_tab("/", browser: "laptop")
   other.add_file("prairie.json", "application/json", tab.downloads()[0].body)
-  for step in ["Night", "Open a file or an example…"] { other.click(step) }
+  choose_from_menu(other, "Open a file or an example…")
   other.type(css("input[type=file]"), "prairie.json")
   expect other.is_visible("5 of 5 decided") and saved_night(other) == prairie()
   other.reload()
@@ -150,7 +150,7 @@ test "a night that was saved earlier has a position angle just while it has a pr
   tab.click("Outcome")
   expect tab.texts(css(".summary b")) == prairie_shape[..4]
 
-  for step in ["Night", "Add a prediction…"] { tab.click(step) }
+  choose_from_menu(tab, "Add a prediction…")
   fill_in_prairie(tab)
   expect tab.has_text(css("dialog .warning"), "those of Ann, Bo, Cy, Di and Mo.")
   tab.click("Save")

@@ -1,9 +1,9 @@
 // Sheets whose rows give sites, or have quotes in their remarks.
-import test_tabs { BrowserTab, css }
-import ../reading { open_night, saved_night }
+import test_tabs { css }
+import ../reading { saved_night }
 import ../rules/ball { ball, night_of }
 import ../rules/prairie { prairie }
-import ./night_form { start_prairie }
+import ../steps { add_sheet, open_night, start_prairie }
 
 with test_tabs
 
@@ -15,12 +15,6 @@ const prairie_rows = """
   Di,36.4,−105.6,2100,blink,04:00:44.94,04:00:53.29,0.02
   Mo,35.7,−100,700,miss
   """
-
-fn add_sheet(tab: BrowserTab, rows: Str) {
-  for step in ["Night", "Add from a spreadsheet…"] { tab.click(step) }
-  tab.paste("Rows", rows)
-  tab.click("Add these")
-}
 
 test "a sheet of sites needs no north_km or predicted column" {
   tab = start_prairie()
