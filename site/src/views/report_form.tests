@@ -4,9 +4,7 @@ import ../reading { saved_night, testimony }
 import ../rules/ball { ball }
 import ../rules/occultation { Occultation }
 import ../rules/prairie { over_prairie, prairie }
-import ../steps {
-  add_report, edit_report, fill_in_report, fill_in_revision, open_night, start_editing,
-}
+import ../steps { add_report, edit_report, fill_in_report, fill_in_revision, open_night, start_editing }
 
 with test_tabs
 

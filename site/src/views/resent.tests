@@ -2,11 +2,9 @@
 import test_tabs { BrowserTab, css }
 import ../reading { alerts }
 import ../rules/ball { bare_ball, blink, miss, with_twins }
-import ../rules/occultation { Occultation }
 import ../rules/report { Decision, Observation }
-import ../steps { add_report, add_sheet, edit_report, open_night }
+import ../steps { add_report, edit_report, open_night }
 import ../text/entry { Entry }
-import ../text/sheet
 
 with test_tabs
 
@@ -14,12 +12,6 @@ fn is_refused_for(tab: BrowserTab, name: Str) -> Bool {
   alerts(tab) == [
     "This matches {name}’s report in at least two of observer, track and times, so it wasn’t saved. Edit that one instead.",
   ]
-}
-
-fn is_warned_of(tab: BrowserTab, names: Str) -> Bool {
-  tab.is_visible(
-    "The sheet has other details for {names}, which weren’t taken. To change a report, edit it."
-  )
 }
 
 test "a report that's sent again with one thing mended is refused, whatever was decided about it" {
@@ -69,35 +61,6 @@ test "the form says which of an observer's reports is the match" {
   tab = open_night(bare_ball([blink("Ann", 14, -4800, 4800)]))
   add_report(tab, Entry.of(blink("Anne", 14, -4800, 4800)))
   expect is_refused_for(tab, "Ann (14 km N)")
-}
-
-fn headed(rows: [Str]) -> Text { "{sheet.heading}\n{rows.join("\n")}" }
-
-const ann_row = "Ann,0,blink,2:00:30,2:00:25,2:00:35,0.02"
-const bo_row = "Bo,30,blink,2:00:30,2:00:26,2:00:34,0.02"
-const cy_row = "Cy,-40,blink,2:00:30,2:00:27,2:00:33,0.02"
-const di_row = "Di,14,blink,2:00:30,2:00:25.2,2:00:34.8,0.02"
-
-test "a sheet that's added again doesn't bring back a report that has been edited since" {
-  tab = open_night(Occultation("Ball", 10_000))
-  add_sheet(tab, headed([ann_row, bo_row, cy_row]))
-  edit_report(tab, "Bo", [("Track, km north", "31")])
-  add_sheet(tab, headed([ann_row, bo_row, cy_row, di_row]))
-  expect tab.texts(css(".queue .name")) == ["Ann", "Bo", "Cy", "Di"]
-  expect tab.is_visible("31 km N · waiting") and is_warned_of(tab, "Bo")
-}
-
-test "of a sheet's rows for one report, the first is kept, and the warning tells the rest apart" {
-  tab = open_night(Occultation("Ball", 10_000))
-  add_sheet(tab, headed([
-    di_row,
-    di_row.replace(",14,", ",15,"),
-    di_row.replace("Di", "Di Ray"),
-    ann_row,
-  ]))
-  expect tab.texts(css(".queue .name, .queue small"))
-    == ["Di", "14 km N · waiting", "Ann", "0 km · waiting"]
-  expect is_warned_of(tab, "Di (15 km N) and Di Ray")
 }
 
 test "a night that was saved with a report and its mended self opens with both" {

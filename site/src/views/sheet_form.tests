@@ -1,11 +1,100 @@
-// Sheets whose rows give sites, or have quotes in their remarks.
-import test_tabs { css }
-import ../reading { saved_night }
+// Adding a sheet: its mistakes, rows that match a report, sites, and stray quotes.
+import test_tabs { BrowserTab, css }
+import ../reading { saved_night, under_review }
 import ../rules/ball { ball, night_of }
 import ../rules/prairie { prairie }
-import ../steps { add_sheet, open_night, start_prairie }
+import ../steps { add_sheet, choose_from_menu, edit_report, open_night, start_prairie }
 
 with test_tabs
+
+// The ball's lines, with no remarks.
+const ann_row = "Ann,0,blink,2:00:30,2:00:25,2:00:35,0.02"
+const bo_row = "Bo,30,blink,2:00:30,2:00:26,2:00:34,0.02"
+const cy_row = "Cy,-40,blink,2:00:30,2:00:27,2:00:33,0.02"
+const di_row = "Di,14,blink,2:00:30,2:00:25.2,2:00:34.8,0.02"
+const ed_row = "Ed,-30,blink,2:00:30,2:00:26,2:00:34,0.02"
+
+fn headed(rows: [Str]) -> Text { "{sheet.heading}\n{rows.join("\n")}" }
+
+fn is_warned_of(tab: BrowserTab, names: Str) -> Bool {
+  tab.is_visible(
+    "The sheet has other details for {names}, which weren’t taken. To change a report, edit it."
+  )
+}
+
+test "a sheet with a bad row adds nothing until it's mended" {
+  tab = open_night(ball())
+  choose_from_menu(tab, "Add from a spreadsheet…")
+  sample = "observer,north_km,saw\nFlo,60,miss\n"
+  tab.add_file("rows.csv", "text/csv", sample + "Gus,south,miss")
+  tab.type(css("input[type=file]"), "rows.csv")
+  tab.click("Add these")
+  expect tab.has_text(css("dialog .danger"), "Line 3: Give the distance north")
+  tab.type("Rows", sample + "Gus,-70,miss")
+  tab.click("Add these")
+  expect tab.is_visible("0 of 7 decided") and under_review(tab) == "Flo"
+}
+
+test "adding a longer copy of a sheet adds only its new rows" {
+  tab = open_night(ball())
+  for rows in ["Flo,60,miss", "Flo,60,miss\nGus,-70,miss"] {
+    add_sheet(tab, "observer,north_km,saw\n{rows}")
+  }
+
+  expect tab.is_visible("0 of 7 decided")
+    and tab.is_visible("1 report added. 1 already in the queue.")
+}
+
+test "a row isn't added again because its name has a second space, which the page doesn't show" {
+  tab = open_night(ball())
+  rest = "-14,blink,2:00:30,2:00:23,2:00:37,0.02"
+  add_sheet(tab, headed(["Flo Ray,{rest}", "Flo  Ray,{rest}"]))
+  expect tab.texts(css(".queue .name"))[5..] == ["Flo Ray"]
+}
+
+test "a sheet that's added again says which of its changes weren't taken" {
+  tab = open_night(ball())
+  add_sheet(tab, headed([ann_row.replace("2:00:30", "2:00:32"), bo_row]))
+  expect tab.is_visible("0 reports added. 2 already in the queue.")
+  expect is_warned_of(tab, "Ann")
+}
+
+test "whichever cell of a row is changed, the change is said to be left out" {
+  set_time_limit(120s)
+  ann = ["Ann", "0", "blink", "2:00:30", "2:00:25", "2:00:35", "0.02", ""]
+  changed = ["Anne", "1", "miss", "2:00:32", "2:00:24", "2:00:36", "0.3", "Windy"]
+  for at, cell in changed {
+    var cells = copy ann
+    cells[at] = cell
+    tab = open_night(ball())
+    add_sheet(tab, headed([cells.join(",")]))
+    expect tab.is_visible("0 of 5 decided")
+    expect tab.has_text(css("body"), "other details for {cells[0]},")
+    tab.close()
+  }
+}
+
+test "a sheet that's added again doesn't bring back a report that has been edited since" {
+  tab = open_night(night_of([]))
+  add_sheet(tab, headed([ann_row, bo_row, cy_row]))
+  edit_report(tab, "Bo", [("Track, km north", "31")])
+  add_sheet(tab, headed([ann_row, bo_row, cy_row, di_row]))
+  expect tab.texts(css(".queue .name")) == ["Ann", "Bo", "Cy", "Di"]
+  expect tab.is_visible("31 km N · waiting") and is_warned_of(tab, "Bo")
+}
+
+test "of a sheet's rows for one report, the first is kept, and the warning tells the rest apart" {
+  tab = open_night(night_of([]))
+  add_sheet(tab, headed([
+    di_row,
+    di_row.replace(",14,", ",15,"),
+    di_row.replace("Di", "Di Ray"),
+    ann_row,
+  ]))
+  expect tab.texts(css(".queue .name, .queue small"))
+    == ["Di", "14 km N · waiting", "Ann", "0 km · waiting"]
+  expect is_warned_of(tab, "Di (15 km N) and Di Ray")
+}
 
 const prairie_rows = """
   {sheet.site_heading}
@@ -55,11 +144,11 @@ test "a sheet adds nothing, and names the line, if a site can't be used" {
 fn rows_with(ann: Str = "", bo: Str = "", mo: Str = "", cy: Str = "") -> Text {
   """
     {sheet.heading}
-    Ann,0,blink,02:00:30,02:00:25,02:00:35,0.02,{ann}
-    Bo,30,blink,02:00:30,02:00:26,02:00:34,0.02,{bo}
+    {ann_row},{ann}
+    {bo_row},{bo}
     Mo,45,miss,,,,,{mo}
-    Cy,-40,blink,02:00:30,02:00:27,02:00:33,0.02,{cy}
-    Ed,-30,blink,02:00:30,02:00:26,02:00:34,0.02,
+    {cy_row},{cy}
+    {ed_row},
     """
 }
 
@@ -87,10 +176,10 @@ test "without its ditto marks, the sheet's miss is added and flagged" {
 test "a remark can have two lines, even if one mentions a miss" {
   rows = """
     {sheet.heading}
-    Ann,0,blink,02:00:30,02:00:25,02:00:35,0.02,
-    Bo,30,blink,02:00:30,02:00:26,02:00:34,0.02,"Thin cloud,
+    {ann_row},
+    {bo_row},"Thin cloud,
     but not a miss"
-    Cy,-40,blink,02:00:30,02:00:27,02:00:33,0.02,8" scope
+    {cy_row},8" scope
     """
 
   tab = open_night(night_of([]))
