@@ -1,8 +1,9 @@
+// What the desk keeps when two tabs act at once, and how it opens an old or damaged save.
 import json
 import test_tabs { BrowserTab, css, open_tab }
 import ./reading { saved_night }
-import ./rules/ball { ball }
-import ./steps { choose_from_menu }
+import ./rules/ball { ball, bare_ball, blink, with_twins }
+import ./steps { choose_from_menu, open_night }
 import ./text/entry { Entry }
 
 with test_tabs
@@ -75,4 +76,46 @@ test "a decision in another tab doesn't stop an edit" {
     second.click("Save")
     expect is_saved(first, alteration) and first.count(css(".queue li")) == 5
   }
+}
+
+test "two tabs keep each other's decisions, and neither can undo past the other's" {
+  first = open_night(ball())
+  second = open_tab("/")
+  second.click("Review Ed")
+  first.click("Accept")
+  second.click("Reject")
+  expect first.is_visible("2 of 5 decided") and first.is_disabled("Undo")
+}
+
+test "a damaged save is reported" {
+  tab = open_tab("/")
+  tab.store(:local, "night", "[1, 2")
+  tab.reload()
+  expect tab.has_text(css(".alert"), "couldn’t be read")
+}
+
+test "a night that the first version saved, with Ann in it twice, opens with her once" {
+  timing = `{"predicted":7200000,"vanished":7195000,"duration":10000,"margin":20}`
+  ann = `"seen":{"observer":"Ann","track":0,"sighting":{"blink":` + timing + `},"remarks":""}`
+  reports = `{"id":1,` + ann + `,"decision":"waiting"},{"id":2,` + ann + `,"decision":"offset"}`
+  tab = open_tab("/")
+  tab.store(:local, "night", `{"name":"Old","speed":10000,"reports":[` + reports + `],"next_id":3}`)
+  tab.reload()
+  expect tab.texts(css("h1, .queue small")) == ["Old", "0 km · clock offset"]
+}
+
+test "a night that was saved with a report and its mended self opens with both" {
+  var earlier =
+    with_twins(bare_ball([blink("Di", 14, -7000, 7000)]), [blink("Di", 14, -7000, 7010)])
+  earlier.decide(4, :rejected)
+  earlier.decide(5, :accepted(-1500))
+  tab = open_night(earlier)
+  expect tab.texts(css(".queue .name")) == ["Ann", "Bo", "Cy", "Di", "Di"]
+  expect tab.texts(css(".queue small")) == [
+    "0 km · accepted",
+    "30 km N · accepted",
+    "40 km S · accepted",
+    "14 km N · rejected",
+    "14 km N · corrected",
+  ]
 }

@@ -13,6 +13,9 @@ pub fn under_review(tab: BrowserTab) -> Text { tab.texts(css(".panel h2")).join(
 // What an open form says is wrong, apart from any advice beside a field.
 pub fn alerts(tab: BrowserTab) -> List<Text> { tab.texts(css("dialog [role=alert]")) }
 
+pub const changed_elsewhere =
+  "Another tab has changed this, so it wasn’t saved. Cancel, and edit it again."
+
 // What the review says that its observer sent, and what follows from that, as in "Track 0 km".
 pub fn testimony(tab: BrowserTab) -> List<Text> {
   (terms, values) = (tab.texts(css(".testimony dt")), tab.texts(css(".testimony dd")))

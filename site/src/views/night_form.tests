@@ -1,11 +1,43 @@
 import test_tabs { css, open_tab }
-import ../reading { alerts, saved_night }
-import ../rules/ball { miss }
+import ../reading { alerts, changed_elsewhere, drawn_axes, saved_night }
+import ../rules/ball { accept_all, ball, miss }
 import ../rules/occultation { Occultation }
 import ../rules/prairie { miss_at, over_prairie, prairie, site_at }
-import ../steps { choose_from_menu, fill_in_revision, open_night, start_prairie, type_all }
+import ../steps {
+  choose_from_menu, fill_in_revision, open_night, open_vesper, start_prairie, type_all,
+}
 
 with test_tabs
+
+test "a new night starts empty" {
+  tab = open_tab("/")
+  choose_from_menu(tab, "Start a new night…")
+  tab.type("Asteroid", "Kleopatra")
+  tab.type("Shadow’s speed, km/s", "9")
+  tab.click("Replace")
+  expect tab.texts(css("h1, h2")) == ["Kleopatra", "No reports yet"]
+}
+
+test "a faster shadow stretches the outline along the track" {
+  tab = open_night(ball())
+  choose_from_menu(tab, "Change the name or speed…")
+  tab.type("Shadow’s speed, km/s", "0")
+  tab.click("Save")
+  expect tab.is_visible("Give the speed in km/s, from 0.001 to 100.")
+  tab.type("Shadow’s speed, km/s", "15")
+  tab.click("Save")
+  expect drawn_axes(tab) == [150, 100]
+}
+
+test "a new speed reopens no report" {
+  var night = ball()
+  accept_all(edit night)
+  tab = open_night(night)
+  choose_from_menu(tab, "Change the name or speed…")
+  tab.type("Shadow’s speed, km/s", "15")
+  tab.click("Save")
+  expect drawn_axes(tab) == [150, 100] and tab.is_visible("5 of 5 decided")
+}
 
 test "a night can start with a prediction, and its speed is worked out and can't be typed" {
   tab = start_prairie()
@@ -99,6 +131,15 @@ test "a prediction isn't saved over another tab's" {
   fill_in_revision(first)
   second.type("Asteroid", "Renamed")
   for tab in [first, second] { tab.click("Save") }
-  expect alerts(second)[0].starts_with("Another tab has changed this")
+  expect alerts(second) == [changed_elsewhere]
   expect saved_night(second).speed == 9202
+}
+
+test "renaming a night doesn't give its speed to one that another tab has opened" {
+  (first, second) = (open_night(ball()), open_tab("/"))
+  choose_from_menu(first, "Change the name or speed…")
+  open_vesper(second)
+  first.type("Asteroid", "Big ball")
+  first.click("Save")
+  expect second.has_text(css(".masthead"), "passed at 7.8 km/s")
 }

@@ -1,4 +1,4 @@
-import test_tabs { css, open_tab }
+import test_tabs { css }
 import ../reading { drawn_axes, drawn_segment, under_review }
 import ../rules/ball { ball, blink, miss }
 import ../steps { open_night }
@@ -57,28 +57,10 @@ test "a decision can be undone, redone and taken back" {
   expect under_review(tab) == "Ann" and tab.is_visible("0 of 5 decided")
 }
 
-test "two tabs keep each other's decisions, and neither can undo past the other's" {
-  first = open_night(ball())
-  second = open_tab("/")
-  second.click("Review Ed")
-  first.click("Accept")
-  second.click("Reject")
-  expect first.is_visible("2 of 5 decided") and first.is_disabled("Undo")
-}
-
-test "a damaged save is reported" {
-  tab = open_tab("/")
-  tab.store(:local, "night", "[1, 2")
-  tab.reload()
-  expect tab.has_text(css(".alert"), "couldn’t be read")
-}
-
-test "a night that the first version saved, with Ann in it twice, opens with her once" {
-  timing = `{"predicted":7200000,"vanished":7195000,"duration":10000,"margin":20}`
-  ann = `"seen":{"observer":"Ann","track":0,"sighting":{"blink":` + timing + `},"remarks":""}`
-  reports = `{"id":1,` + ann + `,"decision":"waiting"},{"id":2,` + ann + `,"decision":"offset"}`
-  tab = open_tab("/")
-  tab.store(:local, "night", `{"name":"Old","speed":10000,"reports":[` + reports + `],"next_id":3}`)
-  tab.reload()
-  expect tab.texts(css("h1, .queue small")) == ["Old", "0 km · clock offset"]
+test "Undo brings back a deleted report" {
+  tab = open_night(ball())
+  tab.click("Delete this report")
+  expect under_review(tab) == "Bo" and tab.is_visible("0 of 4 decided")
+  tab.click("Undo")
+  expect under_review(tab) == "Ann"
 }
