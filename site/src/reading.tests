@@ -22,6 +22,11 @@ pub fn testimony(tab: BrowserTab) -> List<Text> {
   List.filled_by(terms.size, at => "{terms[at]} {values[at]}")
 }
 
+// Each observer, Length and Time in the outcome's table, from the top.
+pub fn readings(tab: BrowserTab) -> List<Text> {
+  tab.texts(css("tbody td, tbody th")).chunks(8).map(row => "{row[0]}: {row[3]}, {row[4]}")
+}
+
 pub fn pixels(tab: BrowserTab, selector: Str, name: Str) -> F64 {
   tab.attribute(css(selector), name)?.to_float() else panic("it should be a number")
 }

@@ -20,6 +20,7 @@ test "an angle is refused if it has two sides, the wrong side or a part that's o
 test "so is anything that could be misread" {
   expect read_latitude(each("", ".", "N", "35,7", "35 42", "35.5 30 00", "35 -4 00", "35::42:00"))
     is none
+  expect read_latitude(each("35.7°", "35° 42′ 00\u{2033}", "35 42.5", "35 42.5 00")) is none
   expect read_latitude(each("1e1", "1.2.3", "35 42 00 00", "35.123456789x", "9".repeat(30))) is none
 }
 

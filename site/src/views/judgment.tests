@@ -1,6 +1,8 @@
 import test_tabs { BrowserTab, css }
 import ../reading { drawn_segment }
-import ../rules/ball { ball, blink, edgy_ball, miss, night_of, settled_ball, with_twins }
+import ../rules/ball {
+  ball, ball_lines, blink, edgy_ball, miss, night_of, settled, settled_ball, with_twins,
+}
 import ../rules/report { Observation }
 import ../steps { edit_report, open_night }
 
@@ -31,6 +33,12 @@ test "a short, early line is called short" {
   expect tab.texts(css(".gauge strong")) == ["30.0 km shorter", "0.50 s early"]
 }
 
+test "a long line is called long" {
+  tab = open_night(settled_ball([blink("Flo", -14, -7000, 7000)]))
+  expect tab.is_visible("Too long for the outline")
+  expect tab.texts(css(".gauge strong")) == ["44.0 km longer", "on time"]
+}
+
 test "a crossed miss is flagged beside every report, for as long as it's accepted" {
   tab = reviewing(miss("Flo", -14))
   expect tab.is_visible("Its track is 36.0 km inside the edge.") and tab.count(css(".flag")) == 0
@@ -50,6 +58,30 @@ test "a clear miss isn't flagged" {
   expect tab.is_visible("Its track passes 12.0 km outside the edge.")
   tab.click("Accept")
   expect tab.count(css(".flag")) == 0
+}
+
+test "a miss is clear, inside an uncertain edge, or where a blink was due" {
+  (north_km, verdict) = each(
+    (-60.0, "A miss that clears the outline"),
+    (49.0, "A miss inside an uncertain edge"),
+    (20.0, "A miss where a blink was due"),
+  )
+
+  expect open_night(settled_ball([miss("Mo", north_km)])).texts(css(".judgment h3")) == [verdict]
+}
+
+test "a miss between accepted blinks is clear if the outline stops short of it" {
+  northern: List<Observation> = [
+    blink("Flo", 40, -3000, 3000),
+    blink("Gus", 48, -1400, 1400),
+    blink("Hal", 53, -500, 500),
+  ]
+
+  tab = open_night(settled(ball_lines() + northern, waiting: [miss("Mo", 52.5)]))
+  expect tab.is_visible("A miss that clears the outline")
+  expect tab.is_visible("Its track passes 0.98 km outside the edge.")
+  tab.click("Accept")
+  expect tab.is_visible("Size and shape") and tab.count(css(".flag")) == 0
 }
 
 test "with only two other lines, no outline is drawn" {
@@ -162,4 +194,14 @@ test "a track that's typed in meters is set aside, and no good line is blamed" {
 
   tab.click("Review Gus")
   expect tab.texts(css(".judgment h3")) == ["A blink outside the outline"]
+}
+
+test "the caption names a line and a clock that are set aside, until each is decided" {
+  tab = open_night(settled_ball([blink("Gus", -700, -4800, 4800), blink("Flo", -14, -2800, 6800)]))
+  basis = "The outline is fitted to 5 other lines, leaving out Ann. Far from the rest, and set aside until reviewed:"
+  tab.click("Review Ann")
+  expect tab.is_visible("Agrees with the others")
+  expect tab.texts(css(".basis")) == ["{basis} Gus’s line and Flo’s clock."]
+  for step in ["Review Flo", "Allow offset", "Review Ann"] { tab.click(step) }
+  expect tab.texts(css(".basis")) == ["{basis} Gus’s line."]
 }

@@ -18,6 +18,27 @@ test "a new night starts empty" {
   expect tab.texts(css("h1, h2")) == ["Kleopatra", "No reports yet"]
 }
 
+test "a new night's mistakes are pointed out one at a time, and typing clears them" {
+  tab = open_tab("/")
+  choose_from_menu(tab, "Start a new night…")
+  for step in ["It has a prediction", "Replace"] { tab.click(step) }
+  expect alerts(tab) == ["Name the asteroid."] and tab.count(css("[aria-invalid=true]")) == 0
+  tab.type("Asteroid", "Kleopatra")
+  expect alerts(tab).is_empty()
+
+  tab.click("Replace")
+  expect tab.attribute("Date", "aria-invalid") == "true" and tab.is_focused("Date")
+  expect tab.is_visible("Give the date as in 2027-01-09.") and alerts(tab).is_empty()
+
+  tab.click("It has a prediction")
+  tab.type("Shadow’s speed, km/s", "100.001")
+  tab.click("Replace")
+  expect alerts(tab) == ["Give the speed in km/s, from 0.001 to 100."]
+  tab.type("Shadow’s speed, km/s", "100")
+  tab.click("Replace")
+  expect saved_night(tab) == Occultation("Kleopatra", 100_000)
+}
+
 test "a faster shadow stretches the outline along the track" {
   tab = open_night(ball())
   choose_from_menu(tab, "Change the name or speed…")

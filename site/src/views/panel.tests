@@ -1,6 +1,7 @@
-import test_tabs { css }
-import ../reading { drawn_axes, drawn_segment, under_review }
-import ../rules/ball { ball, blink, miss }
+import test_tabs { BrowserTab, css }
+import ../reading { drawn_axes, drawn_segment, readings, under_review }
+import ../rules/ball { ball, blink, miss, settled_ball }
+import ../rules/report { hour }
 import ../steps { open_night }
 
 with test_tabs
@@ -63,4 +64,38 @@ test "Undo brings back a deleted report" {
   expect under_review(tab) == "Bo" and tab.is_visible("0 of 4 decided")
   tab.click("Undo")
   expect under_review(tab) == "Ann"
+}
+
+fn clock_hint_has(tab: BrowserTab, text: Str) -> Bool { tab.has_text(css("#clock-hint"), text) }
+
+test "an offset line's slide and a typed correction are each called what they are" {
+  tab = open_night(settled_ball([blink("Flo", -14, 13 * hour - 4800, 13 * hour + 4800)]))
+  expect tab.is_visible("39600.00 s early") and clock_hint_has(tab, "The line keeps its length.")
+  tab.click("Allow offset")
+  expect tab.texts(css(".summary b"))[0] == "100.0 km"
+  expect readings(tab).has("Flo: as predicted, 39600.00 s early")
+  expect tab.has_text(css(".note"), "It fits if slid by +39600.00 s.")
+
+  tab.click("Flo")
+  expect clock_hint_has(tab, "It’s drawn slid by +39600.00 s, to meet the others.")
+  tab.type("Known clock correction", "39600")
+  expect tab.is_visible("on time")
+  expect clock_hint_has(tab, "Accept adds +39600.00 s to both times, and trusts them.")
+  tab.type("Known clock correction", "86400.001")
+  expect tab.is_disabled("Accept")
+  expect clock_hint_has(tab, "Give the seconds to add to both times, as in -1.25.")
+}
+
+test "with one trusted clock there's no outline, so no offset line is slid" {
+  var night = settled_ball()
+  for id in 2..=5 { night.decide(id, :offset) }
+  tab = open_night(night)
+  tab.click("Outcome")
+  expect tab.is_visible("No outline") and tab.count(css(".note li")) == 0
+  expect tab.is_visible("An outline needs trusted clocks on at least two different tracks.")
+  expect readings(tab) == ["Bo: –, –", "Di: –, –", "Ann: –, –", "Ed: –, –", "Cy: –, –"]
+
+  tab.click("Bo")
+  expect tab.is_visible("Nothing to judge it by") and tab.count(css(".as-reported")) == 0
+  expect clock_hint_has(tab, "Only its length counts.") and not clock_hint_has(tab, "slid")
 }

@@ -1,6 +1,6 @@
 import json
 import test_tabs { BrowserTab, css }
-import ../reading { saved_night }
+import ../reading { readings, saved_night }
 import ../rules/ball { ball_lines, bare_ball, blink, miss, settled, settled_ball }
 import ../rules/occultation { Occultation }
 import ../rules/prairie { prairie }
@@ -44,11 +44,6 @@ fn open_outcome(night: Occultation) -> BrowserTab {
   tab = open_night(night)
   tab.click("Outcome")
   tab
-}
-
-// Each row's observer, Length and Time, from the top.
-fn readings(tab: BrowserTab) -> List<Text> {
-  tab.texts(css("tbody td, tbody th")).chunks(8).map(row => "{row[0]}: {row[3]}, {row[4]}")
 }
 
 fn observers(tab: BrowserTab) -> List<Text> { tab.texts(css("tbody .link")) }

@@ -241,6 +241,15 @@ test "a dragged line is only a trial, and only a typed correction is accepted" {
   expect tab.is_visible("Di’s times are corrected by −2.00 s.")
 }
 
+test "a drag of an offset line starts from where it's drawn" {
+  tab = reviewing_flo()
+  for step in ["Allow offset", "Review Flo"] { tab.click(step) }
+  hold_and_slide(tab, -10.0)
+  expect drawn_segment(tab, ".current .chord") == [-58, 38, -14]
+  tab.pointer_up()
+  expect drawn_segment(tab, ".current .chord") == [-48, 48, -14]
+}
+
 test "a wobble on an offset line proposes nothing" {
   tab = reviewing_flo()
   for step in ["Allow offset", "Review Flo"] { tab.click(step) }

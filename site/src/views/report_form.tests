@@ -6,7 +6,8 @@ import ../rules/occultation { Occultation }
 import ../rules/prairie { over_prairie, prairie }
 import ../rules/report { Decision }
 import ../steps {
-  add_report, edit_report, fill_in_report, fill_in_revision, open_night, open_vesper, start_editing,
+  add_report, choose_from_menu, edit_report, fill_in_report, fill_in_revision, open_night,
+  open_vesper, start_editing, type_all,
 }
 
 with test_tabs
@@ -232,6 +233,16 @@ test "an edit isn't lost if another tab deletes the report meanwhile" {
   open_tab("/").click("Delete this report")
   tab.click("Save")
   expect tab.texts(css(".queue .name")) == ["Bo", "Cy", "Di", "Ed", "Anne"]
+}
+
+test "an edit is added to a new night that another tab has started meanwhile" {
+  (first, second) = (open_night(ball()), open_tab("/"))
+  start_editing(first, "Bo", [("Remarks", "Windy")])
+  choose_from_menu(second, "Start a new night…")
+  type_all(second, [("Asteroid", "Kleopatra"), ("Shadow’s speed, km/s", "9")])
+  second.click("Replace")
+  first.click("Save")
+  expect second.texts(css("h1, .queue .name")) == ["Kleopatra", "Bo"]
 }
 
 test "an edit doesn't land on someone else's report if another tab opens a different night" {

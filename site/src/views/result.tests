@@ -1,6 +1,6 @@
 import test_tabs { css, open_tab }
-import ../reading { drawn_axes, drawn_segment, saved_night, under_review }
-import ../rules/ball { accept_all, ball, ball_lines, blink, miss, night_of }
+import ../reading { drawn_axes, drawn_segment, readings, saved_night, under_review }
+import ../rules/ball { accept_all, ball, ball_lines, blink, miss, night_of, settled_ball }
 import ../rules/occultation { Occultation }
 import ../rules/prairie { prairie }
 import ../steps { choose_from_menu, fill_in_prairie, open_night }
@@ -84,6 +84,13 @@ test "the note names a known correction, and the reports that don't count yet" {
   expect tab.is_visible("Size and shape so far") and drawn_axes(tab) == [200, 50]
   expect tab.texts(css(".note li"))[1..]
     == ["Not counted until reviewed: Di and Ed.", "Cy’s times are corrected by −1.00 s."]
+}
+
+test "the note says how far an offset line is slid, whatever its length" {
+  tab = open_night(settled_ball([blink("Gus", -14, -500, 4500)]))
+  tab.click("Allow offset")
+  expect readings(tab).has("Gus: 46.0 km shorter, 2.00 s late")
+  expect tab.has_text(css(".note"), "It fits if slid by −2.00 s.")
 }
 
 test "one line through the middle and two at the very edges give the ball" {

@@ -1,7 +1,7 @@
 // Adding a sheet: its mistakes, rows that match a report, sites, and stray quotes.
 import test_tabs { BrowserTab, css }
-import ../reading { saved_night, under_review }
-import ../rules/ball { ball, night_of }
+import ../reading { alerts, saved_night, under_review }
+import ../rules/ball { ball, blink, miss, night_of }
 import ../rules/prairie { prairie }
 import ../steps { add_sheet, choose_from_menu, edit_report, open_night, start_prairie }
 
@@ -33,6 +33,37 @@ test "a sheet with a bad row adds nothing until it's mended" {
   tab.type("Rows", sample + "Gus,-70,miss")
   tab.click("Add these")
   expect tab.is_visible("0 of 7 decided") and under_review(tab) == "Flo"
+}
+
+test "a sheet adds nothing if a quote isn't closed, a name has two lines or a time has four decimals" {
+  for (text, advice) in [
+    (headed([ann_row, "{bo_row},\""]), "Line 3: This isn't a table: a quote isn't closed."),
+    (
+      headed([ann_row.replace("Ann", "\"Ann\nLee\"")]),
+      "Line 2: A quote opens here and takes in line 3, which looks like a report. Remove or close the quote.",
+    ),
+    (
+      headed([ann_row.replace("2:00:25", "02:00:25.1234")]),
+      "Line 2: Give the time that the star vanished as in 02:14:26.18.",
+    ),
+  ] {
+    tab = open_night(night_of([]))
+    add_sheet(tab, text)
+    expect alerts(tab) == ["{advice} Nothing was added."] and saved_night(tab) == night_of([])
+    tab.close()
+  }
+}
+
+test "a miss's times and an unknown column are ignored, with no warning" {
+  (text, seen) = each(
+    (headed(["Mo,60,miss,02:00:30,02:00:25,02:00:35,0.02,"]), miss("Mo", 60)),
+    (headed(["{ann_row},−2"]).replace("remarks", "correction_s"), blink("Ann", 0, -5000, 5000)),
+  )
+
+  tab = open_night(night_of([]))
+  add_sheet(tab, text)
+  expect saved_night(tab) == night_of([seen]) and tab.is_visible("1 report added.")
+  expect not tab.has_text(css("body"), "other details")
 }
 
 test "adding a longer copy of a sheet adds only its new rows" {
