@@ -1,5 +1,5 @@
 // Works out where everything in the picture goes, so that the view only has to draw it.
-import ../rules/chord { Chord, Speed, km }
+import ../rules/chord { Chord, Slide, Speed, km }
 import ../rules/line { Line, lines_of }
 import ../rules/occultation { Occultation }
 import ../rules/outline { Outline }
@@ -19,7 +19,7 @@ const pointer_reach = 14.0
 pub data Span { from: F64, to: F64 }
 pub data Oval { x: F64, y: F64, long_radius: F64, short_radius: F64, turn: F64 }
 
-// One observer's track. `as_reported` is where their line was before any correction slid it, and
+// One observer's track. `as_reported` is where their line was before any correction or slide, and
 // `crossing` is the part of a flagged miss's track that's inside the outline.
 pub data Trace {
   key id: Int,
@@ -29,7 +29,6 @@ pub data Trace {
   as_reported: Span? = none,
   crossing: Span? = none,
   margin: F64 = 0.0,
-  correction: Int = 0,
   is_current: Bool = false,
   has_label: Bool = false,
 }
@@ -107,8 +106,13 @@ fn possible_outlines(night: Occultation, solution: Solution) -> List<Outline> {
 fn trace_of(report: Report, speed: Speed, solution: Solution, frame: Frame) -> Trace {
   // A line is drawn just where a fit has it, or if it's offset, at the same length further along.
   claim if Line.of(report, speed) is some(line) {
-    slide = if report.decision == :offset { result.correction * speed } else { 0 }
-    identical(result.line, some(span_of(line.chord.slid(slide), frame)))
+    drawn = if report.decision == :offset and solution.slide_of(report, speed) is some(slide) {
+      line.chord.slid(slide, speed)
+    } else {
+      line.chord
+    }
+
+    identical(result.line, some(span_of(drawn, frame)))
   }
 
   var trace = Trace { id: report.id, report, y: frame.y(km(report.seen.track)) }
@@ -116,19 +120,14 @@ fn trace_of(report: Report, speed: Speed, solution: Solution, frame: Frame) -> T
     trace.crossing = span_inside(solution.outline(), report.seen.track, frame)
   }
 
-  timing = report.timing() else return trace
-  correction = solution.correction_of(report, speed) else 0
-  trace.correction = correction
-  reported = Chord.of(timing, speed, 0)
-  if report.decision is :offset {
-    // It's slid by a distance, which doesn't go round the clock as a time of day does.
-    trace.line = span_of(reported.slid(correction * speed), frame)
-  } else {
-    trace.line = span_of(Chord.of(timing, speed, correction), frame)
+  (some(timing), some(line)) = (report.timing(), Line.of(report, speed)) else return trace
+  slide = solution.slide_of(report, speed) else Slide { milliseconds: 0 }
+  trace.line = span_of(line.chord.slid(slide, speed), frame)
+  trace.margin = line.margin * frame.scale
+  if slide.milliseconds != 0 or report.decision.known_correction() != 0 {
+    trace.as_reported = span_of(Chord.of(timing, speed, 0), frame)
   }
 
-  trace.margin = F64(timing.margin * speed) / 1e6 * frame.scale
-  if correction != 0 { trace.as_reported = span_of(reported, frame) }
   trace
 }
 

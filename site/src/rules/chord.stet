@@ -17,9 +17,14 @@ pub fn Chord.of(timing: Timing, speed: Speed, correction: Correction) -> Chord {
   Chord { start, end: start + timing.duration * speed }
 }
 
-pub fn Chord.slid(self, millimeters: Int) -> Chord {
+// How far a line whose clock was offset is moved along its track, as the time that the shadow takes
+// to cover that. It's found from an outline, is never saved, and doesn't go round the clock.
+pub data Slide { milliseconds: Int }
+
+pub fn Chord.slid(self, slide: Slide, speed: Speed) -> Chord {
   claim result.end - result.start == @end - @start
 
+  millimeters = slide.milliseconds * speed
   Chord { start: @start + millimeters, end: @end + millimeters }
 }
 

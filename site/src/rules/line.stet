@@ -1,5 +1,5 @@
 // A report's line, and how much it should count in a fit.
-import ./chord { Chord, Speed, km, slide_by }
+import ./chord { Chord, Slide, Speed, km, slide_by }
 import ./curve { Sample }
 import ./outline { Outline }
 import ./report { Correction, Decision, Report, Timing, Track, day, time_between }
@@ -130,10 +130,10 @@ pub fn Line.is_near(self, outline: Outline, fitted: [Line]) -> Bool {
   )
 }
 
-// The further correction that would slide it to the middle of an outline.
-pub fn Line.correction_onto(self, outline: Outline, speed: Speed) -> Correction {
+// The slide that would take it to the middle of an outline.
+pub fn Line.slide_onto(self, outline: Outline, speed: Speed) -> Slide {
   seconds = (outline.middle_at(@track) - @chord.middle_km()) / km(speed)
-  (seconds * 1000.0).round().to_int_clamped(-day, day)
+  Slide { milliseconds: (seconds * 1000.0).round().to_int_clamped(-day, day) }
 }
 
 // The standard error of its half length's square, if that half length is about `half` and the

@@ -12,7 +12,8 @@ pub type ClockTime = Int where 0 <= it < day
 // A length of time. No asteroid hides a star for as long as an hour.
 pub type Interval = Int where 1 <= it <= hour
 
-// What is added to both of a report's times.
+// What the coordinator types, to be added to both of a report's times of day. It goes round the
+// clock with them, unlike a Slide.
 pub type Correction = Int where -day <= it <= day
 
 // Meters north of the predicted center line. No two places on Earth are farther apart than this.

@@ -1,10 +1,10 @@
 // An outline together with its flags. The page gets every outline as part of a Solution.
-import ./chord { Speed }
+import ./chord { Slide, Speed }
 import ./fit { Fit, Fitting, fit_lines }
 import ./line { Line }
 import ./occultation { Occultation }
 import ./outline { Outline }
-import ./report { Correction, Report }
+import ./report { Report }
 
 pub type Solution {
   pub readonly lines: List<Line>,
@@ -55,9 +55,9 @@ pub fn Solution.fit(self) -> Fit? {
 pub fn Solution.outline(self) -> Outline? { @fit()?.outline }
 pub fn Solution.is_flagged(self, id: Int) -> Bool { @crossed.any(it => it.id == id) }
 
-// The correction that a report's line has beside this outline. For an offset clock, that's whatever
-// slides the line onto the outline, so without one it's none.
-pub fn Solution.correction_of(self, report: Report, speed: Speed) -> Correction? {
-  if report.decision is not :offset { return report.decision.known_correction() }
-  (try Line.of(report, speed)).correction_onto(try @outline(), speed)
+// How far a line whose clock was offset is slid, to meet this outline. It's none for any other
+// report, and if there's no outline.
+pub fn Solution.slide_of(self, report: Report, speed: Speed) -> Slide? {
+  if report.decision is not :offset { return none }
+  (try Line.of(report, speed)).slide_onto(try @outline(), speed)
 }

@@ -83,19 +83,19 @@ fn about(parts: [Part], plays: fn(Role) -> Bool, say: fn(Str) -> Text) -> Text? 
   if players.is_empty() { none } else { say(listed(players)) }
 }
 
-// A sentence for each line that has been slid.
+// A sentence for each line that has been slid or corrected.
 pub fn clocks(night: Occultation, outcome: Solution) -> List<Text> {
   names = Names(night.reports.map(it => it.seen))
   night.reports.filter_map(report => {
-    correction = try outcome.correction_of(report, night.speed)
-    (who, slide) = (names.of(report.seen), units.signed_seconds(correction))
-    if report.decision is :offset {
+    if outcome.slide_of(report, night.speed) is some(slide) {
       return some(
-        "{who}’s clock was offset, so that line counts by its length alone. It fits if slid by {slide}."
+        "{names.of(report.seen)}’s clock was offset, so that line counts by its length alone. It fits if slid by {units.signed_seconds(slide.milliseconds)}."
       )
     }
 
-    if correction == 0 { none } else { some("{who}’s times are corrected by {slide}.") }
+    correction = report.decision.known_correction()
+    if correction == 0 { return none }
+    some("{names.of(report.seen)}’s times are corrected by {units.signed_seconds(correction)}.")
   })
 }
 

@@ -110,8 +110,9 @@ fn clock_hint(review: Review, typed: Correction?, speed: Speed) -> Text {
 
   if review.report.decision is not :offset { return "The line keeps its length." }
 
-  slide = review.others.correction_of(review.report, speed) else return "Only its length counts."
-  "Only its length counts. It’s drawn slid by {units.signed_seconds(slide)}, to meet the others."
+  slide = review.others.slide_of(review.report, speed) else return "Only its length counts."
+  seconds = units.signed_seconds(slide.milliseconds)
+  "Only its length counts. It’s drawn slid by {seconds}, to meet the others."
 }
 
 view Testimony(report: Report) {

@@ -57,7 +57,7 @@ pub view Plot(scene: Scene, sweep: F64?) {
           span={span}
           heights={Span.around(current.y)}
           class="handle"
-          on.pointerdown={drag.take_hold(current.id, current.correction, event)}
+          on.pointerdown={drag.take_hold(event)}
           on.pointermove={}
         />
       }
