@@ -74,13 +74,13 @@ test "exact lines give the ball if one is near its middle, however near the edge
 }
 
 // A long line beyond the edge makes the ball look far taller than it is, and so far bumpier.
-test "a wild waiting line is set aside, wherever it lies and however long it is" {
+test "a stray is set aside, wherever it lies and however long it is" {
   is_edgy = each(false, true)
   for north_km in -75..=75 by 5 {
     for half_km in [1, 20, 35, 50, 65, 80, 100, 150, 500, 5000] {
       if (half_km * half_km + north_km * north_km - 50 * 50).abs() < 2000 { continue }
-      wild = blink("Wild", F64(north_km), -100 * half_km, 100 * half_km + 1)
-      var night = if is_edgy { edgy_ball([wild]) } else { ball([wild]) }
+      stray = blink("Stray", F64(north_km), -100 * half_km, 100 * half_km + 1)
+      var night = if is_edgy { edgy_ball([stray]) } else { ball([stray]) }
       night.add(blink("Flo", -14, -4799, 4799))
       found = review(night, night.reports[6])
       expect found.strays.by_length == [6] and found.strays.by_clock.is_empty()
@@ -89,15 +89,15 @@ test "a wild waiting line is set aside, wherever it lies and however long it is"
   }
 }
 
-test "one wild line doesn't hide a smaller fault, nor get an honest line set aside" {
-  wild = each(blink("Long", 20, -50_000, 50_000), blink("Hour", 30, 3_596_000, 3_604_000))
-  faulty = each(blink("Gus", -14, -7000, 7000), blink("Gus", -14, -2800, 6800))
-  night = edgy_ball([wild, faulty, blink("Flo", 14, -5000, 5000), blink("Hal", 1, -4990, 4990)])
+test "one large fault doesn't hide a smaller one, nor get an honest line set aside" {
+  large = each(blink("Long", 20, -50_000, 50_000), blink("Hour", 30, 3_596_000, 3_604_000))
+  small = each(blink("Gus", -14, -7000, 7000), blink("Gus", -14, -2800, 6800))
+  night = edgy_ball([large, small, blink("Flo", 14, -5000, 5000), blink("Hal", 1, -4990, 4990)])
   strays = review(night, night.reports[8]).strays
   expect (strays.by_length + strays.by_clock).sorted() == [6, 7]
 }
 
-test "a far line is set aside at any distance, on any size of ball and anywhere in the queue" {
+test "a distant line is set aside at any distance, on any size of ball and anywhere in the queue" {
   (meters, at) = (each(2, 50, 1000), each(0, 3, 6))
   for track in [100 * meters, 1000 * meters, 10_000 * meters, 700_000, 13_000_000] {
     for (side, half) in [(1, 100), (-1, 4700), (1, 4700), (-1, 100_000)] {
@@ -113,18 +113,18 @@ test "a far line is set aside at any distance, on any size of ball and anywhere 
 }
 
 // Di is under review, so the others are on tracks of 0 and ±40 km.
-test "a far clock is set aside at any distance, even with too few lines to doubt its length" {
+test "a distant clock is set aside at any distance, even with too few lines to doubt its length" {
   meters = each(2, 50, 1000)
-  far = blink("Far", each(km(500 * meters), -13_000.0), -4700, 4700)
+  distant = blink("Far", each(km(500 * meters), -13_000.0), -4700, 4700)
 
   // Beside three lines that don't reach both edges, its length could make the bumps excuse it.
   near = ball_lines(count: 6, scale: km(meters), lean: 50)
     .filter(it => it.observer != "Bo" and it.observer != "Ed")
-  night = night_of(near + [far], speed: 10 * meters)
+  night = night_of(near + [distant], speed: 10 * meters)
   expect review(night, night.reports[2]).strays == Strays { by_clock: [5] }
 }
 
-test "beside bumpy lines, a far one that's found outside is set aside, and gets no other blamed" {
+test "beside bumpy lines, a distant one that's found outside is set aside, and gets no other blamed" {
   crowding = each(Crowding.all)
   var rng = random.new(1), tried = 0
   for _ in 0..100 {
@@ -155,26 +155,26 @@ test "beside bumpy lines, a far one that's found outside is set aside, and gets 
   expect tried >= 30
 }
 
-test "two far lines don't hide each other" {
-  far = [
+test "two distant lines don't hide each other" {
+  distant = [
     blink("Far", -7000, -4700, 4700),
     blink("Farther", each(-7010, 7000, -13_000), -4000, 4000),
   ]
-  night = night_of(ball_lines(count: 6) + far)
+  night = night_of(ball_lines(count: 6) + distant)
   found = review(night, night.reports[each(0..6)])
   expect found.strays == Strays { by_length: [7, 8] } and found.verdict() == :agrees
 }
 
 test "it takes five other lines to set a line aside, and four trusted clocks for a clock" {
-  (wild, needed) = each(
+  (stray, needed) = each(
     (blink("Long", -14, -9000, 9000), 5),
     (blink("Far", -7000, -4700, 4700), 5),
     (blink("Late", -14, 5200, 14_800), 4),
   )
 
-  // The first is under review, so the wild one and the rest are as many as these.
+  // The first is under review, so the stray and the rest are as many as these.
   for count in [needed - 1, needed] {
-    night = night_of(ball_lines(count: count) + [wild])
+    night = night_of(ball_lines(count: count) + [stray])
     strays = review(night, night.reports[0]).strays
     expect strays.by_length + strays.by_clock == if count == needed { [count + 1] } else { [] }
   }

@@ -4,7 +4,7 @@
 // follow a straight line. So the fit is two linear ones, and needs no search or first guess. It
 // also keeps clocks apart from lengths: a line whose clock was offset is left out of the second.
 import ./curve { Curve, Quadratic }
-import ./line { Line, longest_half, rough_radius }
+import ./line { Line, longest_km, rough_radius }
 import ./outline { Outline }
 
 // No known asteroid is more drawn out than this, so such a fit only means that the lines clash.
@@ -69,7 +69,7 @@ pub proof fn an_offset_line_counts_by_length_alone(a: [Line], b: [Line]) {
     }
   }
 
-  prove if longest_half(a) returns in_a and longest_half(b) returns in_b { identical(in_a, in_b) }
+  prove if longest_km(a) returns in_a and longest_km(b) returns in_b { identical(in_a, in_b) }
   prove every radius: F64 {
     if least_squares(a, radius) returns in_a and least_squares(b, radius) returns in_b {
       identical(in_a, in_b)
@@ -119,7 +119,7 @@ fn least_squares(lines: [Line], radius: F64) -> Fit? {
   middles = try Curve.through(clocked.map(it => it.middle_sample(radius)), :straight)
   outline = try outline_of(squares.best, middles.best)
   is_plausible = outline.long_axis() <= most_elongation * outline.short_axis()
-    and outline.half_width <= most_extrapolation * longest_half(lines)
+    and 2.0 * outline.half_width <= most_extrapolation * longest_km(lines)
   if is_plausible { Fit { outline, squares, middles, radius } } else { none }
 }
 

@@ -160,7 +160,7 @@ pub fn Line.middle_sample(self, radius: F64) -> Sample {
   Sample { x: km(@track), y: @chord.middle_km(), sigma: @middle_sigma(radius) }
 }
 
-// A first guess at the asteroid's radius, which one wild line can't spoil. A circle's median line
+// A first guess at the asteroid's radius, which one stray line can't spoil. A circle's median line
 // is 0.866 of its diameter.
 pub fn rough_radius(lines: [Line]) -> F64 {
   require not lines.is_empty()
@@ -169,7 +169,6 @@ pub fn rough_radius(lines: [Line]) -> F64 {
   F64(median_mm) / 1e6 / 2.0 / 0.866
 }
 
-// Half of the longest line, in kilometers.
-pub fn longest_half(lines: [Line]) -> F64 { F64(longest_mm(lines)) / 1e6 / 2.0 }
+pub fn longest_km(lines: [Line]) -> F64 { F64(longest_mm(lines)) / 1e6 }
 
 fn longest_mm(lines: [Line]) -> Int { lines.map(it => it.chord.end - it.chord.start).max() else 0 }

@@ -148,7 +148,7 @@ test "a line that there's no outline without has nothing to be measured against"
 }
 
 test "a line that spoils the outcome's outline is measured, and a waiting or rejected one isn't" {
-  var night = bare_ball([blink("Wild", 70, -10_000, 10_000), blink("Flo", 14, -4800, 4800)])
+  var night = bare_ball([blink("Long", 70, -10_000, 10_000), blink("Flo", 14, -4800, 4800)])
   expect misfits_in(night)[3]?.excess == 200.0
   night.decide(4, each(Decision.accepted(0), Decision.offset))
   night.decide(5, each(Decision.waiting, Decision.rejected))

@@ -118,14 +118,14 @@ fn inverse(take matrix: List<List<F64>>) -> List<List<F64>> {
 // The ids of the waiting lines whose lengths stray, and of those whose clocks do.
 pub fn strays_of(cuts: [Cut]) -> (List<Int>, List<Int>) {
   if cuts.is_empty() { return ([], []) }
-  far = far_strays(cuts)
-  (by_length, by_clock) = joint_strays(cuts.filter(it => not far.has(it)))
-  (far.filter(it => it.is_waiting).map(it => it.id) + by_length, by_clock)
+  distant = distant_strays(cuts)
+  (by_length, by_clock) = joint_strays(cuts.filter(it => not distant.has(it)))
+  (distant.filter(it => it.is_waiting).map(it => it.id) + by_length, by_clock)
 }
 
 // The lines that are over two longest lines from the median track, and stray from four or more that
 // aren't.
-fn far_strays(cuts: [Cut]) -> List<Cut> {
+fn distant_strays(cuts: [Cut]) -> List<Cut> {
   median = cuts.sorted_by(it => it.y)[cuts.size / 2].y
   near = cuts.filter(it => (it.y - median).abs() <= 2.0 * longest_of(cuts))
   if near.size < 4 or near.size == cuts.size { return [] }
@@ -144,26 +144,29 @@ fn far_strays(cuts: [Cut]) -> List<Cut> {
 }
 
 fn joint_strays(cuts: [Cut]) -> (List<Int>, List<Int>) {
-  (wild_lengths, wild_clocks) = strays_with(cuts, none)
-  tame = cuts.filter(it => not wild_lengths.has(it.id))
-  radius =
-    radius_of(tame.map(it => Cut { ..it, has_clock: it.has_clock and not wild_clocks.has(it.id) }))
+  (by_length, by_clock) = strays_with(cuts, none)
+  plausible = cuts.filter(it => not by_length.has(it.id))
+  radius = radius_of(plausible.map(it => Cut {
+    ..it,
+    has_clock: it.has_clock and not by_clock.has(it.id),
+  }))
+
   strays_with(cuts, radius)
 }
 
 // With no radius, it's half the longest line that's left.
 fn strays_with(cuts: [Cut], radius: F64?) -> (List<Int>, List<Int>) {
-  by_length = outliers(cuts, 3, radius)
-  (by_length, outliers(cuts.filter(it => it.has_clock and not by_length.has(it.id)), 2, radius))
+  by_length = stray_ids(cuts, 3, radius)
+  (by_length, stray_ids(cuts.filter(it => it.has_clock and not by_length.has(it.id)), 2, radius))
 }
 
-fn outliers(cuts: [Cut], size: Int, given: F64?) -> List<Int> {
+fn stray_ids(cuts: [Cut], size: Int, given: F64?) -> List<Int> {
   if cuts.size < size + 2 { return [] }
   radius = given else (longest_of(cuts) / 2.0)
   readings = if size == 3 { squares_of(cuts, radius) } else { middles_of(cuts, radius) }
   worst = readings.max_by(it => surprise(it, readings, size)) else return []
   if surprise(worst, readings, size) <= 3.0 { return [] }
-  rest = outliers(cuts.filter(it => it.id != worst.cut.id), size, given)
+  rest = stray_ids(cuts.filter(it => it.id != worst.cut.id), size, given)
   if worst.cut.is_waiting { [worst.cut.id] + rest } else { rest }
 }
 

@@ -1,15 +1,13 @@
 // Judges one report against the outline that the others give.
 import ./chord { Speed, km }
 import ./fit { Fit, fit_lines }
+import ./gap { Gap }
 import ./line { Line, are_in_order, has_measurements_of, is_line_of, lines_of, roughness }
 import ./occultation { Occultation }
 import ./outline { Outline }
 import ./report { Decision, Report, settle_an_ellipse }
 import ./solution { Solution, flags_every_crossing, solve }
-import ./strays { Strays, tolerance }
-
-// What was reported, less what was expected, with the standard error of that difference.
-pub data Gap { size: F64, sigma: F64 }
+import ./strays { Strays }
 
 // The lengths are in kilometers, and `lateness` is in seconds.
 pub data Comparison {
@@ -276,9 +274,6 @@ fn depth_inside(found: Fit, track: Int) -> Gap {
     sigma: (found.squares.sigma_at(km(track)) / slope).hypot(roughness * found.radius),
   }
 }
-
-pub fn Gap.in_sigmas(self) -> F64 { @size / @sigma }
-pub fn Gap.is_real(self) -> Bool { @in_sigmas().abs() > tolerance }
 
 // A wrong length comes first, since no clock correction can mend it.
 pub fn Review.verdict(self) -> Verdict {

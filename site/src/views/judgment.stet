@@ -1,6 +1,6 @@
 // How the report under review compares with the others.
-import ../rules/review { Gap, Review, Verdict }
-import ../rules/strays { tolerance }
+import ../rules/gap { Gap, tolerance }
+import ../rules/review { Review, Verdict }
 import ../text/wording
 
 pub view Judgment(review: Review) {
