@@ -25,14 +25,14 @@ pub data Details { name: Text, motion: Motion }
 
 // Why what's in a form wasn't saved. The names are those of the reports that are in the way.
 pub type Refusal =
-  | same_as(name: Text, has_site: Bool)
+  | matches(name: Text, has_site: Bool)
   | star_down(names: List<Text>)
   | has_sites
   | changed_elsewhere
 
 pub fn Refusal.advice(self) -> Text {
   match self {
-    :same_as(name, has_site) => "This matches {name}’s report in at least two of observer, {if has_site { "site" } else { "track" }} and times, so it wasn’t saved. Edit that one instead."
+    :matches(name, has_site) => "This matches {name}’s report in at least two of observer, {if has_site { "site" } else { "track" }} and times, so it wasn’t saved. Edit that one instead."
     :star_down(names) =>
       "This would put the star below the horizon for {listed(names)}, so it wasn’t saved."
     :has_sites => "The prediction can’t be removed while any report has a site."
@@ -117,7 +117,7 @@ pub fn decide(decision: Decision) {
 }
 
 // Adds reports to the queue, and brings up the first of them. Returns how many were new, since one
-// that's there already is left out, so that no report is judged by its earlier self.
+// that matches another is left out, so that no report is judged by its earlier self.
 pub fn add(observations: [Observation]) -> ignorable Int {
   first_new = @night.reports.size
   change(it => for seen in observations { it.add(seen) })
@@ -144,7 +144,7 @@ pub fn amend(before: Report, seen: Observation) -> Refusal? {
 }
 
 fn refusal_for(first: Report) -> Refusal {
-  :same_as(names_in(@night, [first])[0], first.seen.site is not none)
+  :matches(names_in(@night, [first])[0], first.seen.site is not none)
 }
 
 pub fn remove(id: Int) {

@@ -3,6 +3,7 @@
 // each side. Its shadow moves at 10 km/s.
 import json { Json }
 import random
+import ./matching { are_copies, have_same_observer }
 import ./occultation { Occultation }
 import ./report { Observation, Report, Timing }
 
@@ -103,13 +104,13 @@ type OldSave { stet_version: Int = 2, name: Text, speed: Int, reports: List<Repo
 
 OldSave is Json
 
-// The night as it would have been saved with these too, when only an exact copy was kept out.
+// The night as it would have been saved with these too, when only a copy was kept out.
 pub fn with_twins(night: Occultation, twins: [Observation]) -> Occultation {
   var reports = copy night.reports
   for seen in twins {
     if reports.any(
-      it => it.seen.repeats(Observation { ..seen, observer: it.seen.observer })
-        and it.seen.has_observer_of(seen)
+      it => are_copies(it.seen, Observation { ..seen, observer: it.seen.observer })
+        and have_same_observer(it.seen, seen)
     ) {
       continue
     }

@@ -38,12 +38,12 @@ pub fn Line.of(report: Report, speed: Speed) -> Line? {
 
 // A report's line has its decision, as well as its measurements.
 pub spec fn is_line_of(line: Line, report: Report, speed: Speed) -> Bool {
-  has_measurements_of(line, report, speed) and line.decision == report.decision
+  is_drawn_from(line, report, speed) and line.decision == report.decision
 }
 
 // Each end is as far along the report's track as the shadow had come at that time, once any
 // correction is added to it.
-pub spec fn has_measurements_of(line: Line, report: Report, speed: Speed) -> Bool {
+pub spec fn is_drawn_from(line: Line, report: Report, speed: Speed) -> Bool {
   :blink(timing) = report.seen.sighting else return false
   correction = if report.decision is :accepted(known) { known } else { 0 }
   vanished = time_between(timing.predicted, timing.vanished) + slide_by(correction, timing)

@@ -1,8 +1,12 @@
 // One passage of an asteroid before a star, with its queue of reports.
 import json { Json }
 import ./chord { Speed }
+import ./matching {
+  agree_in_two_of_three, are_copies, are_matching, have_same_measurements, have_same_observer,
+  is_mended_blink,
+}
 import ./prediction { Prediction, is_placed, is_star_down, placed, speed_of }
-import ./report { Decision, Observation, Report, are_one_report, is_mended_blink, is_moved }
+import ./report { Decision, Observation, Report, is_moved }
 
 pub type Occultation {
   pub name: Text,
@@ -23,7 +27,7 @@ pub type Occultation {
   // Leaving a report out would do no good if its copy stayed in.
   // allow(slow-guard): as above.
   claim every a in @reports {
-    every b in @reports { a.id == b.id or not a.seen.repeats(b.seen) }
+    every b in @reports { a.id == b.id or not are_copies(a.seen, b.seen) }
   }
 
 pub Occultation is Json {
@@ -51,7 +55,7 @@ type OccultationV1 { name: Text, speed: Speed, reports: List<Report> = [], next_
 pub OccultationV1 is Json
 
 fn displaces(a: Report, b: Report) -> Bool {
-  a.seen.repeats(b.seen) and (rank(a.decision), a.id) < (rank(b.decision), b.id)
+  are_copies(a.seen, b.seen) and (rank(a.decision), a.id) < (rank(b.decision), b.id)
 }
 
 table rank(decision: Decision) -> Int {
@@ -131,23 +135,24 @@ pub fn Occultation.drop_prediction(edit self) -> Bool {
 
 pub fn Occultation.report(self, id: Int) -> Report? { @reports.first_where(it => it.id == id) }
 
-// The first report that this one is the same as. If it's an edit, `own_id` is the report it's for.
+// The first report that this one matches. If it's an edit, `own_id` is the report it's for.
 pub fn Occultation.match_of(self, seen: Observation, own_id: Int? = none) -> Report? {
   claim match result {
-    some(found) => @reports.has(found) and found.id != own_id and are_one_report(found.seen, seen)
+    some(found) =>
+      @reports.has(found) and found.id != own_id and agree_in_two_of_three(found.seen, seen)
     none => every report in @reports {
-      report.id == own_id or not are_one_report(report.seen, seen)
+      report.id == own_id or not agree_in_two_of_three(report.seen, seen)
     }
   }
 
-  @reports.first_where(it => it.id != own_id and it.seen.is_same_as(seen))
+  @reports.first_where(it => it.id != own_id and are_matching(it.seen, seen))
 }
 
-// Puts a report at the end of the queue and returns its id, unless it's there already.
+// Puts a report at the end of the queue and returns its id, unless it matches one that's there.
 pub fn Occultation.add(edit self, seen: Observation) -> ignorable Int? {
   require is_placed(seen, @prediction)
   claim @speed == old @speed and @prediction == old @prediction
-  claim (result is none) == any report in old @reports { are_one_report(report.seen, seen) }
+  claim (result is none) == any report in old @reports { agree_in_two_of_three(report.seen, seen) }
   claim match result {
     some(added) => @reports == old @reports + [Report { id: added, seen, decision: :waiting }]
     none => identical(self, old self)
@@ -165,12 +170,12 @@ pub fn Occultation.add(edit self, seen: Observation) -> ignorable Int? {
   id
 }
 
-// Whether some report already says all that this one does. A repeat may say more.
+// Whether some report already says all that this one does. One that only matches it may not.
 pub fn Occultation.has_details_of(self, seen: Observation) -> Bool {
   @reports.any(it => {
-    it.seen.has_measurements_of(seen)
+    have_same_measurements(it.seen, seen)
       and (seen.remarks.is_empty() or it.seen.remarks == seen.remarks)
-      and it.seen.has_observer_of(seen)
+      and have_same_observer(it.seen, seen)
   })
 }
 
@@ -194,15 +199,15 @@ pub fn Occultation.decide(edit self, id: Int, decision: Decision) {
 }
 
 // A decision was about the old measurements, so the report waits again if those have changed.
-// Returns false, and changes nothing, if there's no such report or it would be the same as another.
+// Returns false, and changes nothing, if there's no such report or it would match another.
 pub fn Occultation.amend(edit self, id: Int, seen: Observation) -> ignorable Bool {
   require is_placed(seen, @prediction)
   spec is_there = any report in old @reports { report.id == id }
-  spec is_repeat = any report in old @reports {
-    report.id != id and are_one_report(report.seen, seen)
+  spec has_match = any report in old @reports {
+    report.id != id and agree_in_two_of_three(report.seen, seen)
   }
 
-  claim result == (is_there and not is_repeat)
+  claim result == (is_there and not has_match)
   claim every first in old @reports {
     if first.id != id and is_mended_blink(first.seen, seen) { not result }
   }
@@ -221,8 +226,8 @@ pub fn Occultation.amend(edit self, id: Int, seen: Observation) -> ignorable Boo
   if @match_of(seen, own_id: id) is not none { return false }
   at = @reports.find_where(it => it.id == id) else return false
   before = @reports[at]
-  is_same = before.seen.has_measurements_of(seen)
-  @reports[at] = Report { id, seen, decision: if is_same { before.decision } else { :waiting } }
+  decision = if have_same_measurements(before.seen, seen) { before.decision } else { :waiting }
+  @reports[at] = Report { id, seen, decision }
   true
 }
 

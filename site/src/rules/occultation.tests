@@ -41,8 +41,8 @@ test "a removed report's id is never used again" {
 // This is report 2 of the ball.
 const bo = blink("Bo", 30, -4000, 4000)
 
-test "the same two times are a repeat, however the rest of the report is filled in" {
-  repeat = each(
+test "a copy is refused, however the rest of the report is filled in" {
+  again = each(
     bo,
     blink("Bo", 30, -4000, 4000, margin: 100),
     bo.moved_to(bo.track, 7_230_500),
@@ -52,8 +52,8 @@ test "the same two times are a repeat, however the rest of the report is filled 
   )
   before = ball([miss("Zoë", 60)])
   var night = copy before
-  expect night.add(repeat) is none
-  expect not night.amend(1, repeat)
+  expect night.add(again) is none
+  expect not night.amend(1, again)
   expect night == before
 }
 
@@ -82,7 +82,7 @@ fn respelled(respellings: [Respelling]) -> Text {
   name
 }
 
-test "a report is a repeat however its observer's name was typed, either time" (
+test "a report matches however its observer's name was typed, either time" (
   first: List<Respelling>,
   second: List<Respelling>,
   sighting: Sighting,
@@ -96,7 +96,7 @@ test "a report is a repeat however its observer's name was typed, either time" (
   expect night.add(miss("Zo\u{eb} Vandam", 7)) == 7
 }
 
-test "another observer, track or time is still the same report" {
+test "a report with another observer, track or time still matches" {
   mended = each(
     blink("Bob", 30, -4000, 4000),
     blink("Bo", 30.001, -4000, 4000),
@@ -122,7 +122,7 @@ test "a report that's changed in two of those is a new one" {
   expect amended.amend(1, other) and amended.reports[0].seen == other
 }
 
-test "a report isn't a repeat of itself, so its timing error can be mended" {
+test "a report doesn't match itself, so its timing error can be mended" {
   var night = ball()
   mended = blink("Bo", 30, -4000, 4000, margin: 100)
   expect night.amend(2, mended) and night.reports[1].seen == mended

@@ -1,7 +1,6 @@
 // What an observer sends in, and what the coordinator has made of it. Times are whole milliseconds
 // and distances are whole meters, so that nothing is rounded before the fit.
-import unicode
-import ./site { Site, are_one_site }
+import ./site { Site }
 
 pub const day = 86_400_000
 pub const hour = 3_600_000
@@ -51,81 +50,6 @@ pub fn time_between(from: ClockTime, to: ClockTime) -> Int {
 
 pub fn Timing.returned(self) -> ClockTime { (@vanished + @duration) % day }
 
-// Whether the two are copies: one observer, in one place, with the same two times or none. The
-// predicted time, the timing error and the remarks aren't what they saw.
-pub fn Observation.repeats(self, other: Observation) -> Bool {
-  // An exact copy is always one, and what differs in its place or its times never is.
-  claim if other == Observation { ..self, remarks: other.remarks } { result }
-
-  claim if result {
-    are_in_one_place(self, other) and match (@sighting, other.sighting) {
-      (:blink(a), :blink(b)) => a.vanished == b.vanished and a.duration == b.duration
-      (a, b) => a == b
-    }
-  }
-
-  @has_place_of(other)
-    and @sighting.times() == other.sighting.times()
-    and unicode.equals_no_case(@observer, other.observer)
-}
-
-// Whether the two are one report, even if it has been mended. This is what keeps a report out of
-// the queue. A saved night is only held to `repeats`, so that it opens with nothing dropped.
-pub fn Observation.is_same_as(self, other: Observation) -> Bool {
-  claim result == are_one_report(self, other)
-  claim if @repeats(other) { result }
-
-  // Names are slow to compare, so that's left until it would settle the matter.
-  in_place = @has_place_of(other)
-  in_times = @sighting is :blink(_) and @sighting.times() == other.sighting.times()
-  (in_place and in_times) or ((in_place or in_times) and @has_observer_of(other))
-}
-
-// A site's track plays no part, so a new prediction can't make two reports the same.
-fn Observation.has_place_of(self, other: Observation) -> Bool {
-  claim result == are_in_one_place(self, other)
-
-  own = @site else return other.site is none and @track == other.track
-  other.site is some(theirs) and own.agrees_with(theirs)
-}
-
-// A site stands in for the track, and never agrees with a typed one.
-spec fn are_in_one_place(a: Observation, b: Observation) -> Bool {
-  match (a.site, b.site) {
-    (some(first), some(second)) => are_one_site(first, second)
-    (none, none) => a.track == b.track
-    else => false
-  }
-}
-
-pub fn Observation.has_measurements_of(self, other: Observation) -> Bool {
-  @track == other.track and @site == other.site and @sighting == other.sighting
-}
-
-pub fn Observation.has_observer_of(self, other: Observation) -> Bool {
-  unicode.equals_no_case(@observer, other.observer) or @observer_key() == other.observer_key()
-}
-
-// Two reports are the same one if they agree in at least two of these three. Misses have no times
-// to agree in.
-pub spec fn are_one_report(a: Observation, b: Observation) -> Bool {
-  in_times = a.sighting is :blink(first)
-    and b.sighting is :blink(second)
-    and first.vanished == second.vanished
-    and first.duration == second.duration
-  [a.has_observer_of(b), are_in_one_place(a, b), in_times].count(it => it) >= 2
-}
-
-// `again` is the blink `first` with only its name, its place or its timing changed, and any
-// remarks.
-pub spec fn is_mended_blink(first: Observation, again: Observation) -> Bool {
-  resent = Observation { ..first, remarks: again.remarks }
-  first.sighting != :miss
-    and (again == Observation { ..resent, observer: again.observer }
-      or again == Observation { ..resent, sighting: again.sighting }
-      or is_moved(resent, Observation { ..again, site: resent.site }))
-}
-
 // Nothing differs but the track and the predicted time.
 pub spec fn is_moved(before: Observation, after: Observation) -> Bool {
   after == Observation { ..before, track: after.track, sighting: after.sighting }
@@ -138,16 +62,6 @@ pub spec fn is_moved(before: Observation, after: Observation) -> Bool {
 pub fn Observation.moved_to(self, track: Track, predicted: ClockTime) -> Observation {
   :blink(timing) = @sighting else return Observation { ..self, track }
   Observation { ..self, track, sighting: :blink(Timing { ..timing, predicted }) }
-}
-
-// It's the same for names that differ only in their capitals, or in what a page doesn't show.
-pub fn Observation.observer_key(self) -> Text {
-  visible = unicode.split_where(@observer, unicode.is_default_ignorable).join("")
-  unicode.name_key(unicode.words(visible).join(" "))
-}
-
-fn Sighting.times(self) -> (ClockTime, Interval)? {
-  if self is :blink(timing) { (timing.vanished, timing.duration) } else { none }
 }
 
 pub fn Decision.is_accepted(self) -> Bool { self is :accepted(_) | :offset }

@@ -2,7 +2,8 @@
 import ./chord { Speed, km }
 import ./fit { Fit, fit_lines }
 import ./gap { Gap }
-import ./line { Line, are_in_order, has_measurements_of, is_line_of, lines_of, roughness }
+import ./line { Line, are_in_order, is_drawn_from, is_line_of, lines_of, roughness }
+import ./matching { are_copies }
 import ./occultation { Occultation }
 import ./outline { Outline }
 import ./report { Decision, Report, settle_an_ellipse }
@@ -109,7 +110,7 @@ spec fn counts_in(it: Review, other: Report) -> Bool {
 
 // A clock that's set aside counts as an offset one.
 spec fn stands_for(line: Line, other: Report, speed: Speed, strays: Strays) -> Bool {
-  has_measurements_of(line, other, speed)
+  is_drawn_from(line, other, speed)
     and line.decision == if strays.by_clock.has(other.id) { :offset } else { other.decision }
 }
 
@@ -132,7 +133,9 @@ pub proof fn no_copy_judges_it(night: Occultation, report: Report) {
   require night.reports.has(report)
 
   claim every line in review(night, report).others.lines {
-    every other in night.reports { other.id != line.id or not other.seen.repeats(report.seen) }
+    every other in night.reports {
+      other.id != line.id or not are_copies(other.seen, report.seen)
+    }
   }
 }
 

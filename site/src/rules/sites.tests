@@ -55,7 +55,7 @@ test "sites agree to a millionth of a degree, whatever their heights, and never 
   expect site_at(0.0, 180.0, 0).agrees_with(site_at(0.0, -179.9999996, 0))
 }
 
-test "a blink that's sent again from another site, or with a typed track, is the same report" {
+test "a blink that's sent again from another site, or with a typed track, still matches" {
   var night = prairie()
   moved = blink_at("Bo", site_at(35.8, -101.8, 1100), 13_230, 20_830)
   expect night.add(each(moved, Observation { ..moved, site: none })) is none

@@ -83,7 +83,7 @@ pub fn Entry.read(self, prediction: Prediction? = none) -> Observation fails Mis
     is_placed(result, prediction) and (result.site is none) == (@given == :track)
   }
 
-  // An accent can be typed in two ways, which mustn't hide that a report is a repeat.
+  // An accent can be typed in two ways, which mustn't hide that a report is a copy.
   observer = unicode.nfc(unicode.trim(@observer))
   if observer.is_empty() { fail Mistake.no_observer }
   remarks = unicode.trim(@remarks)
@@ -157,11 +157,6 @@ test "a star can return after midnight, but not before it vanishes" {
   expect Entry { ..entry, returned: "00:00:02" }.read().sighting
     is :blink(Timing { duration: 3000, .. })
   expect Entry { ..entry, returned: each("23:59:58", "23:59:59") }.read() fails Mistake.out_of_order
-}
-
-test "a name is the same however its accent was typed" {
-  entry = Entry { observer: "Zo\u{eb}", track: "60", saw: :miss }
-  expect Entry { ..entry, observer: " zoe\u{308}" }.read().repeats(entry.read())
 }
 
 test "a number that's out of range or can't be read is refused, and its field is named" {

@@ -1,3 +1,4 @@
+import ../rules/matching { are_copies }
 import ../rules/prairie { over_prairie }
 
 test "opening a report with a site and saving it changes nothing" (site: Site, sighting: Sighting) {
@@ -16,4 +17,9 @@ test "a site needs a prediction, and a height from -500 to 9000 m" {
     over_prairie()
   ) fails Mistake.bad_height
   expect Entry { ..ed, height: "900" }.read() fails Mistake.no_prediction
+}
+
+test "a name is the same however its accent was typed" {
+  entry = Entry { observer: "Zo\u{eb}", track: "60", saw: :miss }
+  expect are_copies(Entry { ..entry, observer: " zoe\u{308}" }.read(), entry.read())
 }

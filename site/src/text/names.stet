@@ -1,4 +1,5 @@
 // What to call each of a night's reports in a sentence. One observer may have sent several.
+import ../rules/matching { observer_key }
 import ../rules/occultation { Occultation }
 import ../rules/report { Observation, Report }
 import ./angles
@@ -10,7 +11,7 @@ pub type Names { in_all: Map<Text, Int> = Map(), by_track: Map<(Text, Int), Int>
 pub fn Names.new(reports: [Observation]) -> Names {
   var names = Names {}
   for seen in reports {
-    observer = seen.observer_key()
+    observer = observer_key(seen)
     names.in_all.get_or_insert(observer, 0) += 1
     names.by_track.get_or_insert((observer, seen.track), 0) += 1
   }
@@ -20,7 +21,7 @@ pub fn Names.new(reports: [Observation]) -> Names {
 
 // The observer's name, with as much more as it takes to tell this report from their others.
 pub fn Names.of(self, seen: Observation) -> Text {
-  (name, observer) = (seen.observer, seen.observer_key())
+  (name, observer) = (seen.observer, observer_key(seen))
   if @in_all.get(observer) == 1 { return name }
   place = units.place(seen.track)
   if @by_track.get((observer, seen.track)) == 1 { return "{name} ({place})" }

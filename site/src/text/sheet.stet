@@ -14,7 +14,7 @@ const site_columns: List<Text> = ["latitude", "longitude", "height_m"]
 
 pub data BadRow { line: Int, advice: Text }
 
-// Gives every row or none of them, so that a mended sheet can be added again without repeats.
+// Gives every row or none of them, so that a mended sheet can be added again whole.
 pub fn read(text: Str, prediction: Prediction? = none) -> List<Observation> fails BadRow {
   found = read_rows(text, prediction) catch csv.ParseError(e) {
     fail BadRow { line: e.line, advice: "This isn't a table: {e.kind.message()}." }

@@ -38,8 +38,8 @@ pub view SheetForm(on.close) {
     }
 
     added = desk.add(found)
-    repeats = if added < found.size { " {found.size - added} already in the queue." } else { "" }
-    toasts.show("{added.with_noun("report", "reports")} added.{repeats}")
+    matched = if added < found.size { " {found.size - added} already in the queue." } else { "" }
+    toasts.show("{added.with_noun("report", "reports")} added.{matched}")
     names = Names(found)
     left_out = found.filter(it => not desk.night.has_details_of(it)).map(it => names.of(it))
     if not left_out.is_empty() {
