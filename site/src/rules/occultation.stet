@@ -1,6 +1,7 @@
 // One passage of an asteroid before a star, with its queue of reports.
 import json { Json }
 import ./chord { Speed }
+import ./first_version { OccultationV1, without_copies }
 import ./matching {
   agree_in_two_of_three, are_copies, are_matching, have_same_measurements, have_same_observer,
   is_mended_blink,
@@ -29,41 +30,6 @@ pub type Occultation {
   claim every a in @reports {
     every b in @reports { a.id == b.id or not are_copies(a.seen, b.seen) }
   }
-
-pub Occultation is Json {
-  is_saved = true
-  version = 2
-
-  // Of a report's copies, this keeps an accepted one if there is one, or else one that's waiting.
-  fn upgrade(take old: OccultationV1) -> Occultation {
-    claim never panics
-
-    reports = old.reports.filter(report => not old.reports.any(it => displaces(it, report)))
-    Occultation { name: old.name, speed: old.speed, reports, next_id: old.next_id }
-  }
-}
-
-// A night as it was saved while a report could still be in it twice.
-type OccultationV1 { name: Text, speed: Speed, reports: List<Report> = [], next_id: Int = 1 }
-  claim every report in @reports { report.seen.site is none }
-  claim every report in @reports { report.id < @next_id }
-  // allow(slow-guard): as above.
-  claim every later in 0..@reports.size {
-    every earlier in 0..later { @reports[earlier].id < @reports[later].id }
-  }
-
-pub OccultationV1 is Json
-
-fn displaces(a: Report, b: Report) -> Bool {
-  are_copies(a.seen, b.seen) and (rank(a.decision), a.id) < (rank(b.decision), b.id)
-}
-
-table rank(decision: Decision) -> Int {
-  :accepted(_) => 0
-  :offset      => 1
-  :waiting     => 2
-  :rejected    => 3
-}
 
 pub fn Occultation.new(name: Str, speed: Speed) -> Occultation { Occultation { name, speed } }
 
@@ -256,4 +222,16 @@ pub fn Occultation.next_waiting(self, after: Int) -> Int? {
   }
 
   @reports.first_where(it => it.decision is :waiting)?.id
+}
+
+pub Occultation is Json {
+  is_saved = true
+  version = 2
+
+  fn upgrade(take old: OccultationV1) -> Occultation {
+    claim never panics
+
+    reports = without_copies(old.reports)
+    Occultation { name: old.name, speed: old.speed, reports, next_id: old.next_id }
+  }
 }
