@@ -10,6 +10,11 @@ const last_place = degree / 100_000_000
 
 type Seconds = Decimal(6)
 
+pub const latitude_advice =
+  "Give the latitude as in 35.7 or 35 42 00 N, up to 90°, and not with both a sign and a letter."
+
+pub const longitude_advice = "Give the longitude as in -101.8 or 101 48 00 W, up to 180°, and not with both a sign and a letter."
+
 pub fn read_latitude(text: Str) -> Latitude? { Latitude.of(try read_signed(text, "n", "s")) }
 pub fn read_longitude(text: Str) -> Longitude? { Longitude.of(try read_signed(text, "e", "w")) }
 

@@ -4,6 +4,7 @@ import ../rules/prediction { Prediction, is_placed, placed }
 import ../rules/report { ClockTime, Interval, Observation, Sighting, Timing, Track, time_between }
 import ../rules/site { Height, Site }
 import ./angles
+import ./mistake { Mistake }
 import ./units
 
 pub type Saw = blink | miss
@@ -26,56 +27,33 @@ pub data Entry {
   remarks: Text = "",
 }
 
-// These are a report's, and then a prediction's.
-pub type Field =
-  | observer
-  | track
-  | latitude
-  | longitude
-  | height
-  | predicted
-  | vanished
-  | returned
-  | margin
-  | date
-  | right_ascension
-  | declination
-  | first_latitude
-  | first_longitude
-  | first_time
-  | second_latitude
-  | second_longitude
-  | second_time
+const no_observer = Mistake.at(:observer, "Say who the observer was.")
 
-const latitude_advice =
-  "Give the latitude as in 35.7 or 35 42 00 N, up to 90°, and not with both a sign and a letter."
+const bad_track =
+  Mistake.at(:track, "Give the distance north in km, as in 12.5 or -30, and within 13000.")
 
-const longitude_advice = "Give the longitude as in -101.8 or 101 48 00 W, up to 180°, and not with both a sign and a letter."
+const no_prediction = Mistake.at(:latitude, "A site needs a prediction, and this night has none.")
+const bad_latitude = Mistake.at(:latitude, angles.latitude_advice)
+const bad_longitude = Mistake.at(:longitude, angles.longitude_advice)
+const bad_height = Mistake.at(:height, "Give the height in meters, from -500 to 9000.")
 
-pub table Mistake      | field: Field      | advice: Str {
-  no_observer          | :observer         | "Say who the observer was."
-  bad_track            | :track            | "Give the distance north in km, as in 12.5 or -30, and within 13000."
-  no_prediction        | :latitude         | "A site needs a prediction, and this night has none."
-  bad_latitude         | :latitude         | latitude_advice
-  bad_longitude        | :longitude        | longitude_advice
-  bad_height           | :height           | "Give the height in meters, from -500 to 9000."
-  star_down            | :longitude        | "The star is below this site’s horizon at its predicted time. Check the site, and that west is negative."
-  bad_predicted        | :predicted        | "Give the predicted time as in 02:14:30.5."
-  bad_vanished         | :vanished         | "Give the time that the star vanished as in 02:14:26.18."
-  bad_returned         | :returned         | "Give the time that the star returned as in 02:14:35.02."
-  out_of_order         | :returned         | "The star has to return after it vanishes, and within an hour."
-  bad_margin           | :margin           | "Give the timing error in seconds, from 0.001 to 3600."
-  bad_date             | :date             | "Give the date as in 2027-01-09."
-  bad_ascension        | :right_ascension  | "Give the right ascension in hours, minutes and seconds, as in 06 30 00.25."
-  bad_declination      | :declination      | "Give the declination as in +20 00 00 or -0.5, up to 90°."
-  bad_first_latitude   | :first_latitude   | latitude_advice
-  bad_first_longitude  | :first_longitude  | longitude_advice
-  bad_first_time       | :first_time       | "Give the first time as in 04:00:00.5."
-  bad_second_latitude  | :second_latitude  | latitude_advice
-  bad_second_longitude | :second_longitude | longitude_advice
-  bad_second_time      | :second_time      | "Give the second time as in 04:01:00.5."
-  points_out_of_order  | :second_time      | "The second time has to follow the first, and within an hour."
-}
+const star_down = Mistake.at(
+  :longitude,
+  "The star is below this site’s horizon at its predicted time. Check the site, and that west is negative.",
+)
+
+const bad_predicted = Mistake.at(:predicted, "Give the predicted time as in 02:14:30.5.")
+
+const bad_vanished =
+  Mistake.at(:vanished, "Give the time that the star vanished as in 02:14:26.18.")
+
+const bad_returned =
+  Mistake.at(:returned, "Give the time that the star returned as in 02:14:35.02.")
+
+const out_of_order =
+  Mistake.at(:returned, "The star has to return after it vanishes, and within an hour.")
+
+const bad_margin = Mistake.at(:margin, "Give the timing error in seconds, from 0.001 to 3600.")
 
 // Fails with the first mistake. `prediction` is the night's, which places a site.
 pub fn Entry.read(self, prediction: Prediction? = none) -> Observation fails Mistake {
@@ -85,41 +63,41 @@ pub fn Entry.read(self, prediction: Prediction? = none) -> Observation fails Mis
 
   // An accent can be typed in two ways, which mustn't hide that a report is a copy.
   observer = unicode.nfc(unicode.trim(@observer))
-  if observer.is_empty() { fail Mistake.no_observer }
+  if observer.is_empty() { fail no_observer }
   remarks = unicode.trim(@remarks)
   if @given is :site {
-    known = prediction else fail Mistake.no_prediction
+    known = prediction else fail no_prediction
     site = @read_site()
 
     // The zeros give way to what the site gives.
     sent = Observation { observer, track: 0, sighting: @read_sighting(0), remarks, site }
-    return placed(sent, known) else fail Mistake.star_down
+    return placed(sent, known) else fail star_down
   }
 
-  meters = units.read_thousandths(@track) else fail Mistake.bad_track
-  track = Track.of(meters) else fail Mistake.bad_track
+  meters = units.read_thousandths(@track) else fail bad_track
+  track = Track.of(meters) else fail bad_track
   if @saw is :miss {
     return Observation { observer, track, sighting: :miss, remarks }
   }
 
-  predicted = units.read_clock(@predicted) else fail Mistake.bad_predicted
+  predicted = units.read_clock(@predicted) else fail bad_predicted
   Observation { observer, track, sighting: @read_sighting(predicted), remarks }
 }
 
 fn Entry.read_site(self) -> Site fails Mistake {
-  latitude = angles.read_latitude(@latitude) else fail Mistake.bad_latitude
-  longitude = angles.read_longitude(@longitude) else fail Mistake.bad_longitude
-  millimeters = units.read_thousandths(@height) else fail Mistake.bad_height
-  Site { latitude, longitude, height: Height.of(millimeters) else fail Mistake.bad_height }
+  latitude = angles.read_latitude(@latitude) else fail bad_latitude
+  longitude = angles.read_longitude(@longitude) else fail bad_longitude
+  millimeters = units.read_thousandths(@height) else fail bad_height
+  Site { latitude, longitude, height: Height.of(millimeters) else fail bad_height }
 }
 
 fn Entry.read_sighting(self, predicted: ClockTime) -> Sighting fails Mistake {
   if @saw is :miss { return :miss }
-  vanished = units.read_clock(@vanished) else fail Mistake.bad_vanished
-  returned = units.read_clock(@returned) else fail Mistake.bad_returned
-  duration = Interval.of(time_between(vanished, returned)) else fail Mistake.out_of_order
-  margin_ms = units.read_thousandths(@margin) else fail Mistake.bad_margin
-  margin = Interval.of(margin_ms) else fail Mistake.bad_margin
+  vanished = units.read_clock(@vanished) else fail bad_vanished
+  returned = units.read_clock(@returned) else fail bad_returned
+  duration = Interval.of(time_between(vanished, returned)) else fail out_of_order
+  margin_ms = units.read_thousandths(@margin) else fail bad_margin
+  margin = Interval.of(margin_ms) else fail bad_margin
   :blink(Timing { predicted, vanished, duration, margin })
 }
 
@@ -156,7 +134,7 @@ test "a star can return after midnight, but not before it vanishes" {
   entry = Entry { observer: "Ann", track: "0", predicted: "0:0:0", vanished: "23:59:59" }
   expect Entry { ..entry, returned: "00:00:02" }.read().sighting
     is :blink(Timing { duration: 3000, .. })
-  expect Entry { ..entry, returned: each("23:59:58", "23:59:59") }.read() fails Mistake.out_of_order
+  expect Entry { ..entry, returned: each("23:59:58", "23:59:59") }.read() fails out_of_order
 }
 
 test "a number that's out of range or can't be read is refused, and its field is named" {
@@ -170,10 +148,10 @@ test "a number that's out of range or can't be read is refused, and its field is
   }
 
   expect good.read() succeeds
-  expect Entry { ..good, observer: " " }.read() fails Mistake.no_observer
-  expect Entry { ..good, track: each("-13000.001", "13000.001") }.read() fails Mistake.bad_track
-  expect Entry { ..good, vanished: "2:00" }.read() fails Mistake.bad_vanished
-  expect Entry { ..good, returned: "" }.read() fails Mistake.bad_returned
-  expect Entry { ..good, returned: "3:0:0.001" }.read() fails Mistake.out_of_order
-  expect Entry { ..good, margin: each("", "0", "-1", "3600.001") }.read() fails Mistake.bad_margin
+  expect Entry { ..good, observer: " " }.read() fails no_observer
+  expect Entry { ..good, track: each("-13000.001", "13000.001") }.read() fails bad_track
+  expect Entry { ..good, vanished: "2:00" }.read() fails bad_vanished
+  expect Entry { ..good, returned: "" }.read() fails bad_returned
+  expect Entry { ..good, returned: "3:0:0.001" }.read() fails out_of_order
+  expect Entry { ..good, margin: each("", "0", "-1", "3600.001") }.read() fails bad_margin
 }

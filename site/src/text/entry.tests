@@ -6,7 +6,7 @@ test "opening a report with a site and saving it changes nothing" (site: Site, s
   if placed(sent, over_prairie()) is some(seen) {
     expect Entry.of(seen).read(over_prairie()) == seen
   } else {
-    expect Entry.of(sent).read(over_prairie()) fails Mistake.star_down
+    expect Entry.of(sent).read(over_prairie()) fails star_down
   }
 }
 
@@ -15,8 +15,8 @@ test "a site needs a prediction, and a height from -500 to 9000 m" {
   expect Entry { ..ed, height: each("-500", "900.25", "9000") }.read(over_prairie()) succeeds
   expect Entry { ..ed, height: each("", "-500.001", "9000.001") }.read(
     over_prairie()
-  ) fails Mistake.bad_height
-  expect Entry { ..ed, height: "900" }.read() fails Mistake.no_prediction
+  ) fails bad_height
+  expect Entry { ..ed, height: "900" }.read() fails no_prediction
 }
 
 test "a name is the same however its accent was typed" {

@@ -3,7 +3,7 @@ import time { Date }
 import ../rules/prediction { Flaw, Forecast, Waypoint }
 import ../rules/report { Interval, time_between }
 import ./angles
-import ./entry { Mistake }
+import ./mistake { Mistake }
 import ./units
 
 pub data PointEntry { latitude: Text = "", longitude: Text = "", time: Text = "" }
@@ -16,24 +16,44 @@ pub data ForecastEntry {
   second: PointEntry = PointEntry {},
 }
 
+const bad_date = Mistake.at(:date, "Give the date as in 2027-01-09.")
+
+const bad_ascension = Mistake.at(
+  :right_ascension,
+  "Give the right ascension in hours, minutes and seconds, as in 06 30 00.25.",
+)
+
+const bad_declination =
+  Mistake.at(:declination, "Give the declination as in +20 00 00 or -0.5, up to 90°.")
+
+const bad_first_latitude = Mistake.at(:first_latitude, angles.latitude_advice)
+const bad_first_longitude = Mistake.at(:first_longitude, angles.longitude_advice)
+const bad_first_time = Mistake.at(:first_time, "Give the first time as in 04:00:00.5.")
+const bad_second_latitude = Mistake.at(:second_latitude, angles.latitude_advice)
+const bad_second_longitude = Mistake.at(:second_longitude, angles.longitude_advice)
+const bad_second_time = Mistake.at(:second_time, "Give the second time as in 04:01:00.5.")
+
+const points_out_of_order =
+  Mistake.at(:second_time, "The second time has to follow the first, and within an hour.")
+
 // Fails with the first mistake.
 pub fn ForecastEntry.read(self) -> Forecast fails Mistake {
-  date = Date.parse(@date.trim()) else fail Mistake.bad_date
-  right_ascension = angles.read_right_ascension(@right_ascension) else fail Mistake.bad_ascension
-  declination = angles.read_latitude(@declination) else fail Mistake.bad_declination
+  date = Date.parse(@date.trim()) else fail bad_date
+  right_ascension = angles.read_right_ascension(@right_ascension) else fail bad_ascension
+  declination = angles.read_latitude(@declination) else fail bad_declination
   first = Waypoint {
-    latitude: angles.read_latitude(@first.latitude) else fail Mistake.bad_first_latitude,
-    longitude: angles.read_longitude(@first.longitude) else fail Mistake.bad_first_longitude,
+    latitude: angles.read_latitude(@first.latitude) else fail bad_first_latitude,
+    longitude: angles.read_longitude(@first.longitude) else fail bad_first_longitude,
   }
 
-  time = units.read_clock(@first.time) else fail Mistake.bad_first_time
+  time = units.read_clock(@first.time) else fail bad_first_time
   second = Waypoint {
-    latitude: angles.read_latitude(@second.latitude) else fail Mistake.bad_second_latitude,
-    longitude: angles.read_longitude(@second.longitude) else fail Mistake.bad_second_longitude,
+    latitude: angles.read_latitude(@second.latitude) else fail bad_second_latitude,
+    longitude: angles.read_longitude(@second.longitude) else fail bad_second_longitude,
   }
 
-  second_time = units.read_clock(@second.time) else fail Mistake.bad_second_time
-  interval = Interval.of(time_between(time, second_time)) else fail Mistake.points_out_of_order
+  second_time = units.read_clock(@second.time) else fail bad_second_time
+  interval = Interval.of(time_between(time, second_time)) else fail points_out_of_order
   Forecast { date, right_ascension, declination, first, second, time, interval }
 }
 

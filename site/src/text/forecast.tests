@@ -26,7 +26,7 @@ fn timed(first: Str, second: Str) -> ForecastEntry {
 test "the second point follows within an hour, perhaps after midnight" {
   expect timed("23:30:00", "00:30:00").read().interval == hour
   expect timed("04:00:00", each("04:00:00", "03:59:59", "05:00:00.001"))
-    .read() fails Mistake.points_out_of_order
+    .read() fails points_out_of_order
 }
 
 test "right ascension is hours, minutes and seconds, and nothing else" {
@@ -35,16 +35,16 @@ test "right ascension is hours, minutes and seconds, and nothing else" {
   expect ForecastEntry {
     ..typed,
     right_ascension: each("24 00 00", "6.5", "6 30", "-6 30 00"),
-  }.read() fails Mistake.bad_ascension
+  }.read() fails bad_ascension
 }
 
 test "each field's mistake is its own" {
-  expect ForecastEntry { ..typed, date: each("", "2027-02-29") }.read() fails Mistake.bad_date
-  expect ForecastEntry { ..typed, declination: "91" }.read() fails Mistake.bad_declination
+  expect ForecastEntry { ..typed, date: each("", "2027-02-29") }.read() fails bad_date
+  expect ForecastEntry { ..typed, declination: "91" }.read() fails bad_declination
   (point, at_first, at_second) = each(
-    (PointEntry {}, Mistake.bad_first_latitude, Mistake.bad_second_latitude),
-    (PointEntry { latitude: "1" }, Mistake.bad_first_longitude, Mistake.bad_second_longitude),
-    (PointEntry { latitude: "1", longitude: "1" }, Mistake.bad_first_time, Mistake.bad_second_time),
+    (PointEntry {}, bad_first_latitude, bad_second_latitude),
+    (PointEntry { latitude: "1" }, bad_first_longitude, bad_second_longitude),
+    (PointEntry { latitude: "1", longitude: "1" }, bad_first_time, bad_second_time),
   )
   expect mistake_in(ForecastEntry { ..typed, first: point }) == at_first
   expect mistake_in(ForecastEntry { ..typed, second: point }) == at_second

@@ -1,5 +1,5 @@
 // A form's field, whose hint gives way to advice if the mistake is in it.
-import ../text/entry { Field, Mistake }
+import ../text/mistake { Field, Mistake }
 
 pub view Input(field: Field, label: Str, edit text: Text, mistake: Mistake?, hint: Str = "") {
   live is_wrong = mistake?.field == field
@@ -20,4 +20,6 @@ pub view Input(field: Field, label: Str, edit text: Text, mistake: Mistake?, hin
   </label>
 }
 
-pub fn focus_on(mistake: Mistake) { Window.focus("entry-{mistake.field.name}") }
+pub fn focus_on(mistake: Mistake) {
+  if mistake.field is some(field) { Window.focus("entry-{field.name}") }
+}

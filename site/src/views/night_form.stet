@@ -4,8 +4,8 @@ import widgets/dialog
 import ../desk { Details, Motion }
 import ../rules/chord { Speed }
 import ../rules/prediction { Prediction, speed_of }
-import ../text/entry { Mistake }
 import ../text/forecast { ForecastEntry }
+import ../text/mistake { Mistake }
 import ../text/names { names_in }
 import ../text/units
 import ../text/wording { listed }

@@ -2,7 +2,8 @@
 import widgets/dialog
 import ../desk { Refusal }
 import ../rules/report { Report }
-import ../text/entry { Entry, Mistake }
+import ../text/entry { Entry }
+import ../text/mistake { Mistake }
 import ./input { Input, focus_on }
 
 pub view ReportForm(report: Report?, on.close) {
