@@ -7,6 +7,7 @@ import ./rules/occultation { Occultation }
 import ./rules/prediction { Prediction }
 import ./rules/report { Correction, Decision, Observation, Report }
 import ./rules/review { review }
+import ./text/details { Details }
 import ./text/entry { Entry }
 import ./text/names { names_in }
 import ./text/units
@@ -16,12 +17,6 @@ pub table Stage | label: Str {
   review        | "Review"
   outcome       | "Outcome"
 }
-
-// A night's speed is either typed, or worked out from a prediction.
-pub type Motion = typed(Speed) | predicted(Prediction)
-
-// What the night's form can change.
-pub data Details { name: Text, motion: Motion }
 
 // Why what's in a form wasn't saved. The names are those of the reports that are in the way.
 pub type Refusal =

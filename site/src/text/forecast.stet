@@ -1,6 +1,6 @@
 // A prediction as it's typed.
 import time { Date }
-import ../rules/prediction { Flaw, Forecast, Waypoint }
+import ../rules/prediction { Flaw, Forecast, Prediction, Waypoint }
 import ../rules/report { Interval, time_between }
 import ./angles
 import ./mistake { Mistake }
@@ -57,6 +57,13 @@ pub fn ForecastEntry.read(self) -> Forecast fails Mistake {
   Forecast { date, right_ascension, declination, first, second, time, interval }
 }
 
+// The same, but it also fails if a night can't use the forecast. No one field is to blame for that.
+pub fn ForecastEntry.read_prediction(self) -> Prediction fails Mistake {
+  forecast = @read()
+  if forecast.flaw() is some(flaw) { fail Mistake { advice: advice_on(flaw) } }
+  forecast
+}
+
 pub fn ForecastEntry.of(forecast: Forecast) -> ForecastEntry {
   ForecastEntry {
     date: "{forecast.date}",
@@ -75,7 +82,7 @@ fn point_entry(point: Waypoint, time: Str) -> PointEntry {
   }
 }
 
-pub fn advice(flaw: Flaw) -> Text {
+fn advice_on(flaw: Flaw) -> Text {
   check = "Check the date, the star’s place and the point."
   match flaw {
     :star_down_at_first => "The star is below the first point’s horizon at its time. {check}"

@@ -1,9 +1,9 @@
 // The form that starts a new night, or changes this one's details.
-import unicode
 import widgets/dialog
-import ../desk { Details, Motion }
+import ../desk
 import ../rules/chord { Speed }
-import ../rules/prediction { Prediction, speed_of }
+import ../rules/prediction { speed_of }
+import ../text/details { DetailsEntry }
 import ../text/forecast { ForecastEntry }
 import ../text/mistake { Mistake }
 import ../text/names { names_in }
@@ -12,75 +12,45 @@ import ../text/wording { listed }
 import ./input { Input, focus_on }
 
 pub view NightForm(is_new: Bool, wants_prediction: Bool = false, on.close) {
-  var name = if is_new { "" } else { desk.night.name }
-  var typed_speed = if is_new { "" } else { units.thousandths(desk.night.speed) }
-  var has_prediction = wants_prediction or (not is_new and desk.night.prediction is not none)
-  var typed = if not is_new and desk.night.prediction is some(it) {
-    ForecastEntry.of(it)
-  } else {
-    ForecastEntry {}
-  }
-
-  var advice = ""
+  var entry = first_entry(is_new, wants_prediction)
   var mistake: Mistake? = none
   var as_found = desk.details
 
   live title = if is_new { "A new night" } else { "This night’s details" }
 
   fn save() {
-    trimmed = unicode.trim(@name)
-    if trimmed.is_empty() {
-      @advice = "Name the asteroid."
+    wanted = @entry.read() catch found {
+      @mistake = found
+      focus_on(found)
       return
     }
 
-    wanted = Details { name: trimmed, motion: read_motion() else return }
     if is_new {
       desk.start(wanted)
     } else if desk.describe(@as_found, wanted) is some(refusal) {
-      @advice = refusal.advice()
+      @mistake = Mistake { advice: refusal.advice() }
       return
     }
 
     on.close()
   }
 
-  // If it returns none, it has said why.
-  fn read_motion() -> Motion? {
-    if not @has_prediction {
-      if read_speed(@typed_speed) is some(speed) { return :typed(speed) }
-      @advice = "Give the speed in km/s, from 0.001 to 100."
-      return none
-    }
-
-    given = @typed.read() catch found {
-      @mistake = found
-      focus_on(found)
-      return none
-    }
-
-    flaw = given.flaw() else return :predicted(given)
-    @advice = forecast.advice(flaw)
-    none
-  }
-
-  fn clear_advice() {
-    @advice = ""
-    @mistake = none
-  }
-
-  <dialog.AlertDialog class.wide={@has_prediction} aria-label={@title} on.close={on.close()}>
-    <form on.submit={save()} on.input={clear_advice()}>
+  <dialog.AlertDialog class.wide={@entry.has_prediction} aria-label={@title} on.close={on.close()}>
+    <form on.submit={save()} on.input={@mistake = none}>
       <h2>{@title}</h2>
-      <label>"Asteroid" <input autocomplete="off" value={edit @name}/></label>
-      <label><input type="checkbox" checked={edit @has_prediction}/>"It has a prediction"</label>
-      if @has_prediction {
-        <ForecastFields typed={edit @typed} mistake={@mistake}/>
+      <label>"Asteroid" <input autocomplete="off" value={edit @entry.name}/></label>
+      <label>
+        <input type="checkbox" checked={edit @entry.has_prediction}/>"It has a prediction"
+      </label>
+      if @entry.has_prediction {
+        <ForecastFields typed={edit @entry.forecast} mistake={@mistake}/>
         if not is_new { <TypedWarning/> }
       } else {
-        <label>"Shadow’s speed, km/s" <input autocomplete="off" value={edit @typed_speed}/></label>
+        <label>"Shadow’s speed, km/s" <input autocomplete="off" value={edit @entry.speed}/></label>
       }
-      if not @advice.is_empty() { <p class="danger" role="alert">{@advice}</p> }
+      if @mistake is some(it) and it.field is none {
+        <p class="danger" role="alert">{it.advice}</p>
+      }
       if is_new {
         <p class="muted">
           "This replaces {desk.night.name}. To keep that, save it as a file first."
@@ -94,6 +64,11 @@ pub view NightForm(is_new: Bool, wants_prediction: Bool = false, on.close) {
       </footer>
     </form>
   </dialog.AlertDialog>
+}
+
+fn first_entry(is_new: Bool, wants_prediction: Bool) -> DetailsEntry {
+  found = if is_new { DetailsEntry {} } else { DetailsEntry.of(desk.night) }
+  DetailsEntry { ..found, has_prediction: found.has_prediction or wants_prediction }
 }
 
 view ForecastFields(edit typed: ForecastEntry, mistake: Mistake?) {
@@ -183,9 +158,7 @@ view TypedWarning() {
   }
 }
 
-fn read_speed(text: Str) -> Speed? { Speed.of(try units.read_thousandths(text)) }
-
 fn speed_from(typed: ForecastEntry) -> Speed? {
-  given = typed.read() catch _ { return none }
-  speed_of(try Prediction.of(given))
+  prediction = typed.read_prediction() catch _ { return none }
+  speed_of(prediction)
 }
