@@ -2,7 +2,7 @@ import test_tabs { css, open_tab }
 import ./reading { drawn_length }
 import ./rules/ball { accept_all, ball, blink, miss }
 import ./rules/prairie { prairie }
-import ./steps { open_night }
+import ./steps { add_sheet, choose_from_menu, open_night, type_all }
 
 with test_tabs
 
@@ -38,6 +38,31 @@ test "working through the example gives its size, its errors and each report's e
   ruiz = cells.find_where(it => it == "47 km S") else panic("no row")
   expect cells[ruiz + 1] == "accepted"
   expect cells[ruiz + 4..ruiz + 7] == ["Could be spared", "1.1 km", "0.61 km less"]
+}
+
+const readme: Str = embed "../../README.md"
+
+// What's inside README.md's one block of this kind.
+fn readme_block(kind: Str) -> Text {
+  readme.cut_text("```{kind}\n").1?.cut_text("\n```").0 else panic("there should be such a block")
+}
+
+test "the night that README.md works through gives the outcome that it shows" {
+  tab = open_tab("/")
+  choose_from_menu(tab, "Start a new night…")
+  type_all(tab, [("Asteroid", "Ball"), ("Shadow’s speed, km/s", "10")])
+  tab.click("Replace")
+  add_sheet(tab, readme_block("csv"))
+  for _ in 0..5 {
+    expect tab.is_visible("Agrees with the others")
+    tab.click("Accept")
+  }
+
+  expect tab.is_visible("Plausible length, wrong time") and tab.is_visible("2.00 s late")
+  tab.click("Allow offset")
+  expect tab.is_visible("A miss that clears the outline")
+  for step in ["Accept", "Copy the note"] { tab.click(step) }
+  expect tab.copied() == readme_block("text")
 }
 
 test "a night of 300 reports still works" {
